@@ -1,0 +1,17 @@
+import ./bar { Bar }
+import ./cells { Cell, cell_at }
+import ./conditions { Condition, Count, Period }
+import ./hits { Hit }
+
+pub const kick = cell_at(:kick, 0)
+pub const snare = cell_at(:snare, 4)
+pub const hat = cell_at(:hat, 5)
+pub const bell = cell_at(:bell, 15)
+
+pub fn only(turn: Int, period: Period) -> Condition { :only(Count { turn, period }) }
+
+pub fn except(turn: Int, period: Period) -> Condition { :except(Count { turn, period }) }
+
+pub fn bar_of(hits: [(Cell, List<Condition>)]) -> Bar {
+  Bar.of(Map.of(hits, ((cell, conditions)) => (cell, Hit { conditions })))
+}
