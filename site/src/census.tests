@@ -1,0 +1,39 @@
+import ./helpers { bar_of, bell, except, hat, kick, only, snare }
+
+fn flags(census: Census) -> List<(Int, Int)> { census.flagged.map(it => (it.first_pass, it.times)) }
+
+test "the rarest bar is the one where two counts meet" {
+  piece = Piece.of(bar_of([(hat, []), (kick, [only(4, 4)]), (snare, [except(6, 6)])]))
+  census = Census.of(piece)
+  expect [hat, kick, snare, bell].map(cell => census.times_by_cell[cell]) == [12, 3, 10, 0]
+  expect census.variations.size == 4
+
+  // Passes 4 and 8 have both, pass 6 has neither, and pass 12 has the kick without the snare.
+  expect flags(census) == [(12, 1), (6, 1), (4, 2)]
+  expect census.variation_at(8).first_pass == 4
+  expect census.unusual_hits(piece, 8) == [kick, snare]
+}
+
+test "nothing is flagged when all the bars are equally common" {
+  census = Census.of(Piece.of(bar_of([(kick, [only(1, 2)])])))
+  expect census.variations.size == 2 and census.flagged.is_empty()
+}
+
+test "a bar that's only in the lead-in is the rarest of all" {
+  census =
+    Census.of(Piece.of(bar_of([(kick, []), (bell, [:after_rest(kick)]), (hat, [only(3, 3)])])))
+  expect flags(census) == [(1, 0), (3, 1)]
+  expect census.times_by_cell[bell] == 0 and census.times_by_cell[kick] == 3
+}
+
+test "only the six rarest are flagged" {
+  bar = bar_of([
+    (kick, [only(3, 3)]),
+    (snare, [only(5, 5)]),
+    (hat, [only(7, 7)]),
+    (bell, [only(8, 8)]),
+  ])
+  census = Census.of(Piece.of(bar))
+  expect flags(census) == [(840, 1), (280, 2), (168, 4), (120, 6), (105, 7), (56, 8)]
+  expect census.variations.sum(it => it.times) == 840
+}
