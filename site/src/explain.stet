@@ -1,0 +1,88 @@
+// Puts conditions into words, and says why each one holds or fails in a given pass.
+import ./cells { Cell, Step, Voice, cell_at, name_of, step_of }
+import ./conditions { Condition, Count, Pass, step_before, turn_of }
+import ./piece { Piece }
+
+// Another hit, in the pass where it had its say.
+pub data Cause { cell: Cell, pass: Pass }
+pub data Evidence { text: Text, cause: Cause? = none }
+pub data Reason { condition: Condition, holds: Bool, evidence: Evidence }
+
+// A reason for each of the hit's conditions.
+pub fn reasons(piece: Piece, cell: Cell, pass: Pass) -> List<Reason> {
+  require pass >= 1
+
+  // An explanation never disagrees with what's heard.
+  claim if piece.bar.hits.has(cell) { piece.at(pass)[cell] == result.all(reason => reason.holds) }
+
+  hit = piece.bar.hits.get(cell) else return []
+  before = piece.at(pass - 1)
+  now = piece.at(pass)
+  hit.conditions.map(condition => Reason {
+    condition,
+    holds: condition.holds(step_of(cell), pass, before, now),
+    evidence: evidence(piece, condition, step_of(cell), pass),
+  })
+}
+
+pub fn describe(condition: Condition) -> Text {
+  match condition {
+    :only(count) => "Only {describe_count(count)}"
+    :except(count) => "Except {describe_count(count)}"
+    :along_with(other) => "Only if {name_of(other)} plays"
+    :unless(other) => "Unless {name_of(other)} plays"
+    :after_hit(other) => "The pass after {name_of(other)} plays"
+    :after_rest(other) => "The pass after {name_of(other)} rests"
+    :after_silence => "Only after a silence"
+  }
+}
+
+fn describe_count(count: Count) -> Text {
+  if count.turn == count.period { return "every {ordinal(count.period)} pass" }
+  "the {ordinal(count.turn)} of every {count.period} passes"
+}
+
+// Turns only go up to 8, so there's no "21st" to get right.
+pub fn ordinal(turn: Int) -> Text {
+  match turn {
+    1 => "1st"
+    2 => "2nd"
+    3 => "3rd"
+    else => "{turn}th"
+  }
+}
+
+fn evidence(piece: Piece, condition: Condition, step: Step, pass: Pass) -> Evidence {
+  match condition {
+    :only(count) | :except(count) => Evidence {
+      text: "Pass {pass.with_commas()} is the {ordinal(turn_of(pass, count.period))} of {count.period}.",
+    }
+    :along_with(other) | :unless(other) => about_hit(piece, other, pass)
+    :after_hit(other) | :after_rest(other) => about_hit(piece, other, pass - 1)
+    :after_silence => about_step(piece, step_before(step), if step == 0 { pass - 1 } else { pass })
+  }
+}
+
+const before_the_start = Evidence { text: "Nothing plays before pass 1." }
+
+fn about_hit(piece: Piece, cell: Cell, pass: Pass) -> Evidence {
+  if not piece.bar.hits.has(cell) {
+    return Evidence { text: "There's no hit at {name_of(cell)}." }
+  }
+
+  if pass == 0 { return before_the_start }
+  verb = if piece.at(pass)[cell] { "plays" } else { "rests" }
+  Evidence {
+    text: "{name_of(cell)} {verb} in pass {pass.with_commas()}.",
+    cause: Cause { cell, pass },
+  }
+}
+
+fn about_step(piece: Piece, step: Step, pass: Pass) -> Evidence {
+  if pass == 0 { return before_the_start }
+  place = "on step {step + 1} of pass {pass.with_commas()}"
+  column = Voice.all.map(voice => cell_at(voice, step))
+  cell = column.first_where(it => piece.at(pass)[it])
+    else return Evidence { text: "Nothing plays {place}." }
+  Evidence { text: "{name_of(cell)} breaks the silence {place}.", cause: Cause { cell, pass } }
+}

@@ -1,0 +1,45 @@
+import ./helpers { bar_of, bell, except, hat, kick, only, snare }
+
+fn told(piece: Piece, cell: Cell, pass: Pass) -> List<Text> {
+  reasons(piece, cell, pass).map(it => "{describe(it.condition)}? {it.holds}. {it.evidence.text}")
+}
+
+test "a count is explained by where the pass falls" {
+  piece = Piece.of(bar_of([(kick, [except(6, 6), only(2, 5)])]))
+  expect told(piece, kick, 12) == [
+    "Except every 6th pass? false. Pass 12 is the 6th of 6.",
+    "Only the 2nd of every 5 passes? true. Pass 12 is the 2nd of 5.",
+  ]
+}
+
+test "a listener is explained by the other hit, in the pass that it heard" {
+  piece = Piece.of(bar_of([(kick, [only(3, 3)]), (snare, [:unless(kick), :after_hit(kick)])]))
+  expect told(piece, snare, 1000) == [
+    "Unless Kick 1 plays? true. Kick 1 rests in pass 1,000.",
+    "The pass after Kick 1 plays? true. Kick 1 plays in pass 999.",
+  ]
+  expect reasons(piece, snare, 1000)[1].evidence.cause == Cause { cell: kick, pass: 999 }
+  expect reasons(piece, snare, 1)[1].evidence == before_the_start
+}
+
+test "listening to an empty cell says so" {
+  piece = Piece.of(bar_of([(kick, [:along_with(hat), :after_rest(hat)])]))
+  expect told(piece, kick, 2) == [
+    "Only if Hat 6 plays? false. There's no hit at Hat 6.",
+    "The pass after Hat 6 rests? true. There's no hit at Hat 6.",
+  ]
+}
+
+test "a broken silence names what broke it" {
+  piece = Piece.of(bar_of([
+    (kick, [:after_silence]),
+    (bell, [only(2, 2)]),
+    (snare, [only(3, 3)]),
+    (hat, [:after_silence]),
+  ]))
+  expect told(piece, kick, 2) == ["Only after a silence? true. Nothing plays on step 16 of pass 1."]
+  expect told(piece, kick, 3)
+    == ["Only after a silence? false. Bell 16 breaks the silence on step 16 of pass 2."]
+  expect told(piece, hat, 3)
+    == ["Only after a silence? false. Snare 5 breaks the silence on step 5 of pass 3."]
+}
