@@ -1,0 +1,27 @@
+// All that a beat maker writes: one bar, and how fast and how loosely it's played.
+import ./bar { Bar }
+import ./cells { Cell }
+import ./hits { Circle, Hit }
+
+pub const slowest = 60
+pub const fastest = 180
+
+// Beats a minute.
+pub type Tempo = Int where slowest <= it <= fastest
+
+// The percentage of each pair of steps that goes to the first, so 50 is straight.
+pub type Swing = Int where 50 <= it <= 75
+
+pub data Song { bar: Bar, tempo: Tempo, swing: Swing }
+
+// Puts a hit in a cell, or empties it. An edit that would close a circle changes nothing.
+pub fn Song.put(edit self, cell: Cell, hit: Hit?) fails Circle {
+  claim if fails { identical(self, old self) } else { @bar.hits.get(cell) == hit }
+  claim every other: Cell {
+    other == cell or @bar.hits.get(other) == (old @bar.hits).get(other)
+  }
+
+  var hits = copy @bar.hits
+  if hit is some(placed) { hits[cell] = placed } else { _ = hits.swap_remove(cell) }
+  @bar = Bar.of(hits)
+}
