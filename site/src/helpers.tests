@@ -1,3 +1,4 @@
+import test_tabs { BrowserTab }
 import ./bar { Bar }
 import ./cells { Cell, cell_at }
 import ./conditions { Condition, Count, Period }
@@ -14,4 +15,13 @@ pub fn except(turn: Int, period: Period) -> Condition { :except(Count { turn, pe
 
 pub fn bar_of(hits: [(Cell, List<Condition>)]) -> Bar {
   Bar.of(Map.of(hits, ((cell, conditions)) => (cell, Hit { conditions })))
+}
+
+pub fn pad_state(tab: BrowserTab, name: Str) -> Text {
+  tab.attribute(name, "aria-description") else ""
+}
+
+pub fn go_to(tab: BrowserTab, pass: Str) {
+  tab.type("Pass", pass)
+  tab.press("enter")
 }

@@ -1,0 +1,45 @@
+.scroller { overflow-x: auto; margin: -6px; padding: 6px }
+
+.grid {
+  display: grid;
+  grid-template: ". steps" auto "voices pads" auto / 4.2rem 1fr;
+  min-width: 42rem;
+}
+
+.steps, .pads { display: grid; grid-template-columns: repeat(16, minmax(0, 1fr)) }
+.steps { grid-area: steps; color: var(--faint); font: 0.7rem/1.5 var(--mono); text-align: center }
+.steps :nth-child(4n + 1) { color: var(--paper); font-weight: 700 }
+.voices { grid-area: voices; display: grid; align-items: center; font-size: 0.8rem; font-weight: 600 }
+.voices span { color: var(--voice) }
+.pads { grid-area: pads; position: relative; grid-auto-rows: 36px }
+
+.pad {
+  position: relative;
+  display: flex;
+  flex-wrap: wrap;
+  place-content: center;
+  align-items: center;
+  gap: 0 2px;
+  min-height: 0;
+  margin: 2px;
+  padding: 0;
+  border: 1.5px solid transparent;
+  border-radius: 6px;
+  background: var(--well);
+  cursor: pointer;
+  transition: background-color 120ms, box-shadow 250ms, filter 250ms;
+}
+
+.pad small { color: inherit; font: 700 0.72rem/1 var(--mono) }
+.pad.vacant.offbeat { background: #221e1a }
+.pad.vacant:hover { border-color: color-mix(in srgb, var(--voice) 45%, transparent) }
+.pad.fires { background: var(--voice); color: var(--night) }
+.pad.quiet { border-color: var(--voice); background: transparent; color: var(--voice) }
+
+.pad.impossible {
+  border: 1.5px dashed var(--faint);
+  background: repeating-linear-gradient(135deg, transparent 0 4px, var(--line) 4px 7px);
+}
+
+.pad[aria-current="true"] { outline: 2px solid var(--paper); outline-offset: 1px }
+.pad:focus-visible { outline: 2px solid var(--gold); outline-offset: 1px }

@@ -1,0 +1,76 @@
+// The bar as a grid of pads, lit as they sound in the pass on show.
+import ./cells { Cell, Voice, cell_at, cell_count, name_of, step_count, step_of }
+import ./editor
+import ./mark { Mark }
+import ./player
+import ./studio
+
+// A pad has room for this many marks.
+const most_marks = 2
+
+type PadState = vacant | fires | quiet | impossible
+
+// The one pad that the Tab key stops at. The arrow keys move it.
+var cursor = cell_at(:kick, 0)
+
+pub view Grid() {
+  <div class="scroller">
+    <div class="grid" role="group" aria-label="The bar">
+      <div class="steps" aria-hidden="true">
+        for step in 0..step_count { <span>{step + 1}</span> }
+      </div>
+      <div class="voices" aria-hidden="true">
+        for voice in Voice.all { <span class="voice-{voice.name}">{voice.label}</span> }
+      </div>
+      <div class="pads">
+        for voice in Voice.all {
+          for step in 0..step_count { <Pad voice={voice} cell={cell_at(voice, step)}/> }
+        }
+      </div>
+    </div>
+  </div>
+}
+
+view Pad(voice: Voice, cell: Cell) {
+  live conditions = studio.bar.hits.get(cell)?.conditions else []
+  live state = state_of(cell)
+
+  <button
+    id="pad-{cell}"
+    class="plain pad voice-{voice.name} {@state.name}"
+    class.offbeat={step_of(cell) / 4 % 2 == 1}
+    aria-label={name_of(cell)}
+    aria-description={@state.name}
+    aria-current={editor.selected == cell}
+    tabindex={if @cursor == cell { 0 } else { -1 }}
+    on.focus={@cursor = cell}
+    on.click={editor.press(cell)}
+    on.contextmenu.prevent={editor.remove(cell)}
+    on.keydown={press_key(cell, event)}
+  >
+    shown = if @conditions.size > most_marks { most_marks - 1 } else { @conditions.size }
+    for i in 0..shown { <Mark condition={@conditions[i]}/> }
+    if shown < @conditions.size { <small>"+{@conditions.size - shown}"</small> }
+  </button>
+}
+
+fn state_of(cell: Cell) -> PadState {
+  if not studio.bar.hits.has(cell) { return :vacant }
+  if studio.impossible.has(cell) { return :impossible }
+  if studio.piece.at(player.pass)[cell] { :fires } else { :quiet }
+}
+
+fn press_key(cell: Cell, event: KeyEvent) {
+  match event.key {
+    "ArrowLeft" => if step_of(cell) > 0 { focus_pad(cell - 1) }
+    "ArrowRight" => if step_of(cell) < step_count - 1 { focus_pad(cell + 1) }
+    "ArrowUp" => if cell >= step_count { focus_pad(cell - step_count) }
+    "ArrowDown" => if cell + step_count < cell_count { focus_pad(cell + step_count) }
+    "Delete" | "Backspace" => editor.remove(cell)
+    else => return
+  }
+
+  event.prevent_default()
+}
+
+pub fn focus_pad(cell: Cell) { Window.focus("pad-{cell}") }

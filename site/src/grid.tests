@@ -1,0 +1,28 @@
+import test_tabs { css, open_tab }
+import ./helpers { pad_state }
+
+with test_tabs
+
+test "the kick drops out on the sixth pass, and the snare fills in" {
+  tab = open_tab("/")
+  expect (pad_state(tab, "Kick 1"), pad_state(tab, "Snare 15")) == ("fires", "quiet")
+  for _ in 0..5 { tab.click("Next pass") }
+  expect (pad_state(tab, "Kick 1"), pad_state(tab, "Snare 15")) == ("quiet", "fires")
+  expect tab.texts(css(".pad[aria-current=true]")) == ["≠6:6"]
+}
+
+test "a click adds a hit, a second click keeps it, and Delete removes it" {
+  tab = open_tab("/")
+  expect pad_state(tab, "Clap 2") == "vacant"
+  tab.double_click("Clap 2")
+  expect pad_state(tab, "Clap 2") == "fires"
+  tab.press("delete")
+  expect pad_state(tab, "Clap 2") == "vacant"
+}
+
+test "the arrow keys move about the grid, and stop at its edges" {
+  tab = open_tab("/")
+  tab.focus("Kick 1")
+  for key in ["left", "down", "up", "right"] { tab.press(key) }
+  expect tab.is_focused("Snare 2")
+}

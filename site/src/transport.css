@@ -1,0 +1,4 @@
+.transport, .pass, label { display: flex; align-items: center }
+.transport { flex-wrap: wrap; gap: 0.5rem 1.1rem }
+label { gap: 0.5rem; color: var(--faint); font-size: 0.8rem }
+.pass input { width: 7.2rem; padding-inline: 0.2rem; color: var(--gold); font: 700 1rem var(--mono); text-align: center }
