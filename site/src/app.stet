@@ -1,5 +1,6 @@
 import widgets/toasts
 import ./grid { Grid }
+import ./inspector { Inspector }
 import ./transport { Transport }
 
 view Page() {
@@ -16,6 +17,9 @@ view Page() {
           <Transport/>
           <Grid/>
         </section>
+      </div>
+      <div class="column">
+        <Inspector/>
       </div>
     </main>
     <toasts.ToastList/>

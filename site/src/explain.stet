@@ -86,3 +86,27 @@ fn about_step(piece: Piece, step: Step, pass: Pass) -> Evidence {
     else return Evidence { text: "Nothing plays {place}." }
   Evidence { text: "{name_of(cell)} breaks the silence {place}.", cause: Cause { cell, pass } }
 }
+
+// How often a hit plays, given how many times it does in each cycle.
+pub fn describe_rate(piece: Piece, cell: Cell, times: Int) -> Text {
+  if piece.is_impossible(cell) {
+    return "Impossible. It never plays: {describe_search(piece)}"
+  }
+
+  if times == 0 { return "Plays only in the lead-in, and never again." }
+  if times < piece.cycle { return "Plays in {times} of every {piece.cycle} passes." }
+  for pass in 1..piece.cycle_start {
+    if not piece.at(pass)[cell] { return "Plays in every pass after the lead-in." }
+  }
+
+  "Plays in every pass."
+}
+
+fn describe_search(piece: Piece) -> Text {
+  cycle = "the full cycle of {piece.cycle.with_noun("pass", "passes")}"
+  if piece.cycle_start > 1 {
+    "the lead-in and {cycle} were checked."
+  } else {
+    "{cycle} was checked."
+  }
+}

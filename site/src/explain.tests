@@ -43,3 +43,17 @@ test "a broken silence names what broke it" {
   expect told(piece, hat, 3)
     == ["Only after a silence? false. Snare 5 breaks the silence on step 5 of pass 3."]
 }
+
+test "a rate tells the lead-in from the cycle" {
+  piece = Piece.of(bar_of([
+    (kick, []),
+    (snare, [:after_rest(kick)]),
+    (hat, [:after_hit(kick)]),
+    (bell, [:unless(kick)]),
+  ]))
+  expect describe_rate(piece, kick, 1) == "Plays in every pass."
+  expect describe_rate(piece, snare, 0) == "Plays only in the lead-in, and never again."
+  expect describe_rate(piece, hat, 1) == "Plays in every pass after the lead-in."
+  expect describe_rate(piece, bell, 0)
+    == "Impossible. It never plays: the lead-in and the full cycle of 1 pass were checked."
+}

@@ -1,0 +1,81 @@
+// Says why the selected hit fires or stays quiet in the pass on show.
+import icons { Icon }
+import ./cells { Cell, name_of, voice_of }
+import ./editor
+import ./explain { Cause, Reason, describe, describe_rate, reasons }
+import ./player
+import ./studio
+
+pub view Inspector() {
+  <section class="panel inspector" aria-label="Explanation" tabindex="-1">
+    if editor.selected is some(cell) {
+      <Explanation cell={cell}/>
+    } else {
+      <h2>"Why did it play?"</h2>
+      <p class="hint">
+        "Click a hit to see why it fires or stays quiet. Click an empty pad to add one."
+      </p>
+    }
+  </section>
+}
+
+view Explanation(cell: Cell) {
+  live is_firing = studio.piece.at(player.pass)[cell]
+  live found = reasons(studio.piece, cell, player.pass)
+  live next = studio.piece.next_time(cell, player.pass)
+
+  <h2 class="voice-{voice_of(cell).name}">
+    <b>{name_of(cell)}</b>
+    if @is_firing { " fires" } else { " stays quiet" }
+    " in pass {player.pass.with_commas()}"
+  </h2>
+  if @found.is_empty() {
+    <p class="hint">"It has no conditions, so nothing stops it. Give it a tag from the box."</p>
+  } else {
+    <ul>
+      for position, reason in @found key position { <ReasonRow reason={reason}/> }
+    </ul>
+  }
+  <p class="rate" class.impossible={studio.impossible.has(cell)}>
+    {describe_rate(studio.piece, cell, studio.census.times_by_cell[cell])}
+  </p>
+  <footer>
+    if @next is some(pass) {
+      <button class="small next" on.click={player.jump_to(pass)}>
+        <Icon name={icons.skip_forward}/>"Next plays in pass {pass.with_commas()}"
+      </button>
+    }
+    <button class="small ghost remove" on.click={editor.remove(cell)}>
+      <Icon name={icons.trash_2}/>"Remove hit"
+    </button>
+  </footer>
+}
+
+view ReasonRow(reason: Reason) {
+  <li class.holds={reason.holds}>
+    <span class="verdict" role="img" aria-label={if reason.holds { "Met" } else { "Not met" }}>
+      <Icon name={if reason.holds { icons.check } else { icons.octagon_minus }}/>
+    </span>
+    <div>
+      <strong>{describe(reason.condition)}</strong>
+      <p class="hint">
+        <span class="evidence">{reason.evidence.text}</span>
+        if reason.evidence.cause is some(cause) {
+          " "
+          <button
+            class="link"
+            aria-label="Why? Explain {name_of(cause.cell)}"
+            on.click={follow(cause)}
+          >
+            "Why?"
+          </button>
+        }
+      </p>
+    </div>
+  </li>
+}
+
+fn follow(cause: Cause) {
+  editor.select(cause.cell)
+  if cause.pass != player.pass { player.jump_to(cause.pass) }
+}

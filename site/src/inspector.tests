@@ -1,0 +1,41 @@
+import test_tabs { css, open_tab }
+import ./helpers { go_to }
+
+with test_tabs
+
+test "clicking a hit explains it, condition by condition" {
+  tab = open_tab("/")
+  go_to(tab, "35")
+  tab.click("Bell 14")
+  expect tab.texts(css(".inspector h2")) == ["Bell 14 stays quiet in pass 35"]
+  expect tab.texts(css(".holds .evidence"))
+    == ["Bell 12 plays in pass 35.", "Open hat 15 plays in pass 35."]
+  expect tab.texts(css(".inspector li:not(.holds) strong")) == ["Unless Kick 1 plays"]
+  expect tab.texts(css(".rate")) == ["Plays in 2 of every 420 passes."]
+  tab.click("Next plays in pass 210")
+  expect tab.texts(css(".inspector h2")) == ["Bell 14 fires in pass 210"]
+  expect tab.count(css(".holds")) == 3
+}
+
+test "Why? follows a cause back into the pass before" {
+  tab = open_tab("/")
+  go_to(tab, "7")
+  tab.click("Open hat 1")
+  tab.click("Why? Explain Kick 1")
+  expect tab.texts(css(".inspector h2")) == ["Kick 1 stays quiet in pass 6"]
+  expect tab.texts(css(".evidence")) == ["Pass 6 is the 6th of 6."]
+}
+
+test "removing a hit makes those that need it impossible, until it's put back" {
+  tab = open_tab("/")
+  tab.click("Remove hit")
+  expect tab.is_visible("Why did it play?")
+  tab.click("Kick 7")
+  expect tab.texts(css(".evidence")) == ["There's no hit at Kick 1."]
+  expect tab.texts(css(".rate"))
+    == ["Impossible. It never plays: the full cycle of 420 passes was checked."]
+  expect tab.count(css(".next")) == 0
+  tab.click("Kick 1")
+  tab.click("Kick 7")
+  expect tab.texts(css(".rate")) == ["Plays in every pass."]
+}
