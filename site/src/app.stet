@@ -1,10 +1,13 @@
 import widgets/toasts
+import widgets/tooltips
+import ./editor
 import ./grid { Grid }
 import ./inspector { Inspector }
+import ./tag_box { TagBox }
 import ./transport { Transport }
 
 view Page() {
-  <div class="page dark">
+  <div class="page dark" on.keydown.escape={editor.put_tag_away()}>
     <header class="masthead">
       <h1>"Except the " <em>"Sixth"</em> " Time"</h1>
       <p class="hint">
@@ -16,12 +19,14 @@ view Page() {
         <section class="panel" aria-label="Sequencer">
           <Transport/>
           <Grid/>
+          <TagBox/>
         </section>
       </div>
       <div class="column">
         <Inspector/>
       </div>
     </main>
+    <tooltips.Tooltips/>
     <toasts.ToastList/>
   </div>
 }

@@ -1,9 +1,15 @@
-// Which hit is chosen, and the edits that can be made to it.
+// Which hit is selected, and the edits that can be made to it.
 import ./cells { Cell, cell_at }
-import ./hits { Hit }
+import ./conditions { Condition }
+import ./hits { Circle, Hit }
 import ./studio
+import ./tags { Tag }
+
+// How far the latest attempt to tag the selected hit has got.
+pub type Tagging = idle | aiming(Tag) | refused(Circle) | already_there
 
 var chosen: Cell? = cell_at(:kick, 0)
+pub var tagging = Tagging.idle
 
 pub live selected: Cell? = if @chosen is some(cell) and studio.bar.hits.has(cell) {
   cell
@@ -11,11 +17,63 @@ pub live selected: Cell? = if @chosen is some(cell) and studio.bar.hits.has(cell
   none
 }
 
-pub fn select(cell: Cell) { @chosen = cell }
+pub fn select(cell: Cell) {
+  @chosen = cell
+  put_tag_away()
+}
 
+pub fn put_tag_away() { @tagging = :idle }
+
+// A click on a pad aims the tag that's in hand. With none, it selects the hit there, or adds one.
 pub fn press(cell: Cell) {
-  if not studio.bar.hits.has(cell) { studio.put(cell, Hit {}) }
+  if @tagging is :aiming(tag) {
+    if studio.bar.hits.has(cell) { attach(tag.condition(cell)) }
+    return
+  }
+
+  if not studio.bar.hits.has(cell) { put(cell, Hit {}) }
   select(cell)
 }
 
-pub fn remove(cell: Cell) { studio.put(cell, none) }
+pub fn remove(cell: Cell) { put(cell, none) }
+
+pub fn pick_up(tag: Tag) {
+  cell = @selected else return
+  if not tag.is_aimed { return attach(tag.condition(cell)) }
+  @tagging = if @tagging == :aiming(tag) { :idle } else { :aiming(tag) }
+}
+
+pub fn replace_condition(position: Size, condition: Condition) {
+  change_selected(hit => hit.conditions[position] = condition)
+}
+
+pub fn remove_condition(position: Size) {
+  change_selected(hit => { _ = hit.conditions.remove(position) })
+}
+
+// A count can be attached twice, since its numbers are set afterward.
+fn attach(condition: Condition) {
+  (_, hit) = selected_hit() else return
+  if condition.count() is none and hit.conditions.has(condition) {
+    @tagging = :already_there
+  } else {
+    change_selected(it => it.conditions.push(condition))
+  }
+}
+
+fn selected_hit() -> (Cell, Hit)? {
+  cell = try @selected
+  (cell, try studio.bar.hits.get(cell))
+}
+
+fn change_selected(change: fn(edit Hit)) {
+  (cell, hit) = selected_hit() else return
+  var changed = hit
+  change(edit changed)
+  put(cell, changed)
+}
+
+fn put(cell: Cell, hit: Hit?) {
+  put_tag_away()
+  studio.put(cell, hit) catch circle { @tagging = :refused(circle) }
+}

@@ -1,6 +1,7 @@
 // Puts conditions into words, and says why each one holds or fails in a given pass.
 import ./cells { Cell, Step, Voice, cell_at, name_of, step_of }
 import ./conditions { Condition, Count, Pass, step_before, turn_of }
+import ./hits { Circle }
 import ./piece { Piece }
 
 // Another hit, in the pass where it had its say.
@@ -109,4 +110,12 @@ fn describe_search(piece: Piece) -> Text {
   } else {
     "{cycle} was checked."
   }
+}
+
+// Goes round a circle, from `start` if that's in it.
+pub fn describe_circle(circle: Circle, start: Cell) -> Text {
+  at = circle.cells.find(start) else 0
+  names = (circle.cells[at..] + circle.cells[..at + 1]).map(name_of)
+  if circle.cells.size == 1 { return "{names[0]} would depend on itself." }
+  "{names[0]} would depend on {names[1..].join(", which depends on ")}."
 }

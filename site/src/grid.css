@@ -43,3 +43,7 @@
 
 .pad[aria-current="true"] { outline: 2px solid var(--paper); outline-offset: 1px }
 .pad:focus-visible { outline: 2px solid var(--gold); outline-offset: 1px }
+.pad.in-circle { outline: 2px solid var(--no); outline-offset: 1px }
+.aiming .pad { cursor: crosshair }
+.aiming .pad.vacant { opacity: 0.25; cursor: not-allowed }
+.aiming .pad:not(.vacant):hover { box-shadow: 0 0 0 3px var(--gold) }

@@ -22,7 +22,7 @@ pub view Grid() {
       <div class="voices" aria-hidden="true">
         for voice in Voice.all { <span class="voice-{voice.name}">{voice.label}</span> }
       </div>
-      <div class="pads">
+      <div class="pads" class.aiming={editor.tagging is :aiming(_)}>
         for voice in Voice.all {
           for step in 0..step_count { <Pad voice={voice} cell={cell_at(voice, step)}/> }
         }
@@ -39,6 +39,7 @@ view Pad(voice: Voice, cell: Cell) {
     id="pad-{cell}"
     class="plain pad voice-{voice.name} {@state.name}"
     class.offbeat={step_of(cell) / 4 % 2 == 1}
+    class.in-circle={editor.tagging is :refused(circle) and circle.cells.has(cell)}
     aria-label={name_of(cell)}
     aria-description={@state.name}
     aria-current={editor.selected == cell}

@@ -25,3 +25,7 @@ pub fn go_to(tab: BrowserTab, pass: Str) {
   tab.type("Pass", pass)
   tab.press("enter")
 }
+
+pub fn click_each(tab: BrowserTab, targets: [Str]) {
+  for target in targets { tab.click(target) }
+}

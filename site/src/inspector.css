@@ -7,7 +7,7 @@ li {
   display: grid;
   grid-template-columns: auto minmax(0, 1fr) auto;
   align-items: start;
-  gap: 0.55rem;
+  gap: 0.35rem 0.55rem;
   margin: 0;
   padding: 0.55rem 0.3rem 0.55rem 0.65rem;
   border-radius: 8px;

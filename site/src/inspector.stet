@@ -1,6 +1,7 @@
 // Says why the selected hit fires or stays quiet in the pass on show.
 import icons { Icon }
 import ./cells { Cell, name_of, voice_of }
+import ./count_picker { CountPicker }
 import ./editor
 import ./explain { Cause, Reason, describe, describe_rate, reasons }
 import ./player
@@ -33,7 +34,9 @@ view Explanation(cell: Cell) {
     <p class="hint">"It has no conditions, so nothing stops it. Give it a tag from the box."</p>
   } else {
     <ul>
-      for position, reason in @found key position { <ReasonRow reason={reason}/> }
+      for position, reason in @found key position {
+        <ReasonRow reason={reason} position={position}/>
+      }
     </ul>
   }
   <p class="rate" class.impossible={studio.impossible.has(cell)}>
@@ -51,7 +54,7 @@ view Explanation(cell: Cell) {
   </footer>
 }
 
-view ReasonRow(reason: Reason) {
+view ReasonRow(reason: Reason, position: Size) {
   <li class.holds={reason.holds}>
     <span class="verdict" role="img" aria-label={if reason.holds { "Met" } else { "Not met" }}>
       <Icon name={if reason.holds { icons.check } else { icons.octagon_minus }}/>
@@ -72,6 +75,24 @@ view ReasonRow(reason: Reason) {
         }
       </p>
     </div>
+    <button
+      class="icon ghost small"
+      aria-label="Remove: {describe(reason.condition)}"
+      on.click={editor.remove_condition(position)}
+    >
+      <Icon name={icons.x}/>
+    </button>
+    match reason.condition {
+      :only(count) => <CountPicker
+        count={count}
+        on.pick={editor.replace_condition(position, :only(value))}
+      />
+      :except(count) => <CountPicker
+        count={count}
+        on.pick={editor.replace_condition(position, :except(value))}
+      />
+      else => {}
+    }
   </li>
 }
 

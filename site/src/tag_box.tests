@@ -1,0 +1,69 @@
+import test_tabs { BrowserTab, css, open_tab }
+import ./helpers { click_each, pad_state }
+
+with test_tabs
+
+fn conditions(tab: BrowserTab) -> List<Text> { tab.texts(css(".inspector li strong")) }
+
+test "each tag becomes its condition" {
+  tab = open_tab("/")
+  click_each(tab, ["Clap 3", "Every nth", "Except nth", "After silence"])
+  click_each(tab, [
+    "Only if…", "Hat 3", "Unless…", "Bell 12", "Echo of…", "Bell 3", "After a rest of…", "Hat 8",
+  ])
+  expect conditions(tab) == [
+    "Only every 3rd pass", "Except every 6th pass", "Only after a silence", "Only if Hat 3 plays",
+    "Unless Bell 12 plays", "The pass after Bell 3 plays", "The pass after Hat 8 rests",
+  ]
+
+  // That leaves the odd multiples of 3 that aren't multiples of 7.
+  expect tab.texts(css(".rate")) == ["Plays in 60 of every 420 passes."]
+}
+
+test "a count's numbers can be changed, and a condition removed" {
+  tab = open_tab("/")
+  tab.type("Out of how many passes", "of 8")
+  expect conditions(tab) == ["Except every 8th pass"]
+  tab.click("The 1st of 8")
+  expect pad_state(tab, "Kick 1") == "quiet"
+  expect tab.texts(css(".rate")) == ["Plays in 735 of every 840 passes."]
+  click_each(tab, ["Every nth", "The 2nd of 3", "Remove: Except the 1st of every 8 passes"])
+  expect conditions(tab) == ["Only the 2nd of every 3 passes"]
+}
+
+test "a circle is refused and named, and the hit stays as it was" {
+  tab = open_tab("/")
+  click_each(tab, ["Hat 8", "Unless…", "Kick 7", "Kick 1", "Echo of…", "Bell 9"])
+  expect tab.texts(css(".prompt")) == [
+    "Refused, because that makes a circle: Kick 1 would depend on Bell 9, which depends on "
+      + "Hat 8, which depends on Kick 7, which depends on Kick 1.",
+  ]
+  expect tab.count(css(".pad.in-circle")) == 4
+  expect conditions(tab) == ["Except every 6th pass"]
+  click_each(tab, ["Unless…", "Kick 1"])
+  expect tab.has_text(css(".prompt"), "Kick 1 would depend on itself.")
+}
+
+test "a tag in hand ignores empty pads, and can be put away" {
+  tab = open_tab("/")
+  click_each(tab, ["Unless…", "Clap 2"])
+  expect pad_state(tab, "Clap 2") == "vacant"
+  if each(true, false) { tab.press("escape") } else { tab.click("Unless…") }
+  tab.click("Hat 3")
+  expect tab.texts(css(".inspector h2")) == ["Hat 3 fires in pass 1"]
+}
+
+test "removing the hit that's being tagged puts the tag away" {
+  tab = open_tab("/")
+  click_each(tab, ["Unless…", "Remove hit"])
+  expect tab.is_disabled("Unless…")
+  tab.click("Clap 2")
+  expect pad_state(tab, "Clap 2") == "fires"
+}
+
+test "the same condition isn't added twice" {
+  tab = open_tab("/")
+  click_each(tab, ["Kick 7", "Only if…", "Kick 1"])
+  expect tab.texts(css(".prompt")) == ["Kick 7 already has that condition."]
+  expect conditions(tab) == ["Only if Kick 1 plays"]
+}
