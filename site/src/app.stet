@@ -3,6 +3,7 @@ import widgets/tooltips
 import ./editor
 import ./grid { Grid }
 import ./inspector { Inspector }
+import ./piece_map { PieceMap }
 import ./tag_box { TagBox }
 import ./transport { Transport }
 
@@ -21,6 +22,7 @@ view Page() {
           <Grid/>
           <TagBox/>
         </section>
+        <PieceMap/>
       </div>
       <div class="column">
         <Inspector/>

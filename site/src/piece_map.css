@@ -1,0 +1,32 @@
+.scroller { overflow-x: auto }
+.layers { position: relative; min-width: 42rem }
+svg { display: block; width: 100%; font: 13px var(--mono) }
+.picture { will-change: transform }
+.picture text { fill: var(--faint); text-anchor: end }
+.tiles { fill: #0d0c0a }
+.lit { fill: var(--voice); opacity: 0.14 }
+.strokes { stroke: var(--voice); stroke-width: 2.4 }
+.strokes.usual { opacity: 0.3 }
+.strokes.occasional { opacity: 0.7 }
+.strokes.rare { stroke-width: 4.5; stroke-linecap: round }
+.repeats { fill: var(--panel); opacity: 0.65 }
+
+.markers { position: absolute; inset: 0; cursor: pointer }
+.markers rect { fill: none; stroke-width: 2.5 }
+.markers text { font-weight: 700; text-anchor: middle }
+.here rect { stroke: #fff }
+.hovered rect { fill: var(--paper) }
+.hovered text { fill: var(--night); font-size: 16px }
+
+.legend { display: flex; flex-wrap: wrap; gap: 0.2rem 1.2rem }
+.legend strong { color: var(--paper) }
+
+.key::before {
+  content: "";
+  display: inline-block;
+  width: 1.2em;
+  height: 0.9em;
+  margin-inline-end: 0.4em;
+  background: color-mix(in srgb, var(--voice) 28%, #0d0c0a);
+  vertical-align: -0.1em;
+}

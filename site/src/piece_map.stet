@@ -1,0 +1,107 @@
+// The whole piece as a map, with a small picture of each pass.
+import ./atlas { Atlas, left_margin, tile_height, tile_width, weight_of }
+import ./cells { name_of, voice_of }
+import ./conditions { Pass }
+import ./editor
+import ./player
+import ./studio
+
+live atlas = Atlas.of(studio.piece)
+
+// A pass that's off the map is marked at the one that it repeats.
+live marked = if player.pass <= @atlas.last_pass() {
+  player.pass
+} else {
+  studio.piece.original_of(player.pass)
+}
+
+pub view PieceMap() {
+  <section class="panel" aria-label="The long piece">
+    <header>
+      <h2>"The long piece"</h2>
+      <p class="hint summary">{summary()}</p>
+    </header>
+    <div class="scroller">
+      <div class="layers"><Picture/><Markers/></div>
+    </div>
+    <p class="hint legend">
+      <span>
+        "Each tile is one pass, with its rarer hits drawn larger. Click one to jump there."
+      </span>
+      if editor.selected is some(cell) {
+        <span class="key voice-{voice_of(cell).name}">"{name_of(cell)} plays"</span>
+      }
+      if @atlas.last_pass() > studio.piece.last_new_pass() {
+        <span>"Dimmed tiles are repeats."</span>
+      }
+      if @marked != player.pass {
+        <strong>"Pass {player.pass.with_commas()} repeats pass {@marked}."</strong>
+      }
+    </p>
+  </section>
+}
+
+fn summary() -> Text {
+  lead_in = studio.piece.cycle_start - 1
+  opening = if lead_in == 0 { "" } else { ", after a lead-in of {lead_in}" }
+  cycle = studio.piece.cycle.with_noun("pass", "passes")
+  bars = studio.census.variations.size.with_noun("distinct bar", "distinct bars")
+  "A cycle of {cycle}{opening} · {bars}"
+}
+
+// This has thousands of strokes, so all that moves during playback is in a layer above it.
+view Picture() {
+  <svg class="picture" viewBox="0 0 {@atlas.width()} {@atlas.height()}" aria-hidden="true">
+    for row in 0..@atlas.rows {
+      first = row * @atlas.columns + 1
+      <text x={left_margin - 6} y={@atlas.corner(first).1 + 21}>{first}</text>
+    }
+    <path class="tiles" d={@atlas.tiles(_ => true)}/>
+    if editor.selected is some(cell) {
+      <path
+        class="lit voice-{voice_of(cell).name}"
+        d={@atlas.tiles(pass => studio.piece.at(pass)[cell])}
+      />
+    }
+    for cell in studio.bar.order.sorted() {
+      weight = weight_of(studio.census.times_by_cell[cell], studio.piece.cycle)
+      <path
+        class="strokes voice-{voice_of(cell).name} {weight.name}"
+        d={@atlas.strokes(studio.piece, cell)}
+      />
+    }
+    <path class="repeats" d={@atlas.tiles(pass => pass > studio.piece.last_new_pass())}/>
+  </svg>
+}
+
+view Markers() {
+  var hovered: Pass? = none
+
+  <svg
+    class="markers"
+    viewBox="0 0 {@atlas.width()} {@atlas.height()}"
+    role="img"
+    aria-label="A map of passes 1 to {@atlas.last_pass()}"
+    on.pointermove={@hovered = pass_under(event)}
+    on.pointerleave={@hovered = none}
+    on.click={if pass_under(event) is some(pass) { player.jump_to(pass) }}
+  >
+    <Frame pass={@marked} class="here"/>
+    if @hovered is some(pass) {
+      <Frame pass={pass} class="hovered"><text x={tile_width / 2} y="21">{pass}</text></Frame>
+    }
+  </svg>
+}
+
+view Frame(pass: Pass, children: view(), ...g) {
+  (x, y) = @atlas.corner(pass)
+  <g transform="translate({x} {y})" ...>
+    <rect x="1" y="1" width={tile_width - 2} height={tile_height - 2} rx="3"/>
+    children()
+  </g>
+}
+
+fn pass_under(event: PointerEvent) -> Pass? {
+  scale = F64(@atlas.width()) / event.width
+  @atlas.pass_at(try (event.x * scale).floor().to_int(), try (event.y * scale).floor().to_int())
+}

@@ -1,0 +1,51 @@
+import test_tabs { BrowserTab, css, open_tab }
+import ./helpers { go_to }
+
+with test_tabs
+
+fn drawn(tab: BrowserTab, selector: Str) -> Text { tab.attribute(css(selector), "d") else "" }
+
+test "the map draws the clap on step 13 of every fourth pass" {
+  tab = open_tab("/")
+  var expected = ""
+  for pass in 4..=420 by 4 {
+    (row, column) = ((pass - 1) / 30, (pass - 1) % 30)
+    expected.add("M{65 + 40 * column} {27 + 32 * row}v3")
+  }
+
+  expect drawn(tab, ".strokes.voice-clap") == expected
+  expect drawn(tab, ".repeats") == ""
+}
+
+test "the passes of the selected hit are lit" {
+  tab = open_tab("/")
+  tab.click("Bell 14")
+
+  // Passes 210 and 420 end the seventh row and the fourteenth.
+  expect drawn(tab, ".lit") == "M1198 202h36v28H1198zM1198 426h36v28H1198z"
+}
+
+test "the map follows an edit" {
+  tab = open_tab("/")
+  expect tab.has_text(css(".summary"), "A cycle of 420 passes · 48 distinct bars")
+  tab.right_click("Bell 12")
+  expect tab.has_text(css(".summary"), "A cycle of 60 passes · 24 distinct bars")
+  expect drawn(tab, ".repeats").bytes.count(it => it == 'M') == 240 - 60
+}
+
+test "a pass beyond the map is marked at the one that it repeats" {
+  tab = open_tab("/")
+  go_to(tab, "4232")
+  expect tab.is_visible("Pass 4,232 repeats pass 32.")
+  expect tab.attribute(css(".here"), "transform") == "translate(76 40)"
+}
+
+test "clicking a tile jumps to its pass" {
+  tab = open_tab("/")
+  tab.resize(1360, 1100)
+  tab.point_at(css(".markers"), 256.0, 88.0)
+  expect tab.texts(css(".hovered")) == ["66"]
+  tab.pointer_down()
+  tab.pointer_up()
+  expect tab.value("Pass") == "66"
+}
