@@ -4,6 +4,7 @@ import ./editor
 import ./grid { Grid }
 import ./inspector { Inspector }
 import ./piece_map { PieceMap }
+import ./rarest { Rarest }
 import ./tag_box { TagBox }
 import ./transport { Transport }
 
@@ -26,6 +27,7 @@ view Page() {
       </div>
       <div class="column">
         <Inspector/>
+        <Rarest/>
       </div>
     </main>
     <tooltips.Tooltips/>

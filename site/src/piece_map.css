@@ -9,11 +9,15 @@ svg { display: block; width: 100%; font: 13px var(--mono) }
 .strokes.usual { opacity: 0.3 }
 .strokes.occasional { opacity: 0.7 }
 .strokes.rare { stroke-width: 4.5; stroke-linecap: round }
+.returns { fill: none; stroke: var(--gold); stroke-width: 1.25 }
 .repeats { fill: var(--panel); opacity: 0.65 }
 
 .markers { position: absolute; inset: 0; cursor: pointer }
 .markers rect { fill: none; stroke-width: 2.5 }
 .markers text { font-weight: 700; text-anchor: middle }
+.flag rect { stroke: var(--gold) }
+.flag circle { fill: var(--gold) }
+.flag text { fill: var(--night); font-size: 15px }
 .here rect { stroke: #fff }
 .hovered rect { fill: var(--paper) }
 .hovered text { fill: var(--night); font-size: 16px }
@@ -30,3 +34,5 @@ svg { display: block; width: 100%; font: 13px var(--mono) }
   background: color-mix(in srgb, var(--voice) 28%, #0d0c0a);
   vertical-align: -0.1em;
 }
+
+.key.flagged::before { border: 1.5px solid var(--gold); background: none }

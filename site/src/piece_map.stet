@@ -28,6 +28,7 @@ pub view PieceMap() {
       <span>
         "Each tile is one pass, with its rarer hits drawn larger. Click one to jump there."
       </span>
+      if not studio.census.flagged.is_empty() { <span class="key flagged">"Rarest"</span> }
       if editor.selected is some(cell) {
         <span class="key voice-{voice_of(cell).name}">"{name_of(cell)} plays"</span>
       }
@@ -70,8 +71,15 @@ view Picture() {
         d={@atlas.strokes(studio.piece, cell)}
       />
     }
+    <path class="returns" d={@atlas.tiles(pass => is_flagged(pass))}/>
     <path class="repeats" d={@atlas.tiles(pass => pass > studio.piece.last_new_pass())}/>
   </svg>
+}
+
+// A rare bar has its number where it's first heard, and an outline wherever it comes in the cycle.
+fn is_flagged(pass: Pass) -> Bool {
+  pass <= studio.piece.last_new_pass()
+    and studio.census.flagged.has(studio.census.variation_at(pass))
 }
 
 view Markers() {
@@ -86,6 +94,12 @@ view Markers() {
     on.pointerleave={@hovered = none}
     on.click={if pass_under(event) is some(pass) { player.jump_to(pass) }}
   >
+    for position, variation in studio.census.flagged {
+      <Frame pass={variation.first_pass} class="flag">
+        <circle cx="1" cy="2" r="9.5"/>
+        <text x="1" y="7">{position + 1}</text>
+      </Frame>
+    }
     <Frame pass={@marked} class="here"/>
     if @hovered is some(pass) {
       <Frame pass={pass} class="hovered"><text x={tile_width / 2} y="21">{pass}</text></Frame>
