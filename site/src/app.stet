@@ -3,6 +3,7 @@ import widgets/tooltips
 import ./editor
 import ./grid { Grid }
 import ./inspector { Inspector }
+import ./meeting { Meeting }
 import ./piece_map { PieceMap }
 import ./rarest { Rarest }
 import ./tag_box { TagBox }
@@ -27,6 +28,7 @@ view Page() {
       </div>
       <div class="column">
         <Inspector/>
+        <Meeting/>
         <Rarest/>
       </div>
     </main>

@@ -47,3 +47,17 @@
 .aiming .pad { cursor: crosshair }
 .aiming .pad.vacant { opacity: 0.25; cursor: not-allowed }
 .aiming .pad:not(.vacant):hover { box-shadow: 0 0 0 3px var(--gold) }
+
+.pad[data-letter]::after {
+  content: attr(data-letter);
+  position: absolute;
+  z-index: 1;
+  top: -6px;
+  right: -6px;
+  width: 14px;
+  border-radius: 50%;
+  background: var(--paper);
+  color: var(--night);
+  font: 700 10px/14px var(--mono);
+  text-align: center;
+}

@@ -2,6 +2,7 @@
 import ./cells { Cell, Voice, cell_at, cell_count, name_of, step_count, step_of }
 import ./editor
 import ./mark { Mark }
+import ./meeting
 import ./player
 import ./studio
 
@@ -40,6 +41,7 @@ view Pad(voice: Voice, cell: Cell) {
     class="plain pad voice-{voice.name} {@state.name}"
     class.offbeat={step_of(cell) / 4 % 2 == 1}
     class.in-circle={editor.tagging is :refused(circle) and circle.cells.has(cell)}
+    data-letter={meeting.letter_of(cell)}
     aria-label={name_of(cell)}
     aria-description={@state.name}
     aria-current={editor.selected == cell}

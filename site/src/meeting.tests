@@ -1,0 +1,38 @@
+import test_tabs { css, open_tab }
+import ./helpers { click_each, pad_state }
+
+with test_tabs
+
+const jump = "Jump to their next meeting"
+
+test "the button goes from one meeting to the next" {
+  tab = open_tab("/")
+  tab.type("Hit B", "Open hat 15")
+  expect tab.texts(css(".forecast")) == ["Both play in pass 35, 34 passes from here."]
+  click_each(tab, [jump, jump])
+  expect tab.value("Pass") == "70"
+  expect (pad_state(tab, "Bell 12"), pad_state(tab, "Open hat 15")) == ("fires", "fires")
+  expect tab.attribute("Open hat 15", "data-letter") == "B"
+}
+
+test "hits that shut each other out never meet" {
+  tab = open_tab("/")
+  click_each(tab, ["Snare 13", "Use the selected hit as A"])
+  expect tab.is_disabled(jump)
+  expect tab.is_visible("They never play in the same pass. The full cycle was checked.")
+}
+
+test "a meeting in the lead-in isn't called never" {
+  tab = open_tab("/")
+  click_each(tab, ["Clap 1", "After a rest of…", "Snare 5", "Use the selected hit as A"])
+  tab.type("Hit B", "Kick 1")
+  expect tab.is_visible("They first met in pass 1, and never do after the lead-in.")
+}
+
+test "removing one of the pair asks for another" {
+  tab = open_tab("/")
+  tab.right_click("Clap 13")
+  expect tab.is_disabled(jump) and tab.is_visible("Choose two hits.")
+  tab.type("Hit B", "Hat 8")
+  expect tab.texts(css(".forecast")) == ["Both play in pass 21, 20 passes from here."]
+}
