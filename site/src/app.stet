@@ -6,8 +6,11 @@ import ./inspector { Inspector }
 import ./meeting { Meeting }
 import ./piece_map { PieceMap }
 import ./rarest { Rarest }
+import ./speaker { Speaker, WebSpeaker }
 import ./tag_box { TagBox }
 import ./transport { Transport }
+
+with Speaker = WebSpeaker {}
 
 view Page() {
   <div class="page dark" on.keydown.escape={editor.put_tag_away()}>

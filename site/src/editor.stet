@@ -2,6 +2,7 @@
 import ./cells { Cell, cell_at }
 import ./conditions { Condition }
 import ./hits { Circle, Hit }
+import ./player
 import ./studio
 import ./tags { Tag }
 
@@ -33,6 +34,7 @@ pub fn press(cell: Cell) {
 
   if not studio.bar.hits.has(cell) { put(cell, Hit {}) }
   select(cell)
+  player.audition(cell)
 }
 
 pub fn remove(cell: Cell) { put(cell, none) }

@@ -61,3 +61,7 @@
   font: 700 10px/14px var(--mono);
   text-align: center;
 }
+
+.steps .now { border-radius: 4px; background: var(--gold); color: var(--night) }
+.pad.vacant.now { background: var(--line); transition: none }
+.pad.fires.now { box-shadow: 0 0 16px var(--voice); filter: brightness(1.35); transition: none }

@@ -18,7 +18,7 @@ pub view Grid() {
   <div class="scroller">
     <div class="grid" role="group" aria-label="The bar">
       <div class="steps" aria-hidden="true">
-        for step in 0..step_count { <span>{step + 1}</span> }
+        for step in 0..step_count { <span class.now={player.step == step}>{step + 1}</span> }
       </div>
       <div class="voices" aria-hidden="true">
         for voice in Voice.all { <span class="voice-{voice.name}">{voice.label}</span> }
@@ -39,6 +39,7 @@ view Pad(voice: Voice, cell: Cell) {
   <button
     id="pad-{cell}"
     class="plain pad voice-{voice.name} {@state.name}"
+    class.now={player.step == step_of(cell)}
     class.offbeat={step_of(cell) / 4 % 2 == 1}
     class.in-circle={editor.tagging is :refused(circle) and circle.cells.has(cell)}
     data-letter={meeting.letter_of(cell)}

@@ -1,7 +1,8 @@
 import test_tabs { css, open_tab }
-import ./helpers { pad_state }
+import ./helpers { MuteSpeaker, pad_state }
+import ./speaker { Speaker }
 
-with test_tabs
+with test_tabs, Speaker = MuteSpeaker {}
 
 test "the kick drops out on the sixth pass, and the snare fills in" {
   tab = open_tab("/")

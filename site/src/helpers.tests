@@ -1,8 +1,9 @@
 import test_tabs { BrowserTab }
 import ./bar { Bar }
-import ./cells { Cell, cell_at }
+import ./cells { Cell, Voice, cell_at }
 import ./conditions { Condition, Count, Period }
-import ./hits { Hit }
+import ./hits { Hit, Note }
+import ./speaker { Speaker }
 
 pub const kick = cell_at(:kick, 0)
 pub const snare = cell_at(:snare, 4)
@@ -28,4 +29,12 @@ pub fn go_to(tab: BrowserTab, pass: Str) {
 
 pub fn click_each(tab: BrowserTab, targets: [Str]) {
   for target in targets { tab.click(target) }
+}
+
+pub data MuteSpeaker {}
+
+pub MuteSpeaker is Speaker {
+  fn prepare(self, _voice: Voice, _note: Note) {}
+  fn play(self, _voice: Voice, _note: Note, _time: F64) {}
+  fn hush(self) {}
 }

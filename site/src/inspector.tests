@@ -1,7 +1,8 @@
 import test_tabs { css, open_tab }
-import ./helpers { go_to }
+import ./helpers { MuteSpeaker, go_to }
+import ./speaker { Speaker }
 
-with test_tabs
+with test_tabs, Speaker = MuteSpeaker {}
 
 test "clicking a hit explains it, condition by condition" {
   tab = open_tab("/")

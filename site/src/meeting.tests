@@ -1,7 +1,8 @@
 import test_tabs { css, open_tab }
-import ./helpers { click_each, pad_state }
+import ./helpers { MuteSpeaker, click_each, pad_state }
+import ./speaker { Speaker }
 
-with test_tabs
+with test_tabs, Speaker = MuteSpeaker {}
 
 const jump = "Jump to their next meeting"
 

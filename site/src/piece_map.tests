@@ -1,7 +1,8 @@
 import test_tabs { BrowserTab, css, open_tab }
-import ./helpers { go_to }
+import ./helpers { MuteSpeaker, go_to }
+import ./speaker { Speaker }
 
-with test_tabs
+with test_tabs, Speaker = MuteSpeaker {}
 
 fn drawn(tab: BrowserTab, selector: Str) -> Text { tab.attribute(css(selector), "d") else "" }
 

@@ -1,6 +1,87 @@
-// Which pass is on show.
+// Which pass is on show, and the playback that moves it on.
+import ./cells { Cell, Step, step_count, step_of, voice_of }
 import ./conditions { Pass }
+import ./speaker { Speaker, seconds_now }
+import ./studio
+
+// Sounds are handed over this many seconds early, so that a busy page doesn't make them late.
+const lookahead = 0.2
+const start_delay = 0.06
+
+// A step of a pass, and the time when it's heard.
+data Cue { pass: Pass, step: Step, time: F64 }
 
 pub var pass: Pass = 1
+pub var step: Step? = none
+pub var is_playing = false
+pub var is_holding = false
+var jump_count = 0
 
-pub fn jump_to(target: Pass) { @pass = target }
+pub fn jump_to(target: Pass) {
+  @pass = target
+  @jump_count += 1
+  fall_silent()
+}
+
+pub fn toggle_playing() {
+  @is_playing = not @is_playing
+  fall_silent()
+  if @is_playing {
+    for cell, hit in studio.bar.hits { Speaker.prepare(voice_of(cell), hit.note) }
+  }
+}
+
+pub fn toggle_holding() { @is_holding = not @is_holding }
+
+// Lets a hit be heard by itself, unless that would spoil the playback.
+pub fn audition(cell: Cell) {
+  hit = studio.bar.hits.get(cell) else return
+  Speaker.prepare(voice_of(cell), hit.note)
+  if not @is_playing { Speaker.play(voice_of(cell), hit.note, seconds_now()) }
+}
+
+fn fall_silent() {
+  @step = none
+  Speaker.hush()
+}
+
+task play {
+  run while @is_playing
+  restart on @jump_count
+
+  var next = Cue { pass: @pass, step: 0, time: seconds_now() + start_delay }
+  var handed_over = List<Cue>()
+  loop {
+    now = seconds_now()
+
+    // After a stall, carry on from the same step rather than rush through those that were missed.
+    next.time = max(next.time, now)
+    while next.time < now + lookahead {
+      sound(next)
+      handed_over.push(next)
+      next = cue_after(next)
+    }
+
+    if handed_over.last_where(cue => cue.time <= now) is some(heard) {
+      @pass = heard.pass
+      @step = heard.step
+    }
+
+    handed_over.retain(cue => cue.time > now)
+    await sleep(20ms)
+  }
+}
+
+fn sound(cue: Cue) {
+  for cell, hit in studio.bar.hits {
+    if step_of(cell) == cue.step and studio.piece.at(cue.pass)[cell] {
+      Speaker.play(voice_of(cell), hit.note, cue.time)
+    }
+  }
+}
+
+fn cue_after(cue: Cue) -> Cue {
+  time = cue.time + studio.song.seconds_in(cue.step)
+  if cue.step + 1 < step_count { return Cue { ..cue, step: cue.step + 1, time } }
+  Cue { pass: if @is_holding { cue.pass } else { cue.pass + 1 }, step: 0, time }
+}

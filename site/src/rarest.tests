@@ -1,7 +1,8 @@
 import test_tabs { css, open_tab }
-import ./helpers { click_each, pad_state }
+import ./helpers { MuteSpeaker, click_each, pad_state }
+import ./speaker { Speaker }
 
-with test_tabs
+with test_tabs, Speaker = MuteSpeaker {}
 
 // The twelve multiples of 35 each come once in a cycle. These six have the rarest hits.
 test "the rarest bars are listed, flagged on the map, and can be jumped to" {

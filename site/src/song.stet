@@ -1,6 +1,6 @@
 // All that a beat maker writes: one bar, and how fast and how loosely it's played.
 import ./bar { Bar }
-import ./cells { Cell }
+import ./cells { Cell, Step }
 import ./hits { Circle, Hit }
 
 pub const slowest = 60
@@ -24,4 +24,10 @@ pub fn Song.put(edit self, cell: Cell, hit: Hit?) fails Circle {
   var hits = copy @bar.hits
   if hit is some(placed) { hits[cell] = placed } else { _ = hits.swap_remove(cell) }
   @bar = Bar.of(hits)
+}
+
+// A beat has four steps, and swing shares out the time of each two.
+pub fn Song.seconds_in(self, step: Step) -> F64 {
+  share = if step % 2 == 0 { Int(@swing) } else { 100 - @swing }
+  30.0 / F64(@tempo) * F64(share) / 100.0
 }

@@ -4,6 +4,7 @@ import ./census { Census }
 import ./hits { Circle, Hit }
 import ./piece { Piece }
 import ./presets { Preset }
+import ./song { Swing, Tempo }
 
 pub var song = Preset.sixth_time.song()
 
@@ -14,3 +15,7 @@ pub live census = Census.of(@piece)
 pub live impossible = @bar.order.filter(cell => @piece.is_impossible(cell)).sorted()
 
 pub fn put(cell: Cell, hit: Hit?) fails Circle { @song.put(cell, hit) }
+
+pub fn set_tempo(tempo: Tempo) { @song.tempo = tempo }
+
+pub fn set_swing(swing: Swing) { @song.swing = swing }

@@ -1,7 +1,8 @@
 import test_tabs { BrowserTab, css, open_tab }
-import ./helpers { click_each, pad_state }
+import ./helpers { MuteSpeaker, click_each, pad_state }
+import ./speaker { Speaker }
 
-with test_tabs
+with test_tabs, Speaker = MuteSpeaker {}
 
 fn conditions(tab: BrowserTab) -> List<Text> { tab.texts(css(".inspector li strong")) }
 

@@ -2,3 +2,7 @@
 .transport { flex-wrap: wrap; gap: 0.5rem 1.1rem }
 label { gap: 0.5rem; color: var(--faint); font-size: 0.8rem }
 .pass input { width: 7.2rem; padding-inline: 0.2rem; color: var(--gold); font: 700 1rem var(--mono); text-align: center }
+.play { width: 6rem }
+.pass { margin-inline-end: auto }
+input[type="range"] { width: 5.5rem }
+.reading { min-width: 3ch; color: var(--paper); font-family: var(--mono) }

@@ -2,12 +2,42 @@
 import icons { Icon }
 import widgets/toasts
 import ./player
+import ./song { fastest, slowest }
+import ./studio
 
 const furthest_typed = 999_999_999
 
 pub view Transport() {
   <div class="transport">
+    <button class="primary play" on.click={player.toggle_playing()}>
+      <Icon name={if player.is_playing { icons.square } else { icons.play }}/>
+      if player.is_playing { "Stop" } else { "Play" }
+    </button>
     <PassPicker/>
+    <label>
+      "Tempo"
+      <input
+        type="range"
+        aria-label="Tempo"
+        min={slowest}
+        max={fastest}
+        value={studio.song.tempo}
+        on.input={studio.set_tempo(value)}
+      />
+      <span class="reading">{studio.song.tempo}</span>
+    </label>
+    <label>
+      "Swing"
+      <input
+        type="range"
+        aria-label="Swing"
+        min="50"
+        max="75"
+        value={studio.song.swing}
+        on.input={studio.set_swing(value)}
+      />
+      <span class="reading">"{studio.song.swing}%"</span>
+    </label>
   </div>
 }
 
@@ -50,6 +80,15 @@ view PassPicker() {
     </label>
     <button class="icon ghost" aria-label="Next pass" on.click={player.jump_to(player.pass + 1)}>
       <Icon name={icons.chevron_right}/>
+    </button>
+    <button
+      class="icon ghost"
+      aria-label="Loop this pass"
+      data-tip="Loop this pass"
+      aria-pressed={player.is_holding}
+      on.click={player.toggle_holding()}
+    >
+      <Icon name={icons.repeat_1}/>
     </button>
   </div>
 }

@@ -1,7 +1,8 @@
 import test_tabs { open_tab }
-import ./helpers { go_to, pad_state }
+import ./helpers { MuteSpeaker, go_to, pad_state }
+import ./speaker { Speaker }
 
-with test_tabs
+with test_tabs, Speaker = MuteSpeaker {}
 
 test "typing a far pass jumps to it" {
   tab = open_tab("/")

@@ -1,0 +1,80 @@
+import test_tabs { BrowserTab, css, open_tab, wait }
+import ./helpers { MuteSpeaker, click_each, go_to }
+
+with test_tabs, Speaker = MuteSpeaker {}
+
+// The sounds from the `first` on, each with its time in milliseconds after that one.
+fn heard(first: Size, count: Size) -> List<(Int, Text)> {
+  calls = Speaker.play.calls[first..first + count]
+  calls
+    .map(
+      call => (
+        ((call.args.time - calls[0].args.time) * 1000.0).round().to_int() else -1,
+        "{call.args.voice.name} {call.args.note}",
+      )
+    )
+    .sorted()
+}
+
+// At 120 beats a minute and a swing of 60%, the steps take 150 ms and 100 ms by turns.
+const sixth_pass: List<(Int, Text)> = [
+  (0, "keys 0"), (250, "hat 0"), (500, "snare 0"), (650, "bell 6"), (750, "hat 0"), (900, "hat 0"),
+  (1000, "bass 5"), (1000, "keys 5"), (1250, "hat 0"), (1500, "snare 0"), (1750, "hat 0"),
+  (1750, "snare 0"),
+]
+
+fn open_at_120() -> BrowserTab {
+  tab = open_tab("/")
+  tab.type("Tempo", "120")
+  tab.type("Swing", "60")
+  tab
+}
+
+test "the sixth pass sounds the same whether it's played up to or jumped to" {
+  tab = open_at_120()
+  tab.click("Play")
+  wait(9820ms)
+  played_up = Speaker.play.calls.size
+  wait(3s)
+  expect heard(played_up, sixth_pass.size) == sixth_pass
+  expect tab.value("Pass") == "7"
+
+  jumped = Speaker.play.calls.size
+  hushes = Speaker.hush.calls.size
+  tab.click("Previous pass")
+  expect Speaker.hush.calls.size == hushes + 1
+  wait(3s)
+  expect heard(jumped, sixth_pass.size) == sixth_pass
+}
+
+test "the playhead follows the sound, and stopping stops both" {
+  tab = open_at_120()
+  tab.click("Play")
+  wait(3120ms)
+  expect tab.value("Pass") == "2" and tab.texts(css(".steps .now")) == ["9"]
+  tab.click("Stop")
+  sounds = Speaker.play.calls.size
+  wait(5s)
+  expect Speaker.play.calls.size == sounds
+  expect tab.value("Pass") == "2" and tab.count(css(".steps .now")) == 0
+}
+
+test "a looped pass is played again until it's let go" {
+  tab = open_at_120()
+  go_to(tab, "6")
+  click_each(tab, ["Loop this pass", "Play"])
+  wait(5s)
+  expect heard(sixth_pass.size, sixth_pass.size) == sixth_pass
+  tab.click("Loop this pass")
+  wait(2s)
+  expect tab.value("Pass") == "7"
+}
+
+test "playback doesn't overwrite a pass that's being typed" {
+  tab = open_at_120()
+  tab.click("Play")
+  tab.type("Pass", "41")
+  wait(3s)
+  tab.press("enter")
+  expect tab.value("Pass") == "41"
+}

@@ -1,0 +1,86 @@
+// Plays synthesized sounds through Web Audio. It's behind a port, so that tests can listen in.
+import browser
+import ./cells { Voice }
+import ./hits { Note }
+import ./synth { render, sample_rate }
+
+// Times are in seconds, on the clock of `seconds_now`.
+pub port Speaker {
+  // Does the slow part of playing a sound ahead of time. Call it first from a click or a key press,
+  // since a browser allows no sound until then.
+  prepare(voice: Voice, note: Note)
+  play(voice: Voice, note: Note, time: F64)
+
+  // Stops all that's sounding, or waiting to.
+  hush()
+}
+
+pub fn seconds_now() -> F64 { F64(Clock.monotonic_micros()) / 1_000_000.0 }
+
+// How far the two clocks may drift apart, in seconds, before they're lined up again.
+const most_drift = 0.04
+
+var context: AudioContext? = none
+var bus: GainNode? = none
+var buffers = Map<(Voice, Note), AudioBuffer>()
+var clock_offset = 0.0
+
+pub data WebSpeaker {}
+
+pub WebSpeaker is Speaker {
+  fn prepare(self, voice: Voice, note: Note) { prepare_sound(voice, note) }
+  fn play(self, voice: Voice, note: Note, time: F64) { start_sound(voice, note, time) }
+  fn hush(self) { close_bus() }
+}
+
+fn prepare_sound(voice: Voice, note: Note) {
+  if @context is none and window.supports("AudioContext") { @context = AudioContext() }
+  audio = @context else return
+  if audio.state != :running { wake(audio) }
+  _ = buffer_for(voice, note)
+}
+
+fn start_sound(voice: Voice, note: Note, time: F64) {
+  audio = @context else return
+  source = AudioBufferSourceNode(audio, buffer: buffer_for(voice, note))
+  source.connect(open_bus(audio))
+  source.start(audio_time(audio, time))
+}
+
+fn close_bus() {
+  closing = @bus.take() else return
+  closing.gain.set_target_at_time(0.0, closing.context.current_time, 0.01)
+}
+
+action wake(audio: AudioContext) {
+  restart if running
+
+  await audio.resume() catch e { Log.line("the sound couldn't be started: {e}") }
+}
+
+fn buffer_for(voice: Voice, note: Note) -> AudioBuffer {
+  if @buffers.get((voice, note)) is some(known) { return known }
+  samples = render(voice, note)
+  buffer = AudioBuffer(length: samples.size, sample_rate: sample_rate)
+  buffer.copy_to_channel(samples, 0)
+  @buffers[(voice, note)] = buffer
+  buffer
+}
+
+// All sounds go through one volume control, and then a limiter for the crowded steps.
+fn open_bus(audio: AudioContext) -> GainNode {
+  if @bus is some(bus) { return bus }
+  volume = GainNode(audio, gain: 0.7)
+  limiter = DynamicsCompressorNode(audio, threshold: -6.0, knee: 4.0, ratio: 12.0, attack: 0.001)
+  volume.connect(limiter)
+  limiter.connect(audio.destination)
+  @bus = volume
+  volume
+}
+
+// The audio clock ticks coarsely, so reading it afresh for each sound would make the rhythm uneven.
+fn audio_time(audio: AudioContext, time: F64) -> F64 {
+  offset = audio.current_time - seconds_now()
+  if (offset - @clock_offset).abs() > most_drift { @clock_offset = offset }
+  max(time + @clock_offset, 0.0)
+}
