@@ -5,6 +5,7 @@ import ./mark { Mark }
 import ./meeting
 import ./player
 import ./studio
+import ./wires { Wires }
 
 // A pad has room for this many marks.
 const most_marks = 2
@@ -27,6 +28,7 @@ pub view Grid() {
         for voice in Voice.all {
           for step in 0..step_count { <Pad voice={voice} cell={cell_at(voice, step)}/> }
         }
+        <Wires/>
       </div>
     </div>
   </div>

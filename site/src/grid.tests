@@ -27,3 +27,10 @@ test "the arrow keys move about the grid, and stop at its edges" {
   for key in ["left", "down", "up", "right"] { tab.press(key) }
   expect tab.is_focused("Snare 2")
 }
+
+test "wires join the selected hit to what it hears, and to what hears it" {
+  tab = open_tab("/")
+  expect (tab.count(css(".wire.hears")), tab.count(css(".wire.heard"))) == (0, 7)
+  tab.click("Bell 9")
+  expect tab.attribute(css(".wire"), "d") == "M8.5 0.75Q8 5.25 7.5 4.75"
+}
