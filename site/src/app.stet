@@ -8,6 +8,7 @@ import ./piece_map { PieceMap }
 import ./rarest { Rarest }
 import ./speaker { Speaker, WebSpeaker }
 import ./tag_box { TagBox }
+import ./toolbar { Toolbar }
 import ./transport { Transport }
 
 with Speaker = WebSpeaker {}
@@ -19,6 +20,7 @@ view Page() {
       <p class="hint">
         "Write one bar. Give its hits conditions. Hear the long piece that follows."
       </p>
+      <Toolbar/>
     </header>
     <main>
       <div class="column">

@@ -79,3 +79,10 @@ fn put(cell: Cell, hit: Hit?) {
   put_tag_away()
   studio.put(cell, hit) catch circle { @tagging = :refused(circle) }
 }
+
+// Undo, or another song, may take away the hits that a tag in hand or a refusal was about.
+task forget_stale_tagging {
+  restart on studio.bar
+
+  put_tag_away()
+}

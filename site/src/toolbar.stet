@@ -1,0 +1,42 @@
+// The buttons that act on the whole song.
+import icons { Icon }
+import widgets/menus
+import ./player
+import ./presets { Preset }
+import ./studio
+
+pub view Toolbar() {
+  <div class="toolbar">
+    <button
+      class="icon ghost"
+      aria-label="Undo"
+      data-tip="Undo"
+      disabled={not studio.can_undo}
+      on.click={studio.undo()}
+    >
+      <Icon name={icons.undo_2}/>
+    </button>
+    <button
+      class="icon ghost"
+      aria-label="Redo"
+      data-tip="Redo"
+      disabled={not studio.can_redo}
+      on.click={studio.redo()}
+    >
+      <Icon name={icons.redo_2}/>
+    </button>
+    <menus.Menu class="ghost">
+      view label() { "Start from" <Icon name={icons.chevron_down}/> }
+      for preset in Preset.all {
+        <menus.MenuItem aria-label={preset.title} on.click={start_from(preset)}>
+          <span class="preset">{preset.title}<small>{preset.blurb}</small></span>
+        </menus.MenuItem>
+      }
+    </menus.Menu>
+  </div>
+}
+
+fn start_from(preset: Preset) {
+  studio.load(preset.song())
+  player.jump_to(1)
+}

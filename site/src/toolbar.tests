@@ -1,0 +1,38 @@
+import test_tabs { css, open_tab }
+import ./helpers { MuteSpeaker, click_each, pad_state }
+import ./speaker { Speaker }
+
+with test_tabs, Speaker = MuteSpeaker {}
+
+test "an empty bar has something to say in each panel, and can be undone" {
+  tab = open_tab("/")
+  click_each(tab, ["Next pass", "Start from", "Empty bar"])
+  expect tab.count(css(".pad.vacant")) == 128 and tab.value("Pass") == "1"
+  expect tab.has_text(css(".summary"), "A cycle of 1 pass · 1 distinct bar")
+  expect tab.is_visible("Choose two hits.") and tab.is_visible("Why did it play?")
+  expect tab.has_text(css("main"), "No bar is rarer than any other yet.")
+  tab.click("Undo")
+  expect tab.count(css(".pad.vacant")) == 100 and tab.is_disabled("Undo")
+}
+
+test "a slide is undone as one step, apart from the edit before it" {
+  tab = open_tab("/")
+  tab.click("Clap 2")
+  for tempo in ["113", "120", "140"] { tab.type("Tempo", tempo) }
+  tab.click("Undo")
+  expect tab.value("Tempo") == "112" and pad_state(tab, "Clap 2") == "fires"
+  tab.click("Redo")
+  expect tab.value("Tempo") == "140" and tab.is_disabled("Redo")
+}
+
+test "a refused edit leaves nothing to undo" {
+  tab = open_tab("/")
+  click_each(tab, ["Unless…", "Kick 7"])
+  expect tab.count(css(".wire.circle")) == 2 and tab.is_disabled("Undo")
+}
+
+test "undoing the hit that's being tagged puts the tag away" {
+  tab = open_tab("/")
+  click_each(tab, ["Clap 2", "Unless…", "Undo", "Clap 3"])
+  expect pad_state(tab, "Clap 3") == "fires"
+}
