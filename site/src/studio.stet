@@ -1,13 +1,23 @@
 // The song that's being edited, and all that follows from it.
+import storage
 import extra/undo { History }
 import ./cells { Cell }
 import ./census { Census }
 import ./hits { Circle, Hit }
+import ./notation { read_song, write_song }
 import ./piece { Piece }
 import ./presets { Preset }
 import ./song { Song, Swing, Tempo }
 
-pub var song = Preset.sixth_time.song()
+live saved = storage.slot(
+  "song",
+  "",
+  from_text: readable,
+  to_text: as_written,
+  on.outside_change: follow_other_tab(),
+)
+
+pub var song = saved_song()
 var history = History<Song>.new()
 
 // Whether the latest change was made with a slider. A run of those is undone as one.
@@ -23,6 +33,7 @@ pub live can_undo = @history.can_undo()
 pub live can_redo = @history.can_redo()
 
 pub fn put(cell: Cell, hit: Hit?) fails Circle {
+  if @bar.hits.get(cell) == hit { return }
   @history.change(edit @song, it => it.put(cell, hit))
   finish_change()
 }
@@ -30,6 +41,12 @@ pub fn put(cell: Cell, hit: Hit?) fails Circle {
 pub fn load(other: Song) {
   @history.change(edit @song, it => it = other)
   finish_change()
+}
+
+// A song from a link doesn't replace the saved one until it's changed.
+pub fn borrow(shared_song: Song) {
+  @history.change(edit @song, it => it = shared_song)
+  @is_sliding = false
 }
 
 pub fn set_tempo(tempo: Tempo) { slide(it => it.tempo = tempo) }
@@ -51,4 +68,21 @@ fn slide(change: fn(edit Song)) {
   @is_sliding = true
 }
 
-fn finish_change() { @is_sliding = false }
+fn finish_change() {
+  @is_sliding = false
+  @saved.set(write_song(@song))
+}
+
+fn saved_song() -> Song { read_song(@saved.value) else Preset.sixth_time.song() }
+
+// The history goes, or Undo would erase the other tab's work.
+fn follow_other_tab() {
+  @song = saved_song()
+  @history.clear()
+  @is_sliding = false
+}
+
+// The slot keeps a copy of any text that this turns down, before it saves over it.
+fn readable(text: Str) -> Text? { read_song(text).map(write_song) }
+
+fn as_written(text: Text) -> Text { text }

@@ -3,6 +3,7 @@ import icons { Icon }
 import widgets/menus
 import ./player
 import ./presets { Preset }
+import ./sharing
 import ./studio
 
 pub view Toolbar() {
@@ -33,6 +34,9 @@ pub view Toolbar() {
         </menus.MenuItem>
       }
     </menus.Menu>
+    <button class="ghost" on.click={sharing.copy_link()}>
+      <Icon name={icons.share_2}/>"Copy link"
+    </button>
   </div>
 }
 

@@ -1,0 +1,34 @@
+import ./helpers { except, only }
+import ./presets { Preset }
+
+test "every preset reads back" (preset: Preset) {
+  expect read_song(write_song(preset.song())) == preset.song()
+}
+
+test "each letter keeps its meaning" {
+  text = "90-66-32_4_o25_x66_w1_u2_h3_r4_s"
+  song = read_song(text) else panic("unreadable")
+  conditions: List<Condition> = [
+    only(2, 5), except(6, 6), :along_with(1), :unless(2), :after_hit(3), :after_rest(4),
+    :after_silence,
+  ]
+  expect (song.tempo, song.swing) == (90, 66)
+  expect song.bar.hits.get(32) == Hit { note: 4, conditions }
+  expect write_song(song) == text
+}
+
+test "damaged text and circles are refused" {
+  expect read_song(each("", "90", "9-50", "90-99", "90-50-")) is none
+  hits = each(
+    "128_0",
+    "1_8",
+    "1_0-1_0",
+    "1_0_",
+    "1_0_é",
+    "1_0_o43",
+    "1_0_o19",
+    "1_0_w128",
+    "1_0_u2-2_0_h1",
+  )
+  expect read_song("90-50-{hits}") is none
+}

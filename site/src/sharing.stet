@@ -1,0 +1,36 @@
+// Links that carry a whole song, after the # of the address.
+import browser
+import router
+import widgets/toasts
+import ./notation { read_song, write_song }
+import ./player
+import ./studio
+
+pub action copy_link() {
+  skip if running
+
+  address = document.url
+  (page_address, _) = address.cut('#')
+  if await Clipboard.write("{page_address}#{write_song(studio.song)}") {
+    toasts.show("Copied a link to this song.", kind: :success)
+  } else {
+    toasts.show("This browser wouldn't copy the link.", kind: :error)
+  }
+}
+
+task open_link {
+  restart on router.url
+
+  text = router.fragment()
+  if text.is_empty() { return }
+  if read_song(text) is some(song) {
+    studio.borrow(song)
+    player.jump_to(1)
+    toasts.show("Opened a shared song. Your own stays saved until you change this one.")
+  } else {
+    toasts.show("That link is damaged, or its conditions form a circle.", kind: :error)
+  }
+
+  // Otherwise a reload would open the link again, over any changes.
+  router.replace("#")
+}

@@ -1,0 +1,50 @@
+import test_tabs { css, open_tab }
+import ./helpers { MuteSpeaker, click_each, pad_state }
+import ./speaker { Speaker }
+
+with test_tabs, Speaker = MuteSpeaker {}
+
+test "a song outlasts a reload, and is the same in a second tab" {
+  (tab, other) = (open_tab("/"), open_tab("/"))
+  other.click("Clap 1")
+  click_each(tab, ["Clap 2", "Every nth"])
+  tab.type("Tempo", "90")
+  expect pad_state(other, "Clap 2") == "quiet" and other.is_disabled("Undo")
+  tab.reload()
+  expect (pad_state(tab, "Clap 1"), pad_state(tab, "Clap 2")) == ("fires", "quiet")
+  expect tab.value("Tempo") == "90"
+}
+
+test "a copied link opens the song in a friend's browser" {
+  tab = open_tab("/")
+  click_each(tab, ["Clap 2", "Copy link"])
+  link = tab.copied() else ""
+  expect link.starts_with("http")
+  friend = open_tab("/#{link.cut('#').1 else ""}", browser: "friend")
+  expect pad_state(friend, "Clap 2") == "fires"
+}
+
+test "a link replaces the saved song only once it's changed" {
+  is_changed = each(true, false)
+  tab = open_tab("/")
+  tab.click("Clap 2")
+  tab.visit("/#90-50-112_0")
+  expect tab.count(css(".pad.vacant")) == 127
+  if is_changed { tab.click("Hat 1") } else { tab.right_click("Hat 1") }
+  tab.reload()
+  expect tab.count(css(".pad.vacant")) == if is_changed { 126 } else { 99 }
+}
+
+test "a link with a circle is refused" {
+  tab = open_tab("/#90-50-1_0_u2-2_0_u1")
+  expect tab.is_visible("That link is damaged, or its conditions form a circle.")
+  expect tab.value("Tempo") == "112"
+}
+
+test "a saved song that can't be read is set aside" {
+  tab = open_tab("/")
+  tab.store(:local, "song", "90-50-nonsense")
+  tab.reload()
+  tab.click("Clap 2")
+  expect tab.stored(:local, "song.unread") == "90-50-nonsense"
+}
