@@ -1,7 +1,7 @@
 // Which hit is selected, and the edits that can be made to it.
 import ./cells { Cell, cell_at }
 import ./conditions { Condition }
-import ./hits { Circle, Hit }
+import ./hits { Circle, Hit, Note }
 import ./player
 import ./studio
 import ./tags { Tag }
@@ -43,6 +43,11 @@ pub fn pick_up(tag: Tag) {
   cell = @selected else return
   if not tag.is_aimed { return attach(tag.condition(cell)) }
   @tagging = if @tagging == :aiming(tag) { :idle } else { :aiming(tag) }
+}
+
+pub fn set_note(note: Note) {
+  change_selected(hit => hit.note = note)
+  player.audition(@selected else return)
 }
 
 pub fn replace_condition(position: Size, condition: Condition) {

@@ -21,3 +21,5 @@ strong { font-size: 0.9rem }
 .rate.impossible { color: var(--no) }
 footer { display: flex; flex-wrap: wrap; gap: 0.4rem }
 .remove { margin-inline-start: auto }
+.notes { display: flex; width: 100% }
+.notes button { flex: 1; min-width: 0; padding-inline: 0 }

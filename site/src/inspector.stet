@@ -4,7 +4,9 @@ import ./cells { Cell, name_of, voice_of }
 import ./count_picker { CountPicker }
 import ./editor
 import ./explain { Cause, Reason, describe, describe_rate, reasons }
+import ./hits { note_count }
 import ./player
+import ./scale { note_name }
 import ./studio
 
 pub view Inspector() {
@@ -39,6 +41,7 @@ view Explanation(cell: Cell) {
       }
     </ul>
   }
+  if voice_of(cell).is_pitched { <NotePicker cell={cell}/> }
   <p class="rate" class.impossible={studio.impossible.has(cell)}>
     {describe_rate(studio.piece, cell, studio.census.times_by_cell[cell])}
   </p>
@@ -52,6 +55,20 @@ view Explanation(cell: Cell) {
       <Icon name={icons.trash_2}/>"Remove hit"
     </button>
   </footer>
+}
+
+view NotePicker(cell: Cell) {
+  <div class="segmented notes" role="group" aria-label="Note">
+    for note in 0..note_count {
+      <button
+        class="small"
+        aria-pressed={studio.bar.hits.get(cell)?.note == note}
+        on.click={editor.set_note(note)}
+      >
+        {note_name(voice_of(cell), note)}
+      </button>
+    }
+  </div>
 }
 
 view ReasonRow(reason: Reason, position: Size) {

@@ -78,3 +78,10 @@ test "playback doesn't overwrite a pass that's being typed" {
   tab.press("enter")
   expect tab.value("Pass") == "41"
 }
+
+test "a hit is heard as it's added, and as its note is changed" {
+  tab = open_tab("/")
+  click_each(tab, ["Keys 2", "Dm"])
+  expect heard(0, 2).map(it => it.1) == ["keys 0", "keys 3"]
+  expect tab.texts(css(".notes [aria-pressed=true]")) == ["Dm"]
+}
