@@ -1,6 +1,8 @@
 // The buttons that act on the whole song.
+import browser
 import icons { Icon }
 import widgets/menus
+import ./midi { midi_file }
 import ./player
 import ./presets { Preset }
 import ./sharing
@@ -37,7 +39,13 @@ pub view Toolbar() {
     <button class="ghost" on.click={sharing.copy_link()}>
       <Icon name={icons.share_2}/>"Copy link"
     </button>
+    <button class="ghost" on.click={save_midi()}><Icon name={icons.download}/>"Save MIDI"</button>
   </div>
+}
+
+fn save_midi() {
+  bytes = midi_file(studio.piece, studio.song.tempo, studio.song.swing)
+  Files.download(File([bytes], "except-the-sixth-time.mid"))
 }
 
 fn start_from(preset: Preset) {

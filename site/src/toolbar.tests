@@ -36,3 +36,13 @@ test "undoing the hit that's being tagged puts the tag away" {
   click_each(tab, ["Clap 2", "Unless…", "Undo", "Clap 3"])
   expect pad_state(tab, "Clap 3") == "fires"
 }
+
+test "the MIDI file has every hit of the cycle" {
+  tab = open_tab("/")
+  click_each(tab, ["Start from", "First Steps", "Save MIDI"])
+  file = tab.downloads()[0]
+  expect file.name == "except-the-sixth-time.mid"
+
+  // Each of 12 passes has 8 drum hits, and 4 of them have a clap too. A hit is two messages.
+  expect file.body.count(byte => byte == 0x99) == 2 * (12 * 8 + 4)
+}

@@ -1,0 +1,83 @@
+// Writes the lead-in and one full cycle as a standard MIDI file, to take into other music software.
+import ./cells { Step, Voice, step_count, step_of, voice_of }
+import ./piece { Piece }
+import ./scale { pitches }
+import ./song { Swing, Tempo }
+
+// Two steps make 100 ticks, so a swing's percentage is a whole number of ticks.
+const ticks_per_step = 50
+
+// This is as long as the shortest swung step, so a note always ends before the next one starts.
+const note_ticks = 25
+
+const note_on = 0x90
+const velocity = 100
+
+// General MIDI keeps channel 9 for drums.
+table channel_of(voice: Voice) -> u8 {
+  :bell => 0
+  :keys => 1
+  :bass => 2
+  else  => 9
+}
+
+// A vibraphone, an electric piano and a synth bass, each chosen at tick 0.
+const instruments: List<u8> = [0, 0xC0, 11, 0, 0xC1, 4, 0, 0xC2, 38]
+
+// A note ends by being played again with a velocity of 0.
+data Message { tick: Int, channel: u8, pitch: u8, velocity: u8 }
+
+pub fn midi_file(piece: Piece, tempo: Tempo, swing: Swing) -> List<u8> {
+  track = write_track(messages(piece, swing), tempo)
+  var file = concat(["MThd"])
+  file.extend([0, 0, 0, 6, 0, 0, 0, 1])  // The header has six bytes, and there's a single track.
+  file.put_be16(4 * ticks_per_step)
+  file.extend("MTrk")
+  file.put_be32(u32(track.size))
+  file.extend(track)
+  file
+}
+
+fn messages(piece: Piece, swing: Swing) -> List<Message> {
+  var found = List<Message>()
+  for pass in 1..=piece.last_new_pass() {
+    for cell, hit in piece.bar.hits {
+      if not piece.at(pass)[cell] { continue }
+      tick = (pass - 1) * step_count * ticks_per_step + tick_of(step_of(cell), swing)
+      for pitch in pitches(voice_of(cell), hit.note) {
+        start = Message { tick, channel: channel_of(voice_of(cell)), pitch: u8(pitch), velocity }
+        found.extend([start, Message { ..start, tick: tick + note_ticks, velocity: 0 }])
+      }
+    }
+  }
+
+  found.sorted_by(it => (it.tick, it.velocity))
+}
+
+fn tick_of(step: Step, swing: Swing) -> Int { step / 2 * 2 * ticks_per_step + step % 2 * swing }
+
+fn write_track(in_order: [Message], tempo: Tempo) -> List<u8> {
+  // The tempo is a length of 3, and then a beat's microseconds in three bytes.
+  var track: List<u8> = [0, 0xFF, 0x51], last_tick = 0
+  track.put_be32((3 << 24) | u32(60_000_000 / tempo))
+  track.extend(instruments)
+  for message in in_order {
+    track.extend(variable_length(message.tick - last_tick))
+    track.extend([note_on | message.channel, message.pitch, message.velocity])
+    last_tick = message.tick
+  }
+
+  track.extend([0, 0xFF, 0x2F, 0])  // This ends the track.
+  track
+}
+
+// Seven bits go in each byte, and all but the last byte have their top bit set.
+fn variable_length(ticks: Int) -> List<u8> {
+  var bytes: List<u8> = [u8(ticks % 128)], rest = ticks / 128
+  while rest > 0 {
+    bytes.insert(0, u8(128 + rest % 128))
+    rest /= 128
+  }
+
+  bytes
+}
