@@ -2,6 +2,7 @@ import widgets/toasts
 import widgets/tooltips
 import ./editor
 import ./grid { Grid }
+import ./help { Help, run_shortcut }
 import ./inspector { Inspector }
 import ./meeting { Meeting }
 import ./piece_map { PieceMap }
@@ -14,7 +15,7 @@ import ./transport { Transport }
 with Speaker = WebSpeaker {}
 
 view Page() {
-  <div class="page dark" on.keydown.escape={editor.put_tag_away()}>
+  <div class="page dark" on.keydown={run_shortcut(event)} on.keydown.escape={editor.put_tag_away()}>
     <header class="masthead">
       <h1>"Except the " <em>"Sixth"</em> " Time"</h1>
       <p class="hint">
@@ -37,6 +38,7 @@ view Page() {
         <Rarest/>
       </div>
     </main>
+    <Help/>
     <tooltips.Tooltips/>
     <toasts.ToastList/>
   </div>

@@ -88,8 +88,13 @@ view Markers() {
   <svg
     class="markers"
     viewBox="0 0 {@atlas.width()} {@atlas.height()}"
-    role="img"
+    role="slider"
+    tabindex="0"
+    aria-valuemin="1"
+    aria-valuemax={@atlas.last_pass()}
+    aria-valuenow={@marked}
     aria-label="A map of passes 1 to {@atlas.last_pass()}"
+    on.keydown={press_key(event)}
     on.pointermove={@hovered = pass_under(event)}
     on.pointerleave={@hovered = none}
     on.click={if pass_under(event) is some(pass) { player.jump_to(pass) }}
@@ -113,6 +118,18 @@ view Frame(pass: Pass, children: view(), ...g) {
     <rect x="1" y="1" width={tile_width - 2} height={tile_height - 2} rx="3"/>
     children()
   </g>
+}
+
+fn press_key(event: KeyEvent) {
+  match event.key {
+    "ArrowLeft" => player.move_by(-1)
+    "ArrowRight" => player.move_by(1)
+    "ArrowUp" => player.move_by(-@atlas.columns)
+    "ArrowDown" => player.move_by(@atlas.columns)
+    else => return
+  }
+
+  event.prevent_default()
 }
 
 fn pass_under(event: PointerEvent) -> Pass? {

@@ -23,6 +23,10 @@ pub fn jump_to(target: Pass) {
   fall_silent()
 }
 
+pub fn move_by(passes: Int) {
+  if @pass + passes >= 1 { jump_to(@pass + passes) }
+}
+
 pub fn toggle_playing() {
   @is_playing = not @is_playing
   fall_silent()

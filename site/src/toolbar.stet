@@ -2,6 +2,7 @@
 import browser
 import icons { Icon }
 import widgets/menus
+import ./help
 import ./midi { midi_file }
 import ./player
 import ./presets { Preset }
@@ -40,6 +41,9 @@ pub view Toolbar() {
       <Icon name={icons.share_2}/>"Copy link"
     </button>
     <button class="ghost" on.click={save_midi()}><Icon name={icons.download}/>"Save MIDI"</button>
+    <button class="icon ghost" aria-label="Help" on.click={help.open()}>
+      <Icon name={icons.circle_question_mark}/>
+    </button>
   </div>
 }
 

@@ -62,7 +62,7 @@ view PassPicker() {
       class="icon ghost"
       aria-label="Previous pass"
       disabled={player.pass == 1}
-      on.click={player.jump_to(player.pass - 1)}
+      on.click={player.move_by(-1)}
     >
       <Icon name={icons.chevron_left}/>
     </button>
@@ -78,7 +78,7 @@ view PassPicker() {
         on.blur={commit()}
       />
     </label>
-    <button class="icon ghost" aria-label="Next pass" on.click={player.jump_to(player.pass + 1)}>
+    <button class="icon ghost" aria-label="Next pass" on.click={player.move_by(1)}>
       <Icon name={icons.chevron_right}/>
     </button>
     <button

@@ -1,0 +1,66 @@
+// The keyboard shortcuts, and a sheet that explains them and the page.
+import widgets/dialog
+import widgets/shortcuts { Command }
+import ./player
+import ./studio
+
+type Action = play | back | forward | hold | undo | redo | help
+
+const commands: List<Command<Action>> = [
+  Command { id: :play, label: "Play or stop", keys: "space" },
+  Command { id: :back, label: "Previous pass", keys: "," },
+  Command { id: :forward, label: "Next pass", keys: "." },
+  Command { id: :hold, label: "Loop this pass", keys: "l" },
+  Command { id: :undo, label: "Undo", keys: "mod+z" },
+  Command { id: :redo, label: "Redo", keys: "mod+shift+z" },
+  Command { id: :help, label: "Help", keys: "?" },
+]
+
+var listener = shortcuts.Listener()
+var is_open = false
+
+pub fn open() { @is_open = true }
+
+pub fn run_shortcut(event: KeyEvent) {
+  chosen = @listener.press(event, commands) else return
+  match chosen {
+    :play => if not event.repeat { player.toggle_playing() }
+    :back => player.move_by(-1)
+    :forward => player.move_by(1)
+    :hold => if not event.repeat { player.toggle_holding() }
+    :undo => studio.undo()
+    :redo => studio.redo()
+    :help => open()
+  }
+}
+
+pub view Help() {
+  if @is_open {
+    <dialog.Dialog aria-label="How it works" on.close={@is_open = false}>
+      <header>
+        <h2>"How it works"</h2>
+        <button class="small" on.click={@is_open = false}>"Close"</button>
+      </header>
+      <ul>
+        <li>
+          "The bar plays over and over, and each time through is a "
+          <b>"pass"</b>
+          ". A hit sounds when all of its conditions hold."
+        </li>
+        <li>
+          <b>"2:3"</b>
+          " means the 2nd of every 3 passes, and "
+          <b>"≠6:6"</b>
+          " means all but every 6th."
+        </li>
+        <li>
+          "A hit can listen to others, but never in a circle. Solid wires lead to the hits that the selected one hears, and dotted wires to those that hear it."
+        </li>
+        <li>
+          "In the grid, the arrow keys move, Enter adds or selects a hit, and Delete or a right click removes it."
+        </li>
+      </ul>
+      <shortcuts.Sheet commands={commands}/>
+    </dialog.Dialog>
+  }
+}
