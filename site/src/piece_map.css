@@ -36,3 +36,4 @@ svg { display: block; width: 100%; font: 13px var(--mono) }
 }
 
 .key.flagged::before { border: 1.5px solid var(--gold); background: none }
+.never { display: flex; flex-wrap: wrap; gap: 0.2rem 0.7rem; color: var(--no) }

@@ -21,6 +21,7 @@ pub view PieceMap() {
       <h2>"The long piece"</h2>
       <p class="hint summary">{summary()}</p>
     </header>
+    if not studio.impossible.is_empty() { <ImpossibleHits/> }
     <div class="scroller">
       <div class="layers"><Picture/><Markers/></div>
     </div>
@@ -42,12 +43,24 @@ pub view PieceMap() {
   </section>
 }
 
+view ImpossibleHits() {
+  <p class="hint never">
+    "Impossible, in any pass:"
+    for cell in studio.impossible {
+      <button class="link" aria-label="Explain {name_of(cell)}" on.click={editor.select(cell)}>
+        {name_of(cell)}
+      </button>
+    }
+  </p>
+}
+
 fn summary() -> Text {
   lead_in = studio.piece.cycle_start - 1
   opening = if lead_in == 0 { "" } else { ", after a lead-in of {lead_in}" }
   cycle = studio.piece.cycle.with_noun("pass", "passes")
   bars = studio.census.variations.size.with_noun("distinct bar", "distinct bars")
-  "A cycle of {cycle}{opening} · {bars}"
+  length = studio.song.running_time(studio.piece.last_new_pass())
+  "A cycle of {cycle}{opening} · {bars} · {length} before it repeats"
 }
 
 // This has thousands of strokes, so all that moves during playback is in a layer above it.

@@ -1,5 +1,5 @@
 import test_tabs { BrowserTab, css, open_tab }
-import ./helpers { MuteSpeaker, go_to }
+import ./helpers { MuteSpeaker, click_each, go_to, pad_state }
 import ./speaker { Speaker }
 
 with test_tabs, Speaker = MuteSpeaker {}
@@ -49,4 +49,22 @@ test "clicking a tile jumps to its pass" {
   tab.pointer_down()
   tab.pointer_up()
   expect tab.value("Pass") == "66"
+}
+
+test "the running time follows the tempo" {
+  tab = open_tab("/")
+  expect tab.has_text(css(".summary"), "· 15:00 before it repeats")
+  tab.type("Tempo", "110")
+  expect tab.has_text(css(".summary"), "· 15:16 before it repeats")
+}
+
+test "an impossible hit is listed, but one that waits for the last pass of the cycle isn't" {
+  tab = open_tab("/")
+  click_each(tab, ["Bell 14", "Only if…", "Snare 16"])
+  expect tab.is_visible("Next plays in pass 420") and tab.count(css(".never")) == 0
+  click_each(tab, ["Unless…", "Bass 9", "Hat 3"])
+  expect tab.texts(css(".never button")) == ["Bell 14"]
+  expect pad_state(tab, "Bell 14") == "impossible"
+  tab.click("Explain Bell 14")
+  expect tab.has_text(css(".rate"), "Impossible.")
 }

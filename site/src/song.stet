@@ -31,3 +31,9 @@ pub fn Song.seconds_in(self, step: Step) -> F64 {
   share = if step % 2 == 0 { Int(@swing) } else { 100 - @swing }
   30.0 / F64(@tempo) * F64(share) / 100.0
 }
+
+// How long so many passes take, in minutes and seconds.
+pub fn Song.running_time(self, passes: Int) -> Text {
+  seconds = (passes * 240 + @tempo / 2) / @tempo
+  "{seconds / 60}:{(seconds % 60).zero_pad(2)}"
+}
