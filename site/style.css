@@ -20,7 +20,7 @@
 
 body { background: var(--night); color: var(--paper) }
 
-h1, h2 { margin: 0 }
+h1, h2, p { margin: 0 }
 h1 { font: italic 500 2rem/1.1 var(--serif); letter-spacing: -0.01em }
 h1 em { color: var(--gold) }
 h2 { font: 500 1.3rem/1.2 var(--serif); letter-spacing: 0 }

@@ -32,5 +32,5 @@ test "wires join the selected hit to what it hears, and to what hears it" {
   tab = open_tab("/")
   expect (tab.count(css(".wire.hears")), tab.count(css(".wire.heard"))) == (0, 7)
   tab.click("Bell 9")
-  expect tab.attribute(css(".wire"), "d") == "M8.5 0.75Q8 5.25 7.5 4.75"
+  expect tab.attribute(css(".wire"), "d") == "M8.125 0.75Q7.625 5.25 7.125 4.75"
 }

@@ -4,10 +4,16 @@ svg { display: block; width: 100%; font: 13px var(--mono) }
 .picture { will-change: transform }
 .picture text { fill: var(--faint); text-anchor: end }
 .tiles { fill: #0d0c0a }
-.lit { fill: var(--voice); opacity: 0.14 }
+
+/* The fewer tiles the selected hit lights, the brighter they are. */
+.tint.usual { --tint: #2b2723 }
+.tint.occasional { --tint: color-mix(in srgb, var(--voice) 24%, #0d0c0a) }
+.tint.rare { --tint: color-mix(in srgb, var(--voice) 38%, #0d0c0a) }
+.lit { fill: var(--tint) }
+
 .strokes { stroke: var(--voice); stroke-width: 2.4 }
-.strokes.usual { opacity: 0.3 }
-.strokes.occasional { opacity: 0.7 }
+.strokes.usual { opacity: 0.4 }
+.strokes.occasional { opacity: 0.85 }
 .strokes.rare { stroke-width: 4.5; stroke-linecap: round }
 .returns { fill: none; stroke: var(--gold); stroke-width: 1.25 }
 .repeats { fill: var(--panel); opacity: 0.65 }
@@ -31,7 +37,7 @@ svg { display: block; width: 100%; font: 13px var(--mono) }
   width: 1.2em;
   height: 0.9em;
   margin-inline-end: 0.4em;
-  background: color-mix(in srgb, var(--voice) 28%, #0d0c0a);
+  background: var(--tint);
   vertical-align: -0.1em;
 }
 

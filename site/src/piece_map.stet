@@ -1,6 +1,6 @@
 // The whole piece as a map, with a small picture of each pass.
-import ./atlas { Atlas, left_margin, tile_height, tile_width, weight_of }
-import ./cells { name_of, voice_of }
+import ./atlas { Atlas, Weight, left_margin, tile_height, tile_width, weight_of }
+import ./cells { Cell, name_of, voice_of }
 import ./conditions { Pass }
 import ./editor
 import ./player
@@ -31,7 +31,9 @@ pub view PieceMap() {
       </span>
       if not studio.census.flagged.is_empty() { <span class="key flagged">"Rarest"</span> }
       if editor.selected is some(cell) {
-        <span class="key voice-{voice_of(cell).name}">"{name_of(cell)} plays"</span>
+        <span class="key tint voice-{voice_of(cell).name} {weight(cell).name}">
+          "{name_of(cell)} plays"
+        </span>
       }
       if @atlas.last_pass() > studio.piece.last_new_pass() {
         <span>"Dimmed tiles are repeats."</span>
@@ -73,20 +75,23 @@ view Picture() {
     <path class="tiles" d={@atlas.tiles(_ => true)}/>
     if editor.selected is some(cell) {
       <path
-        class="lit voice-{voice_of(cell).name}"
+        class="lit tint voice-{voice_of(cell).name} {weight(cell).name}"
         d={@atlas.tiles(pass => studio.piece.at(pass)[cell])}
       />
     }
     for cell in studio.bar.order.sorted() {
-      weight = weight_of(studio.census.times_by_cell[cell], studio.piece.cycle)
       <path
-        class="strokes voice-{voice_of(cell).name} {weight.name}"
+        class="strokes voice-{voice_of(cell).name} {weight(cell).name}"
         d={@atlas.strokes(studio.piece, cell)}
       />
     }
     <path class="returns" d={@atlas.tiles(pass => is_flagged(pass))}/>
     <path class="repeats" d={@atlas.tiles(pass => pass > studio.piece.last_new_pass())}/>
   </svg>
+}
+
+pub fn weight(cell: Cell) -> Weight {
+  weight_of(studio.census.times_by_cell[cell], studio.piece.cycle)
 }
 
 // A rare bar has its number where it's first heard, and an outline wherever it comes in the cycle.

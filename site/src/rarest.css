@@ -11,6 +11,7 @@ li { margin: 0 }
 .rarity { position: relative; display: grid; gap: 0; width: 100%; font-size: 0.85rem; line-height: 1.3; cursor: pointer }
 svg { width: 100%; height: auto; margin-bottom: 0.25rem; border-radius: 6px; background: #0d0c0a }
 .rarity:hover svg { outline: 1.5px solid var(--gold) }
+small { color: var(--faint); font-size: 0.78rem }
 rect { fill: var(--voice) }
 rect.usual { opacity: 0.3 }
 rect.occasional { opacity: 0.7 }

@@ -1,8 +1,8 @@
 // The flagged bars, each with a picture and a way to jump to it.
-import ./atlas { weight_of }
 import ./cells { name_of, step_of, voice_of }
 import ./census { Variation }
 import ./conditions { Pass }
+import ./piece_map { weight }
 import ./player
 import ./studio
 
@@ -54,9 +54,8 @@ view Thumbnail(pass: Pass) {
   <svg viewBox="-1 -1 18 10" aria-hidden="true">
     for cell in studio.bar.order {
       if not studio.piece.at(pass)[cell] { continue }
-      weight = weight_of(studio.census.times_by_cell[cell], studio.piece.cycle)
       <rect
-        class="voice-{voice_of(cell).name} {weight.name}"
+        class="voice-{voice_of(cell).name} {weight(cell).name}"
         x={step_of(cell)}
         y={Int(voice_of(cell))}
         width="0.88"

@@ -23,10 +23,12 @@ pub view Wires() {
   </svg>
 }
 
-// A wire sags like a cable, and is plugged in low on each pad so as not to cover its marks.
+// A wire sags like a cable, and is plugged in at a pad's corner, so as not to cover its marks.
 fn curve(from: Cell, to: Cell) -> Text {
   ((x1, y1), (x2, y2)) = (socket(from), socket(to))
   "M{x1} {y1}Q{(x1 + x2) / 2.0} {max(y1, y2) + 0.5} {x2} {y2}"
 }
 
-fn socket(cell: Cell) -> (F64, F64) { (F64(step_of(cell)) + 0.5, F64(Int(voice_of(cell))) + 0.75) }
+fn socket(cell: Cell) -> (F64, F64) {
+  (F64(step_of(cell)) + 0.125, F64(Int(voice_of(cell))) + 0.75)
+}
