@@ -62,7 +62,7 @@ fn summary() -> Text {
   cycle = studio.piece.cycle.with_noun("pass", "passes")
   bars = studio.census.variations.size.with_noun("distinct bar", "distinct bars")
   length = studio.song.running_time(studio.piece.last_new_pass())
-  "A cycle of {cycle}{opening} · {bars} · {length} before it repeats"
+  "A cycle of {cycle}{opening} · {bars} · {length} long"
 }
 
 // This has thousands of strokes, so all that moves during playback is in a layer above it.

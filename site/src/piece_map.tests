@@ -53,9 +53,9 @@ test "clicking a tile jumps to its pass" {
 
 test "the running time follows the tempo" {
   tab = open_tab("/")
-  expect tab.has_text(css(".summary"), "· 15:00 before it repeats")
+  expect tab.has_text(css(".summary"), "· 15:00 long")
   tab.type("Tempo", "110")
-  expect tab.has_text(css(".summary"), "· 15:16 before it repeats")
+  expect tab.has_text(css(".summary"), "· 15:16 long")
 }
 
 test "an impossible hit is listed, but one that waits for the last pass of the cycle isn't" {
