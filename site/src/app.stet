@@ -25,7 +25,7 @@ view Page() {
     </header>
     <main>
       <div class="column">
-        <section class="panel" aria-label="Sequencer">
+        <section class="panel sequencer" aria-label="Sequencer">
           <Transport/>
           <Grid/>
           <TagBox/>

@@ -1,4 +1,4 @@
-.scroller { overflow-x: auto; margin: -6px; padding: 6px }
+.scroller { overflow-x: auto; margin: -6px -6px -6px 0; padding: 6px 6px 6px 0 }
 
 .grid {
   display: grid;
@@ -10,6 +10,7 @@
 .steps { grid-area: steps; color: var(--faint); font: 0.7rem/1.5 var(--mono); text-align: center }
 .steps :nth-child(4n + 1) { color: var(--paper); font-weight: 700 }
 .voices { grid-area: voices; display: grid; align-items: center; font-size: 0.8rem; font-weight: 600 }
+.voices { position: sticky; left: 0; z-index: 2; margin-right: 2px; background: var(--panel) }
 .voices span { color: var(--voice) }
 .pads { grid-area: pads; position: relative; grid-auto-rows: 36px }
 

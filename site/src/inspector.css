@@ -1,4 +1,10 @@
-.inspector { min-height: 19rem; outline: none }
+.inspector { outline: none }
+
+/* This stops the panels below from jumping as different hits are selected. */
+@media (min-width: 1141px) {
+  .inspector { min-height: 19rem }
+}
+
 h2 b { color: var(--voice); font-weight: 700 }
 ul { display: grid; gap: 0.4rem; margin: 0; padding: 0; list-style: none }
 

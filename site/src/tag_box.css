@@ -4,6 +4,7 @@
 .tag {
   display: inline-flex;
   flex: auto;
+  max-width: 10.5rem;
   align-items: center;
   justify-content: center;
   gap: 0.35rem;
@@ -23,3 +24,9 @@
 .prompt { margin-block: -0.2rem -0.3rem }
 strong { color: var(--gold) }
 .refused { color: var(--no) }
+
+/* On a small laptop, the tags shrink to stay in one row. */
+@media (min-width: 800px) and (max-width: 1335px) {
+  .tags { gap: 0.25rem }
+  .tag { gap: 0.2rem; padding-inline: 1.1rem 0.25rem; font-size: 0.73rem }
+}

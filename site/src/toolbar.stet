@@ -37,10 +37,12 @@ pub view Toolbar() {
         </menus.MenuItem>
       }
     </menus.Menu>
-    <button class="ghost" on.click={sharing.copy_link()}>
-      <Icon name={icons.share_2}/>"Copy link"
+    <button class="ghost" aria-label="Copy link" on.click={sharing.copy_link()}>
+      <Icon name={icons.share_2}/><span class="wide-only">"Copy link"</span>
     </button>
-    <button class="ghost" on.click={save_midi()}><Icon name={icons.download}/>"Save MIDI"</button>
+    <button class="ghost" aria-label="Save MIDI" on.click={save_midi()}>
+      <Icon name={icons.download}/><span class="wide-only">"Save MIDI"</span>
+    </button>
     <button class="icon ghost" aria-label="Help" on.click={help.open()}>
       <Icon name={icons.circle_question_mark}/>
     </button>

@@ -1,8 +1,9 @@
-.transport, .pass, label { display: flex; align-items: center }
-.transport { flex-wrap: wrap; gap: 0.5rem 1.1rem }
+.transport, .pass, .sliders, label { display: flex; align-items: center }
+.transport { flex-wrap: wrap; gap: 0.5rem }
 label { gap: 0.5rem; color: var(--faint); font-size: 0.8rem }
 .pass input { width: 7.2rem; padding-inline: 0.2rem; color: var(--gold); font: 700 1rem var(--mono); text-align: center }
 .play { width: 6rem }
 .pass { margin-inline-end: auto }
-input[type="range"] { width: 5.5rem }
+input[type="range"] { width: 4.6rem }
+.sliders { gap: 0.9rem }
 .reading { min-width: 3ch; color: var(--paper); font-family: var(--mono) }

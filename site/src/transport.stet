@@ -14,6 +14,12 @@ pub view Transport() {
       if player.is_playing { "Stop" } else { "Play" }
     </button>
     <PassPicker/>
+    <Sliders/>
+  </div>
+}
+
+view Sliders() {
+  <div class="sliders">
     <label>
       "Tempo"
       <input
