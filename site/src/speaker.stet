@@ -22,6 +22,7 @@ const most_drift = 0.04
 
 var context: AudioContext? = none
 var bus: GainNode? = none
+var limiter: DynamicsCompressorNode? = none
 var buffers = Map<(Voice, Note), AudioBuffer>()
 var clock_offset = 0.0
 
@@ -67,15 +68,22 @@ fn buffer_for(voice: Voice, note: Note) -> AudioBuffer {
   buffer
 }
 
-// All sounds go through one volume control, and then a limiter for the crowded steps.
+// All sounds since the last hush go through one volume control, so that they can be cut together.
 fn open_bus(audio: AudioContext) -> GainNode {
   if @bus is some(bus) { return bus }
   volume = GainNode(audio, gain: 0.7)
-  limiter = DynamicsCompressorNode(audio, threshold: -6.0, knee: 4.0, ratio: 12.0, attack: 0.001)
-  volume.connect(limiter)
-  limiter.connect(audio.destination)
+  volume.connect(open_limiter(audio))
   @bus = volume
   volume
+}
+
+// This keeps crowded steps from clipping. It outlasts a hush, since a new one takes time to settle.
+fn open_limiter(audio: AudioContext) -> DynamicsCompressorNode {
+  if @limiter is some(limiter) { return limiter }
+  node = DynamicsCompressorNode(audio, threshold: -6.0, knee: 4.0, ratio: 12.0, attack: 0.001)
+  node.connect(audio.destination)
+  @limiter = node
+  node
 }
 
 // The audio clock ticks coarsely, so reading it afresh for each sound would make the rhythm uneven.
