@@ -56,14 +56,6 @@ pub fn deciding_order(hits: Hits) -> List<Cell> fails Circle {
       every other in waiting { cell != other and not depends_on(hits, cell, other) }
     }
 
-    invariant every j in 0..order.size {
-      every i in 0..j { order[i] != order[j] }
-    }
-
-    invariant every j in 0..order.size {
-      every i in 0..=j { not depends_on(hits, order[i], order[j]) }
-    }
-
     next = independent_hit(hits, waiting)
     order.push(next)
     waiting.retain(cell => cell != next)

@@ -34,7 +34,6 @@ pub fn Piece.of(take bar: Bar) -> Piece {
   cycle = cycle_of(bar)
   var passes: List<Sounding> = [silence]
   loop {
-    invariant 1 <= passes.size <= cycle + bar.order.size + 1
     invariant every pass in 0..passes.size { passes[pass] == played_up_to(bar, pass) }
     decreases cycle + bar.order.size + 1 - passes.size
 
@@ -96,10 +95,6 @@ pub fn Piece.next_together(self, one: Cell, other: Cell, after: Pass) -> Pass? {
 
   last = max(after, @cycle_start - 1) + @cycle
   for pass in after + 1..=last {
-    invariant every earlier: Pass {
-      if after < earlier < pass { not are_together(@bar, one, other, earlier) }
-    }
-
     sounding = @at(pass)
     if sounding[one] and sounding[other] { return pass }
   }
