@@ -40,3 +40,10 @@ test "removing a hit makes those that need it impossible, until it's put back" {
   tab.click("Kick 7")
   expect tab.texts(css(".rate")) == ["Plays in every pass."]
 }
+
+test "a count shows its own turn, and the turn of the pass on show" {
+  tab = open_tab("/")
+  go_to(tab, "16")
+  expect tab.texts(css(".turn[aria-pressed=true]")) == ["6"]
+  expect tab.texts(css(".turn.now")) == ["4"]
+}

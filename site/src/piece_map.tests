@@ -68,3 +68,7 @@ test "an impossible hit is listed, but one that waits for the last pass of the c
   tab.click("Explain Bell 14")
   expect tab.has_text(css(".rate"), "Impossible.")
 }
+
+test "each row is labeled with its first pass" {
+  expect open_tab("/").texts(css(".picture text")) == List.filled_by(14, row => "{30 * row + 1}")
+}

@@ -26,3 +26,16 @@ test "a bar that's only in the lead-in comes first" {
     "A cycle of 420 passes, after a lead-in of 1 · 49 distinct bars",
   )
 }
+
+test "a rare bar is outlined each time that it comes in the cycle" {
+  tab = open_tab("/")
+  click_each(tab, ["Start from", "First Steps"])
+  expect tab.texts(css(".rarity strong")) == ["Pass 12", "Pass 4", "Pass 3"]
+  expect tab.texts(css(".rarity small")) == ["1 in 12", "2 in 12", "3 in 12"]
+  outlines = [3, 4, 6, 8, 9, 12].map(pass => "M{40 * pass - 2} 10h36v28H{40 * pass - 2}z")
+  expect tab.attribute(css(".returns"), "d") == outlines.join("")
+
+  // The clap is in the sixth row, on the last step.
+  clap = css("li:nth-child(3) .rarity .voice-clap")
+  expect tab.attribute(clap, "x") == "15" and tab.attribute(clap, "y") == "5"
+}
