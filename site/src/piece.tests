@@ -1,5 +1,6 @@
 import ./conditions { Condition }
 import ./helpers { bar_of, bell, except, hat, kick, only, snare }
+import ./model { Sketch, aimed }
 
 test "an empty bar is one silent pass, over and over" {
   piece = Piece.of(Bar.empty())
@@ -40,17 +41,6 @@ test "two hits coincide when both of their counts come up" {
   expect piece.next_together(kick, bell, 0) is none
 }
 
-// Points a generated condition at one of a few hits, so that they really do listen to each other.
-fn aimed(condition: Condition, targets: [Cell]) -> Condition {
-  match condition {
-    :along_with(cell) => :along_with(targets[cell % targets.size])
-    :unless(cell) => :unless(targets[cell % targets.size])
-    :after_hit(cell) => :after_hit(targets[cell % targets.size])
-    :after_rest(cell) => :after_rest(targets[cell % targets.size])
-    else => condition
-  }
-}
-
 test "jumping agrees with playing for three cycles" (
   a: Condition,
   b: Condition,
@@ -69,5 +59,14 @@ test "jumping agrees with playing for three cycles" (
   for pass in 1..=3 * piece.last_new_pass() {
     heard = bar.play(pass, heard)
     expect piece.at(pass) == heard
+  }
+}
+
+test "any piece agrees with the model, near its start and far from it" (sketch: Sketch, far: u32) {
+  piece = Piece.of(sketch.song().bar)
+  hits = piece.bar.hits
+  expect (piece.cycle_start - 1, Int(piece.cycle)) == (model.lead_in(hits), model.cycle(hits))
+  for pass in model.passes(1, 2 * piece.last_new_pass()) + [Int(far)] {
+    expect hits.keys().filter(cell => piece.at(pass)[cell]).sorted() == model.playing(hits, pass)
   }
 }
