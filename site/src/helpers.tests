@@ -18,6 +18,16 @@ pub fn bar_of(hits: [(Cell, List<Condition>)]) -> Bar {
   Bar.of(Map.of(hits, ((cell, conditions)) => (cell, Hit { conditions })))
 }
 
+// A link to a piece with a lead-in of 2 passes and then a cycle of 3. A pass takes 2 seconds.
+//
+//   Pass          1  2  3  4  5  6  7  8
+//   Kick 1        x  x  x  x  x  x  x  x
+//   Bell 3, E     x                        after a rest of Kick 1
+//   Keys 6, C        x                     an echo of Bell 3
+//   Bass 9, F           x        x         every 3rd
+//   Hat 16        x        x        x      the 1st of every 3
+pub const lead_in_link = "/#120-60-112_0-2_4_r112-21_2_h2-40_5_o33-79_0_o13"
+
 pub fn pad_state(tab: BrowserTab, name: Str) -> Text {
   tab.attribute(name, "aria-description") else ""
 }

@@ -1,5 +1,5 @@
 import test_tabs { BrowserTab, css, open_tab, wait }
-import ./helpers { MuteSpeaker, click_each, go_to }
+import ./helpers { MuteSpeaker, click_each, go_to, lead_in_link }
 
 with test_tabs, Speaker = MuteSpeaker {}
 
@@ -47,12 +47,60 @@ test "the sixth pass sounds the same whether it's played up to or jumped to" {
   expect heard(jumped, sixth_pass.size) == sixth_pass
 }
 
+// The sounds of `lead_in_link` in some passes, with the milliseconds since the first of those
+// began.
+fn lead_in_sounds(first: Int, last: Int) -> List<(Int, Text)> {
+  var sounds = List<(Int, Text)>()
+  for number in first..=last {
+    start = 2000 * (number - first)
+    sounds.push((start, "kick 0"))
+    if number == 1 { sounds.push((start + 250, "bell 4")) }
+    if number == 2 { sounds.push((start + 650, "keys 2")) }
+    if number % 3 == 0 { sounds.push((start + 1000, "bass 5")) }
+    if number % 3 == 1 { sounds.push((start + 1900, "hat 0")) }
+  }
+
+  sounds
+}
+
+test "the cycle goes round and round, and the lead-in never comes back" {
+  tab = open_tab(lead_in_link)
+  tab.click("Play")
+  wait(23820ms)
+  expect heard(0, Speaker.play.calls.size) == lead_in_sounds(1, 12)
+  expect tab.value("Pass") == "12"
+}
+
+test "a jump into the lead-in or a later cycle sounds as playing up to it does" {
+  target = each(2, 5, 6, 7, 999_999_999)
+  tab = open_tab(lead_in_link)
+  tab.click("Play")
+  wait(700ms)
+  jumped = Speaker.play.calls.size
+  go_to(tab, "{target}")
+  wait(7820ms)
+  expect heard(jumped, Speaker.play.calls.size - jumped) == lead_in_sounds(target, target + 3)
+}
+
+test "an edit during playback is heard from then on" {
+  tab = open_tab(lead_in_link)
+  tab.click("Play")
+  wait(5820ms)
+  edited = Speaker.play.calls.size
+  tab.right_click("Hat 16")
+  tab.click("Clap 5")
+  wait(2s)
+  expect heard(edited, Speaker.play.calls.size - edited) == [(0, "kick 0"), (500, "clap 0")]
+}
+
 test "the playhead follows the sound, and stopping stops both" {
   tab = open_at_120()
   tab.click("Play")
   wait(3120ms)
   expect tab.value("Pass") == "2" and tab.texts(css(".steps .now")) == ["9"]
+  hushes = Speaker.hush.calls.size
   tab.click("Stop")
+  expect Speaker.hush.calls.size == hushes + 1
   sounds = Speaker.play.calls.size
   wait(5s)
   expect Speaker.play.calls.size == sounds
