@@ -1,10 +1,6 @@
-// A slow, plain model of README.md's rules, and generated songs to try against it. It calls none of
-// the code that it checks.
-import ./bar { Bar }
-import ./cells { Cell, Voice, cell_at }
-import ./conditions { Condition }
-import ./hits { Hit, Hits, Note }
-import ./song { Song, Swing, Tempo }
+// A slow, plain model of README.md's rules. It calls none of the code that it checks.
+import ./cells { Cell }
+import ./hits { Hits }
 
 // Works backward from one hit in one pass, so it needs no order and no cycle.
 pub fn plays(hits: Hits, cell: Cell, pass: Int) -> Bool {
@@ -45,33 +41,3 @@ pub fn lead_in(hits: Hits) -> Int {
 }
 
 pub fn passes(first: Int, last: Int) -> List<Int> { List.filled_by(last - first + 1, i => first + i) }
-
-type FewConditions = List<Condition> where it.size <= 2
-data SketchedHit { voice: Voice, step: Int where 0 <= it < 16, note: Note, conditions: FewConditions }
-type SketchedHits = List<SketchedHit> where it.size <= 8
-
-// A Song can't be generated, since it mustn't have a circle. So a test takes one of these.
-pub data Sketch { hits: SketchedHits, tempo: Tempo, swing: Swing }
-
-// A hit that would close a circle is left out.
-pub fn Sketch.song(self) -> Song {
-  var song = Song { bar: Bar.empty(), tempo: @tempo, swing: @swing }
-  for hit in @hits {
-    conditions = hit.conditions.map(it => aimed(it, song.bar.hits.keys()))
-    song.put(cell_at(hit.voice, hit.step), Hit { note: hit.note, conditions }) catch _ { continue }
-  }
-
-  song
-}
-
-// Points a generated condition at one of a few hits, so that they really do listen to each other.
-pub fn aimed(condition: Condition, targets: [Cell]) -> Condition {
-  if targets.is_empty() { return condition }
-  match condition {
-    :along_with(cell) => :along_with(targets[cell % targets.size])
-    :unless(cell) => :unless(targets[cell % targets.size])
-    :after_hit(cell) => :after_hit(targets[cell % targets.size])
-    :after_rest(cell) => :after_rest(targets[cell % targets.size])
-    else => condition
-  }
-}

@@ -1,6 +1,7 @@
 import ./conditions { Condition }
 import ./helpers { bar_of, bell, except, hat, kick, only, snare }
-import ./model { Sketch, aimed }
+import ./model
+import ./random_songs { random_song }
 
 test "an empty bar is one silent pass, over and over" {
   piece = Piece.of(Bar.empty())
@@ -41,6 +42,18 @@ test "two hits coincide when both of their counts come up" {
   expect piece.next_together(kick, bell, 0) is none
 }
 
+// Points a generated condition at one of a few hits, so that they really do listen to each other.
+fn aimed(condition: Condition, targets: [Cell]) -> Condition {
+  if targets.is_empty() { return condition }
+  match condition {
+    :along_with(cell) => :along_with(targets[cell % targets.size])
+    :unless(cell) => :unless(targets[cell % targets.size])
+    :after_hit(cell) => :after_hit(targets[cell % targets.size])
+    :after_rest(cell) => :after_rest(targets[cell % targets.size])
+    else => condition
+  }
+}
+
 test "jumping agrees with playing for three cycles" (
   a: Condition,
   b: Condition,
@@ -62,8 +75,8 @@ test "jumping agrees with playing for three cycles" (
   }
 }
 
-test "any piece agrees with the model, near its start and far from it" (sketch: Sketch, far: u32) {
-  piece = Piece.of(sketch.song().bar)
+test "any piece agrees with the model, near its start and far from it" (seed: u32, far: u32) {
+  piece = Piece.of(random_song(seed).bar)
   hits = piece.bar.hits
   expect (piece.cycle_start - 1, Int(piece.cycle)) == (model.lead_in(hits), model.cycle(hits))
   for pass in model.passes(1, 2 * piece.last_new_pass()) + [Int(far)] {

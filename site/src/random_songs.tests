@@ -1,0 +1,58 @@
+// Songs drawn from a seed. Hits that are generated from their types seldom listen to each other, so
+// they hardly ever have a lead-in or a long cycle.
+import random { Rng }
+import ./bar { Bar }
+import ./cells { Cell, Voice, cell_at, cell_count, step_count, voice_count }
+import ./conditions { Condition, Count, longest_period }
+import ./hits { Hit, note_count }
+import ./model
+import ./song { Song, fastest, slowest }
+
+// The hits crowd onto six steps, to break each other's silences. One that closes a circle is left
+// out.
+pub fn random_song(seed: Int) -> Song {
+  var rng = random.new(seed)
+  var song = Song {
+    bar: Bar.empty(),
+    tempo: rng.between(slowest, fastest),
+    swing: rng.between(50, 75),
+  }
+
+  first_step = rng.below(step_count)
+  echo_chance = [0.0, 0.2, 0.6][rng.below(3)]
+  for _ in 0..rng.below(13) {
+    cell = cell_at(Voice.all[rng.below(voice_count)], (first_step + rng.below(6)) % step_count)
+    var hit = Hit { note: rng.below(note_count) }
+    for _ in 0..[0, 1, 1, 1, 2, 3][rng.below(6)] {
+      hit.conditions.push(random_condition(edit rng, song.bar.hits.keys(), echo_chance))
+    }
+
+    song.put(cell, hit) catch _ { continue }
+  }
+
+  song
+}
+
+fn random_condition(edit rng: Rng, placed: [Cell], echo_chance: F64) -> Condition {
+  // A long lead-in takes a chain of echoes.
+  if placed.last() is some(latest) and rng.chance(echo_chance) { return :after_hit(latest) }
+  period = rng.between(2, longest_period)
+  count = Count { turn: rng.between(1, period), period }
+  other: Cell = placed.get(rng.below(placed.size + 1)) else rng.below(cell_count)
+  match rng.below(10) {
+    0 | 1 => :only(count)
+    2 | 3 => :except(count)
+    4 => :along_with(other)
+    5 => :unless(other)
+    6 => :after_hit(other)
+    7 | 8 => :after_rest(other)
+    else => :after_silence
+  }
+}
+
+test "random songs often have a lead-in, and some have the longest cycle" {
+  bars = List.filled_by(100, seed => random_song(seed).bar.hits)
+  expect bars.count(hits => model.lead_in(hits) >= 1 and model.cycle(hits) >= 12) >= 20
+  expect bars.any(hits => model.lead_in(hits) >= 3)
+  expect bars.any(hits => model.cycle(hits) == 840) and bars.any(hits => hits.is_empty())
+}
