@@ -1,7 +1,7 @@
 // Lays a piece out as rows of small bars, and draws them as a few long SVG paths.
 import ./cells { Cell, step_of, voice_of }
 import ./conditions { Pass }
-import ./piece { Piece }
+import ./piece { Piece, played_up_to }
 
 pub const tile_width = 40
 pub const tile_height = 32
@@ -14,6 +14,7 @@ const top_margin = 8
 const fewest_passes = 240
 
 pub type Atlas { pub readonly columns: Int, pub readonly rows: Int }
+  claim (@columns == 24 or @columns == 30) and @rows >= 1
 
 // Both widths are multiples of 6, so that the commonest counts line up in stripes.
 pub fn Atlas.of(piece: Piece) -> Atlas {
@@ -30,6 +31,15 @@ pub fn Atlas.width(self) -> Int { left_margin + @columns * tile_width }
 
 pub fn Atlas.height(self) -> Int { top_margin + @rows * tile_height }
 
+// A pass that's off the map is marked at the one that it repeats.
+pub fn Atlas.mark_for(self, piece: Piece, pass: Pass) -> Pass {
+  require pass >= 1 and @last_pass() >= piece.last_new_pass()
+  claim 1 <= result <= @last_pass() and (result == pass or pass > @last_pass())
+  claim played_up_to(piece.bar, result) == played_up_to(piece.bar, pass)
+
+  if pass <= @last_pass() { pass } else { piece.original_of(pass) }
+}
+
 // The top left corner of a pass's tile.
 pub fn Atlas.corner(self, pass: Pass) -> (Int, Int) {
   (
@@ -39,6 +49,13 @@ pub fn Atlas.corner(self, pass: Pass) -> (Int, Int) {
 }
 
 pub fn Atlas.pass_at(self, x: Int, y: Int) -> Pass? {
+  // A click never leads to any pass but the one whose tile it's on.
+  claim if result is some(pass) {
+    1 <= pass <= @last_pass()
+      and 0 <= x - @corner(pass).0 < tile_width
+      and 0 <= y - @corner(pass).1 < tile_height
+  }
+
   if not (left_margin <= x < @width() and top_margin <= y < @height()) { return none }
   (y - top_margin) / tile_height * @columns + (x - left_margin) / tile_width + 1
 }

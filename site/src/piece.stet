@@ -70,6 +70,7 @@ pub fn Piece.last_new_pass(self) -> Pass { @passes.size - 1 }
 // The pass in the lead-in or the first cycle that this one repeats.
 pub fn Piece.original_of(self, pass: Pass) -> Pass {
   claim result <= @last_new_pass() and played_up_to(@bar, result) == played_up_to(@bar, pass)
+  claim if pass <= @last_new_pass() { result == pass } else { result >= @cycle_start }
 
   if pass < @cycle_start { return pass }
   original = @cycle_start + (pass - @cycle_start) % @cycle

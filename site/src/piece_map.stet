@@ -7,13 +7,7 @@ import ./player
 import ./studio
 
 live atlas = Atlas.of(studio.piece)
-
-// A pass that's off the map is marked at the one that it repeats.
-live marked = if player.pass <= @atlas.last_pass() {
-  player.pass
-} else {
-  studio.piece.original_of(player.pass)
-}
+live marked = @atlas.mark_for(studio.piece, player.pass)
 
 pub view PieceMap() {
   <section class="panel" aria-label="The long piece">

@@ -1,5 +1,5 @@
 import test_tabs { BrowserTab, css, open_tab }
-import ./helpers { MuteSpeaker, click_each, go_to, pad_state }
+import ./helpers { MuteSpeaker, click_each, go_to, lead_in_link, pad_state }
 import ./speaker { Speaker }
 
 with test_tabs, Speaker = MuteSpeaker {}
@@ -39,6 +39,32 @@ test "a pass beyond the map is marked at the one that it repeats" {
   go_to(tab, "4232")
   expect tab.is_visible("Pass 4,232 repeats pass 32.")
   expect tab.attribute(css(".here"), "transform") == "translate(76 40)"
+}
+
+test "a pass beyond the map never repeats one in the lead-in" {
+  tab = open_tab(lead_in_link)
+  for (pass, original) in [(241, 4), (242, 5), (243, 3)] {
+    go_to(tab, "{pass}")
+    expect tab.texts(css(".legend strong")) == ["Pass {pass} repeats pass {original}."]
+    expect tab.attribute(css(".here"), "transform") == "translate({40 * original - 4} 8)"
+  }
+
+  // The last tile is a repeat too, but it's on the map.
+  go_to(tab, "240")
+  expect tab.texts(css(".legend strong")) == []
+  expect tab.attribute(css(".here"), "transform") == "translate(956 296)"
+}
+
+test "the lead-in is drawn once, and counts toward the running time" {
+  tab = open_tab(lead_in_link)
+  expect tab.texts(css(".summary"))
+    == ["A cycle of 3 passes, after a lead-in of 2 · 5 distinct bars · 0:10 long"]
+  expect drawn(tab, ".strokes.voice-bell") == "M45 12v3"
+  expect drawn(tab, ".strokes.voice-bass").bytes.count(it => it == 'M') == 240 / 3
+  expect drawn(tab, ".repeats").starts_with("M238 10h")  // That's pass 6.
+  expect drawn(tab, ".returns") == "M38 10h36v28H38zM78 10h36v28H78z"
+  tab.click("Keys 6")
+  expect drawn(tab, ".lit") == "M78 10h36v28H78z"
 }
 
 test "clicking a tile jumps to its pass" {
