@@ -1,15 +1,13 @@
 // Which pass is on show, and the playback that moves it on.
-import ./cells { Cell, Step, step_count, step_of, voice_of }
+import ./cells { Cell, Step, voice_of }
 import ./conditions { Pass }
+import ./cues { Cue, cue_after, sound }
 import ./speaker { Speaker, seconds_now }
 import ./studio
 
 // Sounds are handed over this many seconds early, so that a busy page doesn't make them late.
 const lookahead = 0.2
 const start_delay = 0.06
-
-// A step of a pass, and the time when it's heard.
-data Cue { pass: Pass, step: Step, time: F64 }
 
 pub var pass: Pass = 1
 pub var step: Step? = none
@@ -61,9 +59,9 @@ task play {
     // After a stall, carry on from the same step rather than rush through those that were missed.
     next.time = max(next.time, now)
     while next.time < now + lookahead {
-      sound(next)
+      sound(studio.piece, next)
       handed_over.push(next)
-      next = cue_after(next)
+      next = cue_after(next, studio.song, @is_holding)
     }
 
     if handed_over.last_where(cue => cue.time <= now) is some(heard) {
@@ -74,18 +72,4 @@ task play {
     handed_over.retain(cue => cue.time > now)
     await sleep(20ms)
   }
-}
-
-fn sound(cue: Cue) {
-  for cell, hit in studio.bar.hits {
-    if step_of(cell) == cue.step and studio.piece.at(cue.pass)[cell] {
-      Speaker.play(voice_of(cell), hit.note, cue.time)
-    }
-  }
-}
-
-fn cue_after(cue: Cue) -> Cue {
-  time = cue.time + studio.song.seconds_in(cue.step)
-  if cue.step + 1 < step_count { return Cue { ..cue, step: cue.step + 1, time } }
-  Cue { pass: if @is_holding { cue.pass } else { cue.pass + 1 }, step: 0, time }
 }
