@@ -1,5 +1,7 @@
 import codec
 import ./helpers { bar_of, hat, kick, only }
+import ./model
+import ./random_songs { random_song }
 
 expect variable_length(0) == [0]
 expect variable_length(128) == [0x81, 0]
@@ -16,4 +18,77 @@ test "a piece of two passes is written byte for byte" {
     "00 ff2f00",
   ]
   expect codec.hex(midi_file(piece, 120, 60)) == expected.join("").replace(" ", "")
+}
+
+// A tick, a velocity, a channel and a pitch. Sorted, a note's end comes before the next one's
+// start.
+type Event = (Int, Int, Int, Int)
+
+data Track { beat_micros: Int = 0, events: List<Event> = [], ticks: Int = 0 }
+
+// Reads a file as other music software would.
+fn read_track(file: [u8]) -> Track {
+  expect file.be32(18) == u32(file.size - 22)
+  var track = Track {}, at = 22
+  while at < file.size {
+    var delta = 0
+    loop {
+      delta = delta * 128 + file[at] % 128
+      at += 1
+      if file[at - 1] < 128 { break }
+    }
+
+    track.ticks += delta
+    at += match file[at..] {
+      [0xFF, 0x51, 3, high, middle, low, ..] => {
+        track.beat_micros = (Int(high) * 256 + middle) * 256 + low
+        6
+      }
+      [0xC0..=0xCF, _, ..] => 2
+      [0x90..=0x9F, pitch, force, ..] => {
+        track.events.push((track.ticks, Int(force), Int(file[at] % 16), Int(pitch)))
+        3
+      }
+      [0xFF, 0x2F, 0] => 3
+      else => panic("an unknown message")
+    }
+  }
+
+  track
+}
+
+// Am7, Bm7♭5, Cmaj7, Dm7, Em7, Fmaj7 and G7 from the A below middle C, and Am7 an octave up.
+const chords = [
+  [57, 60, 64, 67], [57, 59, 62, 65], [59, 60, 64, 67], [57, 60, 62, 65], [59, 62, 64, 67],
+  [57, 60, 64, 65], [59, 62, 65, 67], [69, 72, 76, 79],
+]
+
+fn channel_and_pitches(row: Int, note: Int) -> (Int, List<Int>) {
+  match row {
+    0 => (0, [[69, 71, 72, 74, 76, 77, 79, 81][note]])
+    1 => (1, chords[note][..])
+    2 => (2, [[33, 35, 36, 38, 40, 41, 43, 45][note]])
+    else => (9, [[46, 42, 39, 38, 36][row - 3]])
+  }
+}
+
+test "any song's file has the notes of its lead-in and of one cycle" (seed: u32) {
+  song = random_song(seed)
+  hits = song.bar.hits
+  passes = model.lead_in(hits) + model.cycle(hits)
+  var expected = List<Event>()
+  for pass in 1..=passes {
+    for cell in model.playing(hits, pass) {
+      tick = 800 * (pass - 1) + 50 * (cell % 16) + if cell % 2 == 1 { song.swing - 50 } else { 0 }
+      (channel, chord) = channel_and_pitches(cell / 16, hits[cell].note)
+      for pitch in chord {
+        expected.extend([(tick, 100, channel, pitch), (tick + 25, 0, channel, pitch)])
+      }
+    }
+  }
+
+  track = read_track(midi_file(Piece.of(song.bar), song.tempo, song.swing))
+  expect track.events.sorted() == expected.sorted()
+  expect track.events == track.events.sorted_by(it => (it.0, it.1))
+  expect track.beat_micros == 60_000_000 / song.tempo
 }

@@ -1,5 +1,8 @@
 import test_tabs { css, open_tab }
-import ./helpers { MuteSpeaker, click_each, pad_state }
+import ./helpers { MuteSpeaker, click_each, lead_in_link, pad_state }
+import ./midi { midi_file }
+import ./notation { read_song }
+import ./piece { Piece }
 import ./speaker { Speaker }
 
 with test_tabs, Speaker = MuteSpeaker {}
@@ -45,4 +48,13 @@ test "the MIDI file has every hit of the cycle" {
 
   // Each of 12 passes has 8 drum hits, and 4 of them have a clap too. A hit is two messages.
   expect file.body.count(byte => byte == 0x99) == 2 * (12 * 8 + 4)
+}
+
+test "the MIDI file has the song's own tempo and swing" {
+  tab = open_tab(lead_in_link)
+  tab.type("Tempo", "75")
+  tab.type("Swing", "66")
+  tab.click("Save MIDI")
+  song = read_song(lead_in_link[2..]) else panic("unreadable")
+  expect tab.downloads()[0].body == midi_file(Piece.of(song.bar), 75, 66)
 }
