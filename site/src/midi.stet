@@ -6,6 +6,7 @@ import ./song { Swing, Tempo }
 
 // Two steps make 100 ticks, so a swing's percentage is a whole number of ticks.
 const ticks_per_step = 50
+const ticks_per_pass = step_count * ticks_per_step
 
 // This is as long as the shortest swung step, so a note always ends before the next one starts.
 const note_ticks = 25
@@ -28,7 +29,7 @@ const instruments: List<u8> = [0, 0xC0, 11, 0, 0xC1, 4, 0, 0xC2, 38]
 data Message { tick: Int, channel: u8, pitch: u8, velocity: u8 }
 
 pub fn midi_file(piece: Piece, tempo: Tempo, swing: Swing) -> List<u8> {
-  track = write_track(messages(piece, swing), tempo)
+  track = write_track(messages(piece, swing), tempo, piece.last_new_pass() * ticks_per_pass)
   var file = concat(["MThd"])
   file.extend([0, 0, 0, 6, 0, 0, 0, 1])  // The header has six bytes, and there's a single track.
   file.put_be16(4 * ticks_per_step)
@@ -43,7 +44,7 @@ fn messages(piece: Piece, swing: Swing) -> List<Message> {
   for pass in 1..=piece.last_new_pass() {
     for cell, hit in piece.bar.hits {
       if not piece.at(pass)[cell] { continue }
-      tick = (pass - 1) * step_count * ticks_per_step + tick_of(step_of(cell), swing)
+      tick = (pass - 1) * ticks_per_pass + tick_of(step_of(cell), swing)
       for pitch in pitches(voice_of(cell), hit.note) {
         start = Message { tick, channel: channel_of(voice_of(cell)), pitch: u8(pitch), velocity }
         found.extend([start, Message { ..start, tick: tick + note_ticks, velocity: 0 }])
@@ -56,7 +57,7 @@ fn messages(piece: Piece, swing: Swing) -> List<Message> {
 
 fn tick_of(step: Step, swing: Swing) -> Int { step / 2 * 2 * ticks_per_step + step % 2 * swing }
 
-fn write_track(in_order: [Message], tempo: Tempo) -> List<u8> {
+fn write_track(in_order: [Message], tempo: Tempo, end_tick: Int) -> List<u8> {
   // The tempo is a length of 3, and then a beat's microseconds in three bytes.
   var track: List<u8> = [0, 0xFF, 0x51], last_tick = 0
   track.put_be32((3 << 24) | u32(60_000_000 / tempo))
@@ -67,7 +68,9 @@ fn write_track(in_order: [Message], tempo: Tempo) -> List<u8> {
     last_tick = message.tick
   }
 
-  track.extend([0, 0xFF, 0x2F, 0])  // This ends the track.
+  // The track ends with the last pass, even if that's silent, so that it loops in time.
+  track.extend(variable_length(end_tick - last_tick))
+  track.extend([0xFF, 0x2F, 0])
   track
 }
 

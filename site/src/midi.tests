@@ -10,12 +10,12 @@ expect variable_length(0x100000) == [0xC0, 0x80, 0]
 test "a piece of two passes is written byte for byte" {
   piece = Piece.of(bar_of([(kick, []), (hat, [only(2, 2)])]))
   expected = [
-    "4d546864 00000006 0000 0001 00c8 4d54726b 0000002e",
+    "4d546864 00000006 0000 0001 00c8 4d54726b 0000002f",
     "00 ff5103 07a120 00c00b 00c104 00c226",
     "00 992464 19 992400",    // The kick is at tick 0,
     "8607 992464 19 992400",  // and again at 800.
     "816b 992a64 19 992a00",  // The swung hat is at 1,060.
-    "00 ff2f00",
+    "8403 ff2f00",  // The second pass ends at 1,600.
   ]
   expect codec.hex(midi_file(piece, 120, 60)) == expected.join("").replace(" ", "")
 }
@@ -57,6 +57,11 @@ fn read_track(file: [u8]) -> Track {
   track
 }
 
+test "the silent passes at the end of a cycle are kept" {
+  piece = Piece.of(bar_of([(kick, [only(1, 4)])]))
+  expect read_track(midi_file(piece, 120, 50)).ticks == 4 * 800
+}
+
 // Am7, Bm7♭5, Cmaj7, Dm7, Em7, Fmaj7 and G7 from the A below middle C, and Am7 an octave up.
 const chords = [
   [57, 60, 64, 67], [57, 59, 62, 65], [59, 60, 64, 67], [57, 60, 62, 65], [59, 62, 64, 67],
@@ -91,4 +96,5 @@ test "any song's file has the notes of its lead-in and of one cycle" (seed: u32)
   expect track.events.sorted() == expected.sorted()
   expect track.events == track.events.sorted_by(it => (it.0, it.1))
   expect track.beat_micros == 60_000_000 / song.tempo
+  expect track.ticks == 800 * passes
 }
