@@ -1,6 +1,9 @@
 // Writes the lead-in and one full cycle as a standard MIDI file, to take into other music software.
-import ./cells { Step, Voice, step_count, step_of, voice_of }
-import ./piece { Piece }
+import ./bar { Bar }
+import ./cells { Cell, Step, Voice, step_count, step_of, voice_of }
+import ./conditions { Pass }
+import ./hits { Note }
+import ./piece { Piece, played_up_to }
 import ./scale { pitches }
 import ./song { Swing, Tempo }
 
@@ -39,20 +42,78 @@ pub fn midi_file(piece: Piece, tempo: Tempo, swing: Swing) -> List<u8> {
   file
 }
 
+// Whether a message starts or ends one of the pitches of a hit, if that plays in the pass.
+spec fn is_part_of(message: Message, cell: Cell, note: Note, pass: Pass, swing: Swing) -> Bool {
+  start = (pass - 1) * ticks_per_pass + tick_of(step_of(cell), swing)
+  is_start = message.tick == start and message.velocity == velocity
+  is_end = message.tick == start + note_ticks and message.velocity == 0
+  (is_start or is_end)
+    and message.channel == channel_of(voice_of(cell))
+    and pitches(voice_of(cell), note).has(message.pitch)
+}
+
+spec fn is_due(message: Message, bar: Bar, pass: Pass, swing: Swing) -> Bool {
+  any cell, hit in bar.hits {
+    played_up_to(bar, pass)[cell] and is_part_of(message, cell, hit.note, pass, swing)
+  }
+}
+
 fn messages(piece: Piece, swing: Swing) -> List<Message> {
+  // Every note of the lead-in and the first cycle starts and ends, and no other does.
+  claim every message: Message {
+    result.has(message)
+      == any pass in 1..piece.cycle_start + piece.cycle { is_due(message, piece.bar, pass, swing) }
+  }
+
+  claim every i in 1..result.size { result[i - 1].tick <= result[i].tick }
+
   var found = List<Message>()
-  for pass in 1..=piece.last_new_pass() {
-    for cell, hit in piece.bar.hits {
-      if not piece.at(pass)[cell] { continue }
-      tick = (pass - 1) * ticks_per_pass + tick_of(step_of(cell), swing)
-      for pitch in pitches(voice_of(cell), hit.note) {
-        start = Message { tick, channel: channel_of(voice_of(cell)), pitch: u8(pitch), velocity }
-        found.extend([start, Message { ..start, tick: tick + note_ticks, velocity: 0 }])
-      }
+  for pass in 1..piece.last_new_pass() + 1 {
+    invariant every message: Message {
+      found.has(message) == any done in 1..pass { is_due(message, piece.bar, done, swing) }
     }
+
+    found.append(pass_messages(piece, pass, swing))
   }
 
   found.sorted_by(it => (it.tick, it.velocity))
+}
+
+fn pass_messages(piece: Piece, pass: Pass, swing: Swing) -> List<Message> {
+  claim every message: Message {
+    result.has(message) == is_due(message, piece.bar, pass, swing)
+  }
+
+  var found = List<Message>()
+  for cell, hit in piece.bar.hits {
+    invariant every message in found { is_due(message, piece.bar, pass, swing) }
+    invariant every done, it in piece.bar.hits {
+      if not _rest.has(done) and played_up_to(piece.bar, pass)[done] {
+        every message: Message {
+          if is_part_of(message, done, it.note, pass, swing) { found.has(message) }
+        }
+      }
+    }
+
+    if piece.at(pass)[cell] { found.append(hit_messages(cell, hit.note, pass, swing)) }
+  }
+
+  found
+}
+
+fn hit_messages(cell: Cell, note: Note, pass: Pass, swing: Swing) -> List<Message> {
+  claim every message: Message {
+    result.has(message) == is_part_of(message, cell, note, pass, swing)
+  }
+
+  tick = (pass - 1) * ticks_per_pass + tick_of(step_of(cell), swing)
+  var found = List<Message>()
+  for pitch in pitches(voice_of(cell), note) {
+    start = Message { tick, channel: channel_of(voice_of(cell)), pitch: u8(pitch), velocity }
+    found.extend([start, Message { ..start, tick: tick + note_ticks, velocity: 0 }])
+  }
+
+  found
 }
 
 fn tick_of(step: Step, swing: Swing) -> Int { step / 2 * 2 * ticks_per_step + step % 2 * swing }

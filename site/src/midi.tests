@@ -15,7 +15,7 @@ test "a piece of two passes is written byte for byte" {
     "00 992464 19 992400",    // The kick is at tick 0,
     "8607 992464 19 992400",  // and again at 800.
     "816b 992a64 19 992a00",  // The swung hat is at 1,060.
-    "8403 ff2f00",  // The second pass ends at 1,600.
+    "8403 ff2f00",            // The second pass ends at 1,600.
   ]
   expect codec.hex(midi_file(piece, 120, 60)) == expected.join("").replace(" ", "")
 }

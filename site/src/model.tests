@@ -40,4 +40,6 @@ pub fn lead_in(hits: Hits) -> Int {
   passes(1, hits.size).last_where(it => playing(hits, it) != playing(hits, it + cycle(hits))) else 0
 }
 
-pub fn passes(first: Int, last: Int) -> List<Int> { List.filled_by(last - first + 1, i => first + i) }
+pub fn passes(first: Int, last: Int) -> List<Int> {
+  List.filled_by(last - first + 1, i => first + i)
+}
