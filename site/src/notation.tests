@@ -1,8 +1,16 @@
 import ./helpers { except, only }
 import ./presets { Preset }
+import ./random_songs { random_song }
 
 test "every preset reads back" (preset: Preset) {
   expect read_song(write_song(preset.song())) == preset.song()
+}
+
+test "any song reads back, from text that a link needn't escape" (seed: u32) {
+  song = random_song(seed)
+  text = write_song(song)
+  expect read_song(text) == song
+  expect text.bytes.all(byte => byte is '0'..='9' | 'a'..='z' | '-' | '_')
 }
 
 test "each letter keeps its meaning" {
@@ -27,6 +35,8 @@ test "damaged text and circles are refused" {
     "1_0_é",
     "1_0_o43",
     "1_0_o19",
+    "1_0_o03",
+    "1_0_q2",
     "1_0_w128",
     "1_0_u2-2_0_h1",
   )
