@@ -3,17 +3,35 @@
 //
 // "112-56-32_4_x66_u112" is a tempo, a swing and then the hits. Each hit is a cell, a note and its
 // conditions. Each condition is a letter, and then a turn and a period, or else a cell.
-import ./bar { Bar }
+import ./bar { Bar, has_no_circle }
 import ./cells { Cell }
 import ./conditions { Condition, Count, Period }
 import ./hits { Hit, Hits, Note }
 import ./song { Song, Swing, Tempo }
+import ./spelling { spelled, spells_first_hits, spells_hit, spells_song }
+
+pub spec fn is_same_song(one: Song, other: Song) -> Bool {
+  identical(one.bar.hits, other.bar.hits) and one.tempo == other.tempo and one.swing == other.swing
+}
+
+pub proof fn song_reads_back(song: Song) {
+  claim read_song(write_song(song)) is some(found) and is_same_song(found, song)
+}
 
 pub fn write_song(song: Song) -> Text {
+  claim spells_song(result, song)
+
   var text = "{song.tempo}-{song.swing}"
   for cell, hit in song.bar.hits {
-    text.add("-{cell}_{hit.note}")
-    for condition in hit.conditions { text.add("_{write_condition(condition)}") }
+    spec parts = text.bytes.parts('-')
+
+    invariant parts.size >= 2 and parts.size + _rest.size() == 2 + song.bar.hits.size
+    invariant parts[0] == signed_decimal(song.tempo) and parts[1] == signed_decimal(song.swing)
+    invariant spells_first_hits(parts[2..], song.bar.hits)
+
+    part = write_hit(cell, hit)
+    proof parts_join(text, '-', part)
+    text.add("-{part}")
   }
 
   text
@@ -21,20 +39,66 @@ pub fn write_song(song: Song) -> Text {
 
 // This is none for damaged text, and for a song that has a circle.
 pub fn read_song(text: Str) -> Song? {
+  claim every song: Song {
+    if spells_song(text, song) { result is some(found) and is_same_song(found, song) }
+  }
+
   parts = text.split('-').list()
   [tempo, swing, ..] = parts else return none
+  hits = try read_hits(parts[2..])
+  spec written = hits
+  bar = Bar.of(hits) catch circle {
+    prove every song: Song { not identical(song.bar.hits, written) } by {
+      has_no_circle(song.bar, circle.cells)
+    }
+
+    return none
+  }
+
+  Song { bar, tempo: try Tempo.of(try tempo.to_int()), swing: try Swing.of(try swing.to_int()) }
+}
+
+fn read_hits(parts: [Str]) -> Hits? {
+  claim every whole: Hits {
+    if parts.size == whole.size and spells_first_hits(parts, whole) {
+      result is some(found) and identical(found, whole)
+    }
+  }
+
+  proof maps_go_by_entries()
   var hits: Hits = Map()
-  for part in parts[2..] {
+  for at, part in parts {
+    invariant every whole: Hits {
+      if spells_first_hits(parts, whole) { identical(hits.entry_list(), whole.entry_list()[..at]) }
+    }
+
     (cell, hit) = try read_hit(part)
     if hits.has(cell) { return none }
     hits[cell] = hit
   }
 
-  bar = Bar.of(hits) catch _ { return none }
-  Song { bar, tempo: try Tempo.of(try tempo.to_int()), swing: try Swing.of(try swing.to_int()) }
+  hits
+}
+
+fn write_hit(cell: Cell, hit: Hit) -> Text {
+  claim spells_hit(result, cell, hit) and not result.bytes.has('-')
+
+  var text = "{cell}_{hit.note}"
+  for at, condition in hit.conditions {
+    invariant not text.bytes.has('-')
+    invariant spells_hit(text, cell, Hit { note: hit.note, conditions: hit.conditions[..at] })
+
+    part = write_condition(condition)
+    proof parts_join(text, '_', part)
+    text.add("_{part}")
+  }
+
+  text
 }
 
 fn write_condition(condition: Condition) -> Text {
+  claim result == spelled(condition) and not result.bytes.has('-') and not result.bytes.has('_')
+
   match condition {
     :only(count) => "o{count.turn}{count.period}"
     :except(count) => "x{count.turn}{count.period}"
@@ -47,14 +111,35 @@ fn write_condition(condition: Condition) -> Text {
 }
 
 fn read_hit(text: Str) -> (Cell, Hit)? {
+  claim every place: Cell {
+    every whole: Hit {
+      if spells_hit(text, place, whole) { result == some((place, whole)) }
+    }
+  }
+
   parts = text.split('_').list()
   [cell, note, ..] = parts else return none
   var hit = Hit { note: try Note.of(try note.to_int()) }
-  for part in parts[2..] { hit.conditions.push(try read_condition(part)) }
+  for at, part in parts[2..] {
+    invariant every place: Cell {
+      every whole: Hit {
+        if spells_hit(text, place, whole) {
+          hit.note == whole.note and hit.conditions == whole.conditions[..at]
+        }
+      }
+    }
+
+    hit.conditions.push(try read_condition(part))
+  }
+
   (try Cell.of(try cell.to_int()), hit)
 }
 
 fn read_condition(text: Str) -> Condition? {
+  claim every condition: Condition {
+    if text == spelled(condition) { result == condition }
+  }
+
   if text == "s" { return :after_silence }
   letter = try text.bytes.first()
   number = try (try text.bytes[1..].utf8()).to_int()
