@@ -1,4 +1,7 @@
 import ./helpers { bar_of, bell, except, hat, kick, only, snare }
+import ./hits { Hits }
+import ./model
+import ./random_songs { random_song }
 
 fn flags(census: Census) -> List<(Int, Int)> { census.flagged.map(it => (it.first_pass, it.times)) }
 
@@ -36,4 +39,33 @@ test "only the six rarest are flagged" {
   census = Census.of(Piece.of(bar))
   expect flags(census) == [(840, 1), (280, 2), (168, 4), (120, 6), (105, 7), (56, 8)]
   expect census.variations.sum(it => it.times) == 840
+}
+
+// A distinct bar, as the model finds it. `hit_times` has how often each of its hits plays, from the
+// rarest on.
+data Tally { first_pass: Int, times: Int, hit_times: List<Int> }
+
+fn tallies(hits: Hits) -> List<Tally> {
+  lead_in = model.lead_in(hits)
+  bars = model.passes(1, lead_in + model.cycle(hits)).map(pass => model.playing(hits, pass))
+  var found = List<Tally>()
+  for i, bar in bars {
+    if bars[..i].has(bar) { continue }
+    hit_times = bar.map(cell => bars[lead_in..].count(it => it.has(cell)))
+    times = bars[lead_in..].count(it => it == bar)
+    found.push(Tally { first_pass: i + 1, times, hit_times: hit_times.sorted() })
+  }
+
+  found
+}
+
+test "any song's bars are counted as the model counts them" (seed: u32) {
+  piece = Piece.of(random_song(seed).bar)
+  (census, expected) = (Census.of(piece), tallies(piece.bar.hits))
+  expect census.variations.map(it => (Int(it.first_pass), it.times))
+    == expected.map(it => (it.first_pass, it.times))
+
+  rare = expected.filter(bar => expected.any(other => other.times > bar.times))
+  expect census.flagged.map(it => it.times)
+    == rare.map(it => it.times).sorted()[..min(rare.size, 6)]
 }
