@@ -1,7 +1,7 @@
 // Counts how often each hit and each distinct bar comes up in one cycle of a piece.
 import ./cells { Cell, Sounding, cell_count }
 import ./conditions { Pass }
-import ./piece { Piece }
+import ./piece { Piece, longest_cycle }
 
 pub const most_flags = 6
 
@@ -24,7 +24,7 @@ pub fn Census.of(piece: Piece) -> Census {
     cells = cells_sounding(piece, pass)
     position = seen.get(cells) else variations.size
     if position == variations.size {
-      surprise = cells.sum(cell => piece.cycle / max(times_by_cell[cell], 1))
+      surprise = cells.sum(cell => surprise_of(times_by_cell[cell]))
       variations.push(Variation { first_pass: pass, surprise })
       seen[cells] = position
     }
@@ -57,6 +57,18 @@ fn count_hits(piece: Piece) -> List<Int> {
   }
 
   times
+}
+
+// A hit that plays half as often is twice as surprising. The scale is fine enough that rounding
+// never makes two rates alike.
+fn surprise_of(times: Int) -> Int {
+  scale = longest_cycle * longest_cycle
+  if times == 0 { 2 * scale } else { scale / times }
+}
+
+pub proof fn rarer_hit_is_more_surprising(fewer: Int, more: Int) {
+  require 0 <= fewer < more <= longest_cycle
+  claim surprise_of(fewer) > surprise_of(more) > 0
 }
 
 // A variation is only rare if some other is more common.

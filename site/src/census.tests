@@ -41,6 +41,13 @@ test "only the six rarest are flagged" {
   expect census.variations.sum(it => it.times) == 840
 }
 
+test "a hit that plays 4 times in 6 wins a tie over one that plays 5 times" {
+  bar = bar_of([(kick, [except(3, 6)]), (snare, [except(1, 6), except(2, 6)]), (hat, [only(2, 6)])])
+
+  // Pass 1 has the kick alone, and pass 3 the snare.
+  expect flags(Census.of(Piece.of(bar))) == [(2, 1), (3, 1), (1, 1)]
+}
+
 // A distinct bar, as the model finds it. `hit_times` has how often each of its hits plays, from the
 // rarest on.
 data Tally { first_pass: Int, times: Int, hit_times: List<Int> }
@@ -68,4 +75,28 @@ test "any song's bars are counted as the model counts them" (seed: u32) {
   rare = expected.filter(bar => expected.any(other => other.times > bar.times))
   expect census.flagged.map(it => it.times)
     == rare.map(it => it.times).sorted()[..min(rare.size, 6)]
+}
+
+// Whether one bar can match each of the other's hits with one that's as rare, and better some.
+fn has_rarer_hits(one: Tally, other: Tally) -> Bool {
+  for i, times in other.hit_times {
+    if not (one.hit_times.get(i) is some(own) and own <= times) { return false }
+  }
+
+  one.hit_times != other.hit_times
+}
+
+test "a tie never goes against plainly rarer hits, or else against the earlier bar" (seed: u32) {
+  bar = random_song(seed).bar
+  ranked = Census.of(Piece.of(bar)).flagged.map(it => Int(it.first_pass))
+  bars = tallies(bar.hits)
+  for flagged in bars {
+    rank = ranked.find(flagged.first_pass) else continue
+    for beaten in bars.filter(
+      it => it.times == flagged.times and not ranked[..rank + 1].has(it.first_pass)
+    ) {
+      expect not has_rarer_hits(beaten, flagged)
+      expect beaten.hit_times != flagged.hit_times or beaten.first_pass > flagged.first_pass
+    }
+  }
 }
