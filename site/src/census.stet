@@ -1,7 +1,7 @@
 // Counts how often each hit and each distinct bar comes up in one cycle of a piece.
 import ./cells { Cell, Sounding, cell_count }
 import ./conditions { Pass }
-import ./piece { Piece, longest_cycle }
+import ./piece { Piece, longest_cycle, played_up_to }
 
 pub const most_flags = 6
 
@@ -17,13 +17,65 @@ pub type Census {
   positions: List<Size>,
 }
 
+// The hits that you'd hear in a pass.
+pub spec fn heard(piece: Piece, pass: Pass) -> [Cell] {
+  piece.bar.order.filter(cell => played_up_to(piece.bar, pass)[cell])
+}
+
+// How often exactly these hits play, from the start of the cycle until just before `end`.
+pub spec fn times_heard(piece: Piece, cells: [Cell], end: Pass) -> Int {
+  range_list(piece.cycle_start, end).count(pass => heard(piece, pass) == cells)
+}
+
+pub spec fn times_played(piece: Piece, cell: Cell, end: Pass) -> Int {
+  range_list(piece.cycle_start, end).count(pass => played_up_to(piece.bar, pass)[cell])
+}
+
+// Whether each bar before `end` is listed once, with the pass where it's first heard and its count.
+pub spec fn is_tally(piece: Piece, variations: [Variation], positions: [Size], end: Pass) -> Bool {
+  is_complete = positions.size == end - 1 and every pass in 1..end {
+    variations.get(positions[pass - 1]) is some(it)
+      and it.first_pass <= pass
+      and heard(piece, it.first_pass) == heard(piece, pass)
+  }
+
+  is_counted = every it in variations {
+    1 <= it.first_pass < end and it.times == times_heard(piece, heard(piece, it.first_pass), end)
+  }
+
+  is_distinct = every j in 0..variations.size {
+    every i in 0..j {
+      (earlier, later) = (variations[i].first_pass, variations[j].first_pass)
+      earlier < later and heard(piece, earlier) != heard(piece, later)
+    }
+  }
+
+  is_complete and is_counted and is_distinct
+}
+
 pub fn Census.of(piece: Piece) -> Census {
+  spec end = piece.cycle_start + piece.cycle
+  claim result.times_by_cell.size == cell_count
+    and every cell: Cell { result.times_by_cell[cell] == times_played(piece, cell, end) }
+  claim is_tally(piece, result.variations, result.positions, end)
+
   times_by_cell = count_hits(piece)
   var variations = List<Variation>(), positions = List<Size>(), seen = Map<List<Cell>, Size>()
-  for pass in 1..=piece.last_new_pass() {
+  for pass in 1..piece.last_new_pass() + 1 {
+    invariant is_tally(piece, variations, positions, pass)
+    invariant every cells, position in seen {
+      position < variations.size and cells == heard(piece, variations[position].first_pass)
+    }
+
+    invariant every i in 0..variations.size {
+      seen.get(heard(piece, variations[i].first_pass)) == i
+    }
+
     cells = cells_sounding(piece, pass)
     position = seen.get(cells) else variations.size
     if position == variations.size {
+      prove every earlier in 1..pass { heard(piece, earlier) != cells }
+      prove times_heard(piece, cells, pass) == 0
       surprise = cells.sum(cell => surprise_of(times_by_cell[cell]))
       variations.push(Variation { first_pass: pass, surprise })
       seen[cells] = position
@@ -46,14 +98,32 @@ pub fn Census.unusual_hits(self, piece: Piece, pass: Pass) -> List<Cell> {
 }
 
 fn cells_sounding(piece: Piece, pass: Pass) -> List<Cell> {
+  claim result == heard(piece, pass)
+
   sounding = piece.at(pass)
   piece.bar.order.filter(cell => sounding[cell])
 }
 
 fn count_hits(piece: Piece) -> List<Int> {
+  claim result.size == cell_count
+  claim every cell: Cell {
+    result[cell] == times_played(piece, cell, piece.cycle_start + piece.cycle)
+  }
+
   var times = List.filled(cell_count, 0)
-  for pass in piece.cycle_start..=piece.last_new_pass() {
-    for cell in cells_sounding(piece, pass) { times[cell] += 1 }
+  for pass in piece.cycle_start..piece.last_new_pass() + 1 {
+    invariant times.size == cell_count
+    invariant every cell: Cell { times[cell] == times_played(piece, cell, pass) }
+
+    sounding = piece.at(pass)
+    for cell in 0..cell_count {
+      invariant times.size == cell_count
+      invariant every other: Cell {
+        times[other] == times_played(piece, other, pass) + Int(other < cell and sounding[other])
+      }
+
+      if sounding[cell] { times[cell] += 1 }
+    }
   }
 
   times
