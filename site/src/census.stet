@@ -58,6 +58,7 @@ pub fn Census.of(piece: Piece) -> Census {
   claim result.times_by_cell.size == cell_count
     and every cell: Cell { result.times_by_cell[cell] == times_played(piece, cell, end) }
   claim is_tally(piece, result.variations, result.positions, end)
+  claim are_rarest(result.flagged, result.variations)
 
   times_by_cell = count_hits(piece)
   var variations = List<Variation>(), positions = List<Size>(), seen = Map<List<Cell>, Size>()
@@ -85,7 +86,7 @@ pub fn Census.of(piece: Piece) -> Census {
     positions.push(position)
   }
 
-  Census { flagged: rarest(candidates(variations)), variations, times_by_cell, positions }
+  Census { flagged: rarest(variations), variations, times_by_cell, positions }
 }
 
 // The pass has to be in the lead-in or the first cycle.
@@ -142,19 +143,51 @@ pub proof fn rarer_hit_is_more_surprising(fewer: Int, more: Int) {
 }
 
 // A variation is only rare if some other is more common.
-fn candidates(variations: [Variation]) -> List<Variation> {
-  most = variations.map(it => it.times).max() else 0
-  variations.filter(it => it.times < most)
+pub spec fn is_rare(variation: Variation, all: [Variation]) -> Bool {
+  all.has(variation) and any other in all { other.times > variation.times }
 }
 
 // Ties go to the variation with the rarer hits, and then to the earlier one.
+pub spec fn outranks(one: Variation, other: Variation) -> Bool {
+  if one.times != other.times { return one.times < other.times }
+  if one.surprise != other.surprise { return one.surprise > other.surprise }
+  one.first_pass < other.first_pass
+}
+
+// The flags are rare bars in order, and a rare bar is only left out for six that outrank it.
+pub spec fn are_rarest(flagged: [Variation], all: [Variation]) -> Bool {
+  flagged.size <= most_flags
+    and (every it in flagged { is_rare(it, all) })
+    and (every i in 1..flagged.size { outranks(flagged[i - 1], flagged[i]) })
+    and (every other in all {
+      if is_rare(other, all) and not flagged.has(other) {
+        flagged.size == most_flags and every it in flagged { outranks(it, other) }
+      }
+    })
+}
+
 fn rarest(variations: [Variation]) -> List<Variation> {
-  claim result.size == min(variations.size, most_flags)
-  claim every flagged in result { variations.has(flagged) }
-  claim every flagged in result {
-    every other in variations { result.has(other) or flagged.times <= other.times }
+  proved require every j in 0..variations.size {
+    every i in 0..j { variations[i].first_pass != variations[j].first_pass }
   }
 
-  ranked = variations.sorted_by(it => (it.times, -it.surprise))
+  claim are_rarest(result, variations)
+
+  most = variations.map(it => it.times).max() else 0
+  rare = variations.filter(it => it.times < most)
+  prove every it in variations { (it.times < most) == is_rare(it, variations) }
+  prove every j in 0..rare.size {
+    every i in 0..j { rare[i].first_pass != rare[j].first_pass }
+  }
+
+  ranked = rare.sorted_by(it => (it.times, -it.surprise, it.first_pass))
+  prove every j in 0..ranked.size {
+    every i in 0..j { ranked[i].first_pass != ranked[j].first_pass }
+  }
+
+  prove every j in 0..ranked.size {
+    every i in 0..j { outranks(ranked[i], ranked[j]) }
+  }
+
   ranked[..min(ranked.size, most_flags)]
 }
