@@ -35,6 +35,37 @@ test "a link replaces the saved song only once it's changed" {
   expect tab.count(css(".pad.vacant")) == if is_changed { 126 } else { 99 }
 }
 
+test "going back or forward to a link's song doesn't save it over your own" {
+  tab = open_tab("/#90-50")
+  tab.click("Clap 2")
+  tab.visit("/#100-50-112_0")
+  tab.visit("/#110-50-113_0")
+  for (button, tempo) in [("Undo", "100"), ("Undo", "90"), ("Redo", "100"), ("Redo", "110")] {
+    tab.click(button)
+    expect tab.value("Tempo") == tempo and tab.stored(:local, "song") == "90-50-81_0"
+  }
+}
+
+test "undoing the change to a link's song gives you your own saved song back" {
+  tab = open_tab("/#90-50")
+  tab.click("Clap 2")
+  tab.visit("/#100-50-112_0")
+  tab.type("Swing", "60")
+  expect tab.stored(:local, "song") == "100-60-112_0"
+  tab.click("Undo")
+  expect tab.value("Tempo") == "100" and tab.stored(:local, "song") == "90-50-81_0"
+}
+
+test "an undo, a redo and a preset are each saved" {
+  tab = open_tab("/#90-50")
+  click_each(tab, ["Clap 2", "Clap 3", "Undo"])
+  expect tab.stored(:local, "song") == "90-50-81_0"
+  tab.click("Redo")
+  expect tab.stored(:local, "song") == "90-50-81_0-82_0"
+  click_each(tab, ["Start from", "Empty bar"])
+  expect tab.stored(:local, "song") == "110-50"
+}
+
 test "a link with a circle is refused" {
   tab = open_tab("/#90-50-1_0_u2-2_0_u1")
   expect tab.is_visible("That link is damaged, or its conditions form a circle.")

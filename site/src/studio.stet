@@ -3,6 +3,7 @@ import storage
 import extra/undo { History }
 import ./cells { Cell }
 import ./census { Census }
+import ./desk { Desk }
 import ./hits { Circle, Hit }
 import ./notation { read_song, write_song }
 import ./piece { Piece }
@@ -17,11 +18,13 @@ live saved = storage.slot(
   on.outside_change: follow_other_tab(),
 )
 
-pub var song = saved_song()
-var history = History<Song>.new()
+var desk = Desk(saved_song())
+var history = History<Desk>.new()
 
 // Whether the latest change was made with a slider. A run of those is undone as one.
 var is_sliding = false
+
+pub live song = @desk.song
 
 // The piece follows the bar alone, so a change of tempo doesn't unroll it again.
 pub live bar = @song.bar
@@ -34,18 +37,19 @@ pub live can_redo = @history.can_redo()
 
 pub fn put(cell: Cell, hit: Hit?) fails Circle {
   if @bar.hits.get(cell) == hit { return }
-  @history.change(edit @song, it => it.put(cell, hit))
-  finish_change()
+  var changed = copy @song
+  changed.put(cell, hit)
+  load(changed)
 }
 
 pub fn load(other: Song) {
-  @history.change(edit @song, it => it = other)
+  @history.change(edit @desk, it => it = Desk(other))
   finish_change()
 }
 
 // A song from a link doesn't replace the saved one until it's changed.
 pub fn borrow(shared_song: Song) {
-  @history.change(edit @song, it => it = shared_song)
+  if shared_song != @song { @history.change(edit @desk, it => it.borrow(shared_song)) }
   @is_sliding = false
 }
 
@@ -54,30 +58,32 @@ pub fn set_tempo(tempo: Tempo) { slide(it => it.tempo = tempo) }
 pub fn set_swing(swing: Swing) { slide(it => it.swing = swing) }
 
 pub fn undo() {
-  if @history.undo(edit @song) { finish_change() }
+  if @history.undo(edit @desk) { finish_change() }
 }
 
 pub fn redo() {
-  if @history.redo(edit @song) { finish_change() }
+  if @history.redo(edit @desk) { finish_change() }
 }
 
 fn slide(change: fn(edit Song)) {
-  if not @is_sliding { @history.record(@song) }
-  change(edit @song)
+  if not @is_sliding { @history.record(@desk) }
+  var changed = copy @song
+  change(edit changed)
+  @desk = Desk(changed)
   finish_change()
   @is_sliding = true
 }
 
 fn finish_change() {
   @is_sliding = false
-  @saved.set(write_song(@song))
+  @saved.set(write_song(@desk.own_song()))
 }
 
 fn saved_song() -> Song { read_song(@saved.value) else Preset.sixth_time.song() }
 
 // The history goes, or Undo would erase the other tab's work.
 fn follow_other_tab() {
-  @song = saved_song()
+  @desk = Desk(saved_song())
   @history.clear()
   @is_sliding = false
 }
