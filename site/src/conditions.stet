@@ -1,5 +1,5 @@
 // The conditions that a hit can carry, and what each of them means.
-import ./cells { Cell, Sounding, Step, is_silent_at, step_count, step_of }
+import ./cells { Cell, Sounding, Step, is_silent_at, silence, step_count, step_of }
 
 pub const longest_period = 8
 
@@ -94,4 +94,19 @@ pub proof fn hears_nothing_else(
 
   claim condition.holds(step, pass, before, now)
     == condition.holds(step, later, later_before, later_now)
+}
+
+// Each cell that `listens_to` admits to can change the answer by itself. So no circle is refused
+// over a dependency that isn't real.
+pub proof fn hears_all_that_it_admits(
+  condition: Condition,
+  step: Step,
+  pass: Pass,
+  other: Cell,
+  alone: Sounding,
+) {
+  require condition.listens_to(step, other)
+  require every cell: Cell { alone[cell] == (cell == other) }
+
+  claim condition.holds(step, pass, alone, alone) != condition.holds(step, pass, silence, silence)
 }

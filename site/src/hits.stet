@@ -1,5 +1,5 @@
 // Hits, and how they depend on each other.
-import ./cells { Cell, Sounding, step_of }
+import ./cells { Cell, Sounding, cell_count, step_of }
 import ./conditions { Condition, Pass }
 
 pub const note_count = 8
@@ -48,6 +48,7 @@ pub spec fn is_deciding_order(hits: Hits, order: [Cell]) -> Bool {
 pub fn deciding_order(hits: Hits) -> List<Cell> fails Circle {
   claim if succeeds { is_deciding_order(hits, result) }
   claim if fails circle { is_circle(hits, circle.cells) }
+  claim terminates
 
   var order = List<Cell>(), waiting = hits.keys()
   while not waiting.is_empty() {
@@ -72,15 +73,22 @@ fn independent_hit(hits: Hits, waiting: [Cell]) -> Cell fails Circle {
   }
 
   claim if fails circle { is_circle(hits, circle.cells) }
+  claim terminates
 
   var trail: List<Cell> = [waiting[0]]
   loop {
     invariant trail.size > 0 and waiting.has(trail[trail.size - 1]) and is_chain(hits, trail)
+    invariant every j in 0..trail.size {
+      every i in 0..j { trail[i] != trail[j] }
+    }
+
+    decreases cell_count - trail.size
 
     cell = trail[trail.size - 1]
     next = waiting.first_where(other => depends_on(hits, cell, other)) else return cell
     if trail.find(next) is some(start) { fail Circle { cells: trail[start..] } }
     trail.push(next)
+    proof pigeonhole_in_range(trail, it => Int(it), 0, cell_count)
   }
 }
 

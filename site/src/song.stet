@@ -1,7 +1,7 @@
 // All that a beat maker writes: one bar, and how fast and how loosely it's played.
 import ./bar { Bar }
 import ./cells { Cell, Step }
-import ./hits { Circle, Hit }
+import ./hits { Circle, Hit, Hits, is_circle }
 
 pub const slowest = 60
 pub const fastest = 180
@@ -19,6 +19,17 @@ pub fn Song.put(edit self, cell: Cell, hit: Hit?) fails Circle {
   claim if fails { identical(self, old self) } else { @bar.hits.get(cell) == hit }
   claim every other: Cell {
     other == cell or @bar.hits.get(other) == (old @bar.hits).get(other)
+  }
+
+  claim @tempo == old @tempo and @swing == old @swing
+
+  // An edit is only refused for a circle that it really would make.
+  claim if fails circle {
+    any edited: Hits {
+      is_circle(edited, circle.cells)
+        and edited.get(cell) == hit
+        and every other: Cell { other == cell or edited.get(other) == @bar.hits.get(other) }
+    }
   }
 
   var hits = copy @bar.hits
