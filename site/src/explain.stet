@@ -2,7 +2,7 @@
 import ./cells { Cell, Step, Voice, cell_at, name_of, step_of }
 import ./conditions { Condition, Count, Pass, step_before, turn_of }
 import ./hits { Circle }
-import ./piece { Piece }
+import ./piece { Piece, played_up_to }
 
 // Another hit, in the pass where it had its say.
 pub data Cause { cell: Cell, pass: Pass }
@@ -15,6 +15,20 @@ pub fn reasons(piece: Piece, cell: Cell, pass: Pass) -> List<Reason> {
 
   // An explanation never disagrees with what's heard.
   claim if piece.bar.hits.has(cell) { piece.at(pass)[cell] == result.all(reason => reason.holds) }
+
+  // Each condition gets its own verdict, in its own place, so the wrong one is never blamed.
+  claim if piece.bar.hits.get(cell) is some(explained) {
+    result.map(reason => reason.condition) == explained.conditions
+  }
+
+  claim every reason in result {
+    reason.holds == reason.condition.holds(
+      step_of(cell),
+      pass,
+      played_up_to(piece.bar, pass - 1),
+      played_up_to(piece.bar, pass),
+    )
+  }
 
   hit = piece.bar.hits.get(cell) else return []
   before = piece.at(pass - 1)
@@ -90,6 +104,9 @@ fn about_step(piece: Piece, step: Step, pass: Pass) -> Evidence {
 
 // How often a hit plays, given how many times it does in each cycle.
 pub fn describe_rate(piece: Piece, cell: Cell, times: Int) -> Text {
+  claim result.starts_with("Impossible")
+    == every pass: Pass { not played_up_to(piece.bar, pass)[cell] }
+
   if piece.is_impossible(cell) {
     return "Impossible. It never plays: {describe_search(piece)}"
   }

@@ -1,4 +1,6 @@
 import ./helpers { bar_of, bell, except, hat, kick, only, snare }
+import ./model
+import ./random_songs { random_song }
 
 fn told(piece: Piece, cell: Cell, pass: Pass) -> List<Text> {
   reasons(piece, cell, pass).map(it => "{describe(it.condition)}? {it.holds}. {it.evidence.text}")
@@ -37,11 +39,32 @@ test "a broken silence names what broke it" {
     (snare, [only(3, 3)]),
     (hat, [:after_silence]),
   ]))
+  expect told(piece, kick, 1) == ["Only after a silence? true. Nothing plays before pass 1."]
   expect told(piece, kick, 2) == ["Only after a silence? true. Nothing plays on step 16 of pass 1."]
   expect told(piece, kick, 3)
     == ["Only after a silence? false. Bell 16 breaks the silence on step 16 of pass 2."]
   expect told(piece, hat, 3)
     == ["Only after a silence? false. Snare 5 breaks the silence on step 5 of pass 3."]
+}
+
+test "Why? always leads to the hit and the pass that settled the matter" (seed: u32, later: u16) {
+  piece = Piece.of(random_song(seed).bar)
+  (hits, pass) = (piece.bar.hits, Int(later) + 2)
+  for cell, _ in hits {
+    for reason in reasons(piece, cell, pass) {
+      cause = reason.evidence.cause
+      match reason.condition {
+        :along_with(other) | :unless(other) if hits.has(other) => expect cause == Cause { cell: other, pass }
+        :after_hit(other) | :after_rest(other) if hits.has(other) => expect cause == Cause { cell: other, pass: pass - 1 }
+        :after_silence if not reason.holds => {
+          noise = cause else panic("nothing broke the silence")
+          expect model.plays(hits, noise.cell, noise.pass)
+          expect noise.pass * 16 + noise.cell % 16 == pass * 16 + cell % 16 - 1
+        }
+        else => expect cause is none
+      }
+    }
+  }
 }
 
 test "a rate tells the lead-in from the cycle" {

@@ -31,10 +31,20 @@ pub fn Piece.of(take bar: Bar) -> Piece {
   claim identical(result.bar, bar)
   claim terminates
 
+  // The cycle and the lead-in are no longer than they have to be.
+  claim every fewer in 1..result.cycle { not bar.comes_round_in(fewer) }
+  claim every pass in 1..result.cycle_start {
+    played_up_to(bar, pass) != played_up_to(bar, pass + result.cycle)
+  }
+
   cycle = cycle_of(bar)
   var passes: List<Sounding> = [silence]
   loop {
     invariant every pass in 0..passes.size { passes[pass] == played_up_to(bar, pass) }
+    invariant every pass in 1..passes.size - cycle {
+      played_up_to(bar, pass) != played_up_to(bar, pass + cycle)
+    }
+
     decreases cycle + bar.order.size + 1 - passes.size
 
     next = bar.play(passes.size, passes[passes.size - 1])
@@ -115,6 +125,15 @@ pub fn Piece.is_impossible(self, cell: Cell) -> Bool {
   claim result == every pass: Pass { not played_up_to(@bar, pass)[cell] }
 
   @next_time(cell, 0) is none
+}
+
+pub fn Piece.impossible_hits(self) -> List<Cell> {
+  claim every cell: Cell {
+    result.has(cell)
+      == (@bar.hits.has(cell) and every pass: Pass { not played_up_to(@bar, pass)[cell] })
+  }
+
+  @bar.order.filter(cell => @is_impossible(cell)).sorted()
 }
 
 pub spec fn are_together(bar: Bar, one: Cell, other: Cell, pass: Pass) -> Bool {

@@ -30,7 +30,7 @@ pub live song = @desk.song
 pub live bar = @song.bar
 pub live piece = Piece.of(@bar)
 pub live census = Census.of(@piece)
-pub live impossible = @bar.order.filter(cell => @piece.is_impossible(cell)).sorted()
+pub live impossible = @piece.impossible_hits()
 
 pub live can_undo = @history.can_undo()
 pub live can_redo = @history.can_redo()
