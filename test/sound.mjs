@@ -1,0 +1,73 @@
+#!/usr/bin/env node
+// Listens to the built page. Stet's tests stop at the Speaker port, and this covers what's behind it.
+import assert from "node:assert/strict";
+import { readFile } from "node:fs/promises";
+import { withChromium } from "./support/chromium.mjs";
+
+function expectNear(what, found, expected, margin) {
+  const isNear = found.length === expected.length
+    && found.every((value, i) => Math.abs(value - expected[i]) <= margin);
+  assert(isNear, `${what}: expected [${expected}], but found [${found}]`);
+}
+
+const starts = (sounds) => sounds.map((it) => it.start - sounds[0].start);
+const prelude = await readFile(new URL("support/recorder.js", import.meta.url), "utf8");
+
+// A pass takes 4 seconds. A bell's A opens each one, and its E comes halfway through every second.
+const bells = "/#60-50-0_0-8_4_o22";
+
+await withChromium(process.env.SITE, prelude, async (inTab) => {
+  const played = await inTab(bells, async () => {
+    await recorder.click("Play");
+    await recorder.wait(11);
+    return recorder.sounds();
+  });
+  expectNear("when the bells ring", starts(played), [0, 4, 6, 8], 0.001);
+  expectNear("their pitches", played.map((it) => it.hertz), [440, 440, 659, 440], 1);
+  expectNear("how long they ring", played.map((it) => it.seconds), [1.1, 1.1, 1.1, 1.1], 0.02);
+  assert(played[0].start < 0.1, "Play is heard at once");
+  assert(played.every((it) => it.peak > 0.05), "the bells are loud enough to hear");
+
+  const cut = await inTab(bells, async () => {
+    await recorder.click("Play");
+    await recorder.wait(0.4);
+    await recorder.click("Stop");
+    await recorder.wait(1.6);
+    await recorder.click("Play");
+    await recorder.wait(3.96); // The next bell has been handed over, but hasn't begun.
+    await recorder.click("Stop");
+    return recorder.sounds();
+  });
+  expectNear("what's heard around Stop", starts(cut), [0, 2], 0.02);
+  expectNear("how long that rings", cut.map((it) => it.seconds), [0.38, 1.1], 0.03);
+
+  // The A is now on step 3, so that there's a gap in which to hear the first one stop.
+  const jumped = await inTab("/#60-50-2_0-8_4_o22", async () => {
+    await recorder.click("Play");
+    await recorder.wait(1);
+    await recorder.click("Next pass");
+    await recorder.wait(3.5);
+    return recorder.sounds();
+  });
+  expectNear("what's heard around a jump", starts(jumped), [0, 1, 2.5], 0.02);
+  expectNear("how long that rings", jumped.map((it) => it.seconds), [0.48, 1.1, 1.1], 0.03);
+
+  const pads = await inTab(bells, async () => {
+    for (const pad of ["Bell 9", "Bell 1", "Bass 1"]) {
+      await recorder.click(pad);
+      await recorder.wait(2);
+    }
+
+    return recorder.sounds();
+  });
+  expectNear("the pitches of pads that are clicked", pads.map((it) => it.hertz), [659, 440, 55], 1);
+
+  const everyPad = Array.from({ length: 128 }, (_, cell) => `${cell}_0`).join("-");
+  const crowded = await inTab(`/#180-50-${everyPad}`, async () => {
+    await recorder.click("Play");
+    await recorder.wait(3);
+    return recorder.sounds();
+  });
+  assert.equal(crowded.length, 1);
+  assert(0.5 < crowded[0].peak && crowded[0].peak < 1, `a full bar peaks at ${crowded[0].peak}`);
+});
