@@ -52,6 +52,16 @@ await withChromium(process.env.SITE, prelude, async (inTab) => {
   expectNear("what's heard around a jump", starts(jumped), [0, 1, 2.5], 0.02);
   expectNear("how long that rings", jumped.map((it) => it.seconds), [0.48, 1.1, 1.1], 0.03);
 
+  // The step that was due 1.25 seconds after the first bell comes when the stall ends, at 5.94.
+  const stalled = await inTab(bells, async () => {
+    await recorder.click("Play");
+    await recorder.wait(1);
+    await recorder.wait(5, { isStalled: true });
+    await recorder.wait(6);
+    return recorder.sounds();
+  });
+  expectNear("what's heard around a stall", starts(stalled), [0, 8.69, 10.69], 0.02);
+
   const pads = await inTab(bells, async () => {
     for (const pad of ["Bell 9", "Bell 1", "Bass 1"]) {
       await recorder.click(pad);

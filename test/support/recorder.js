@@ -48,12 +48,13 @@
     }
   };
 
-  async function wait(seconds) {
+  // While the page is stalled, the sound goes on but no timer runs.
+  async function wait(seconds, { isStalled = false } = {}) {
     for (const end = now + 1000 * seconds; now < end; ) {
       await context?.tick();
       now += (1000 * framesPerTick) / rate;
       for (const [id, timer] of [...timers]) {
-        if (timer.due <= now && timers.delete(id)) timer.run();
+        if (!isStalled && timer.due <= now && timers.delete(id)) timer.run();
       }
 
       await letPageRun();
