@@ -1,5 +1,5 @@
 import test_tabs { css, open_tab }
-import ./helpers { MuteSpeaker, go_to }
+import ./helpers { MuteSpeaker, go_to, lead_in_link }
 import ./speaker { Speaker }
 
 with test_tabs, Speaker = MuteSpeaker {}
@@ -46,4 +46,24 @@ test "a count shows its own turn, and the turn of the pass on show" {
   go_to(tab, "16")
   expect tab.texts(css(".turn[aria-pressed=true]")) == ["6"]
   expect tab.texts(css(".turn.now")) == ["4"]
+}
+
+test "a rate leaves out the lead-in, and Why? stays in the cycle that's on show" {
+  tab = open_tab(lead_in_link)
+  go_to(tab, "100")
+  tab.click("Hat 16")
+  expect tab.texts(css(".rate")) == ["Plays in 1 of every 3 passes."]
+  tab.click("Keys 6")
+  expect tab.texts(css(".rate")) == ["Plays only in the lead-in, and never again."]
+  tab.click("Why? Explain Bell 3")
+  expect tab.texts(css(".inspector h2")) == ["Bell 3 stays quiet in pass 99"]
+}
+
+test "the notes and the chords are named up the scale, and a drum has none" {
+  tab = open_tab("/")
+  expect tab.texts(css(".notes button")) == []
+  tab.click("Bass 1")
+  expect tab.texts(css(".notes button")).join(" ") == "A B C D E F G A′"
+  tab.click("Keys 1")
+  expect tab.texts(css(".notes button")).join(" ") == "Am B° C Dm Em F G Am′"
 }

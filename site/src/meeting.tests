@@ -1,5 +1,5 @@
 import test_tabs { css, open_tab }
-import ./helpers { MuteSpeaker, click_each, pad_state }
+import ./helpers { MuteSpeaker, click_each, go_to, pad_state }
 import ./speaker { Speaker }
 
 with test_tabs, Speaker = MuteSpeaker {}
@@ -14,6 +14,13 @@ test "the button goes from one meeting to the next" {
   expect tab.value("Pass") == "70"
   expect (pad_state(tab, "Bell 12"), pad_state(tab, "Open hat 15")) == ("fires", "fires")
   expect tab.attribute("Open hat 15", "data-letter") == "B"
+}
+
+test "the button goes on past the end of the cycle" {
+  tab = open_tab("/")
+  go_to(tab, "420")
+  tab.click(jump)
+  expect tab.value("Pass") == "448"
 }
 
 test "hits that shut each other out never meet" {

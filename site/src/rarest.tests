@@ -11,6 +11,8 @@ test "the rarest bars are listed, flagged on the map, and can be jumped to" {
   expect tab.texts(css(".rarity small")) == List.filled(6, "1 in 420")
   expect tab.texts(css(".tied"))[0].starts_with("6 other bars are")
   expect tab.attribute(css(".flag", text: "3"), "transform") == "translate(796 136)"
+  expect tab.attribute(css("li:nth-child(2) .rarity"), "data-tip")
+    == "Rarest hits: Bell 14, Bell 12, Snare 15"
   tab.click(css(".rarity strong", text: "Pass 210"))
   expect tab.value("Pass") == "210" and pad_state(tab, "Bell 14") == "fires"
   expect tab.count(css("li:nth-child(2) .rarity rect")) == tab.count(css(".pad.fires"))
@@ -21,6 +23,7 @@ test "a bar that's only in the lead-in comes first" {
   click_each(tab, ["Clap 1", "After a rest of…", "Snare 5"])
   expect tab.texts(css(".rarity strong"))[0] == "Pass 1"
   expect tab.texts(css(".rarity small"))[0] == "never again"
+  expect tab.texts(css(".rarity small"))[1] == "1 in 420"
   expect tab.has_text(
     css(".summary"),
     "A cycle of 420 passes, after a lead-in of 1 · 49 distinct bars",
