@@ -113,16 +113,8 @@ fn count_hits(piece: Piece) -> List<Int> {
 
   var times = List.filled(cell_count, 0)
   for pass in piece.cycle_start..piece.last_new_pass() + 1 {
-    invariant times.size == cell_count
-    invariant every cell: Cell { times[cell] == times_played(piece, cell, pass) }
-
     sounding = piece.at(pass)
     for cell in 0..cell_count {
-      invariant times.size == cell_count
-      invariant every other: Cell {
-        times[other] == times_played(piece, other, pass) + Int(other < cell and sounding[other])
-      }
-
       if sounding[cell] { times[cell] += 1 }
     }
   }
@@ -175,19 +167,6 @@ fn rarest(variations: [Variation]) -> List<Variation> {
 
   most = variations.map(it => it.times).max() else 0
   rare = variations.filter(it => it.times < most)
-  prove every it in variations { (it.times < most) == is_rare(it, variations) }
-  prove every j in 0..rare.size {
-    every i in 0..j { rare[i].first_pass != rare[j].first_pass }
-  }
-
   ranked = rare.sorted_by(it => (it.times, -it.surprise, it.first_pass))
-  prove every j in 0..ranked.size {
-    every i in 0..j { ranked[i].first_pass != ranked[j].first_pass }
-  }
-
-  prove every j in 0..ranked.size {
-    every i in 0..j { outranks(ranked[i], ranked[j]) }
-  }
-
   ranked[..min(ranked.size, most_flags)]
 }

@@ -54,8 +54,10 @@ test "Why? always leads to the hit and the pass that settled the matter" (seed: 
     for reason in reasons(piece, cell, pass) {
       cause = reason.evidence.cause
       match reason.condition {
-        :along_with(other) | :unless(other) if hits.has(other) => expect cause == Cause { cell: other, pass }
-        :after_hit(other) | :after_rest(other) if hits.has(other) => expect cause == Cause { cell: other, pass: pass - 1 }
+        :along_with(other) | :unless(other) if hits.has(other) => expect cause
+          == Cause { cell: other, pass }
+        :after_hit(other) | :after_rest(other) if hits.has(other) => expect cause
+          == Cause { cell: other, pass: pass - 1 }
         :after_silence if not reason.holds => {
           noise = cause else panic("nothing broke the silence")
           expect model.plays(hits, noise.cell, noise.pass)

@@ -78,6 +78,8 @@ fn independent_hit(hits: Hits, waiting: [Cell]) -> Cell fails Circle {
   var trail: List<Cell> = [waiting[0]]
   loop {
     invariant trail.size > 0 and waiting.has(trail[trail.size - 1]) and is_chain(hits, trail)
+
+    // The trail never repeats a cell, so it can't grow for ever.
     invariant every j in 0..trail.size {
       every i in 0..j { trail[i] != trail[j] }
     }

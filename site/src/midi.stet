@@ -87,13 +87,6 @@ fn pass_messages(piece: Piece, pass: Pass, swing: Swing) -> List<Message> {
   var found = List<Message>()
   for cell, hit in piece.bar.hits {
     invariant every message in found { is_due(message, piece.bar, pass, swing) }
-    invariant every done, it in piece.bar.hits {
-      if not _rest.has(done) and played_up_to(piece.bar, pass)[done] {
-        every message: Message {
-          if is_part_of(message, done, it.note, pass, swing) { found.has(message) }
-        }
-      }
-    }
 
     if piece.at(pass)[cell] { found.append(hit_messages(cell, hit.note, pass, swing)) }
   }

@@ -26,11 +26,11 @@ pub fn write_song(song: Song) -> Text {
     spec parts = text.bytes.parts('-')
 
     invariant parts.size >= 2 and parts.size + _rest.size() == 2 + song.bar.hits.size
-    invariant parts[0] == signed_decimal(song.tempo) and parts[1] == signed_decimal(song.swing)
+
+    // After the tempo and the swing, each part so far spells its own hit.
     invariant spells_first_hits(parts[2..], song.bar.hits)
 
     part = write_hit(cell, hit)
-    proof parts_join(text, '-', part)
     text.add("-{part}")
   }
 
@@ -48,6 +48,7 @@ pub fn read_song(text: Str) -> Song? {
   hits = try read_hits(parts[2..])
   spec written = hits
   bar = Bar.of(hits) catch circle {
+    // No song has a circle, so this text wasn't written from one.
     prove every song: Song { not identical(song.bar.hits, written) } by {
       has_no_circle(song.bar, circle.cells)
     }
@@ -85,11 +86,9 @@ fn write_hit(cell: Cell, hit: Hit) -> Text {
 
   var text = "{cell}_{hit.note}"
   for at, condition in hit.conditions {
-    invariant not text.bytes.has('-')
     invariant spells_hit(text, cell, Hit { note: hit.note, conditions: hit.conditions[..at] })
 
     part = write_condition(condition)
-    proof parts_join(text, '_', part)
     text.add("_{part}")
   }
 

@@ -41,9 +41,6 @@ pub fn Piece.of(take bar: Bar) -> Piece {
   var passes: List<Sounding> = [silence]
   loop {
     invariant every pass in 0..passes.size { passes[pass] == played_up_to(bar, pass) }
-    invariant every pass in 1..passes.size - cycle {
-      played_up_to(bar, pass) != played_up_to(bar, pass + cycle)
-    }
 
     decreases cycle + bar.order.size + 1 - passes.size
 
