@@ -7,6 +7,7 @@ tried in Chromium.
     stet run --watch    # serves it, and prints its address
     stet prove          # proves the claims
     stet test           # runs the tests, some of which need Chromium
+    stet test --scripts # also listens to the built page
 
 ## Using it
 
@@ -24,7 +25,8 @@ the keys.
 | After silence | if no hit played on the step before. For step 1, that's the previous pass's step 16 |
 
 The browser keeps one song. **Copy link** shares it, and **Save MIDI** writes out the whole piece. A
-song from a link replaces your saved one only once you change it.
+song from a link replaces your saved one only once you change it, and undoing that change puts yours
+back.
 
 ## What the brief left open
 
@@ -37,31 +39,60 @@ song from a link replaces your saved one only once you change it.
   hit that plays only there isn't impossible.
 - A bar is as rare as the number of times that exactly its hits play in a cycle. Up to six are
   flagged, but never the commonest. Ties go to the bar with the rarer hits, and then the earlier.
+  For that, a bar's hits are added up, and one that plays half as often counts twice as much.
 - Removing a hit leaves the conditions that listen to it. They hear an empty pad, which never plays.
+- The MIDI file is the lead-in and one cycle, with any silence at their end.
 - A jump, or Play after Stop, starts at the top of the pass, and cuts off whatever was still ringing.
 
 ## The rules, and what's proved
 
-These are proved for every bar and every pass, in site/src.
+These are proved for every bar and every pass, in site/src. Each says where its proof stops.
 
 - **Jumping to a pass gives the same hits as playing up to it** from pass 1. In each pass, the hits
-  that play are just those whose conditions all hold. Unrolling a bar always ends. (piece.stet)
-- **Circles are refused, and only circles.** No bar can hold one, a refusal names a real one, and a
-  refused edit changes nothing. A condition can't be affected by a hit that the search for circles
-  doesn't know about. (hits.stet, bar.stet, song.stet, conditions.stet)
-- **A hit is judged impossible exactly when it plays in no pass at all.** That's found by checking
-  the lead-in and a full cycle. (piece.stet)
+  that play are just those whose conditions all hold. Unrolling a bar always ends, with the shortest
+  lead-in and the fewest passes in which the counts line up. (piece.stet) What each condition means
+  is only tested, since the proofs take `Condition.holds` as its definition.
+- **Circles are refused, and only circles.** No bar can hold one. A refusal names a circle that the
+  edit would have made, and changes nothing. The search always ends, and follows just those hits
+  that can affect a condition. (hits.stet, bar.stet, song.stet, conditions.stet)
+- **A hit is listed as impossible, and called so, exactly when it plays in no pass at all.** That's
+  found by checking the lead-in and a full cycle. (piece.stet, explain.stet)
 - The next meeting of two hits is the earliest one, and there's none only if they never meet again.
   (piece.stet)
-- An explanation has all of its conditions met exactly when the hit plays. (explain.stet)
+- An explanation gives each condition its own verdict, and they're all met exactly when the hit
+  plays. (explain.stet) Its words, and where **Why?** leads, are only tested.
+- Each step of playback sends the speaker just the hits of that step and pass, once each and with
+  their notes, and is followed by the next step. (cues.stet) The steps' times, and the loop in
+  player.stet that starts, stops and jumps, are only tested.
+- The map has room for the lead-in and a cycle. A pass beyond it is marked at one with the same hits,
+  and a point leads to no pass but its own tile's. (atlas.stet) That the mark is at the same place in
+  the cycle, and that every point of a tile leads somewhere, are only tested.
+- Each distinct bar is listed once, at its first pass, and the counts of bars and of hits in a cycle
+  are right. The flags go to the six rarest, in order, and never to the commonest. (census.stet) Ties
+  go by a score and then to the earlier bar, and a rarer hit scores more. Adding up a bar's score is
+  only tested.
+- A song that's written for saving or for a link reads back with the same hits, tempo and swing.
+  (notation.stet) Opening a link leaves the song that's to be saved as it was. (desk.stet) Refusing
+  damaged text, the browser's storage, and Undo are only tested.
+- The MIDI notes are those of the lead-in and the first cycle and no others, in order, and each one
+  ends. (midi.stet) Which pitch, channel and tick a hit gets, that no note is doubled, and the file's
+  bytes are only tested.
 
-These are only tested.
+No proof covers what a view draws or what a button does, or says that the page never panics. The
+ranges of cells, notes and passes, and each `require`, are checked at run time where they aren't proved.
 
-- What each condition means. The proofs take `Condition.holds` as its definition.
-- That the page draws, says and sends to the speaker what those rules work out, at the right times.
-- The rarest bars. Taking the six lowest counts is proved, but the counting isn't.
-- Undo, saving, links and the MIDI file's bytes.
-- The sounds' levels, and the bell's pitch. Nobody has checked them by ear.
+## What's tested
+
+- **Against a model.** model.tests has the conditions in a slow, plain form. Thousands of random songs,
+  many with a lead-in, are compared with it for their passes, rarity counts, ties and MIDI files. Eight
+  are opened in the page, to read back their pads, explanations and meetings.
+- **The page.** Tests use the controls and read back what's drawn, saved and sent to the speaker, in
+  the lead-in, over several cycles and after far jumps.
+- **The sound.** Tests measure each sound's level, and the pitches of each note and chord.
+  test/sound.mjs records what the built page sends to the audio output in Chromium, on a simulated
+  clock. It checks the timing, that Stop and a jump cut the sound off, that a stall skips nothing, and
+  that a full bar doesn't clip. Nobody has checked the sound by ear, or opened the MIDI file in music
+  software.
 
 ## Stet's parts
 
