@@ -79,3 +79,11 @@ test "a saved song that can't be read is set aside" {
   tab.click("Clap 2")
   expect tab.stored(:local, "song.unread") == "90-50-nonsense"
 }
+
+test "listening to a song from the menu doesn't lose your own" {
+  tab = open_tab("/")
+  click_each(tab, ["Clap 2", "Start from", "First Steps"])
+  expect tab.value("Tempo") == "96"
+  tab.reload()
+  expect pad_state(tab, "Clap 2") == "fires"
+}
