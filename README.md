@@ -25,8 +25,8 @@ the keys.
 | After silence | if no hit played on the step before. For step 1, that's the previous pass's step 16 |
 
 The browser keeps one song. **Copy link** shares it, and **Save MIDI** writes out the whole piece. A
-song from a link replaces your saved one only once you change it, and undoing that change puts yours
-back.
+song from a link or from **Start from** replaces your saved one only once you change it, and undoing
+that change puts yours back.
 
 ## What the brief left open
 

@@ -56,14 +56,16 @@ test "undoing the change to a link's song gives you your own saved song back" {
   expect tab.value("Tempo") == "100" and tab.stored(:local, "song") == "90-50-81_0"
 }
 
-test "an undo, a redo and a preset are each saved" {
+test "an undo, a redo and a change to a preset are each saved" {
   tab = open_tab("/#90-50")
   click_each(tab, ["Clap 2", "Clap 3", "Undo"])
   expect tab.stored(:local, "song") == "90-50-81_0"
   tab.click("Redo")
   expect tab.stored(:local, "song") == "90-50-81_0-82_0"
   click_each(tab, ["Start from", "Empty bar"])
-  expect tab.stored(:local, "song") == "110-50"
+  expect tab.stored(:local, "song") == "90-50-81_0-82_0"
+  tab.click("Kick 1")
+  expect tab.stored(:local, "song") == "110-50-112_0"
 }
 
 test "a link with a circle is refused" {

@@ -39,17 +39,13 @@ pub fn put(cell: Cell, hit: Hit?) fails Circle {
   if @bar.hits.get(cell) == hit { return }
   var changed = copy @song
   changed.put(cell, hit)
-  load(changed)
-}
-
-pub fn load(other: Song) {
-  @history.change(edit @desk, it => it = Desk(other))
+  @history.change(edit @desk, it => it = Desk(changed))
   finish_change()
 }
 
-// A song from a link doesn't replace the saved one until it's changed.
-pub fn borrow(shared_song: Song) {
-  if shared_song != @song { @history.change(edit @desk, it => it.borrow(shared_song)) }
+// A song from a link or the menu doesn't replace the saved one until it's changed.
+pub fn borrow(other: Song) {
+  if other != @song { @history.change(edit @desk, it => it.borrow(other)) }
   @is_sliding = false
 }
 

@@ -2,6 +2,7 @@
 import browser
 import icons { Icon }
 import widgets/menus
+import widgets/toasts
 import ./help
 import ./midi { midi_file }
 import ./player
@@ -55,6 +56,7 @@ fn save_midi() {
 }
 
 fn start_from(preset: Preset) {
-  studio.load(preset.song())
+  studio.borrow(preset.song())
   player.jump_to(1)
+  toasts.show("Opened {preset.title}. Your own song stays saved until you change this one.")
 }
