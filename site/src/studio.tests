@@ -27,7 +27,7 @@ fn carry_out(tab: BrowserTab, deed: Deed, serial: Int) {
   }
 }
 
-test "in two tabs, nothing but your own work is ever saved over your song" {
+test "in two tabs, only your own work is saved, and a song that you're trying stays open" {
   set_time_limit(120s)
   var rng = random.new(each(0..10))
   first = open_tab("/")
@@ -35,8 +35,9 @@ test "in two tabs, nothing but your own work is ever saved over your song" {
   tabs = [first, open_tab("/")]
   var made: List<Text> = [saved_text(first)]
   for serial in 0..12 {
-    (tab, deed) = (tabs[rng.below(2)], Deed.all[rng.below(Deed.all.size)])
-    saved_before = saved_text(tab)
+    (side, deed) = (rng.below(2), Deed.all[rng.below(Deed.all.size)])
+    (tab, other) = (tabs[side], tabs[1 - side])
+    (saved_before, other_before) = (saved_text(tab), on_show(other))
     carry_out(tab, deed, serial)
     match deed {
       :add_hit | :slide => {
@@ -46,5 +47,7 @@ test "in two tabs, nothing but your own work is ever saved over your song" {
       :undo | :redo => expect made.has(saved_text(tab))
       :open_link | :start_from | :reload => expect saved_text(tab) == saved_before
     }
+
+    expect on_show(other) == if made.has(other_before) { saved_text(tab) } else { other_before }
   }
 }
