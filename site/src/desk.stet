@@ -13,6 +13,10 @@ pub fn Desk.new(take song: Song) -> Desk {
 // This is the one to save.
 pub fn Desk.own_song(self) -> read Song { @set_aside else @song }
 
+pub fn Desk.borrowed_song(self) -> Song? {
+  if @set_aside is none { none } else { @song }
+}
+
 pub fn Desk.borrow(edit self, other: Song) {
   // However many songs you try, your own isn't lost.
   claim identical(@own_song(), (old self).own_song()) and identical(@song, other)

@@ -94,6 +94,6 @@ test "a friend's song stays open while you work on your own in another tab" {
   (own, friends) = (open_tab("/"), open_tab("/#90-50-112_0"))
   own.click("Clap 2")
   expect friends.value("Tempo") == "90" and friends.count(css(".pad.vacant")) == 127
-  friends.reload()
+  if each(true, false) { friends.reload() } else { friends.click("Undo") }
   expect pad_state(friends, "Clap 2") == "fires"
 }

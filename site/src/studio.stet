@@ -77,11 +77,13 @@ fn finish_change() {
 
 fn saved_song() -> Song { read_song(@saved.value) else Preset.sixth_time.song() }
 
-// The history goes, or Undo would erase the other tab's work.
+// The history goes, or Undo would erase the other tab's work. A song that's being tried stays open.
 fn follow_other_tab() {
+  borrowed = @desk.borrowed_song()
   @desk = Desk(saved_song())
   @history.clear()
   @is_sliding = false
+  if borrowed is some(other) { borrow(other) }
 }
 
 // The slot keeps a copy of any text that this turns down, before it saves over it.
