@@ -16,7 +16,14 @@ const prelude = await readFile(new URL("support/recorder.js", import.meta.url), 
 // A pass takes 4 seconds. A bell's A opens each one, and its E comes halfway through every second.
 const bells = "/#60-50-0_0-8_4_o22";
 
-await withChromium(process.env.SITE, prelude, async (inTab) => {
+await withChromium(process.env.SITE, async (browser) => {
+  async function inTab(address, work) {
+    const tab = await browser.open(address, { prelude, isPrivate: true });
+    const result = await tab.run(work);
+    await tab.close();
+    return result;
+  }
+
   const played = await inTab(bells, async () => {
     await recorder.click("Play");
     await recorder.wait(11);

@@ -10,36 +10,51 @@ const types = { ".html": "text/html", ".js": "text/javascript", ".css": "text/cs
 const names = ["chromium", "chromium-browser", "google-chrome", "chrome-headless-shell"];
 const mostMilliseconds = 300_000;
 
-// Gives `use` a function that opens an address in a new tab, and returns what a function gives
-// there. `prelude` runs in each tab ahead of the page's own scripts.
-export async function withChromium(site, prelude, use) {
+// Gives `use` a browser whose profile starts out empty.
+export async function withChromium(site, use) {
   const server = await serve(site);
   const profile = await mkdtemp(join(tmpdir(), "sixth-time-"));
-  const browser = launch(profile);
-  const exited = once(browser, "exit");
-  const send = connect(browser);
+  let browser = launch(profile);
   try {
-    await use(async (address, work) => {
-      const { browserContextId } = await send("Target.createBrowserContext");
-      const { targetId } = await send("Target.createTarget", { url: "about:blank", browserContextId });
-      const { sessionId } = await send("Target.attachToTarget", { targetId, flatten: true });
-      const url = `http://127.0.0.1:${server.address().port}${address}`;
-      await send("Page.enable", {}, sessionId);
-      await send("Page.addScriptToEvaluateOnNewDocument", { source: prelude }, sessionId);
-      await send("Page.navigate", { url }, sessionId);
+    await use({
+      open: (address, options) =>
+        openTab(browser.send, `http://127.0.0.1:${server.address().port}${address}`, options),
 
-      const call = { expression: `(${work})()`, awaitPromise: true, returnByValue: true };
-      const { result, exceptionDetails } = await send("Runtime.evaluate", call, sessionId);
-      if (exceptionDetails) throw new Error(result.description);
-      await send("Target.closeTarget", { targetId });
-      return result.value;
+      // Kills all of its processes, as a crash would, and starts it again with the same profile.
+      async crash() {
+        process.kill(-browser.pid, "SIGKILL");
+        await browser.exited;
+        browser = launch(profile);
+      },
     });
   } finally {
-    await send("Browser.close").catch(() => {}); // It may exit before it answers.
-    await exited;
+    await browser.send("Browser.close").catch(() => {}); // It may exit before it answers.
+    await browser.exited;
     server.close();
     await rm(profile, { recursive: true, force: true, maxRetries: 10 });
   }
+}
+
+// `prelude` runs ahead of the page's own scripts. A private tab has storage of its own.
+async function openTab(send, url, { prelude = "", isPrivate = false } = {}) {
+  const context = isPrivate ? await send("Target.createBrowserContext") : {};
+  const { targetId } = await send("Target.createTarget", { url: "about:blank", ...context });
+  const { sessionId } = await send("Target.attachToTarget", { targetId, flatten: true });
+  await send("Page.enable", {}, sessionId);
+  await send("Page.addScriptToEvaluateOnNewDocument", { source: prelude }, sessionId);
+  await send("Page.navigate", { url }, sessionId);
+
+  return {
+    // Calls a function in the page, and returns what it gives.
+    async run(work, ...args) {
+      const expression = `(${work})(...${JSON.stringify(args)})`;
+      const call = { expression, awaitPromise: true, returnByValue: true, userGesture: true };
+      const { result, exceptionDetails } = await send("Runtime.evaluate", call, sessionId);
+      if (exceptionDetails) throw new Error(result.description);
+      return result.value;
+    },
+    close: () => send("Target.closeTarget", { targetId }),
+  };
 }
 
 async function serve(site) {
@@ -60,10 +75,12 @@ function launch(profile) {
   if (!program) throw new Error("This needs Chromium, on PATH or in CHROME_PATH.");
   const flags = ["--headless", "--remote-debugging-pipe", "--disable-background-networking"];
   if (STET_NO_BROWSER_SANDBOX) flags.push("--no-sandbox");
-  return spawn(program, [...flags, `--user-data-dir=${profile}`], {
+  const browser = spawn(program, [...flags, `--user-data-dir=${profile}`], {
     stdio: ["ignore", "ignore", "ignore", "pipe", "pipe"],
     timeout: mostMilliseconds,
+    detached: true, // Its processes form a group. They end when the pipe closes.
   });
+  return { pid: browser.pid, exited: once(browser, "exit"), send: connect(browser) };
 }
 
 // The DevTools protocol, whose messages are JSON and end with a zero byte.
