@@ -42,7 +42,7 @@ test "going back or forward to a link's song doesn't save it over your own" {
   tab.visit("/#110-50-113_0")
   for (button, tempo) in [("Undo", "100"), ("Undo", "90"), ("Redo", "100"), ("Redo", "110")] {
     tab.click(button)
-    expect tab.value("Tempo") == tempo and tab.stored(:local, "song") == "90-50-81_0"
+    expect tab.value("Tempo") == tempo and tab.stored(:unsent, "song") == "90-50-81_0"
   }
 }
 
@@ -51,21 +51,21 @@ test "undoing the change to a link's song gives you your own saved song back" {
   tab.click("Clap 2")
   tab.visit("/#100-50-112_0")
   tab.type("Swing", "60")
-  expect tab.stored(:local, "song") == "100-60-112_0"
+  expect tab.stored(:unsent, "song") == "100-60-112_0"
   tab.click("Undo")
-  expect tab.value("Tempo") == "100" and tab.stored(:local, "song") == "90-50-81_0"
+  expect tab.value("Tempo") == "100" and tab.stored(:unsent, "song") == "90-50-81_0"
 }
 
 test "an undo, a redo and a change to a preset are each saved" {
   tab = open_tab("/#90-50")
   click_each(tab, ["Clap 2", "Clap 3", "Undo"])
-  expect tab.stored(:local, "song") == "90-50-81_0"
+  expect tab.stored(:unsent, "song") == "90-50-81_0"
   tab.click("Redo")
-  expect tab.stored(:local, "song") == "90-50-81_0-82_0"
+  expect tab.stored(:unsent, "song") == "90-50-81_0-82_0"
   click_each(tab, ["Start from", "Empty bar"])
-  expect tab.stored(:local, "song") == "90-50-81_0-82_0"
+  expect tab.stored(:unsent, "song") == "90-50-81_0-82_0"
   tab.click("Kick 1")
-  expect tab.stored(:local, "song") == "110-50-112_0"
+  expect tab.stored(:unsent, "song") == "110-50-112_0"
 }
 
 test "a link with a circle is refused" {
@@ -76,10 +76,10 @@ test "a link with a circle is refused" {
 
 test "a saved song that can't be read is set aside" {
   tab = open_tab("/")
-  tab.store(:local, "song", "90-50-nonsense")
+  tab.store(:unsent, "song", "90-50-nonsense")
   tab.reload()
   tab.click("Clap 2")
-  expect tab.stored(:local, "song.unread") == "90-50-nonsense"
+  expect tab.stored(:unsent, "song.unread") == "90-50-nonsense"
 }
 
 test "listening to a song from the menu doesn't lose your own" {
@@ -96,4 +96,13 @@ test "a friend's song stays open while you work on your own in another tab" {
   expect friends.value("Tempo") == "90" and friends.count(css(".pad.vacant")) == 127
   if each(true, false) { friends.reload() } else { friends.click("Undo") }
   expect pad_state(friends, "Clap 2") == "fires"
+}
+
+test "a song that an earlier version saved is still there" {
+  tab = open_tab("/")
+  tab.store(:local, "song", "90-50-112_0")
+  tab.reload()
+  tab.click("Clap 2")
+  tab.reload()
+  expect tab.value("Tempo") == "90" and tab.count(css(".pad.vacant")) == 126
 }

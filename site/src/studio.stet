@@ -10,9 +10,11 @@ import ./piece { Piece }
 import ./presets { Preset }
 import ./song { Song, Swing, Tempo }
 
+// This area outlasts a crash of the browser.
 live saved = storage.slot(
   "song",
   "",
+  area: :unsent,
   from_text: readable,
   to_text: as_written,
   on.outside_change: follow_other_tab(),
@@ -75,7 +77,11 @@ fn finish_change() {
   @saved.set(write_song(@desk.own_song()))
 }
 
-fn saved_song() -> Song { read_song(@saved.value) else Preset.sixth_time.song() }
+// Earlier versions of the page kept the song in :local, and that stands until the next change.
+fn saved_song() -> Song {
+  text = @saved.found else Storage.get(:local, "song") else ""
+  read_song(text) else Preset.sixth_time.song()
+}
 
 // The history goes, or Undo would erase the other tab's work. A song that's being tried stays open.
 fn follow_other_tab() {

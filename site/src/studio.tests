@@ -12,7 +12,7 @@ fn on_show(tab: BrowserTab) -> Text {
   (tab.copied() else "").cut('#').1 else ""
 }
 
-fn saved_text(tab: BrowserTab) -> Text { tab.stored(:local, "song") else "" }
+fn saved_text(tab: BrowserTab) -> Text { tab.stored(:unsent, "song") else "" }
 
 // `serial` makes each change, and each link's song, different from all the others.
 fn carry_out(tab: BrowserTab, deed: Deed, serial: Int) {
@@ -31,7 +31,7 @@ test "in two tabs, only your own work is saved, and a song that you're trying st
   set_time_limit(120s)
   var rng = random.new(each(0..10))
   first = open_tab("/")
-  first.store(:local, "song", "60-50-0_0")
+  first.store(:unsent, "song", "60-50-0_0")
   tabs = [first, open_tab("/")]
   var made: List<Text> = [saved_text(first)]
   for serial in 0..12 {
