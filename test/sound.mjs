@@ -79,6 +79,15 @@ await withChromium(process.env.SITE, async (browser) => {
   });
   expectNear("the pitches of pads that are clicked", pads.map((it) => it.hertz), [659, 440, 55], 1);
 
+  const filledLater = await inTab("/#60-50", async () => {
+    await recorder.click("Play");
+    await recorder.wait(1);
+    await recorder.click("Undo");
+    await recorder.wait(2);
+    return recorder.sounds();
+  });
+  assert(filledLater.length > 0, "a bar that was empty when Play was pressed is heard later");
+
   const everyPad = Array.from({ length: 128 }, (_, cell) => `${cell}_0`).join("-");
   const crowded = await inTab(`/#180-50-${everyPad}`, async () => {
     await recorder.click("Play");
