@@ -17,9 +17,9 @@ const prelude = await readFile(new URL("support/recorder.js", import.meta.url), 
 const bells = "/#60-50-0_0-8_4_o22";
 
 await withChromium(process.env.SITE, async (browser) => {
-  async function inTab(address, work) {
+  async function inTab(address, work, ...args) {
     const tab = await browser.open(address, { prelude, isPrivate: true });
-    const result = await tab.run(work);
+    const result = await tab.run(work, ...args);
     await tab.close();
     return result;
   }
@@ -79,14 +79,20 @@ await withChromium(process.env.SITE, async (browser) => {
   });
   expectNear("the pitches of pads that are clicked", pads.map((it) => it.hertz), [659, 440, 55], 1);
 
-  const filledLater = await inTab("/#60-50", async () => {
-    await recorder.click("Play");
-    await recorder.wait(1);
-    await recorder.click("Undo");
-    await recorder.wait(2);
-    return recorder.sounds();
-  });
-  assert(filledLater.length > 0, "a bar that was empty when Play was pressed is heard later");
+  // However the hits come into a bar that's already playing, they're heard.
+  for (const way of ["Undo", "pad", "menu", "link"]) {
+    const filledLater = await inTab("/#60-50", async (way) => {
+      await recorder.click("Play");
+      await recorder.wait(1);
+      if (way === "Undo") await recorder.click("Undo");
+      if (way === "pad") await recorder.click("Bell 9");
+      if (way === "menu") for (const it of ["Start from", "First Steps"]) await recorder.click(it);
+      if (way === "link") location.hash = "60-50-0_0";
+      await recorder.wait(3);
+      return recorder.sounds();
+    }, way);
+    assert(filledLater.length > 0, `an empty bar that's filled by ${way} during playback is heard`);
+  }
 
   const everyPad = Array.from({ length: 128 }, (_, cell) => `${cell}_0`).join("-");
   const crowded = await inTab(`/#180-50-${everyPad}`, async () => {
