@@ -44,6 +44,7 @@ pub fn click_each(tab: BrowserTab, targets: [Str]) {
 pub data MuteSpeaker {}
 
 pub MuteSpeaker is Speaker {
+  fn open(self) {}
   fn prepare(self, _voice: Voice, _note: Note) {}
   fn play(self, _voice: Voice, _note: Note, _time: F64) {}
   fn hush(self) {}

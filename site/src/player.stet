@@ -29,6 +29,7 @@ pub fn toggle_playing() {
   @is_playing = not @is_playing
   fall_silent()
   if @is_playing {
+    Speaker.open()
     for cell, hit in studio.bar.hits { Speaker.prepare(voice_of(cell), hit.note) }
   }
 }
@@ -38,6 +39,7 @@ pub fn toggle_holding() { @is_holding = not @is_holding }
 // Lets a hit be heard by itself, unless that would spoil the playback.
 pub fn audition(cell: Cell) {
   hit = studio.bar.hits.get(cell) else return
+  Speaker.open()
   Speaker.prepare(voice_of(cell), hit.note)
   if not @is_playing { Speaker.play(voice_of(cell), hit.note, seconds_now()) }
 }

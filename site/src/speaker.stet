@@ -6,8 +6,11 @@ import ./synth { render, sample_rate }
 
 // Times are in seconds, on the clock of `seconds_now`.
 pub port Speaker {
-  // Does the slow part of playing a sound ahead of time. Call it first from a click or a key press,
-  // since a browser allows no sound until then.
+  // Opens the audio output. Call it from a click or a key press, since a browser allows no sound
+  // until then.
+  open()
+
+  // Does the slow part of playing a sound ahead of time.
   prepare(voice: Voice, note: Note)
   play(voice: Voice, note: Note, time: F64)
 
@@ -29,16 +32,20 @@ var clock_offset = 0.0
 pub data WebSpeaker {}
 
 pub WebSpeaker is Speaker {
+  fn open(self) { open_output() }
   fn prepare(self, voice: Voice, note: Note) { prepare_sound(voice, note) }
   fn play(self, voice: Voice, note: Note, time: F64) { start_sound(voice, note, time) }
   fn hush(self) { close_bus() }
 }
 
-fn prepare_sound(voice: Voice, note: Note) {
+fn open_output() {
   if @context is none and window.supports("AudioContext") { @context = AudioContext() }
   audio = @context else return
   if audio.state != :running { wake(audio) }
-  _ = buffer_for(voice, note)
+}
+
+fn prepare_sound(voice: Voice, note: Note) {
+  if @context is not none { _ = buffer_for(voice, note) }
 }
 
 fn start_sound(voice: Voice, note: Note, time: F64) {
