@@ -118,6 +118,15 @@ test "a looped pass is played again until it's let go" {
   expect tab.value("Pass") == "7"
 }
 
+test "Loop, pressed just before a pass ends, loops that pass" {
+  tab = open_tab(lead_in_link)
+  tab.click("Play")
+  wait(1960ms)
+  tab.click("Loop this pass")
+  wait(3s)
+  expect tab.value("Pass") == "1"
+}
+
 test "playback doesn't overwrite a pass that's being typed" {
   tab = open_at_120()
   tab.click("Play")
