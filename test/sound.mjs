@@ -69,6 +69,18 @@ await withChromium(process.env.SITE, async (browser) => {
   });
   expectNear("what's heard around a stall", starts(stalled), [0, 8.69, 10.69], 0.02);
 
+  // Odd passes open with a bell's A, and even ones with a chord. A bass rings across the bar line.
+  const looped = await inTab("/#60-50-0_0_o12-16_4_o22-47_0", async () => {
+    await recorder.click("Play");
+    await recorder.wait(3.96);
+    await recorder.click("Loop this pass");
+    await recorder.wait(3);
+    return recorder.sounds();
+  });
+  expectNear("what's heard around a late Loop", starts(looped), [0, 3.75], 0.001);
+  expectNear("how long that rings", looped.map((it) => it.seconds), [1.1, 1.35], 0.02);
+  expectNear("its pitches", looped.map((it) => it.hertz), [440, 440], 1);
+
   const pads = await inTab(bells, async () => {
     for (const pad of ["Bell 9", "Bell 1", "Bass 1"]) {
       await recorder.click(pad);

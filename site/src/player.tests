@@ -127,6 +127,23 @@ test "Loop, pressed just before a pass ends, loops that pass" {
   expect tab.value("Pass") == "1"
 }
 
+test "at any moment of a pass, switching Loop settles which pass comes next" {
+  is_looped = each(true, false)
+  moment = Duration.from_ms(each(10, 70, 230, 1000, 1700, 1790, 1850, 1900, 1970, 2030))
+  tab = open_tab(lead_in_link)
+  if not is_looped { tab.click("Loop this pass") }
+  tab.click("Play")
+  wait(moment)
+  expect tab.value("Pass") == "1"
+  tab.click("Loop this pass")
+  wait(3820ms - moment)
+
+  following = if is_looped { 1 } else { 2 }
+  expect tab.value("Pass") == "{following}"
+  expect heard(0, Speaker.play.calls.size)
+    == lead_in_sounds(1, 1) + lead_in_sounds(following, following).map(it => (it.0 + 2000, it.1))
+}
+
 test "playback doesn't overwrite a pass that's being typed" {
   tab = open_at_120()
   tab.click("Play")
