@@ -33,5 +33,9 @@ pub fn cue_after(cue: Cue, song: Song, is_holding: Bool) -> Cue {
 
   time = cue.time + song.seconds_in(cue.step)
   if cue.step + 1 < step_count { return Cue { ..cue, step: cue.step + 1, time } }
-  Cue { pass: if is_holding { cue.pass } else { cue.pass + 1 }, step: 0, time }
+  Cue { pass: pass_after(cue.pass, is_holding), step: 0, time }
+}
+
+pub fn pass_after(pass: Pass, is_holding: Bool) -> Pass {
+  if is_holding { pass } else { pass + 1 }
 }

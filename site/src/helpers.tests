@@ -47,5 +47,6 @@ pub MuteSpeaker is Speaker {
   fn open(self) {}
   fn prepare(self, _voice: Voice, _note: Note) {}
   fn play(self, _voice: Voice, _note: Note, _time: F64) {}
+  fn take_back(self, _from: F64) {}
   fn hush(self) {}
 }

@@ -1,7 +1,7 @@
 // Which pass is on show, and the playback that moves it on.
 import ./cells { Cell, Step, voice_of }
 import ./conditions { Pass }
-import ./cues { Cue, cue_after, sound }
+import ./cues { Cue, cue_after, pass_after, sound }
 import ./speaker { Speaker, seconds_now }
 import ./studio
 
@@ -57,6 +57,15 @@ task play {
   var handed_over = List<Cue>()
   loop {
     now = seconds_now()
+
+    // The coming pass is chosen ahead of time, and Loop may have been switched since.
+    coming = pass_after(@pass, @is_holding)
+    top = handed_over.first_where(cue => cue.step == 0) else next
+    if @step is not none and top.step == 0 and top.pass != coming {
+      Speaker.take_back(top.time)
+      next = Cue { ..top, pass: coming }
+      handed_over.retain(cue => cue.time < next.time)
+    }
 
     // After a stall, carry on from the same step rather than rush through those that were missed.
     next.time = max(next.time, now)

@@ -3,17 +3,27 @@ import ./helpers { MuteSpeaker, click_each, go_to, lead_in_link }
 
 with test_tabs, Speaker = MuteSpeaker {}
 
-// The sounds from the `first` on, each with its time in milliseconds after that one.
+// The sound that was sent at `position`, with its time in milliseconds after the `first`.
+fn sound_at(position: Size, first: Size) -> (Int, Text) {
+  args = Speaker.play.calls[position].args
+  seconds = args.time - Speaker.play.calls[first].args.time
+  ((seconds * 1000.0).round().to_int() else -1, "{args.voice.name} {args.note}")
+}
+
 fn heard(first: Size, count: Size) -> List<(Int, Text)> {
-  calls = Speaker.play.calls[first..first + count]
-  calls
-    .map(
-      call => (
-        ((call.args.time - calls[0].args.time) * 1000.0).round().to_int() else -1,
-        "{call.args.voice.name} {call.args.note}",
-      )
-    )
-    .sorted()
+  List.filled_by(count, i => sound_at(first + i, first)).sorted()
+}
+
+// All the sounds, less any of the first `sent_before` that were then taken back.
+fn heard_in_the_end(sent_before: Size) -> List<(Int, Text)> {
+  var sounds = List<(Int, Text)>()
+  for i, call in Speaker.play.calls {
+    is_taken_back =
+      i < sent_before and Speaker.take_back.calls.any(it => it.args.from <= call.args.time)
+    if not is_taken_back { sounds.push(sound_at(i, 0)) }
+  }
+
+  sounds.sorted()
 }
 
 // At 120 beats a minute and a swing of 60%, the steps take 150 ms and 100 ms by turns.
@@ -135,12 +145,13 @@ test "at any moment of a pass, switching Loop settles which pass comes next" {
   tab.click("Play")
   wait(moment)
   expect tab.value("Pass") == "1"
+  sent_before = Speaker.play.calls.size
   tab.click("Loop this pass")
   wait(3820ms - moment)
 
   following = if is_looped { 1 } else { 2 }
   expect tab.value("Pass") == "{following}"
-  expect heard(0, Speaker.play.calls.size)
+  expect heard_in_the_end(sent_before)
     == lead_in_sounds(1, 1) + lead_in_sounds(following, following).map(it => (it.0 + 2000, it.1))
 }
 

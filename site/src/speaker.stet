@@ -14,6 +14,9 @@ pub port Speaker {
   prepare(voice: Voice, note: Note)
   play(voice: Voice, note: Note, time: F64)
 
+  // Withdraws the sounds that are due at this time or later, and lets the others ring.
+  take_back(from: F64)
+
   // Stops all that's sounding, or waiting to.
   hush()
 }
@@ -23,10 +26,16 @@ pub fn seconds_now() -> F64 { F64(Clock.monotonic_micros()) / 1_000_000.0 }
 // How far the two clocks may drift apart, in seconds, before they're lined up again.
 const most_drift = 0.04
 
+// No sound lasts this many seconds.
+const longest_sound = 2.0
+
+data Sound { time: F64, source: AudioBufferSourceNode }
+
 var context: AudioContext? = none
 var bus: GainNode? = none
 var limiter: DynamicsCompressorNode? = none
 var buffers = Map<(Voice, Note), AudioBuffer>()
+var recent = List<Sound>()
 var clock_offset = 0.0
 
 pub data WebSpeaker {}
@@ -35,6 +44,7 @@ pub WebSpeaker is Speaker {
   fn open(self) { open_output() }
   fn prepare(self, voice: Voice, note: Note) { prepare_sound(voice, note) }
   fn play(self, voice: Voice, note: Note, time: F64) { start_sound(voice, note, time) }
+  fn take_back(self, from: F64) { stop_sounds(from) }
   fn hush(self) { close_bus() }
 }
 
@@ -53,6 +63,15 @@ fn start_sound(voice: Voice, note: Note, time: F64) {
   source = AudioBufferSourceNode(audio, buffer: buffer_for(voice, note))
   source.connect(open_bus(audio))
   source.start(audio_time(audio, time))
+  now = seconds_now()
+  @recent.retain(sound => sound.time + longest_sound > now)
+  @recent.push(Sound { time, source })
+}
+
+fn stop_sounds(from: F64) {
+  for sound in @recent {
+    if sound.time >= from { sound.source.stop() }
+  }
 }
 
 fn close_bus() {
