@@ -34,6 +34,7 @@ await withChromium(process.env.SITE, async (browser) => {
   expectNear("how long they ring", played.map((it) => it.seconds), [1.1, 1.1, 1.1, 1.1], 0.02);
   assert(played[0].start < 0.1, "Play is heard at once");
   assert(played.every((it) => it.peak > 0.05), "the bells are loud enough to hear");
+  expectNear("how loud the first is", [played[0].peak / played[1].peak], [1], 0.02);
 
   const cut = await inTab(bells, async () => {
     await recorder.click("Play");
