@@ -107,6 +107,22 @@ await withChromium(process.env.SITE, async (browser) => {
     assert(filledLater.length > 0, `an empty bar that's filled by ${way} during playback is heard`);
   }
 
+  // A step is as loud the first time as later, from the softest hit to all eight voices at once.
+  const column = Array.from({ length: 8 }, (_, row) => `${16 * row}_0`).join("-");
+  for (const [button, hits] of [
+    ["Play", "64_0"], ["Play", "112_0"], ["Play", column], ["Hat 1", "64_0"], ["Kick 1", "112_0"],
+  ]) {
+    const [first, later] = await inTab(`/#120-50-${hits}`, async (button) => {
+      await recorder.click(button);
+      await recorder.wait(2);
+      if (button !== "Play") await recorder.click(button);
+      await recorder.wait(1.5);
+      return recorder.sounds();
+    }, button);
+    expectNear(`the level of ${hits} at the first ${button}`, [first.peak / later.peak], [1], 0.02);
+    assert(first.peak < 1, `${hits} peaks at ${first.peak}`);
+  }
+
   const everyPad = Array.from({ length: 128 }, (_, cell) => `${cell}_0`).join("-");
   const crowded = await inTab(`/#180-50-${everyPad}`, async () => {
     await recorder.click("Play");
