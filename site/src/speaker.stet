@@ -29,11 +29,15 @@ const most_drift = 0.04
 // No sound lasts this many seconds.
 const longest_sound = 2.0
 
+// How many seconds a new limiter gets to open in.
+const warm_up = 0.06
+
+// No sound may start before `ready_at`, which is on the audio clock.
+data Output { audio: AudioContext, limiter: DynamicsCompressorNode, ready_at: F64 }
 data Sound { time: F64, source: AudioBufferSourceNode }
 
-var context: AudioContext? = none
+var output: Output? = none
 var bus: GainNode? = none
-var limiter: DynamicsCompressorNode? = none
 var buffers = Map<(Voice, Note), AudioBuffer>()
 var recent = List<Sound>()
 var clock_offset = 0.0
@@ -49,20 +53,37 @@ pub WebSpeaker is Speaker {
 }
 
 fn open_output() {
-  if @context is none and window.supports("AudioContext") { @context = AudioContext() }
-  audio = @context else return
+  if @output is none and window.supports("AudioContext") { @output = new_output() }
+  audio = @output?.audio else return
   if audio.state != :running { wake(audio) }
 }
 
+// The limiter keeps crowded steps from clipping. Chromium's starts out closed, and only opens while
+// it's fed, so it first gets a trace of a signal and a quick release.
+fn new_output() -> Output {
+  audio = AudioContext()
+  limiter = DynamicsCompressorNode(audio, threshold: -6.0, knee: 4.0, ratio: 12.0, attack: 0.001)
+  limiter.connect(audio.destination)
+
+  ready_at = audio.current_time + warm_up
+  limiter.release.value = 0.0
+  limiter.release.set_value_at_time(0.25, ready_at)
+  feed = ConstantSourceNode(audio, offset: 0.000001)
+  feed.connect(limiter)
+  feed.start()
+  feed.stop(ready_at)
+  Output { audio, limiter, ready_at }
+}
+
 fn prepare_sound(voice: Voice, note: Note) {
-  if @context is not none { _ = buffer_for(voice, note) }
+  if @output is not none { _ = buffer_for(voice, note) }
 }
 
 fn start_sound(voice: Voice, note: Note, time: F64) {
-  audio = @context else return
+  Output { audio, limiter, ready_at } = @output else return
   source = AudioBufferSourceNode(audio, buffer: buffer_for(voice, note))
-  source.connect(open_bus(audio))
-  source.start(audio_time(audio, time))
+  source.connect(open_bus(audio, limiter))
+  source.start(max(audio_time(audio, time), ready_at))
   now = seconds_now()
   @recent.retain(sound => sound.time + longest_sound > now)
   @recent.push(Sound { time, source })
@@ -95,26 +116,17 @@ fn buffer_for(voice: Voice, note: Note) -> AudioBuffer {
 }
 
 // All sounds since the last hush go through one volume control, so that they can be cut together.
-fn open_bus(audio: AudioContext) -> GainNode {
+fn open_bus(audio: AudioContext, limiter: DynamicsCompressorNode) -> GainNode {
   if @bus is some(bus) { return bus }
   volume = GainNode(audio, gain: 0.7)
-  volume.connect(open_limiter(audio))
+  volume.connect(limiter)
   @bus = volume
   volume
-}
-
-// This keeps crowded steps from clipping. It outlasts a hush, since a new one takes time to settle.
-fn open_limiter(audio: AudioContext) -> DynamicsCompressorNode {
-  if @limiter is some(limiter) { return limiter }
-  node = DynamicsCompressorNode(audio, threshold: -6.0, knee: 4.0, ratio: 12.0, attack: 0.001)
-  node.connect(audio.destination)
-  @limiter = node
-  node
 }
 
 // The audio clock ticks coarsely, so reading it afresh for each sound would make the rhythm uneven.
 fn audio_time(audio: AudioContext, time: F64) -> F64 {
   offset = audio.current_time - seconds_now()
   if (offset - @clock_offset).abs() > most_drift { @clock_offset = offset }
-  max(time + @clock_offset, 0.0)
+  time + @clock_offset
 }
