@@ -53,6 +53,10 @@ async function openTab(send, url, { prelude = "", isPrivate = false } = {}) {
       if (exceptionDetails) throw new Error(result.description);
       return result.value;
     },
+    async hide() {
+      const cover = await send("Target.createTarget", { url: "about:blank", ...context });
+      await send("Target.activateTarget", cover);
+    },
     close: () => send("Target.closeTarget", { targetId }),
   };
 }
