@@ -49,6 +49,14 @@ await withChromium(process.env.SITE, async (browser) => {
   expectNear("what's heard around Stop", starts(cut), [0, 2], 0.02);
   expectNear("how long that rings", cut.map((it) => it.seconds), [0.38, 1.1], 0.03);
 
+  const isLeftHumming = await inTab(bells, async () => {
+    await recorder.click("Play");
+    await recorder.wait(2);
+    await recorder.click("Stop");
+    return (await recorder.finish()).at(-1) !== 0;
+  });
+  assert(!isLeftHumming, "nothing at all reaches the output after Stop");
+
   // The A is now on step 3, so that there's a gap in which to hear the first one stop.
   const jumped = await inTab("/#60-50-2_0-8_4_o22", async () => {
     await recorder.click("Play");

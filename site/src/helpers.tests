@@ -45,6 +45,7 @@ pub data MuteSpeaker {}
 
 pub MuteSpeaker is Speaker {
   fn open(self) {}
+  fn keep_awake(self, _is_on: Bool) {}
   fn prepare(self, _voice: Voice, _note: Note) {}
   fn play(self, _voice: Voice, _note: Note, _time: F64) {}
   fn take_back(self, _from: F64) {}

@@ -32,6 +32,8 @@ pub fn toggle_playing() {
     Speaker.open()
     for cell, hit in studio.bar.hits { Speaker.prepare(voice_of(cell), hit.note) }
   }
+
+  Speaker.keep_awake(@is_playing)
 }
 
 pub fn toggle_holding() { @is_holding = not @is_holding }

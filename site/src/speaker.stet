@@ -10,6 +10,10 @@ pub port Speaker {
   // until then.
   open()
 
+  // While this is on, the browser takes the page to be playing, even through a long silence.
+  // Otherwise it would slow the timers of a hidden tab.
+  keep_awake(is_on: Bool)
+
   // Does the slow part of playing a sound ahead of time.
   prepare(voice: Voice, note: Note)
   play(voice: Voice, note: Note, time: F64)
@@ -32,12 +36,16 @@ const longest_sound = 2.0
 // How many seconds a new limiter gets to open in.
 const warm_up = 0.06
 
+// Chromium counts any level above 1/4096 as sound. A steady one can't be heard.
+const hum_level = 0.0005
+
 // No sound may start before `ready_at`, which is on the audio clock.
 data Output { audio: AudioContext, limiter: DynamicsCompressorNode, ready_at: F64 }
 data Sound { time: F64, source: AudioBufferSourceNode }
 
 var output: Output? = none
 var bus: GainNode? = none
+var hum: ConstantSourceNode? = none
 var buffers = Map<(Voice, Note), AudioBuffer>()
 var recent = List<Sound>()
 var clock_offset = 0.0
@@ -46,6 +54,7 @@ pub data WebSpeaker {}
 
 pub WebSpeaker is Speaker {
   fn open(self) { open_output() }
+  fn keep_awake(self, is_on: Bool) { set_hum(is_on) }
   fn prepare(self, voice: Voice, note: Note) { prepare_sound(voice, note) }
   fn play(self, voice: Voice, note: Note, time: F64) { start_sound(voice, note, time) }
   fn take_back(self, from: F64) { stop_sounds(from) }
@@ -73,6 +82,16 @@ fn new_output() -> Output {
   feed.start()
   feed.stop(ready_at)
   Output { audio, limiter, ready_at }
+}
+
+fn set_hum(is_on: Bool) {
+  if @hum.take() is some(humming) { humming.stop() }
+  if is_on and @output?.audio is some(audio) {
+    source = ConstantSourceNode(audio, offset: hum_level)
+    source.connect(audio.destination)
+    source.start()
+    @hum = source
+  }
 }
 
 fn prepare_sound(voice: Voice, note: Note) {

@@ -76,9 +76,12 @@
     await letPageRun();
   }
 
-  // Ends the recording, and describes each stretch of sound between silences.
+  // Ends the recording.
+  const finish = async () => (context ? (await context.render()).getChannelData(0) : []);
+
+  // Ends it, and describes each stretch of sound between silences.
   async function sounds() {
-    const samples = context ? (await context.render()).getChannelData(0) : [];
+    const samples = await finish();
     const stretches = [];
     samples.forEach((sample, at) => {
       if (Math.abs(sample) < faintest) return;
@@ -106,5 +109,5 @@
     });
   }
 
-  window.recorder = { click, wait, sounds };
+  window.recorder = { click, wait, finish, sounds };
 })();
