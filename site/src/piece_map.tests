@@ -77,6 +77,15 @@ test "clicking a tile jumps to its pass" {
   expect tab.value("Pass") == "66"
 }
 
+test "clicking a flag's number jumps to the bar that it flags" {
+  tab = open_tab("/")
+  tab.resize(1360, 1100)
+  tab.point_at(css(".markers"), 794.0, 134.0)
+  tab.pointer_down()
+  tab.pointer_up()
+  expect tab.value("Pass") == "140"
+}
+
 test "the running time follows the tempo" {
   tab = open_tab("/")
   expect tab.has_text(css(".summary"), "· 15:00 long")
