@@ -86,6 +86,22 @@ test "clicking a flag's number jumps to the bar that it flags" {
   expect tab.value("Pass") == "140"
 }
 
+test "all of a flag leads to its own bar, and the tiles around it to theirs" {
+  set_time_limit(120s)
+  tab = open_tab("/")
+  tab.resize(1360, 1100)
+  for pass in [420, 210, 140, 280, 175, 315] {
+    (x, y) = (36 + (pass - 1) % 30 * 40, 8 + (pass - 1) / 30 * 32)
+    for (across, down, expected) in [
+      (-4, -3, pass), (6, -3, pass), (-4, 7, pass), (6, 7, pass), (1, -6, pass), (-7, 2, pass),
+      (-8, -8, pass - 31), (1, -10, pass - 30), (-11, 2, pass - 1),
+    ] {
+      tab.point_at(css(".markers"), F64(x + across), F64(y + down))
+      expect tab.texts(css(".hovered")) == ["{expected}"]
+    }
+  }
+}
+
 test "the running time follows the tempo" {
   tab = open_tab("/")
   expect tab.has_text(css(".summary"), "· 15:00 long")
