@@ -6,6 +6,11 @@ import ./editor
 import ./player
 import ./studio
 
+// A flag's badge is centered here in its tile, and overlaps the tiles above and to the left.
+const badge_x = 1
+const badge_y = 2
+const badge_radius = 9.5
+
 live atlas = Atlas.of(studio.piece)
 live marked = @atlas.mark_for(studio.piece, player.pass)
 
@@ -113,8 +118,8 @@ view Markers() {
   >
     for position, variation in studio.census.flagged {
       <Frame pass={variation.first_pass} class="flag">
-        <circle cx="1" cy="2" r="9.5"/>
-        <text x="1" y="7">{position + 1}</text>
+        <circle cx={badge_x} cy={badge_y} r={badge_radius}/>
+        <text x={badge_x} y={badge_y + 5}>{position + 1}</text>
       </Frame>
     }
     <Frame pass={@marked} class="here"/>
@@ -146,5 +151,15 @@ fn press_key(event: KeyEvent) {
 
 fn pass_under(event: PointerEvent) -> Pass? {
   scale = F64(@atlas.width()) / event.width
-  @atlas.pass_at(try (event.x * scale).floor().to_int(), try (event.y * scale).floor().to_int())
+  (x, y) = (event.x * scale, event.y * scale)
+  if studio.census.flagged.first_where(it => is_on_badge(it.first_pass, x, y)) is some(flagged) {
+    return flagged.first_pass
+  }
+
+  @atlas.pass_at(try x.floor().to_int(), try y.floor().to_int())
+}
+
+fn is_on_badge(pass: Pass, x: F64, y: F64) -> Bool {
+  (left, top) = @atlas.corner(pass)
+  (x - F64(left + badge_x)).hypot(y - F64(top + badge_y)) <= badge_radius
 }
