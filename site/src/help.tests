@@ -30,3 +30,11 @@ test "the arrow keys move about the map" {
   for key in ["up", "down", "down", "right"] { tab.press_in(css(".markers"), key) }
   expect tab.value("Pass") == "62"
 }
+
+test "the keyboard can reach the right of the map in a narrow window" {
+  tab = open_tab("/")
+  tab.resize(500, 800)
+  tab.focus(css(".markers"))
+  for _ in 0..28 { tab.press("right") }
+  expect tab.bounding_box(css(".here")).x < 500.0
+}
