@@ -1,4 +1,4 @@
-import test_tabs { css, open_tab, role }
+import test_tabs { BoundingBox, BrowserTab, css, open_tab, role }
 import ./helpers { MuteSpeaker, pad_state }
 import ./speaker { Speaker }
 
@@ -37,4 +37,33 @@ test "the keyboard can reach the right of the map in a narrow window" {
   tab.focus(css(".markers"))
   for _ in 0..28 { tab.press("right") }
   expect tab.bounding_box(css(".here")).x < 500.0
+}
+
+// Whether the middle of the target is in the window, and not behind the voices' names.
+fn is_in_sight(tab: BrowserTab, target: Str) -> Bool {
+  box = tab.bounding_box(target)
+  middle = BoundingBox {
+    x: box.x + box.width / 2.0,
+    y: box.y + box.height / 2.0,
+    width: 1.0,
+    height: 1.0,
+  }
+
+  middle.overlaps(BoundingBox { x: 0.0, y: 0.0, width: 400.0, height: 200.0 })
+    and not middle.overlaps(tab.bounding_box(css(".voices")))
+}
+
+test "in a small window, whatever the arrow keys move stays in sight" {
+  set_time_limit(120s)
+  (start, moved, across, down) =
+    each((css(".markers"), css(".here"), 29, 13), ("Bell 1", css(".pad:focus"), 15, 7))
+  tab = open_tab("/")
+  tab.resize(400, 200)
+  tab.focus(start)
+  for (key, times) in [("right", across), ("down", down), ("left", across), ("up", down)] {
+    for _ in 0..times {
+      tab.press(key)
+      expect is_in_sight(tab, moved)
+    }
+  }
 }
