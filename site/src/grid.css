@@ -1,5 +1,8 @@
 .scroller { overflow-x: auto; margin: -6px -6px -6px 0; padding: 6px 6px 6px 0 }
 
+/* This keeps the pad that has the focus clear of the voices' names. */
+.scroller { scroll-padding-left: 4.2rem }
+
 .grid {
   display: grid;
   grid-template: ". steps" auto "voices pads" auto / 4.2rem 1fr;

@@ -79,4 +79,7 @@ fn press_key(cell: Cell, event: KeyEvent) {
   event.prevent_default()
 }
 
-pub fn focus_pad(cell: Cell) { Window.focus("pad-{cell}") }
+fn focus_pad(cell: Cell) {
+  Window.focus("pad-{cell}")
+  Window.scroll_into_view("pad-{cell}")
+}

@@ -122,7 +122,7 @@ view Markers() {
         <text x={badge_x} y={badge_y + 5}>{position + 1}</text>
       </Frame>
     }
-    <Frame pass={@marked} class="here"/>
+    <Frame pass={@marked} id="here" class="here"/>
     if @hovered is some(pass) {
       <Frame pass={pass} class="hovered"><text x={tile_width / 2} y="21">{pass}</text></Frame>
     }
@@ -147,6 +147,7 @@ fn press_key(event: KeyEvent) {
   }
 
   event.prevent_default()
+  Window.scroll_into_view("here")
 }
 
 fn pass_under(event: PointerEvent) -> Pass? {
