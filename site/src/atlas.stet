@@ -36,6 +36,7 @@ pub fn Atlas.mark_for(self, piece: Piece, pass: Pass) -> Pass {
   require pass >= 1 and @last_pass() >= piece.last_new_pass()
   claim 1 <= result <= @last_pass() and (result == pass or pass > @last_pass())
   claim played_up_to(piece.bar, result) == played_up_to(piece.bar, pass)
+  claim (pass - result) % piece.cycle == 0
 
   if pass <= @last_pass() { pass } else { piece.original_of(pass) }
 }
@@ -54,6 +55,13 @@ pub fn Atlas.pass_at(self, x: Int, y: Int) -> Pass? {
     1 <= pass <= @last_pass()
       and 0 <= x - @corner(pass).0 < tile_width
       and 0 <= y - @corner(pass).1 < tile_height
+  }
+
+  // And every point of a tile leads there.
+  claim every pass in 1..=@last_pass() {
+    if 0 <= x - @corner(pass).0 < tile_width and 0 <= y - @corner(pass).1 < tile_height {
+      result == pass
+    }
   }
 
   if not (left_margin <= x < @width() and top_margin <= y < @height()) { return none }

@@ -1,6 +1,6 @@
 // A bar of hits that has no circle in it, and how one pass through it is played.
 import ./cells { Cell, Sounding, silence, step_of }
-import ./conditions { Pass, hears_nothing_else }
+import ./conditions { Pass, hears_nothing_else, turn_of }
 import ./hits {
   Circle, Hit, Hits, deciding_order, depends_on, fires, is_circle, is_deciding_order,
   order_rules_out_circles,
@@ -26,6 +26,16 @@ pub proof fn has_no_circle(bar: Bar, cells: [Cell]) {
 
 // Whether every count in the bar is back where it began after so many passes.
 pub fn Bar.comes_round_in(self, passes: Int) -> Bool {
+  claim if passes >= 1 {
+    result == every _, hit in @hits {
+      every condition in hit.conditions {
+        if condition is :only(count) | :except(count) {
+          turn_of(passes, count.period) == count.period
+        }
+      }
+    }
+  }
+
   @hits.all((_, hit) => hit.conditions.all(condition => condition.comes_round_in(passes)))
 }
 

@@ -1,6 +1,6 @@
 // Hits, and how they depend on each other.
-import ./cells { Cell, Sounding, cell_count, step_of }
-import ./conditions { Condition, Pass }
+import ./cells { Cell, Sounding, cell_count, silence, step_of }
+import ./conditions { Condition, Pass, hears_all_that_it_admits }
 
 pub const note_count = 8
 
@@ -23,6 +23,37 @@ pub fn fires(hits: Hits, cell: Cell, pass: Pass, before: Sounding, now: Sounding
 pub fn depends_on(hits: Hits, cell: Cell, other: Cell) -> Bool {
   hit = hits.get(cell) else return false
   hit.conditions.any(condition => condition.listens_to(step_of(cell), other))
+}
+
+// One hit depends on another just if that one, by itself, can sway one of its conditions. So the
+// search for circles follows no dependency that isn't real.
+pub proof fn depends_on_what_sways_it(
+  hits: Hits,
+  cell: Cell,
+  other: Cell,
+  pass: Pass,
+  alone: Sounding,
+) {
+  require every it: Cell { alone[it] == (it == other) }
+
+  claim depends_on(hits, cell, other)
+    == (hits.get(cell) is some(hit) and any condition in hit.conditions {
+      condition.holds(step_of(cell), pass, alone, alone)
+        != condition.holds(step_of(cell), pass, silence, silence)
+    })
+
+  if hits.get(cell) is some(hit) {
+    step = step_of(cell)
+    prove every condition in hit.conditions {
+      if condition.listens_to(step, other) {
+        condition.holds(step, pass, alone, alone) != condition.holds(step, pass, silence, silence)
+      }
+    } by {
+      if condition.listens_to(step, other) {
+        hears_all_that_it_admits(condition, step, pass, other, alone)
+      }
+    }
+  }
 }
 
 pub spec fn is_chain(hits: Hits, cells: [Cell]) -> Bool {

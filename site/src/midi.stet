@@ -67,6 +67,11 @@ fn messages(piece: Piece, swing: Swing) -> List<Message> {
 
   claim every i in 1..result.size { result[i - 1].tick <= result[i].tick }
 
+  // A note that ends just as its pitch is struck again doesn't cut the new one off.
+  claim every i in 1..result.size {
+    if result[i - 1].tick == result[i].tick { result[i - 1].velocity <= result[i].velocity }
+  }
+
   var found = List<Message>()
   for pass in 1..piece.last_new_pass() + 1 {
     invariant every message: Message {

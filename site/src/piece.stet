@@ -72,12 +72,17 @@ fn cycle_of(bar: Bar) -> Cycle {
 }
 
 // The last pass of the first cycle. Nothing new happens after it.
-pub fn Piece.last_new_pass(self) -> Pass { @passes.size - 1 }
+pub fn Piece.last_new_pass(self) -> Pass {
+  claim result == @cycle_start + @cycle - 1
+
+  @passes.size - 1
+}
 
 // The pass in the lead-in or the first cycle that this one repeats.
 pub fn Piece.original_of(self, pass: Pass) -> Pass {
   claim result <= @last_new_pass() and played_up_to(@bar, result) == played_up_to(@bar, pass)
   claim if pass <= @last_new_pass() { result == pass } else { result >= @cycle_start }
+  claim (pass - result) % @cycle == 0
 
   if pass < @cycle_start { return pass }
   original = @cycle_start + (pass - @cycle_start) % @cycle
