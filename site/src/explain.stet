@@ -129,9 +129,9 @@ fn describe_search(piece: Piece) -> Text {
   }
 }
 
-// Goes round a circle, from `start` if that's in it.
+// Goes round a circle, from the hit whose edit would have closed it.
 pub fn describe_circle(circle: Circle, start: Cell) -> Text {
-  at = circle.cells.find(start) else 0
+  at = circle.cells.find(start) else panic("a new circle goes through the edited hit")
   names = (circle.cells[at..] + circle.cells[..at + 1]).map(name_of)
   if circle.cells.size == 1 { return "{names[0]} would depend on itself." }
   "{names[0]} would depend on {names[1..].join(", which depends on ")}."

@@ -45,6 +45,14 @@ test "a circle is refused and named, and the hit stays as it was" {
   expect tab.has_text(css(".prompt"), "Kick 1 would depend on itself.")
 }
 
+test "a refusal goes when the song changes under it" {
+  tab = open_tab("/")
+  click_each(tab, ["Clap 2", "Kick 1", "Unless…", "Kick 7"])
+  expect tab.count(css(".refused")) == 1
+  click_each(tab, each(["Undo"][..], ["Start from", "First Steps"][..], ["Hat 3"][..]))
+  expect tab.count(css(".refused")) == 0 and tab.count(css(".in-circle")) == 0
+}
+
 test "a tag in hand ignores empty pads, and can be put away" {
   tab = open_tab("/")
   click_each(tab, ["Unless…", "Clap 2"])
