@@ -7,7 +7,19 @@ tried in Chromium.
     stet run --watch    # serves it, and prints its address
     stet prove          # proves the claims
     stet test           # runs the tests, some of which need Chromium
-    stet test --scripts # also listens to the built page
+    stet test --scripts # also listens to the built page, hides it and crashes its browser
+
+## Questions for the owner
+
+1. **Is one saved song enough?** Any change to a song from a link or the menu, even to its tempo,
+   replaces your own in every tab. A notice says so, and Undo brings yours back, but once that tab is
+   closed or reloaded it's gone for good. The alternative is a list of songs. Settle this before a release.
+2. **Should two hits coincide only on the same step?** Here it's the same pass, on any steps. Under the
+   other reading, hits on different steps would never meet.
+3. **Should a link be checked for length?** One that's cut short often still reads, and
+   opens as a different song with no warning. A checksum would catch that in new links.
+4. **Should a hit's conditions be limited?** They aren't, and a made-up link with 20,000 on one hit holds
+   its tab for half a minute. A limit would refuse that, and any real song over it.
 
 ## Using it
 
@@ -40,9 +52,14 @@ that change puts yours back.
 - A bar is as rare as the number of times that exactly its hits play in a cycle. Up to six are
   flagged, but never the commonest. Ties go to the bar with the rarer hits, and then the earlier.
   For that, a bar's hits are added up, and one that plays half as often counts twice as much.
+  Each hit's share is rounded, which can tip an exact tie between bars with different hits.
 - Removing a hit leaves the conditions that listen to it. They hear an empty pad, which never plays.
 - The MIDI file is the lead-in and one cycle, with any silence at their end.
 - A jump, or Play after Stop, starts at the top of the pass, and cuts off whatever was still ringing.
+- **Loop this pass** loops the pass on show, however late in it that's pressed. A hidden tab plays on.
+- Changes to the tempo and the swing, with no other edit between them, are undone as one.
+- A change in another tab clears this one's Undo. A song that you're only trying stays open, until a
+  reload.
 
 ## The rules, and what's proved
 
@@ -63,19 +80,21 @@ These are proved for every bar and every pass, in site/src. Each says where its 
   plays. (explain.stet) Its words, and where **Why?** leads, are only tested.
 - Each step of playback sends the speaker just the hits of that step and pass, once each and with
   their notes, and is followed by the next step. (cues.stet) The steps' times, and the loop in
-  player.stet that starts, stops and jumps, are only tested.
+  player.stet that starts, stops, jumps and takes sounds back when Loop is switched, are only tested.
 - The map has room for the lead-in and a cycle. A pass beyond it is marked at one with the same hits,
-  and a point leads to no pass but its own tile's. (atlas.stet) That the mark is at the same place in
-  the cycle, and that every point of a tile leads somewhere, are only tested.
+  at the same place in the cycle. Each point of a tile is matched to that tile's pass, and no other
+  point to any. (atlas.stet) Finding the point that was clicked is only tested, and so are the flags,
+  which lead to their own bars where they overlap other tiles.
 - Each distinct bar is listed once, at its first pass, and the counts of bars and of hits in a cycle
   are right. The flags go to the six rarest, in order, and never to the commonest. (census.stet) Ties
   go by a score and then to the earlier bar, and a rarer hit scores more. Adding up a bar's score is
   only tested.
 - A song that's written for saving or for a link reads back with the same hits, tempo and swing.
-  (notation.stet) Opening a link leaves the song that's to be saved as it was. (desk.stet) Refusing
-  damaged text, the browser's storage, and Undo are only tested.
+  (notation.stet) Borrowing a song leaves the one that's to be saved as it was. (desk.stet) That links
+  and the menu only borrow theirs is only tested, as are refusing damaged text, the browser's storage,
+  other tabs and Undo.
 - The MIDI notes are those of the lead-in and the first cycle and no others, in order, and each one
-  ends. (midi.stet) Which pitch, channel and tick a hit gets, that no note is doubled, and the file's
+  ends, ahead of any that starts on that tick. (midi.stet) Which pitch, channel and tick a hit gets, that no note is doubled, and the file's
   bytes are only tested.
 
 No proof covers what a view draws or what a button does, or says that the page never panics. The
@@ -87,12 +106,14 @@ ranges of cells, notes and passes, and each `require`, are checked at run time w
   many with a lead-in, are compared with it for their passes, rarity counts, ties and MIDI files. Eight
   are opened in the page, to read back their pads, explanations and meetings.
 - **The page.** Tests use the controls and read back what's drawn, saved and sent to the speaker, in
-  the lead-in, over several cycles and after far jumps.
+  the lead-in, over several cycles and after far jumps. Drawn sessions in two tabs check what's saved
+  and shown after each step. test/crash.mjs kills Chromium, and finds the latest changes afterward.
 - **The sound.** Tests measure each sound's level, and the pitches of each note and chord.
   test/sound.mjs records what the built page sends to the audio output in Chromium, on a simulated
-  clock. It checks the timing, that Stop and a jump cut the sound off, that a stall skips nothing, and
-  that a full bar doesn't clip. Nobody has checked the sound by ear, or opened the MIDI file in music
-  software.
+  clock. It checks the timing, that Stop and a jump cut the sound off, that a stall skips nothing, that
+  the first sound is as loud as later ones, and that a full bar doesn't clip. test/hidden.mjs checks,
+  on the real clock, that a hidden tab keeps time. Nobody has checked the sound by ear, or opened the
+  MIDI file in music software.
 
 ## Stet's parts
 
