@@ -9,18 +9,6 @@ tried in Chromium.
     stet test           # runs the tests, some of which need Chromium
     stet test --scripts # also listens to the built page, hides it and crashes its browser
 
-## Questions for the owner
-
-1. **Is one saved song enough?** Any change to a song from a link or the menu, even to its tempo,
-   replaces your own in every tab. A notice says so, and Undo brings yours back, but once that tab is
-   closed or reloaded it's gone for good. The alternative is a list of songs. Settle this before a release.
-2. **Should two hits coincide only on the same step?** Here it's the same pass, on any steps. Under the
-   other reading, hits on different steps would never meet.
-3. **Should a link be checked for length?** One that's cut short often still reads, and
-   opens as a different song with no warning. A checksum would catch that in new links.
-4. **Should a hit's conditions be limited?** They aren't, and a made-up link with 20,000 on one hit holds
-   its tab for half a minute. A limit would refuse that, and any real song over it.
-
 ## Using it
 
 Press **Play**. Click an empty pad to add a hit, and then a tag to give it a condition. Click any hit
@@ -42,7 +30,8 @@ that change puts yours back.
 
 ## What the brief left open
 
-- A hit needs all of its conditions. Passes count from 1, and nothing plays before pass 1.
+- A hit needs all of its conditions, and can have any number of them. Passes count from 1, and nothing
+  plays before pass 1.
 - Two hits *coincide* when both play in the same pass, on any steps.
 - A circle is refused even if it goes through the pass before, so a hit can't listen to itself.
   "After silence" depends on every hit of the step before.
@@ -51,8 +40,9 @@ that change puts yours back.
   hit that plays only there isn't impossible.
 - A bar is as rare as the number of times that exactly its hits play in a cycle. Up to six are
   flagged, but never the commonest. Ties go to the bar with the rarer hits, and then the earlier.
-  For that, a bar's hits are added up, and one that plays half as often counts twice as much.
-  Each hit's share is rounded, which can tip an exact tie between bars with different hits.
+  For that, a bar's hits are added up, and one that plays half as often counts twice as much. One
+  that plays only in the lead-in counts twice as much as one that plays once a cycle. Each hit's share
+  is rounded, which can tip an exact tie between bars with different hits.
 - Removing a hit leaves the conditions that listen to it. They hear an empty pad, which never plays.
 - The MIDI file is the lead-in and one cycle, with any silence at their end.
 - A jump, or Play after Stop, starts at the top of the pass, and cuts off whatever was still ringing.
