@@ -28,6 +28,18 @@ test "a slide is undone as one step, apart from the edit before it" {
   expect tab.value("Tempo") == "140" and tab.is_disabled("Redo")
 }
 
+test "the swing is undone apart from the tempo before it" {
+  tab = open_tab("/#90-50-112_0")
+  tab.click("Clap 2")
+  for tempo in ["95", "100"] { tab.type("Tempo", tempo) }
+  tab.type("Swing", "60")
+  tab.click("Undo")
+  expect (tab.value("Tempo"), tab.value("Swing")) == ("100", "50")
+  tab.click("Undo")
+  expect (tab.value("Tempo"), tab.value("Swing")) == ("90", "50")
+  expect pad_state(tab, "Clap 2") == "fires"
+}
+
 test "a refused edit leaves nothing to undo" {
   tab = open_tab("/")
   click_each(tab, ["Unless…", "Kick 7"])
