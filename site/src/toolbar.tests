@@ -1,4 +1,5 @@
-import test_tabs { css, open_tab }
+import random
+import test_tabs { BrowserTab, css, open_tab }
 import ./helpers { MuteSpeaker, click_each, lead_in_link, pad_state }
 import ./midi { midi_file }
 import ./notation { read_song }
@@ -38,6 +39,34 @@ test "the swing is undone apart from the tempo before it" {
   tab.click("Undo")
   expect (tab.value("Tempo"), tab.value("Swing")) == ("90", "50")
   expect pad_state(tab, "Clap 2") == "fires"
+}
+
+type Control = tempo | swing | pad
+
+fn reading(tab: BrowserTab) -> (Text, Text, Int) {
+  (tab.value("Tempo"), tab.value("Swing"), tab.count(css(".pad.fires")))
+}
+
+test "in any order of changes, each Undo takes back one click or one run on one slider" {
+  set_time_limit(120s)
+  var rng = random.new(each(0..4))
+  tab = open_tab("/#90-50")
+  var stops = List<(Text, Text, Int)>(), latest = Control.pad
+  for serial in 1..=10 {
+    control = Control.all[rng.below(Control.all.size)]
+    if control == :pad or control != latest { stops.push(reading(tab)) }
+    latest = control
+    match control {
+      :tempo => tab.type("Tempo", "{90 + serial}")
+      :swing => tab.type("Swing", "{50 + serial}")
+      :pad => tab.click("Clap {serial}")
+    }
+  }
+
+  for stop in reverse stops {
+    tab.click("Undo")
+    expect reading(tab) == stop
+  }
 }
 
 test "a refused edit leaves nothing to undo" {
