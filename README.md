@@ -47,7 +47,7 @@ that change puts yours back.
 - The MIDI file is the lead-in and one cycle, with any silence at their end.
 - A jump, or Play after Stop, starts at the top of the pass, and cuts off whatever was still ringing.
 - **Loop this pass** loops the pass on show, however late in it that's pressed. A hidden tab plays on.
-- Changes to the tempo and the swing, with no other edit between them, are undone as one.
+- A run of changes on one slider, with no other edit between them, is undone as one.
 - A change in another tab clears this one's Undo. A song that you're only trying stays open, until a
   reload.
 

@@ -23,8 +23,10 @@ live saved = storage.slot(
 var desk = Desk(saved_song())
 var history = History<Desk>.new()
 
-// Whether the latest change was made with a slider. A run of those is undone as one.
-var is_sliding = false
+type Slider = tempo | swing
+
+// The slider that made the latest change, if one did. A run of its changes is undone as one.
+var sliding: Slider? = none
 
 pub live song = @desk.song
 
@@ -48,12 +50,12 @@ pub fn put(cell: Cell, hit: Hit?) fails Circle {
 // A song from a link or the menu doesn't replace the saved one until it's changed.
 pub fn borrow(other: Song) {
   if other != @song { @history.change(edit @desk, it => it.borrow(other)) }
-  @is_sliding = false
+  @sliding = none
 }
 
-pub fn set_tempo(tempo: Tempo) { slide(it => it.tempo = tempo) }
+pub fn set_tempo(tempo: Tempo) { slide(:tempo, it => it.tempo = tempo) }
 
-pub fn set_swing(swing: Swing) { slide(it => it.swing = swing) }
+pub fn set_swing(swing: Swing) { slide(:swing, it => it.swing = swing) }
 
 pub fn undo() {
   if @history.undo(edit @desk) { finish_change() }
@@ -63,17 +65,17 @@ pub fn redo() {
   if @history.redo(edit @desk) { finish_change() }
 }
 
-fn slide(change: fn(edit Song)) {
-  if not @is_sliding { @history.record(@desk) }
+fn slide(slider: Slider, change: fn(edit Song)) {
+  if @sliding != slider { @history.record(@desk) }
   var changed = copy @song
   change(edit changed)
   @desk = Desk(changed)
   finish_change()
-  @is_sliding = true
+  @sliding = slider
 }
 
 fn finish_change() {
-  @is_sliding = false
+  @sliding = none
   @saved.set(write_song(@desk.own_song()))
 }
 
@@ -88,7 +90,7 @@ fn follow_other_tab() {
   borrowed = @desk.borrowed_song()
   @desk = Desk(saved_song())
   @history.clear()
-  @is_sliding = false
+  @sliding = none
   if borrowed is some(other) { borrow(other) }
 }
 
