@@ -1,8 +1,10 @@
-import test_tabs { css, open_tab }
+import test_tabs { css, open_tab, wait }
 import ./helpers { MuteSpeaker, click_each, pad_state }
 import ./speaker { Speaker }
 
 with test_tabs, Speaker = MuteSpeaker {}
+
+const damaged = "That link is damaged, or its conditions form a circle."
 
 test "a song outlasts a reload, and is the same in a second tab" {
   (tab, other) = (open_tab("/"), open_tab("/"))
@@ -22,6 +24,27 @@ test "a copied link opens the song in a friend's browser" {
   expect link.starts_with("http")
   friend = open_tab("/#{link.cut('#').1 else ""}", browser: "friend")
   expect pad_state(friend, "Clap 2") == "fires"
+}
+
+test "a copied link opens whole, and is refused wherever it's cut short" {
+  set_time_limit(120s)
+  tab = open_tab("/#90-50-112_0_x66-100_0_u112")
+  tab.click("Copy link")
+  text = (tab.copied() else "").cut('#').1 else ""
+  friend = open_tab("/", browser: "friend")
+  for size in reverse 1..text.size {
+    wait(10s)
+    expect not friend.is_visible(damaged)
+    friend.visit("/#{text[..size]}")
+    expect friend.is_visible(damaged) and friend.value("Tempo") == "112"
+  }
+
+  friend.visit("/#{text}")
+  expect friend.value("Tempo") == "90"
+  for pass in 1..=6 {
+    expect pad_state(friend, "Snare 5") == if pass == 6 { "fires" } else { "quiet" }
+    friend.click("Next pass")
+  }
 }
 
 test "a link replaces the saved song only once it's changed" {
@@ -70,7 +93,7 @@ test "an undo, a redo and a change to a preset are each saved" {
 
 test "a link with a circle is refused" {
   tab = open_tab("/#90-50-1_0_u2-2_0_u1")
-  expect tab.is_visible("That link is damaged, or its conditions form a circle.")
+  expect tab.is_visible(damaged)
   expect tab.value("Tempo") == "112"
 }
 
