@@ -2,7 +2,7 @@
 import browser
 import router
 import widgets/toasts
-import ./notation { read_song, write_song }
+import ./link { read_link, write_link }
 import ./player
 import ./studio
 
@@ -11,7 +11,7 @@ pub action copy_link() {
 
   address = document.url
   (page_address, _) = address.cut('#')
-  if await Clipboard.write("{page_address}#{write_song(studio.song)}") {
+  if await Clipboard.write("{page_address}#{write_link(studio.song)}") {
     toasts.show("Copied a link to this song.", kind: :success)
   } else {
     toasts.show("This browser wouldn't copy the link.", kind: :error)
@@ -23,7 +23,7 @@ task open_link {
 
   text = router.fragment()
   if text.is_empty() { return }
-  if read_song(text) is some(song) {
+  if read_link(text) is some(song) {
     studio.borrow(song)
     player.jump_to(1)
     toasts.show("Opened a shared song. Your own stays saved until you change this one.")
