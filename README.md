@@ -28,6 +28,9 @@ The browser keeps one song. **Copy link** shares it, and **Save MIDI** writes ou
 song from a link or from **Start from** replaces your saved one only once you change it, and undoing
 that change puts yours back.
 
+A copied link that's cut short is refused as damaged. Such links have a `v` after the `#`. **Older
+links can't be checked,** so they open as before, and one that's cut short may open as another song.
+
 ## What the brief left open
 
 - A hit needs all of its conditions, and can have any number of them. Passes count from 1, and nothing
@@ -83,6 +86,9 @@ These are proved for every bar and every pass, in site/src. Each says where its 
   (notation.stet) Borrowing a song leaves the one that's to be saved as it was. (desk.stet) That links
   and the menu only borrow theirs is only tested, as are refusing damaged text, the browser's storage,
   other tabs and Undo.
+- **A newly copied link reads as exactly its song when whole, and as no song when cut short.** Any
+  older link that could be read still gives the same song. (link.stet) That the page copies and opens
+  links this way is only tested, as is refusing other kinds of damage, some of which goes unnoticed.
 - The MIDI notes are those of the lead-in and the first cycle and no others, in order, and each one
   ends, ahead of any that starts on that tick. (midi.stet) Which pitch, channel and tick a hit gets, that no note is doubled, and the file's
   bytes are only tested.

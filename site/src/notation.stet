@@ -19,13 +19,15 @@ pub proof fn song_reads_back(song: Song) {
 }
 
 pub fn write_song(song: Song) -> Text {
-  claim spells_song(result, song)
+  claim spells_song(result, song) and not result.bytes.has('z')
 
   var text = "{song.tempo}-{song.swing}"
   for cell, hit in song.bar.hits {
     spec parts = text.bytes.parts('-')
 
     invariant parts.size >= 2 and parts.size + _rest.size() == 2 + song.bar.hits.size
+
+    invariant not text.bytes.has('z')
 
     // After the tempo and the swing, each part so far spells its own hit.
     invariant spells_first_hits(parts[2..], song.bar.hits)
@@ -82,10 +84,11 @@ fn read_hits(parts: [Str]) -> Hits? {
 }
 
 fn write_hit(cell: Cell, hit: Hit) -> Text {
-  claim spells_hit(result, cell, hit) and not result.bytes.has('-')
+  claim spells_hit(result, cell, hit) and not result.bytes.has('-') and not result.bytes.has('z')
 
   var text = "{cell}_{hit.note}"
   for at, condition in hit.conditions {
+    invariant not text.bytes.has('z')
     invariant spells_hit(text, cell, Hit { note: hit.note, conditions: hit.conditions[..at] })
 
     part = write_condition(condition)
@@ -97,6 +100,7 @@ fn write_hit(cell: Cell, hit: Hit) -> Text {
 
 fn write_condition(condition: Condition) -> Text {
   claim result == spelled(condition) and not result.bytes.has('-') and not result.bytes.has('_')
+  claim not result.bytes.has('z')
 
   match condition {
     :only(count) => "o{count.turn}{count.period}"
