@@ -1,4 +1,4 @@
-import test_tabs { css, open_tab }
+import test_tabs { BrowserTab, css, open_tab }
 import ./cells { name_of }
 import ./helpers { MuteSpeaker, go_to, pad_state }
 import ./model
@@ -12,6 +12,21 @@ test "the page fits a phone, with the explanation ahead of the map" {
   tab.resize(390, 800)
   expect not tab.overflows_horizontally(css("html"))
   expect tab.bounding_box(css(".inspector")).y < tab.bounding_box(css(".markers")).y
+}
+
+fn lie_within(tab: BrowserTab, selector: Str, width: Int) -> Bool {
+  tab.bounding_boxes(css(selector)).all(box => box.x >= 0.0 and box.x + box.width <= F64(width))
+}
+
+test "a phone shows every pad and every flag, and a flag leads to its bar" {
+  tab = open_tab("/")
+  tab.resize(390, 800)
+  expect tab.bounding_boxes(css(".pad")).size == 128 and lie_within(tab, ".pad", 390)
+  expect tab.bounding_boxes(css(".flag")).size == 6 and lie_within(tab, ".flag", 390)
+  for (flag, pass) in [("1", "420"), ("3", "140")] {
+    tab.click(css(".flag text", text: flag))
+    expect tab.value("Pass") == pass
+  }
 }
 
 test "random use doesn't break the page" {
