@@ -3,6 +3,7 @@ import ./cells { name_of }
 import ./helpers { MuteSpeaker, go_to, pad_state }
 import ./model
 import ./notation { write_song }
+import ./presets { Preset }
 import ./random_songs { random_song }
 
 with test_tabs, Speaker = MuteSpeaker {}
@@ -26,6 +27,20 @@ test "a phone shows every pad and every flag, and a flag leads to its bar" {
   for (flag, pass) in [("1", "420"), ("3", "140")] {
     tab.click(css(".flag text", text: flag))
     expect tab.value("Pass") == pass
+  }
+}
+
+test "at any width, nothing scrolls sideways, and pads and flags are large enough to use" {
+  set_time_limit(120s)
+  tab = open_tab(
+    "/#{write_song(each(Preset.sixth_time, Preset.first_steps, Preset.clockwork).song())}"
+  )
+  for width in [320, 390, 560, 743, 744, 1140, 1141, 1600] {
+    tab.resize(width, 800)
+    expect not tab.overflows_horizontally(css("html, .panel"))
+    expect lie_within(tab, ".pad, .steps span, .markers, .flag", width)
+    expect tab.bounding_boxes(css(".pad")).all(box => box.width >= 24.0 and box.height >= 24.0)
+    expect tab.bounding_boxes(css(".flag circle")).all(box => box.width >= 9.5)
   }
 }
 
