@@ -49,6 +49,8 @@ links can't be checked,** so they open as before, and one that's cut short may o
 - Removing a hit leaves the conditions that listen to it. They hear an empty pad, which never plays.
 - The MIDI file is the lead-in and one cycle, with any silence at their end.
 - A jump, or Play after Stop, starts at the top of the pass, and cuts off whatever was still ringing.
+- In a window under 744 px wide, steps 9 to 16 lie under steps 1 to 8, and the map has 12 passes in a
+  row. Down to 320 px, nothing scrolls sideways, and a pad is at least 24 px each way.
 - **Loop this pass** loops the pass on show, however late in it that's pressed. A hidden tab plays on.
 - A run of changes on one slider, with no other edit between them, is undone as one.
 - A change in another tab clears this one's Undo. A song that you're only trying stays open, until a

@@ -14,14 +14,14 @@ const top_margin = 8
 const fewest_passes = 240
 
 pub type Atlas { pub readonly columns: Int, pub readonly rows: Int }
-  claim (@columns == 24 or @columns == 30) and @rows >= 1
+  claim (@columns == 12 or @columns == 24 or @columns == 30) and @rows >= 1
 
-// Both widths are multiples of 6, so that the commonest counts line up in stripes.
-pub fn Atlas.of(piece: Piece) -> Atlas {
+// All the widths are multiples of 6, so that the commonest counts line up in stripes.
+pub fn Atlas.of(piece: Piece, is_narrow: Bool) -> Atlas {
   claim result.last_pass() >= piece.last_new_pass()
 
   passes = max(piece.last_new_pass(), fewest_passes)
-  columns = if passes <= 360 { 24 } else { 30 }
+  columns = if is_narrow { 12 } else if passes <= 360 { 24 } else { 30 }
   Atlas { columns, rows: passes.ceil_div(columns) }
 }
 

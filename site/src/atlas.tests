@@ -1,7 +1,7 @@
 import ./presets { Preset }
 
 test "every point of a tile leads to its pass, and the margins to none" (preset: Preset) {
-  atlas = Atlas.of(Piece.of(preset.song().bar))
+  atlas = Atlas.of(Piece.of(preset.song().bar), each(false, true))
   for pass in 1..=atlas.last_pass() {
     (x, y) = atlas.corner(pass)
     expect atlas.pass_at(x, y) == pass

@@ -1,21 +1,20 @@
-.scroller { overflow-x: auto; margin: -6px -6px -6px 0; padding: 6px 6px 6px 0 }
-
-/* This keeps the pad that has the focus clear of the voices' names. */
-.scroller { scroll-padding-left: 4.2rem }
-
-.grid {
-  display: grid;
-  grid-template: ". steps" auto "voices pads" auto / 4.2rem 1fr;
-  min-width: 42rem;
-}
-
+.grid { --row: 36px; display: grid; grid-template: ". steps" auto "voices pads" auto / 4.2rem minmax(0, 1fr) }
 .steps, .pads { display: grid; grid-template-columns: repeat(16, minmax(0, 1fr)) }
 .steps { grid-area: steps; color: var(--faint); font: 0.7rem/1.5 var(--mono); text-align: center }
 .steps :nth-child(4n + 1) { color: var(--paper); font-weight: 700 }
 .voices { grid-area: voices; display: grid; align-items: center; font-size: 0.8rem; font-weight: 600 }
-.voices { position: sticky; left: 0; z-index: 2; margin-right: 2px; background: var(--panel) }
 .voices span { color: var(--voice) }
-.pads { grid-area: pads; position: relative; grid-auto-rows: 36px }
+.pads { grid-area: pads; position: relative }
+.voices, .pads { grid-auto-rows: var(--row) }
+
+/* The two halves have an empty row between them, which the second half's step numbers lie over. */
+.folded { --row: 32px; grid-template-rows: 1.05rem auto; grid-template-columns: 3.6rem minmax(0, 1fr) }
+.folded .steps, .folded .pads { grid-template-columns: repeat(8, minmax(0, 1fr)) }
+.folded .steps { grid-row: 1 / 3; grid-template-rows: 1.05rem calc(9 * var(--row)); align-items: end }
+.folded .pads::before { content: ""; grid-column: 1 / -1; order: 1 }
+.folded .second-half { order: 2 }
+.folded .voices { font-size: 0.72rem }
+.folded .pad { margin-inline: 1px }
 
 .pad {
   position: relative;
@@ -55,7 +54,7 @@
 .pad[data-letter]::after {
   content: attr(data-letter);
   position: absolute;
-  z-index: 1;
+  z-index: 2;
   top: -6px;
   right: -6px;
   width: 14px;

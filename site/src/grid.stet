@@ -1,6 +1,7 @@
 // The bar as a grid of pads, lit as they sound in the pass on show.
 import ./cells { Cell, Voice, cell_at, cell_count, name_of, step_count, step_of }
 import ./editor
+import ./layout
 import ./mark { Mark }
 import ./meeting
 import ./player
@@ -16,22 +17,25 @@ type PadState = vacant | fires | quiet | impossible
 var cursor = cell_at(:kick, 0)
 
 pub view Grid() {
-  <div class="scroller">
-    <div class="grid" role="group" aria-label="The bar">
-      <div class="steps" aria-hidden="true">
-        for step in 0..step_count { <span class.now={player.step == step}>{step + 1}</span> }
-      </div>
-      <div class="voices" aria-hidden="true">
-        for voice in Voice.all { <span class="voice-{voice.name}">{voice.label}</span> }
-      </div>
-      <div class="pads" class.aiming={editor.tagging is :aiming(_)}>
-        for voice in Voice.all {
-          for step in 0..step_count { <Pad voice={voice} cell={cell_at(voice, step)}/> }
-        }
-        <Wires/>
-      </div>
+  <div class="grid" class.folded={layout.is_narrow} role="group" aria-label="The bar">
+    <div class="steps" aria-hidden="true">
+      for step in 0..step_count { <span class.now={player.step == step}>{step + 1}</span> }
+    </div>
+    <div class="voices" aria-hidden="true">
+      <VoiceNames/>
+      if layout.is_narrow { <span></span><VoiceNames/> }
+    </div>
+    <div class="pads" class.aiming={editor.tagging is :aiming(_)}>
+      for voice in Voice.all {
+        for step in 0..step_count { <Pad voice={voice} cell={cell_at(voice, step)}/> }
+      }
+      <Wires/>
     </div>
   </div>
+}
+
+view VoiceNames() {
+  for voice in Voice.all { <span class="voice-{voice.name}">{voice.label}</span> }
 }
 
 view Pad(voice: Voice, cell: Cell) {
@@ -43,6 +47,7 @@ view Pad(voice: Voice, cell: Cell) {
     class="plain pad voice-{voice.name} {@state.name}"
     class.now={player.step == step_of(cell)}
     class.offbeat={step_of(cell) / 4 % 2 == 1}
+    class.second-half={step_of(cell) >= step_count / 2}
     class.in-circle={editor.tagging is :refused(circle) and circle.cells.has(cell)}
     data-letter={meeting.letter_of(cell)}
     aria-label={name_of(cell)}

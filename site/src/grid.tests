@@ -1,4 +1,4 @@
-import test_tabs { css, open_tab }
+import test_tabs { BoundingBox, css, open_tab }
 import ./helpers { MuteSpeaker, pad_state }
 import ./speaker { Speaker }
 
@@ -33,4 +33,19 @@ test "wires join the selected hit to what it hears, and to what hears it" {
   expect (tab.count(css(".wire.hears")), tab.count(css(".wire.heard"))) == (0, 7)
   tab.click("Bell 9")
   expect tab.attribute(css(".wire"), "d") == "M8.125 0.75Q7.625 5.25 7.125 4.75"
+}
+
+test "a narrow window has the second half of the bar under the first, and the wires follow" {
+  tab = open_tab("/#90-50-112_0-12_0_u112")
+  tab.resize(390, 800)
+  (kick, bell) = (tab.bounding_box("Kick 1"), tab.bounding_box("Bell 13"))
+  expect bell.x == tab.bounding_box("Bell 5").x and bell.y > kick.y
+
+  number = tab.bounding_box(css(".steps span", text: "13"))
+  expect kick.y < number.y < bell.y and number.x < bell.x + bell.width / 2.0 < number.x + number.width
+  expect tab.bounding_boxes(css(".voices .voice-bell"))[1].overlaps(BoundingBox { ..bell, x: 0.0, width: 390.0 })
+
+  // Kick 1 is in the eighth row of 17, and Bell 13 in the tenth.
+  expect tab.attribute(css(".pads > svg"), "viewBox") == "0 0 8 17"
+  expect tab.attribute(css(".wire"), "d") == "M4.125 9.75Q2.125 10.25 0.125 7.75"
 }

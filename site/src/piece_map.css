@@ -1,5 +1,4 @@
-.scroller { overflow-x: auto }
-.layers { position: relative; min-width: 42rem }
+.layers { position: relative }
 svg { display: block; width: 100%; font: 13px var(--mono) }
 .picture { will-change: transform }
 .picture text { fill: var(--faint); text-anchor: end }

@@ -3,6 +3,7 @@ import ./atlas { Atlas, Weight, left_margin, tile_height, tile_width, weight_of 
 import ./cells { Cell, name_of, voice_of }
 import ./conditions { Pass }
 import ./editor
+import ./layout
 import ./player
 import ./studio
 
@@ -11,7 +12,7 @@ const badge_x = 1
 const badge_y = 2
 const badge_radius = 9.5
 
-live atlas = Atlas.of(studio.piece)
+live atlas = Atlas.of(studio.piece, layout.is_narrow)
 live marked = @atlas.mark_for(studio.piece, player.pass)
 
 pub view PieceMap() {
@@ -21,9 +22,7 @@ pub view PieceMap() {
       <p class="hint summary">{summary()}</p>
     </header>
     if not studio.impossible.is_empty() { <ImpossibleHits/> }
-    <div class="scroller">
-      <div class="layers"><Picture/><Markers/></div>
-    </div>
+    <div class="layers"><Picture/><Markers/></div>
     <p class="hint legend">
       <span>
         "Each tile is one pass, with its rarer hits drawn larger. Click one to jump there."

@@ -5,5 +5,5 @@ label { gap: 0.5rem; color: var(--faint); font-size: 0.8rem }
 .play { width: 6rem }
 .pass { margin-inline-end: auto }
 input[type="range"] { width: 4.6rem }
-.sliders { gap: 0.9rem }
+.sliders { flex-wrap: wrap; gap: 0.25rem 0.9rem }
 .reading { min-width: 3ch; color: var(--paper); font-family: var(--mono) }

@@ -2,10 +2,15 @@
 import ./cells { Cell, step_count, step_of, voice_count, voice_of }
 import ./editor
 import ./hits { depends_on }
+import ./layout
 import ./studio
 
+// A folded grid has a row of step numbers between its halves.
+live columns = if layout.is_narrow { step_count / 2 } else { step_count }
+live rows = if layout.is_narrow { 2 * voice_count + 1 } else { voice_count }
+
 pub view Wires() {
-  <svg viewBox="0 0 {step_count} {voice_count}" preserveAspectRatio="none" aria-hidden="true">
+  <svg viewBox="0 0 {@columns} {@rows}" preserveAspectRatio="none" aria-hidden="true">
     if editor.tagging is :refused(circle) {
       for i, cell in circle.cells key i {
         <path class="wire circle" d={curve(cell, circle.cells[(i + 1) % circle.cells.size])}/>
@@ -30,5 +35,6 @@ fn curve(from: Cell, to: Cell) -> Text {
 }
 
 fn socket(cell: Cell) -> (F64, F64) {
-  (F64(step_of(cell)) + 0.125, F64(Int(voice_of(cell))) + 0.75)
+  row = step_of(cell) / @columns * (voice_count + 1) + Int(voice_of(cell))
+  (F64(step_of(cell) % @columns) + 0.125, F64(row) + 0.75)
 }
