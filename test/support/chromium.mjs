@@ -44,14 +44,34 @@ async function openTab(send, url, { prelude = "", isPrivate = false } = {}) {
   await send("Page.addScriptToEvaluateOnNewDocument", { source: prelude }, sessionId);
   await send("Page.navigate", { url }, sessionId);
 
+  // Calls a function in the page, and returns what it gives.
+  async function run(work, ...args) {
+    const expression = `(${work})(...${JSON.stringify(args)})`;
+    const call = { expression, awaitPromise: true, returnByValue: true, userGesture: true };
+    const { result, exceptionDetails } = await send("Runtime.evaluate", call, sessionId);
+    if (exceptionDetails) throw new Error(result.description);
+    return result.value;
+  }
+
   return {
-    // Calls a function in the page, and returns what it gives.
-    async run(work, ...args) {
-      const expression = `(${work})(...${JSON.stringify(args)})`;
-      const call = { expression, awaitPromise: true, returnByValue: true, userGesture: true };
-      const { result, exceptionDetails } = await send("Runtime.evaluate", call, sessionId);
-      if (exceptionDetails) throw new Error(result.description);
-      return result.value;
+    run,
+    resize(width, height) {
+      const metrics = { width, height, deviceScaleFactor: 1, mobile: false };
+      return send("Emulation.setDeviceMetricsOverride", metrics, sessionId);
+    },
+    // The pointer stays where it clicked.
+    async click({ x, y }) {
+      for (const type of ["mouseMoved", "mousePressed", "mouseReleased"]) {
+        await send("Input.dispatchMouseEvent", { type, x, y, button: "left", clickCount: 1 }, sessionId);
+      }
+    },
+    // The red, green and blue that the window shows at each point. It's drawn at twice its size.
+    async colorsAt(points) {
+      const [xs, ys] = [points.map((it) => it.x), points.map((it) => it.y)];
+      const [x, y] = [Math.floor(Math.min(...xs)), Math.floor(Math.min(...ys))];
+      const clip = { x, y, width: Math.max(...xs) - x + 2, height: Math.max(...ys) - y + 2, scale: 2 };
+      const { data } = await send("Page.captureScreenshot", { clip }, sessionId);
+      return run(readColors, data, points.map((it) => [2 * (it.x - x), 2 * (it.y - y)]));
     },
     async hide() {
       const cover = await send("Target.createTarget", { url: "about:blank", ...context });
@@ -59,6 +79,15 @@ async function openTab(send, url, { prelude = "", isPrivate = false } = {}) {
     },
     close: () => send("Target.closeTarget", { targetId }),
   };
+}
+
+// This runs in the page, which can decode a PNG.
+async function readColors(base64, pixels) {
+  const bytes = Uint8Array.from(atob(base64), (it) => it.charCodeAt(0));
+  const picture = await createImageBitmap(new Blob([bytes]));
+  const pen = new OffscreenCanvas(picture.width, picture.height).getContext("2d");
+  pen.drawImage(picture, 0, 0);
+  return pixels.map(([x, y]) => [...pen.getImageData(x, y, 1, 1).data].slice(0, 3));
 }
 
 async function serve(site) {

@@ -1,0 +1,95 @@
+#!/usr/bin/env node
+// Looks at the built page's map, pixel by pixel, to see that it can be read.
+import assert from "node:assert/strict";
+import { readFile } from "node:fs/promises";
+import { test } from "node:test";
+import { withChromium } from "./support/chromium.mjs";
+
+const prelude = await readFile(new URL("support/controls.js", import.meta.url), "utf8");
+
+// WCAG asks for a contrast of 3 between a mark and what's around it.
+const plain = 3;
+
+function luminance(color) {
+  const linear = (it) => (it <= 0.04045 ? it / 12.92 : ((it + 0.055) / 1.055) ** 2.4);
+  const [red, green, blue] = color.map((it) => linear(it / 255));
+  return 0.2126 * red + 0.7152 * green + 0.0722 * blue;
+}
+
+function contrast(one, other) {
+  const [dark, light] = [luminance(one), luminance(other)].sort((a, b) => a - b);
+  return (light + 0.05) / (dark + 0.05);
+}
+
+function expectPlain(what, colors, background) {
+  const best = Math.max(...colors.map((it) => contrast(it, background)));
+  assert(best >= plain, `${what} has a contrast of ${best.toFixed(2)}`);
+}
+
+// Where points of a pass's tile are in the window. A tile is 40 by 32, from its top left corner.
+function inTile(tab, pass, offsets) {
+  return tab.run((pass, offsets) => {
+    const map = document.querySelector(".markers");
+    const columns = (map.viewBox.baseVal.width - 36) / 40;
+    const [left, top] = [36 + ((pass - 1) % columns) * 40, 8 + Math.floor((pass - 1) / columns) * 32];
+    return offsets.map(([across, down]) => {
+      const { x, y } = new DOMPoint(left + across, top + down).matrixTransform(map.getScreenCTM());
+      return { x, y };
+    });
+  }, pass, offsets);
+}
+
+const tileColors = async (tab, pass, offsets) => tab.colorsAt(await inTile(tab, pass, offsets));
+const clickTile = async (tab, pass) => tab.click((await inTile(tab, pass, [[24, 18]]))[0]);
+const readPass = (tab) => tab.run(async () => Number((await controls.find("Pass")).value));
+
+// A flag's number, the tile's left edge, and a spot that these songs have no hit on.
+const number = Array.from({ length: 100 }, (_, i) => [(i % 10) - 3.5, Math.floor(i / 10) - 2.5]);
+const edge = Array.from({ length: 16 }, (_, i) => [2, 13 + i]);
+const bare = [30, 17];
+
+async function expectPlainTint(tab, what, litPass, unlitPass) {
+  const [unlit] = await tileColors(tab, unlitPass, [bare]);
+  expectPlain(`the tint of ${what}`, await tileColors(tab, litPass, [bare, ...edge]), unlit);
+}
+
+async function expectPlainSwatch(tab, what) {
+  const key = await tab.run(() => document.querySelector(".key.tint").getBoundingClientRect().toJSON());
+  const across = [-3, 0.5, 1, 8].map((it) => ({ x: key.x + it, y: key.y + key.height / 2 }));
+  const [panel, ...swatch] = await tab.colorsAt(across);
+  expectPlain(`the swatch of ${what}`, swatch, panel);
+}
+
+await withChromium(process.env.SITE, async (browser) => {
+  async function inTab(address, width, work) {
+    const tab = await browser.open(address, { prelude, isPrivate: true });
+    await tab.resize(width, 3000);
+    await readPass(tab);
+    await tab.run(() => new Promise((it) => requestAnimationFrame(() => requestAnimationFrame(it))));
+    await work(tab);
+    await tab.close();
+  }
+
+  await test("flag 3 keeps its number when it's clicked", async () => {
+    for (const width of [1360, 390]) {
+      await inTab("/", width, async (tab) => {
+        const before = await tileColors(tab, 140, number);
+        await tab.click((await inTile(tab, 140, [[1, 2]]))[0]);
+        assert.equal(await readPass(tab), 140);
+        assert.deepEqual(await tileColors(tab, 140, number), before, "the number was covered");
+      });
+    }
+  });
+
+  await test("the kick shows in a repeat of an 8-pass cycle", () =>
+    inTab("/#90-50-120_0-3_0_o88", 1360, async (tab) => {
+      const [tile, kick] = await tileColors(tab, 9, [bare, [21, 26.5]]);
+      expectPlain("Kick 9 in pass 9", [kick], tile);
+    }));
+
+  await test("the starting song's tint shows", () =>
+    inTab("/", 1360, (tab) => expectPlainTint(tab, "Kick 1", 5, 6)));
+
+  await test("the starting song's swatch shows", () =>
+    inTab("/", 1360, (tab) => expectPlainSwatch(tab, "Kick 1")));
+});
