@@ -92,4 +92,53 @@ await withChromium(process.env.SITE, async (browser) => {
 
   await test("the starting song's swatch shows", () =>
     inTab("/", 1360, (tab) => expectPlainSwatch(tab, "Kick 1")));
+
+  await test("no frame covers any flag's number, whichever tile beside it is clicked", async () => {
+    const showFrames = (shown) =>
+      document.querySelectorAll(".markers rect").forEach((it) => (it.style.opacity = shown));
+
+    // The second song has flags side by side, in passes 27 and 28.
+    for (const [address, columns, flags] of [
+      ["/", 30, [420, 210, 140, 280, 175, 315]],
+      ["/#90-50-0_0_o67_o34-20_0_o77_o44", 24, [27, 28]],
+    ]) {
+      await inTab(address, 1360, async (tab) => {
+        for (const flag of flags) {
+          await tab.run(showFrames, 0);
+          const uncovered = await tileColors(tab, flag, number);
+          await tab.run(showFrames, 1);
+          for (const pass of [flag, flag - 1, flag - columns, flag - columns - 1]) {
+            await clickTile(tab, pass);
+            assert.equal(await readPass(tab), pass);
+            const found = await tileColors(tab, flag, number);
+            assert.deepEqual(found, uncovered, `the number at ${flag} was covered in pass ${pass}`);
+          }
+        }
+      });
+    }
+  });
+
+  for (const [row, voice] of ["Bell", "Keys", "Bass", "Open hat", "Hat", "Clap", "Snare", "Kick"].entries()) {
+    // A usual hit, an occasional one and a rare one. All play in pass 17, and none in pass 16.
+    const steps = [2, 5, 8];
+    const hits = ["x88", "o12", "o18"].map((count, i) => `${16 * row + steps[i]}_0_${count}`);
+
+    await test(`each ${voice} hit shows in a repeat, and so does its tint`, () =>
+      inTab(`/#90-50-${hits.join("-")}`, 1360, async (tab) => {
+        async function expectPlainHits() {
+          const marks = steps.map((step) => [5 + 2 * step, 5.5 + 3 * row]);
+          const [tile, ...colors] = await tileColors(tab, 17, [bare, ...marks]);
+          colors.forEach((it, i) => expectPlain(`${voice} ${steps[i] + 1} in a repeat`, [it], tile));
+        }
+
+        await expectPlainHits();
+        for (const name of steps.map((step) => `${voice} ${step + 1}`)) {
+          await tab.run(async (label) => (await controls.find(label)).click(), name);
+          await expectPlainTint(tab, name, 17, 16);
+          await expectPlainSwatch(tab, name);
+        }
+
+        await expectPlainHits();
+      }));
+  }
 });
