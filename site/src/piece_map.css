@@ -20,7 +20,7 @@ svg { display: block; width: 100%; font: 13px var(--mono) }
 .markers { position: absolute; inset: 0; cursor: pointer }
 .markers rect { fill: none; stroke-width: 2.5 }
 .markers text { font-weight: 700; text-anchor: middle }
-.flag rect { stroke: var(--gold) }
+.rare-bar rect { stroke: var(--gold) }
 .flag circle { fill: var(--gold) }
 .flag text { fill: var(--night); font-size: 15px }
 .here rect { stroke: #fff }

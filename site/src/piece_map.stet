@@ -115,15 +115,19 @@ view Markers() {
     on.pointerleave={@hovered = none}
     on.click={if pass_under(event) is some(pass) { player.jump_to(pass) }}
   >
-    for position, variation in studio.census.flagged {
-      <Frame pass={variation.first_pass} class="flag">
-        <circle cx={badge_x} cy={badge_y} r={badge_radius}/>
-        <text x={badge_x} y={badge_y + 5}>{position + 1}</text>
-      </Frame>
-    }
+    for variation in studio.census.flagged { <Frame pass={variation.first_pass} class="rare-bar"/> }
     <Frame pass={@marked} id="here" class="here"/>
     if @hovered is some(pass) {
       <Frame pass={pass} class="hovered"><text x={tile_width / 2} y="21">{pass}</text></Frame>
+    }
+
+    // These come last, so that no frame covers a number.
+    for position, variation in studio.census.flagged {
+      (x, y) = @atlas.corner(variation.first_pass)
+      <g class="flag" transform="translate({x} {y})">
+        <circle cx={badge_x} cy={badge_y} r={badge_radius}/>
+        <text x={badge_x} y={badge_y + 5}>{position + 1}</text>
+      </g>
     }
   </svg>
 }

@@ -11,6 +11,7 @@ test "the rarest bars are listed, flagged on the map, and can be jumped to" {
   expect tab.texts(css(".rarity small")) == List.filled(6, "1 in 420")
   expect tab.texts(css(".tied"))[0].starts_with("6 other bars are")
   expect tab.attribute(css(".flag", text: "3"), "transform") == "translate(796 136)"
+  expect tab.count(css(".rare-bar[transform='translate(796 136)']")) == 1
   expect tab.attribute(css("li:nth-child(2) .rarity"), "data-tip")
     == "Rarest hits: Bell 14, Bell 12, Snare 15"
   tab.click(css(".rarity strong", text: "Pass 210"))
