@@ -7,7 +7,7 @@ tried in Chromium.
     stet run --watch    # serves it, and prints its address
     stet prove          # proves the claims
     stet test           # runs the tests, some of which need Chromium
-    stet test --scripts # also listens to the built page, hides it and crashes its browser
+    stet test --scripts # also looks at the built page, listens to it, hides it and crashes its browser
 
 ## Using it
 
@@ -106,6 +106,9 @@ ranges of cells, notes and passes, and each `require`, are checked at run time w
 - **The page.** Tests use the controls and read back what's drawn, saved and sent to the speaker, in
   the lead-in, over several cycles and after far jumps. Drawn sessions in two tabs check what's saved
   and shown after each step. test/crash.mjs kills Chromium, and finds the latest changes afterward.
+- **What can be seen.** Pads and flags are measured at widths from 320 to 1600 px. test/map.mjs reads
+  the map's pixels in Chromium: no frame covers a flag's number, and hits in repeats, the selected
+  hit's tiles and their swatch have a contrast of at least 3, in every voice.
 - **The sound.** Tests measure each sound's level, and the pitches of each note and chord.
   test/sound.mjs records what the built page sends to the audio output in Chromium, on a simulated
   clock. It checks the timing, that Stop and a jump cut the sound off, that a stall skips nothing, that

@@ -87,6 +87,14 @@ await withChromium(process.env.SITE, async (browser) => {
       expectPlain("Kick 9 in pass 9", [kick], tile);
     }));
 
+  await test("a repeat has a dashed edge, and a new pass a solid one", () =>
+    inTab("/#90-50-120_0-3_0_o88", 1360, async (tab) => {
+      for (const [pass, isDashed] of [[4, false], [12, true]]) {
+        const colors = await tileColors(tab, pass, edge);
+        assert.equal(colors.some((it) => contrast(it, colors[0]) > 1.5), isDashed, `pass ${pass}`);
+      }
+    }));
+
   await test("the starting song's tint shows", () =>
     inTab("/", 1360, (tab) => expectPlainTint(tab, "Kick 1", 5, 6)));
 

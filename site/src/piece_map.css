@@ -1,21 +1,22 @@
+.panel { --tile-edge: #5c5448 }
 .layers { position: relative }
 svg { display: block; width: 100%; font: 13px var(--mono) }
 .picture { will-change: transform }
 .picture text { fill: var(--faint); text-anchor: end }
-.tiles { fill: #0d0c0a }
+.tiles { fill: #0d0c0a; stroke: var(--tile-edge) }
 
-/* The fewer tiles the selected hit lights, the brighter they are. */
-.tint.usual { --tint: #2b2723 }
-.tint.occasional { --tint: color-mix(in srgb, var(--voice) 24%, #0d0c0a) }
-.tint.rare { --tint: color-mix(in srgb, var(--voice) 38%, #0d0c0a) }
-.lit { fill: var(--tint) }
+/* A lit tile's edge stands out, so its fill can stay dark enough to show the hits. */
+.tint { --tint: color-mix(in srgb, var(--voice) 20%, #0d0c0a); --edge: color-mix(in srgb, var(--voice) 75%, #0d0c0a) }
+.lit { fill: var(--tint); stroke: var(--edge); stroke-width: 1.5 }
 
 .strokes { stroke: var(--voice); stroke-width: 2.4 }
-.strokes.usual { opacity: 0.4 }
-.strokes.occasional { opacity: 0.85 }
+.strokes.usual { opacity: 0.85 }
+.strokes.occasional { stroke-width: 3.2 }
 .strokes.rare { stroke-width: 4.5; stroke-linecap: round }
 .returns { fill: none; stroke: var(--gold); stroke-width: 1.25 }
-.repeats { fill: var(--panel); opacity: 0.65 }
+
+/* This fades a repeat a little, and cuts its edge into dashes. */
+.repeats { fill: #5c5448; fill-opacity: 0.16; stroke: var(--panel); stroke-width: 2.5; stroke-dasharray: 4 }
 
 .markers { position: absolute; inset: 0; cursor: pointer }
 .markers rect { fill: none; stroke-width: 2.5 }
@@ -36,9 +37,11 @@ svg { display: block; width: 100%; font: 13px var(--mono) }
   width: 1.2em;
   height: 0.9em;
   margin-inline-end: 0.4em;
+  border: 1.5px solid var(--edge);
   background: var(--tint);
   vertical-align: -0.1em;
 }
 
+.key.repeated::before { border: 1.5px dashed var(--tile-edge) }
 .key.flagged::before { border: 1.5px solid var(--gold); background: none }
 .never { display: flex; flex-wrap: wrap; gap: 0.2rem 0.7rem; color: var(--no) }

@@ -29,12 +29,10 @@ pub view PieceMap() {
       </span>
       if not studio.census.flagged.is_empty() { <span class="key flagged">"Rarest"</span> }
       if editor.selected is some(cell) {
-        <span class="key tint voice-{voice_of(cell).name} {weight(cell).name}">
-          "{name_of(cell)} plays"
-        </span>
+        <span class="key tint voice-{voice_of(cell).name}">"{name_of(cell)} plays"</span>
       }
       if @atlas.last_pass() > studio.piece.last_new_pass() {
-        <span>"Dimmed tiles are repeats."</span>
+        <span class="key repeated">"Repeats"</span>
       }
       if @marked != player.pass {
         <strong>"Pass {player.pass.with_commas()} repeats pass {@marked}."</strong>
@@ -73,7 +71,7 @@ view Picture() {
     <path class="tiles" d={@atlas.tiles(_ => true)}/>
     if editor.selected is some(cell) {
       <path
-        class="lit tint voice-{voice_of(cell).name} {weight(cell).name}"
+        class="lit tint voice-{voice_of(cell).name}"
         d={@atlas.tiles(pass => studio.piece.at(pass)[cell])}
       />
     }
