@@ -1,4 +1,4 @@
-import test_tabs { BrowserTab }
+import test_tabs { BrowserTab, css }
 import ./bar { Bar }
 import ./cells { Cell, Voice, cell_at }
 import ./conditions { Condition, Count, Period }
@@ -40,6 +40,10 @@ pub fn go_to(tab: BrowserTab, pass: Str) {
 pub fn click_each(tab: BrowserTab, targets: [Str]) {
   for target in targets { tab.click(target) }
 }
+
+pub fn listed(tab: BrowserTab) -> List<Text> { tab.texts(css(".song")) }
+
+pub fn open_name(tab: BrowserTab) -> Text? { tab.texts(css(".song[aria-current=true]")).first() }
 
 pub data MuteSpeaker {}
 
