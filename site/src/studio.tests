@@ -1,53 +1,79 @@
 import random
-import test_tabs { BrowserTab, open_tab }
-import ./helpers { MuteSpeaker, click_each }
+import test_tabs { BrowserTab, css, open_tab }
+import ./helpers { MuteSpeaker, click_each, listed, open_name }
+import ./link { write_link }
+import ./songs_model { Model }
 import ./speaker { Speaker }
 
 with test_tabs, Speaker = MuteSpeaker {}
 
-type Deed = add_hit | slide | open_link | start_from | undo | redo | reload
+type Deed = add_hit | slide | open_link | start_from | choose | undo | redo | reload
 
 fn on_show(tab: BrowserTab) -> Text {
   tab.click("Copy link")
   (tab.copied() else "").cut('#').1 else ""
 }
 
-fn saved_text(tab: BrowserTab) -> Text { tab.stored(:unsent, "song") else "" }
+fn row(position: Int, control: Str) -> Text { css(".songs li:nth-child({position + 1}) {control}") }
 
 // `serial` makes each change, and each link's song, different from all the others.
-fn carry_out(tab: BrowserTab, deed: Deed, serial: Int) {
+fn carry_out(tab: BrowserTab, edit model: Model, side: Int, deed: Deed, serial: Int) {
   match deed {
-    :add_hit => tab.click("Clap {serial + 1}")
-    :slide => tab.type("Tempo", "{150 + serial}")
-    :open_link => tab.visit("/#{70 + serial}-50-112_0")
-    :start_from => click_each(tab, ["Start from", Preset.all[serial % Preset.all.size].title])
-    :undo => tab.press("ctrl+z")
-    :redo => tab.press("ctrl+shift+z")
-    :reload => tab.reload()
+    :add_hit => {
+      tab.click("Clap {serial + 1}")
+      if on_show(tab) != model.tabs[side].song { model.change(side, on_show(tab), "") }
+    }
+    :slide => {
+      tab.type("Tempo", "{150 + serial}")
+      model.change(side, on_show(tab), "tempo")
+    }
+    :open_link => {
+      tab.visit("/#{70 + serial}-50-112_0")
+      model.open(side, "v{70 + serial}-50-112_0z", none)
+    }
+    :start_from => {
+      preset = Preset.all[serial % Preset.all.size]
+      click_each(tab, ["Start from", preset.title])
+      model.open(side, write_link(preset.song()), none)
+    }
+    :choose => {
+      chosen = copy (model.songs.last() else return)
+      tab.click(row(model.songs.size - 1, ".song"))
+      model.open(side, chosen.song, chosen.id)
+    }
+    :undo => {
+      tab.press("ctrl+z")
+      model.undo(side)
+    }
+    :redo => {
+      tab.press("ctrl+shift+z")
+      model.redo(side)
+    }
+    :reload => {
+      tab.reload()
+      model.reload(side)
+    }
   }
 }
 
-test "in two tabs, only your own work is saved, and a song that you're trying stays open" {
+test "in two tabs, every song is kept, and changes only where it's being edited" {
   set_time_limit(120s)
   var rng = random.new(each(0..10))
-  first = open_tab("/")
-  first.store(:unsent, "song", "60-50-0_0")
-  tabs = [first, open_tab("/")]
-  var made: List<Text> = [saved_text(first)]
+  tabs = [open_tab("/"), open_tab("/")]
+  var model = Model(write_link(Preset.sixth_time.song()))
   for serial in 0..12 {
     (side, deed) = (rng.below(2), Deed.all[rng.below(Deed.all.size)])
-    (tab, other) = (tabs[side], tabs[1 - side])
-    (saved_before, other_before) = (saved_text(tab), on_show(other))
-    carry_out(tab, deed, serial)
-    match deed {
-      :add_hit | :slide => {
-        made.push(on_show(tab))
-        expect saved_text(tab) == on_show(tab)
-      }
-      :undo | :redo => expect made.has(saved_text(tab))
-      :open_link | :start_from | :reload => expect saved_text(tab) == saved_before
+    carry_out(tabs[side], edit model, side, deed, serial)
+    for i, tab in tabs {
+      expect listed(tab) == model.songs.map(it => it.name) and open_name(tab) == model.open_name(i)
+      expect on_show(tab) == model.tabs[i].song
+      expect tab.is_disabled("Undo") == model.tabs[i].past.is_empty()
     }
+  }
 
-    expect on_show(other) == if made.has(other_before) { saved_text(tab) } else { other_before }
+  tabs[0].reload()
+  for position, kept in model.songs {
+    tabs[0].click(row(position, ".song"))
+    expect on_show(tabs[0]) == kept.song
   }
 }
