@@ -35,7 +35,13 @@ spec fn is_name_used(library: Library, number: Int) -> Bool {
   any _, entry in library { entry.name == "Song {number}" }
 }
 
-pub fn free_number(library: Library) -> Int {
+pub fn next_name(library: Library) -> Name {
+  claim result == "Song {free_number(library)}"
+
+  Name.of("Song {free_number(library)}") else panic("that isn't blank")
+}
+
+fn free_number(library: Library) -> Int {
   claim result >= 1 and not is_name_used(library, result)
   claim every lower in 1..result { is_name_used(library, lower) }
 
