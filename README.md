@@ -24,9 +24,12 @@ the keys.
 | Echo of… / After a rest of… | if another hit did / didn't play in the pass before |
 | After silence | if no hit played on the step before. For step 1, that's the previous pass's step 16 |
 
-The browser keeps one song. **Copy link** shares it, and **Save MIDI** writes out the whole piece. A
-song from a link or from **Start from** replaces your saved one only once you change it, and undoing
-that change puts yours back.
+**Copy link** shares the song, and **Save MIDI** writes out the whole piece.
+
+The browser keeps your songs in **My songs**, with the latest changed first, and the page opens on that
+one. A song from a link or from **Start from** is only being tried, and so is the starting song. Its
+first change adds it to the list, as "Song N" with the lowest number that no name uses. Undoing that
+change takes it off again.
 
 A copied link that's cut short is refused as damaged. Such links have a `v` after the `#`. **Older
 links can't be checked,** so they open as before, and one that's cut short may open as another song.
@@ -53,8 +56,12 @@ links can't be checked,** so they open as before, and one that's cut short may o
   row. Down to 320 px, nothing scrolls sideways, and a pad is at least 24 px each way.
 - **Loop this pass** loops the pass on show, however late in it that's pressed. A hidden tab plays on.
 - A run of changes on one slider, with no other edit between them, is undone as one.
-- A change in another tab clears this one's Undo. A song that you're only trying stays open, until a
-  reload.
+- Opening another song is a step that Undo takes back. An Undo or a Redo that changes a song moves it
+  to the top of the list. A link's song is only tried even if it's the same as one of yours.
+- When another tab changes the open song, this one follows, and its Undo is cleared. When another tab
+  changes any other song, this one forgets just its own changes to that song.
+- The song that an earlier version saved is "Song 1". Its old copy is left as it was, which is all that
+  a rollback would show. If a tab with the earlier page saves after Song 1 has changed, both are listed.
 
 ## The rules, and what's proved
 

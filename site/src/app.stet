@@ -5,9 +5,11 @@ import ./grid { Grid }
 import ./help { Help, run_shortcut }
 import ./inspector { Inspector }
 import ./meeting { Meeting }
+import ./my_songs { MySongs }
 import ./piece_map { PieceMap }
 import ./rarest { Rarest }
 import ./speaker { Speaker, WebSpeaker }
+import ./studio
 import ./tag_box { TagBox }
 import ./toolbar { Toolbar }
 import ./transport { Transport }
@@ -21,25 +23,30 @@ view Page() {
       <p class="hint">
         "Write one bar. Give its hits conditions. Hear the long piece that follows."
       </p>
-      <Toolbar/>
+      if studio.is_ready { <Toolbar/> }
     </header>
-    <main>
-      <div class="column">
-        <section class="panel sequencer" aria-label="Sequencer">
-          <Transport/>
-          <Grid/>
-          <TagBox/>
-        </section>
-        <PieceMap/>
-      </div>
-      <div class="column">
-        <Inspector/>
-        <Meeting/>
-        <Rarest/>
-      </div>
-    </main>
+    if studio.is_ready { <Panels/> }
     <Help/>
     <tooltips.Tooltips/>
     <toasts.ToastList/>
   </div>
+}
+
+view Panels() {
+  <main>
+    <div class="column">
+      <section class="panel sequencer" aria-label="Sequencer">
+        <Transport/>
+        <Grid/>
+        <TagBox/>
+      </section>
+      <PieceMap/>
+    </div>
+    <div class="column">
+      <Inspector/>
+      <MySongs/>
+      <Meeting/>
+      <Rarest/>
+    </div>
+  </main>
 }

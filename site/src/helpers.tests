@@ -1,4 +1,4 @@
-import test_tabs { BrowserTab, css }
+import test_tabs { BrowserTab, css, open_tab }
 import ./bar { Bar }
 import ./cells { Cell, Voice, cell_at }
 import ./conditions { Condition, Count, Period }
@@ -44,6 +44,21 @@ pub fn click_each(tab: BrowserTab, targets: [Str]) {
 pub fn listed(tab: BrowserTab) -> List<Text> { tab.texts(css(".song")) }
 
 pub fn open_name(tab: BrowserTab) -> Text? { tab.texts(css(".song[aria-current=true]")).first() }
+
+// The song that a tab shows, as its link has it.
+pub fn on_show(tab: BrowserTab) -> Text {
+  tab.click("Copy link")
+  (tab.copied() else "").cut('#').1 else ""
+}
+
+// The same for a song in My songs, as a new tab finds it.
+pub fn saved_as(name: Str) -> Text {
+  tab = open_tab("/")
+  tab.click(name)
+  text = on_show(tab)
+  tab.close()
+  text
+}
 
 pub data MuteSpeaker {}
 

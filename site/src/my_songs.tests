@@ -1,5 +1,5 @@
-import test_tabs { css, open_tab }
-import ./helpers { MuteSpeaker, click_each, listed, open_name, pad_state }
+import test_tabs { BrowserTab, css, open_tab }
+import ./helpers { MuteSpeaker, click_each, listed, on_show, open_name, pad_state, saved_as }
 import ./speaker { Speaker }
 
 with test_tabs, Speaker = MuteSpeaker {}
@@ -17,4 +17,68 @@ test "changing a song from the menu keeps both it and your own" {
   expect tab.value("Tempo") == "112" and tab.value("Pass") == "1"
   expect pad_state(tab, "Clap 2") == "fires" and tab.count(css(".pad.vacant")) == 99
   expect listed(tab) == ["Song 2", "Song 1"] and open_name(tab) == "Song 1"
+}
+
+// Opens the page in a browser where the version before My songs saved Kick 1 alone.
+fn open_with_kick() -> BrowserTab {
+  tab = open_tab("/")
+  tab.store(:unsent, "song", "90-50-112_0")
+  tab.reload()
+  tab
+}
+
+test "the song from before is Song 1, and a link's joins it from its first change" {
+  tab = open_with_kick()
+  expect on_show(tab) == "v90-50-112_0z" and open_name(tab) == "Song 1"
+  expect tab.count(css(".trying")) == 0
+  tab.visit("/#100-60-81_0")
+  expect listed(tab) == ["Song 1"] and open_name(tab) is none and tab.count(css(".trying")) == 1
+  both = "Song 2, Song 1"
+  for (button, names) in [("Kick 5", both), ("Undo", "Song 1"), ("Redo", both)] {
+    tab.click(button)
+    expect listed(tab).join(", ") == names
+    expect saved_as("Song 1") == "v90-50-112_0z"
+  }
+}
+
+test "what a tab with the earlier page saves later is listed too" {
+  tab = open_with_kick()
+  tab.click("Clap 2")
+  tab.store(:unsent, "song", "70-50")
+  expect listed(tab) == ["Song 1", "Song 1"] and on_show(tab) == "v90-50-112_0-81_0z"
+  tab.click(css("li:last-child .song"))
+  expect on_show(tab) == "v70-50z"
+}
+
+test "tabs on different songs leave each other's song and Undo alone" {
+  (a, b) = (open_with_kick(), open_tab("/#90-50"))
+  b.click("Kick 1")
+  a.click("Clap 2")
+  b.click("Hat 3")
+  a.click("Undo")
+  expect (on_show(a), on_show(b)) == ("v90-50-112_0z", "v90-50-112_0-66_0z")
+  expect (saved_as("Song 1"), saved_as("Song 2")) == (on_show(a), on_show(b))
+  b.click("Undo")
+  expect on_show(b) == "v90-50-112_0z"
+  for tab in [a, b] {
+    expect listed(tab) == ["Song 2", "Song 1"]
+    tab.reload()
+    expect listed(tab) == ["Song 2", "Song 1"]
+  }
+}
+
+test "Undo goes back to a song that another tab has changed, and doesn't erase that change" {
+  (a, b) = (open_with_kick(), open_tab("/"))
+  click_each(a, ["Clap 2", "Start from", "Empty bar"])
+  b.click("Hat 3")
+  a.click("Undo")
+  expect on_show(a) == "v90-50-112_0-81_0-66_0z" and a.is_disabled("Undo")
+}
+
+test "a record that can't be read doesn't take the other songs with it" {
+  tab = open_tab("/")
+  tab.click("Clap 2")
+  tab.store_file("songs/damaged", "\{\"song\":".bytes)
+  tab.reload()
+  expect listed(tab) == ["Song 1"] and pad_state(tab, "Clap 2") == "fires"
 }

@@ -19,14 +19,15 @@ pub action copy_link() {
 }
 
 task open_link {
+  run while studio.is_ready
   restart on router.url
 
   text = router.fragment()
   if text.is_empty() { return }
   if read_link(text) is some(song) {
-    studio.borrow(song)
+    studio.try_out(song)
     player.jump_to(1)
-    toasts.show("Opened a shared song. Your own stays saved until you change this one.")
+    toasts.show("Opened a shared song. Change it, and it's kept in My songs.")
   } else {
     toasts.show("That link is damaged, or its conditions form a circle.", kind: :error)
   }

@@ -1,34 +1,22 @@
 // The song that's being edited, and all that follows from it.
-import storage
-import extra/undo { History }
+import page
 import ./cells { Cell }
 import ./census { Census }
-import ./desk { Desk }
 import ./hits { Circle, Hit }
-import ./notation { read_song, write_song }
+import ./library { SongId }
 import ./piece { Piece }
 import ./presets { Preset }
+import ./session { Session, Slider }
+import ./shelf
 import ./song { Song, Swing, Tempo }
 
-// This area outlasts a crash of the browser.
-live saved = storage.slot(
-  "song",
-  "",
-  area: :unsent,
-  from_text: readable,
-  to_text: as_written,
-  on.outside_change: follow_other_tab(),
-)
+var session = Session(Map(), Preset.sixth_time.song())
 
-var desk = Desk(saved_song())
-var history = History<Desk>.new()
+// The saved songs take a moment to be read.
+pub var is_ready = false
 
-type Slider = tempo | swing
-
-// The slider that made the latest change, if one did. A run of its changes is undone as one.
-var sliding: Slider? = none
-
-pub live song = @desk.song
+pub live song = @session.song
+pub live open_id = @session.open_id
 
 // The piece follows the bar alone, so a change of tempo doesn't unroll it again.
 pub live bar = @song.bar
@@ -36,65 +24,43 @@ pub live piece = Piece.of(@bar)
 pub live census = Census.of(@piece)
 pub live impossible = @piece.impossible_hits()
 
-pub live can_undo = @history.can_undo()
-pub live can_redo = @history.can_redo()
+pub live can_undo = @session.can_undo()
+pub live can_redo = @session.can_redo()
 
 pub fn put(cell: Cell, hit: Hit?) fails Circle {
   if @bar.hits.get(cell) == hit { return }
   var changed = copy @song
   changed.put(cell, hit)
-  @history.change(edit @desk, it => it = Desk(changed))
-  finish_change()
+  change(changed, none)
 }
 
-// A song from a link or the menu doesn't replace the saved one until it's changed.
-pub fn borrow(other: Song) {
-  if other != @song { @history.change(edit @desk, it => it.borrow(other)) }
-  @sliding = none
+pub fn set_tempo(tempo: Tempo) { change(Song { ..@song, tempo }, :tempo) }
+
+pub fn set_swing(swing: Swing) { change(Song { ..@song, swing }, :swing) }
+
+// A song from a link or the menu doesn't join My songs until it's changed.
+pub fn try_out(other: Song) { @session.try_out(other) }
+
+pub fn choose(id: SongId) { @session.choose(id) }
+
+pub fn undo() { save(@session.undo() else return) }
+
+pub fn redo() { save(@session.redo() else return) }
+
+fn change(changed: Song, slider: Slider?) {
+  if changed != @song { save(@session.change(changed, slider, page.uuid())) }
 }
 
-pub fn set_tempo(tempo: Tempo) { slide(:tempo, it => it.tempo = tempo) }
+fn save(id: SongId) { shelf.save(id, @session.library.get(id)) }
 
-pub fn set_swing(swing: Swing) { slide(:swing, it => it.swing = swing) }
+task follow_shelf {
+  run while not shelf.is_loading
+  restart on shelf.library
 
-pub fn undo() {
-  if @history.undo(edit @desk) { finish_change() }
+  if @is_ready {
+    @session.follow(shelf.library)
+  } else {
+    @session = Session(shelf.library, @song)
+    @is_ready = true
+  }
 }
-
-pub fn redo() {
-  if @history.redo(edit @desk) { finish_change() }
-}
-
-fn slide(slider: Slider, change: fn(edit Song)) {
-  if @sliding != slider { @history.record(@desk) }
-  var changed = copy @song
-  change(edit changed)
-  @desk = Desk(changed)
-  finish_change()
-  @sliding = slider
-}
-
-fn finish_change() {
-  @sliding = none
-  @saved.set(write_song(@desk.own_song()))
-}
-
-// Earlier versions of the page kept the song in :local, and that stands until the next change.
-fn saved_song() -> Song {
-  text = @saved.found else Storage.get(:local, "song") else ""
-  read_song(text) else Preset.sixth_time.song()
-}
-
-// The history goes, or Undo would erase the other tab's work. A song that's being tried stays open.
-fn follow_other_tab() {
-  borrowed = @desk.borrowed_song()
-  @desk = Desk(saved_song())
-  @history.clear()
-  @sliding = none
-  if borrowed is some(other) { borrow(other) }
-}
-
-// The slot keeps a copy of any text that this turns down, before it saves over it.
-fn readable(text: Str) -> Text? { read_song(text).map(write_song) }
-
-fn as_written(text: Text) -> Text { text }

@@ -1,6 +1,6 @@
 import random
 import test_tabs { BrowserTab, css, open_tab }
-import ./helpers { MuteSpeaker, click_each, listed, open_name }
+import ./helpers { MuteSpeaker, click_each, listed, on_show, open_name }
 import ./link { write_link }
 import ./songs_model { Model }
 import ./speaker { Speaker }
@@ -8,11 +8,6 @@ import ./speaker { Speaker }
 with test_tabs, Speaker = MuteSpeaker {}
 
 type Deed = add_hit | slide | open_link | start_from | choose | undo | redo | reload
-
-fn on_show(tab: BrowserTab) -> Text {
-  tab.click("Copy link")
-  (tab.copied() else "").cut('#').1 else ""
-}
 
 fn row(position: Int, control: Str) -> Text { css(".songs li:nth-child({position + 1}) {control}") }
 

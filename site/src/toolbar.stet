@@ -56,7 +56,7 @@ fn save_midi() {
 }
 
 fn start_from(preset: Preset) {
-  studio.borrow(preset.song())
+  studio.try_out(preset.song())
   player.jump_to(1)
-  toasts.show("Opened {preset.title}. Your own song stays saved until you change this one.")
+  toasts.show("Opened {preset.title}. Change it, and it's kept in My songs.")
 }

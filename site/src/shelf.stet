@@ -1,0 +1,47 @@
+// Where the browser keeps My songs. Each has a record of its own, so tabs that save different songs
+// at the same moment can't lose each other's work.
+import codec
+import sha256
+import storage
+import json { Json }
+import ./library { Entry, Library, Notation, SongId }
+
+type Record = song(Entry)
+Record is Json
+
+live records = storage.records<Record>("songs")
+
+// Earlier versions of the page kept one song, here or else in :local. It's never written to.
+live earlier = storage.slot("song", "", area: :unsent, from_text: readable, to_text: as_written)
+var earliest = Storage.get(:local, "song")
+live earlier_song: Notation? = Notation.of(@earlier.found else @earliest else "")
+
+pub live is_loading = @records.is_loading
+
+pub live library: Library = gather(@records.all, @earlier_song)
+
+// The earlier song is listed until it has a record. Its id comes from its text, so if a tab with an
+// earlier page saves again after that, its song is listed too.
+fn gather(records: Map<Text, Record>, earlier_song: Notation?) -> Library {
+  var found: Library = Map()
+  if earlier_song is some(notation) {
+    found[codec.hex(sha256.sha256(notation))] = Entry { name: "Song 1", notation, serial: 0 }
+  }
+
+  for key, record in records {
+    match record {
+      :song(entry) => found[key] = entry
+    }
+  }
+
+  found
+}
+
+// `entry` is none for a song whose first change has been undone.
+pub fn save(id: SongId, entry: Entry?) {
+  if entry is some(kept) { @records.set(id, :song(kept)) } else { @records.remove(id) }
+}
+
+fn readable(text: Str) -> Text? { Notation.of(text).map(it => Text(it)) }
+
+fn as_written(text: Text) -> Text { text }
