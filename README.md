@@ -29,7 +29,8 @@ the keys.
 The browser keeps your songs in **My songs**, with the latest changed first, and the page opens on that
 one. A song from a link or from **Start from** is only being tried, and so is the starting song. Its
 first change adds it to the list, as "Song N" with the lowest number that no name uses. Undoing that
-change takes it off again.
+change takes it off again. A song can be renamed to anything that isn't blank, which doesn't count as a
+change. Names may repeat, and stay out of links.
 
 A copied link that's cut short is refused as damaged. Such links have a `v` after the `#`. **Older
 links can't be checked,** so they open as before, and one that's cut short may open as another song.

@@ -1,8 +1,13 @@
 // The list of the beat maker's own songs.
-import ./library { SongId, latest_first }
+import icons { Icon }
+import unicode
+import widgets/dialog
+import ./library { Name, SongId, latest_first }
 import ./player
 import ./shelf
 import ./studio
+
+var renaming: SongId? = none
 
 pub view MySongs() {
   <section class="panel" aria-label="My songs">
@@ -15,6 +20,9 @@ pub view MySongs() {
     if studio.open_id is none {
       <p class="hint trying">"You're only trying this song. Change it, and it's kept here."</p>
     }
+    if @renaming is some(id) and shelf.library.get(id) is some(entry) {
+      <Renamer key={id} id={id} name={entry.name}/>
+    }
   </section>
 }
 
@@ -23,7 +31,43 @@ view Row(id: SongId, name: Str) {
     <button class="plain song" aria-current={studio.open_id == id} on.click={choose(id)}>
       {name}
     </button>
+    <button
+      class="icon ghost small rename"
+      aria-label="Rename {name}"
+      data-tip="Rename"
+      on.click={@renaming = id}
+    >
+      <Icon name={icons.pencil}/>
+    </button>
   </li>
+}
+
+view Renamer(id: SongId, name: Str) {
+  var draft = Text(name)
+  var is_refused = false
+
+  fn rename() {
+    if Name.of(unicode.trim(@draft)) is some(chosen) {
+      shelf.rename(id, chosen)
+      @renaming = none
+    } else {
+      @is_refused = true
+    }
+  }
+
+  <dialog.Dialog aria-label="Rename this song" on.close={@renaming = none}>
+    <form on.submit={rename()}>
+      <h2>"Rename this song"</h2>
+      <label>
+        "Name" <input autofocus autocomplete="off" aria-invalid={@is_refused} value={edit @draft}/>
+      </label>
+      if @is_refused { <p class="danger" role="alert">"A name can't be blank."</p> }
+      <footer>
+        <button type="button" on.click={@renaming = none}>"Cancel"</button>
+        <button class="primary">"Rename"</button>
+      </footer>
+    </form>
+  </dialog.Dialog>
 }
 
 fn choose(id: SongId) {

@@ -82,3 +82,44 @@ test "a record that can't be read doesn't take the other songs with it" {
   tab.reload()
   expect listed(tab) == ["Song 1"] and pad_state(tab, "Clap 2") == "fires"
 }
+
+fn rename(tab: BrowserTab, old_name: Str, name: Str) {
+  tab.click("Rename {old_name}")
+  tab.type("Name", name)
+  tab.press("enter")
+}
+
+test "a new name isn't a change, can't be blank, and frees its number" {
+  (tab, other) = (open_with_kick(), open_tab("/#90-50"))
+  other.click("Kick 1")
+  rename(tab, "Song 1", " Night bus ")
+  expect listed(other) == ["Song 2", "Night bus"] and tab.is_disabled("Undo")
+
+  rename(tab, "Night bus", "   ")
+  expect tab.is_visible("A name can't be blank.")
+  tab.click("Cancel")
+  expect listed(tab) == ["Song 2", "Night bus"]
+
+  click_each(tab, ["Start from", "Empty bar", "Kick 1"])
+  tab.reload()
+  expect listed(tab) == ["Song 1", "Song 2", "Night bus"]
+  expect saved_as("Night bus") == "v90-50-112_0z"
+}
+
+test "names may repeat, and outlast an Undo and a Redo of the first change" {
+  tab = open_with_kick()
+  click_each(tab, ["Start from", "Empty bar", "Kick 1"])
+  rename(tab, "Song 2", "Night bus")
+  rename(tab, "Song 1", "Night bus")
+  tab.click("Undo")
+  expect listed(tab) == ["Night bus"]
+  tab.click("Redo")
+  expect listed(tab) == ["Night bus", "Night bus"] and on_show(tab) == "v110-50-112_0z"
+}
+
+test "a long name fits a phone" {
+  tab = open_with_kick()
+  tab.resize(390, 800)
+  rename(tab, "Song 1", "W".repeat(60))
+  expect not tab.overflows_horizontally(css("html, .panel, .songs"))
+}

@@ -2,7 +2,7 @@ import random
 import ./bar { Bar }
 import ./songs_model { Model }
 
-type Deed = click | tempo | swing | try_out | choose | undo | redo | reload
+type Deed = click | tempo | swing | try_out | choose | rename | undo | redo | reload
 
 fn song_at(tempo: Int) -> Song { Song { bar: Bar.empty(), tempo: 60 + tempo, swing: 50 } }
 
@@ -31,6 +31,14 @@ test "two sessions that share a list agree with the model" (seed: u32) {
         chosen = copy (model.songs.get(rng.below(3)) else continue)
         session.choose("{chosen.id}")
         model.open(side, chosen.song, chosen.id)
+      }
+      :rename => {
+        chosen = copy (model.songs.get(rng.below(3)) else continue)
+        name = "Song {rng.below(5)}"
+        var library = copy session.library
+        library["{chosen.id}"].name = name
+        session.follow(library)
+        model.rename(chosen.id, name)
       }
       :undo => {
         _ = session.undo()

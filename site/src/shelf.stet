@@ -4,9 +4,11 @@ import codec
 import sha256
 import storage
 import json { Json }
-import ./library { Entry, Library, Notation, SongId }
+import ./library { Entry, Library, Name, Notation, SongId }
 
-type Record = song(Entry)
+// A song's record is under its id. A new name is kept apart, since writing the song again with it
+// could undo a change that another tab was making.
+type Record = song(Entry) | renamed(SongId, Name)
 Record is Json
 
 live records = storage.records<Record>("songs")
@@ -29,8 +31,13 @@ fn gather(records: Map<Text, Record>, earlier_song: Notation?) -> Library {
   }
 
   for key, record in records {
+    if record is :song(entry) { found[key] = entry }
+  }
+
+  for _, record in records {
     match record {
-      :song(entry) => found[key] = entry
+      :song(_) => continue
+      :renamed(id, name) => if edit found.get(id) is some(entry) { entry.name = name }
     }
   }
 
@@ -41,6 +48,8 @@ fn gather(records: Map<Text, Record>, earlier_song: Notation?) -> Library {
 pub fn save(id: SongId, entry: Entry?) {
   if entry is some(kept) { @records.set(id, :song(kept)) } else { @records.remove(id) }
 }
+
+pub fn rename(id: SongId, name: Name) { @records.set("{id} renamed", :renamed(id, name)) }
 
 fn readable(text: Str) -> Text? { Notation.of(text).map(it => Text(it)) }
 

@@ -103,3 +103,10 @@ fn Model.take_off(edit self, id: Int, sides: [Int]) {
     tab.future.retain(it => it.changed != id and it.id != id)
   }
 }
+
+pub fn Model.rename(edit self, id: Int, name: Str) {
+  @names[id] = name
+  for edit it in @songs {
+    if it.id == id { it.name = name }
+  }
+}
