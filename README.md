@@ -30,7 +30,8 @@ The browser keeps your songs in **My songs**, with the latest changed first, and
 one. A song from a link or from **Start from** is only being tried, and so is the starting song. Its
 first change adds it to the list, as "Song N" with the lowest number that no name uses. Undoing that
 change takes it off again. A song can be renamed to anything that isn't blank, which doesn't count as a
-change. Names may repeat, and stay out of links.
+change. Names may repeat, and stay out of links. Deleting a song asks first, and is for good. Wherever
+it's open, it stays on show as a song being tried.
 
 A copied link that's cut short is refused as damaged. Such links have a `v` after the `#`. **Older
 links can't be checked,** so they open as before, and one that's cut short may open as another song.
@@ -61,6 +62,8 @@ links can't be checked,** so they open as before, and one that's cut short may o
   to the top of the list. A link's song is only tried even if it's the same as one of yours.
 - When another tab changes the open song, this one follows, and its Undo is cleared. When another tab
   changes any other song, this one forgets just its own changes to that song.
+- If one tab undoes a song's first change, another that has it open is left trying it, as after a
+  deletion. If two tabs change the same song at the same moment, the later save wins.
 - The song that an earlier version saved is "Song 1". Its old copy is left as it was, which is all that
   a rollback would show. If a tab with the earlier page saves after Song 1 has changed, both are listed.
 

@@ -1,3 +1,4 @@
+import widgets/dialog
 import widgets/toasts
 import widgets/tooltips
 import ./editor
@@ -8,6 +9,7 @@ import ./meeting { Meeting }
 import ./my_songs { MySongs }
 import ./piece_map { PieceMap }
 import ./rarest { Rarest }
+import ./shelf
 import ./speaker { Speaker, WebSpeaker }
 import ./studio
 import ./tag_box { TagBox }
@@ -15,6 +17,9 @@ import ./toolbar { Toolbar }
 import ./transport { Transport }
 
 with Speaker = WebSpeaker {}
+
+// No song is deleted without asking.
+claim before shelf.delete(_) { dialog.confirm returned true }
 
 view Page() {
   <div class="page dark" on.keydown={run_shortcut(event)} on.keydown.escape={editor.put_tag_away()}>
@@ -27,6 +32,7 @@ view Page() {
     </header>
     if studio.is_ready { <Panels/> }
     <Help/>
+    <dialog.ConfirmDialog/>
     <tooltips.Tooltips/>
     <toasts.ToastList/>
   </div>

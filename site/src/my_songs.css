@@ -13,3 +13,4 @@ li { display: flex; align-items: center; gap: 0.15rem; margin: 0 }
 
 .song:hover { background: var(--well) }
 .song[aria-current="true"] { background: var(--well); box-shadow: inset 3px 0 var(--gold); color: var(--gold); font-weight: 700 }
+section { outline: none }

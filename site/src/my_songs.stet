@@ -9,8 +9,15 @@ import ./studio
 
 var renaming: SongId? = none
 
+// Another tab may take the song off the list meanwhile.
+task stop_renaming {
+  run while @renaming is some(id) and not shelf.library.has(id)
+
+  @renaming = none
+}
+
 pub view MySongs() {
-  <section class="panel" aria-label="My songs">
+  <section class="panel" aria-label="My songs" tabindex="-1">
     <h2>"My songs"</h2>
     if not shelf.library.is_empty() {
       <ul class="songs">
@@ -38,6 +45,14 @@ view Row(id: SongId, name: Str) {
       on.click={@renaming = id}
     >
       <Icon name={icons.pencil}/>
+    </button>
+    <button
+      class="icon ghost small delete"
+      aria-label="Delete {name}"
+      data-tip="Delete"
+      on.click={ask_to_delete(id, name)}
+    >
+      <Icon name={icons.trash_2}/>
     </button>
   </li>
 }
@@ -73,4 +88,18 @@ view Renamer(id: SongId, name: Str) {
 fn choose(id: SongId) {
   studio.choose(id)
   player.jump_to(1)
+}
+
+action ask_to_delete(id: SongId, name: Text) {
+  skip if running
+
+  detail = "Undo won't bring it back."
+  if await dialog.confirm(
+    "Delete “{name}”?",
+    detail: detail,
+    accept: "Delete",
+    is_destructive: true,
+  ) {
+    shelf.delete(id)
+  }
 }

@@ -123,3 +123,51 @@ test "a long name fits a phone" {
   rename(tab, "Song 1", "W".repeat(60))
   expect not tab.overflows_horizontally(css("html, .panel, .songs"))
 }
+
+test "deleting asks first, and leaves the song on show in both tabs, to be tried" {
+  tabs = [open_with_kick(), open_tab("/")]
+  click_each(tabs[0], ["Delete Song 1", "Cancel"])
+  for tab in tabs {
+    expect listed(tab) == ["Song 1"] and open_name(tab) == "Song 1"
+  }
+
+  click_each(tabs[0], ["Delete Song 1", "Delete"])
+  for tab in tabs { expect listed(tab) == [] and on_show(tab) == "v90-50-112_0z" }
+  expect listed(open_tab("/")) == []
+  tabs[1].click("Clap 2")
+  expect listed(tabs[0]) == ["Song 1"] and saved_as("Song 1") == "v90-50-112_0-81_0z"
+  expect on_show(tabs[0]) == "v90-50-112_0z"
+}
+
+test "no Undo or Redo, in either tab, brings a deleted song back" {
+  tab = open_tab("/#90-50")
+  click_each(tab, ["Clap 1", "Clap 2", "Clap 3", "Undo"])
+  other = open_tab("/")
+  click_each(each(tab, other), ["Delete Song 1", "Delete"])
+  expect on_show(tab) == "v90-50-80_0-81_0z" and tab.is_disabled("Redo")
+  for key in ["ctrl+z", "ctrl+z", "ctrl+shift+z", "ctrl+shift+z"] {
+    for it in [tab, other] { it.press(key) }
+    expect listed(tab) == [] and listed(other) == []
+  }
+}
+
+test "a song that's deleted in another tab can't go on being renamed" {
+  (tab, other) = (open_with_kick(), open_tab("/"))
+  tab.click("Rename Song 1")
+  expect tab.is_visible("Rename this song")
+  click_each(other, ["Delete Song 1", "Delete"])
+  expect not tab.is_visible("Rename this song")
+}
+
+test "a song that's deleted just after its first change was undone stays deleted" {
+  tab = open_tab("/#90-50")
+  tab.click("Clap 1")
+  other = open_tab("/")
+  other.click("Delete Song 1")
+  tab.click("Undo")
+  other.click("Delete")
+  tab.click("Redo")
+  expect listed(tab) == []
+  tab.click("Clap 2")
+  expect listed(other) == ["Song 1"] and saved_as("Song 1") == "v90-50-80_0-81_0z"
+}

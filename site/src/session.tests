@@ -2,7 +2,7 @@ import random
 import ./bar { Bar }
 import ./songs_model { Model }
 
-type Deed = click | tempo | swing | try_out | choose | rename | undo | redo | reload
+type Deed = click | tempo | swing | try_out | choose | rename | delete | undo | redo | reload
 
 fn song_at(tempo: Int) -> Song { Song { bar: Bar.empty(), tempo: 60 + tempo, swing: 50 } }
 
@@ -39,6 +39,13 @@ test "two sessions that share a list agree with the model" (seed: u32) {
         library["{chosen.id}"].name = name
         session.follow(library)
         model.rename(chosen.id, name)
+      }
+      :delete => {
+        chosen = copy (model.songs.get(rng.below(3)) else continue)
+        var library = copy session.library
+        _ = library.swap_remove("{chosen.id}")
+        session.follow(library)
+        model.delete(chosen.id)
       }
       :undo => {
         _ = session.undo()

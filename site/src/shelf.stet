@@ -6,9 +6,9 @@ import storage
 import json { Json }
 import ./library { Entry, Library, Name, Notation, SongId }
 
-// A song's record is under its id. A new name is kept apart, since writing the song again with it
-// could undo a change that another tab was making.
-type Record = song(Entry) | renamed(SongId, Name)
+// A song's record is under its id. Its new name and its deletion each have a key of their own, so
+// that they neither undo a save that another tab is making, nor are undone by one.
+type Record = song(Entry) | renamed(SongId, Name) | deleted(SongId)
 Record is Json
 
 live records = storage.records<Record>("songs")
@@ -38,6 +38,7 @@ fn gather(records: Map<Text, Record>, earlier_song: Notation?) -> Library {
     match record {
       :song(_) => continue
       :renamed(id, name) => if edit found.get(id) is some(entry) { entry.name = name }
+      :deleted(id) => _ = found.swap_remove(id)
     }
   }
 
@@ -50,6 +51,12 @@ pub fn save(id: SongId, entry: Entry?) {
 }
 
 pub fn rename(id: SongId, name: Name) { @records.set("{id} renamed", :renamed(id, name)) }
+
+pub fn delete(id: SongId) {
+  @records.set("{id} deleted", :deleted(id))
+  @records.remove("{id} renamed")
+  @records.remove(id)
+}
 
 fn readable(text: Str) -> Text? { Notation.of(text).map(it => Text(it)) }
 

@@ -104,6 +104,8 @@ fn Model.take_off(edit self, id: Int, sides: [Int]) {
   }
 }
 
+pub fn Model.delete(edit self, id: Int) { @take_off(id, [0, 1]) }
+
 pub fn Model.rename(edit self, id: Int, name: Str) {
   @names[id] = name
   for edit it in @songs {

@@ -51,7 +51,11 @@ fn change(changed: Song, slider: Slider?) {
   if changed != @song { save(@session.change(changed, slider, page.uuid())) }
 }
 
-fn save(id: SongId) { shelf.save(id, @session.library.get(id)) }
+// The shelf has the last word, since it won't list a song that has been deleted.
+fn save(id: SongId) {
+  shelf.save(id, @session.library.get(id))
+  @session.follow(shelf.library)
+}
 
 task follow_shelf {
   run while not shelf.is_loading

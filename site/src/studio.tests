@@ -7,7 +7,7 @@ import ./speaker { Speaker }
 
 with test_tabs, Speaker = MuteSpeaker {}
 
-type Deed = add_hit | slide | open_link | start_from | choose | undo | redo | reload
+type Deed = add_hit | slide | open_link | start_from | choose | delete | undo | redo | reload
 
 fn row(position: Int, control: Str) -> Text { css(".songs li:nth-child({position + 1}) {control}") }
 
@@ -35,6 +35,11 @@ fn carry_out(tab: BrowserTab, edit model: Model, side: Int, deed: Deed, serial: 
       chosen = copy (model.songs.last() else return)
       tab.click(row(model.songs.size - 1, ".song"))
       model.open(side, chosen.song, chosen.id)
+    }
+    :delete => {
+      chosen = copy (model.songs.first() else return)
+      click_each(tab, [row(0, ".delete"), "Delete"])
+      model.delete(chosen.id)
     }
     :undo => {
       tab.press("ctrl+z")
