@@ -31,7 +31,7 @@ one. A song from a link or from **Start from** is only being tried, and so is th
 first change adds it to the list, as "Song N" with the lowest number that no name uses. Undoing that
 change takes it off again. A song can be renamed to anything that isn't blank, which doesn't count as a
 change. Names may repeat, and stay out of links. Deleting a song asks first, and is for good. Wherever
-it's open, it stays on show as a song being tried.
+it's open, it stays on show as a song being tried. If the browser won't save, the page says so.
 
 A copied link that's cut short is refused as damaged. Such links have a `v` after the `#`. **Older
 links can't be checked,** so they open as before, and one that's cut short may open as another song.

@@ -19,6 +19,11 @@ task stop_renaming {
 pub view MySongs() {
   <section class="panel" aria-label="My songs" tabindex="-1">
     <h2>"My songs"</h2>
+    if shelf.is_unavailable or shelf.has_failed {
+      <p class="alert danger" role="alert">
+        "This browser won't save your songs. To keep the one on show, copy its link."
+      </p>
+    }
     if not shelf.library.is_empty() {
       <ul class="songs">
         for id in latest_first(shelf.library) { <Row id={id} name={shelf.library[id].name}/> }

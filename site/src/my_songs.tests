@@ -171,3 +171,17 @@ test "a song that's deleted just after its first change was undone stays deleted
   tab.click("Clap 2")
   expect listed(other) == ["Song 1"] and saved_as("Song 1") == "v90-50-80_0-81_0z"
 }
+
+test "if the browser won't save, the page says so until it does" {
+  warning = "This browser won't save your songs. To keep the one on show, copy its link."
+  tab = open_with_kick()
+  tab.set_storage_full(true)
+  expect not tab.is_visible(warning)
+  click_each(tab, ["Clap 2", "Start from", "Empty bar", "Kick 1"])
+  expect tab.is_visible(warning)
+    and tab.is_visible("Your changes couldn't be saved on this device.")
+  expect listed(tab) == ["Song 2", "Song 1"]
+  tab.set_storage_full(false)
+  tab.click("Kick 2")
+  expect not tab.is_visible(warning) and saved_as("Song 1") == "v90-50-112_0-81_0z"
+}

@@ -16,11 +16,15 @@ live records = storage.records<Record>("songs")
 // Earlier versions of the page kept one song, here or else in :local. It's never written to.
 live earlier = storage.slot("song", "", area: :unsent, from_text: readable, to_text: as_written)
 var earliest = Storage.get(:local, "song")
-live earlier_song: Notation? = Notation.of(@earlier.found else @earliest else "")
+pub live earlier_song: Notation? = Notation.of(@earlier.found else @earliest else "")
 
 pub live is_loading = @records.is_loading
+pub live is_unavailable = @records.is_unavailable
+pub live has_failed = @records.has_failed
 
-pub live library: Library = gather(@records.all, @earlier_song)
+// While the records can't be read, the earlier song isn't listed. It may have a newer record, which
+// a change would be saved over.
+pub live library: Library = gather(@records.all, if @is_unavailable { none } else { @earlier_song })
 
 // The earlier song is listed until it has a record. Its id comes from its text, so if a tab with an
 // earlier page saves again after that, its song is listed too.

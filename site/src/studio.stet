@@ -4,6 +4,7 @@ import ./cells { Cell }
 import ./census { Census }
 import ./hits { Circle, Hit }
 import ./library { SongId }
+import ./notation { read_song }
 import ./piece { Piece }
 import ./presets { Preset }
 import ./session { Session, Slider }
@@ -64,7 +65,9 @@ task follow_shelf {
   if @is_ready {
     @session.follow(shelf.library)
   } else {
-    @session = Session(shelf.library, @song)
+    // The earlier song can still be tried in a browser that won't give us the list.
+    earlier = if shelf.is_unavailable { read_song(shelf.earlier_song else "") } else { none }
+    @session = Session(shelf.library, earlier else @song)
     @is_ready = true
   }
 }
