@@ -134,6 +134,8 @@ pub proof fn rarer_hit_is_more_surprising(fewer: Int, more: Int) {
   claim surprise_of(fewer) > surprise_of(more) > 0
 }
 
+pub proof fn lead_in_hit_counts_double() { claim surprise_of(0) == 2 * surprise_of(1) }
+
 // A variation is only rare if some other is more common.
 pub spec fn is_rare(variation: Variation, all: [Variation]) -> Bool {
   all.has(variation) and any other in all { other.times > variation.times }

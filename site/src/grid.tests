@@ -42,8 +42,10 @@ test "a narrow window has the second half of the bar under the first, and the wi
   expect bell.x == tab.bounding_box("Bell 5").x and bell.y > kick.y
 
   number = tab.bounding_box(css(".steps span", text: "13"))
-  expect kick.y < number.y < bell.y and number.x < bell.x + bell.width / 2.0 < number.x + number.width
-  expect tab.bounding_boxes(css(".voices .voice-bell"))[1].overlaps(BoundingBox { ..bell, x: 0.0, width: 390.0 })
+  expect kick.y < number.y < bell.y
+    and number.x < bell.x + bell.width / 2.0 < number.x + number.width
+  expect tab.bounding_boxes(css(".voices .voice-bell"))[1]
+    .overlaps(BoundingBox { ..bell, x: 0.0, width: 390.0 })
 
   // Kick 1 is in the eighth row of 17, and Bell 13 in the tenth.
   expect tab.attribute(css(".pads > svg"), "viewBox") == "0 0 8 17"

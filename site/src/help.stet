@@ -6,7 +6,7 @@ import ./studio
 
 type Action = play | back | forward | hold | undo | redo | help
 
-const commands: List<Command<Action>> = [
+live commands: List<Command<Action>> = [
   Command { id: :play, label: "Play or stop", keys: "space" },
   Command { id: :back, label: "Previous pass", keys: "," },
   Command { id: :forward, label: "Next pass", keys: "." },
@@ -22,7 +22,7 @@ var is_open = false
 pub fn open() { @is_open = true }
 
 pub fn run_shortcut(event: KeyEvent) {
-  chosen = @listener.press(event, commands) else return
+  chosen = @listener.press(event, @commands) else return
   match chosen {
     :play => if not event.repeat { player.toggle_playing() }
     :back => player.move_by(-1)
@@ -60,7 +60,7 @@ pub view Help() {
           "In the grid, the arrow keys move, Enter adds or selects a hit, and Delete or a right click removes it."
         </li>
       </ul>
-      <shortcuts.Sheet commands={commands}/>
+      <shortcuts.Sheet commands={@commands}/>
     </dialog.Dialog>
   }
 }

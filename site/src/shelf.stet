@@ -1,9 +1,9 @@
 // Where the browser keeps My songs. Each has a record of its own, so tabs that save different songs
 // at the same moment can't lose each other's work.
 import codec
+import json { Json }
 import sha256
 import storage
-import json { Json }
 import ./library { Entry, Library, Name, Notation, SongId }
 
 // A song's record is under its id. Its new name and its deletion each have a key of their own, so
@@ -29,6 +29,17 @@ pub live library: Library = gather(@records.all, if @is_unavailable { none } els
 // The earlier song is listed until it has a record. Its id comes from its text, so if a tab with an
 // earlier page saves again after that, its song is listed too.
 fn gather(records: Map<Text, Record>, earlier_song: Notation?) -> Library {
+  // A deleted song is never listed, whatever has been saved since. Any other is, with its hits.
+  claim every _, record in records {
+    if record is :deleted(id) { not result.has(id) }
+  }
+
+  claim every id, record in records {
+    if record is :song(entry) and not any _, other in records { other == :deleted(id) } {
+      result.get(id)?.notation == entry.notation
+    }
+  }
+
   var found: Library = Map()
   if earlier_song is some(notation) {
     found[codec.hex(sha256.sha256(notation))] = Entry { name: "Song 1", notation, serial: 0 }
