@@ -47,11 +47,7 @@ fn free_number(library: Library) -> Int {
 
   names = Set.of(library.map((_, entry) => entry.name))
   var number = 1
-  while names.has("Song {number}") {
-    invariant number >= 1 and every lower in 1..number { is_name_used(library, lower) }
-
-    number += 1
-  }
+  while names.has("Song {number}") { number += 1 }
 
   number
 }

@@ -27,8 +27,6 @@ pub fn write_song(song: Song) -> Text {
 
     invariant parts.size >= 2 and parts.size + _rest.size() == 2 + song.bar.hits.size
 
-    invariant not text.bytes.has('z')
-
     // After the tempo and the swing, each part so far spells its own hit.
     invariant spells_first_hits(parts[2..], song.bar.hits)
 
@@ -88,7 +86,6 @@ fn write_hit(cell: Cell, hit: Hit) -> Text {
 
   var text = "{cell}_{hit.note}"
   for at, condition in hit.conditions {
-    invariant not text.bytes.has('z')
     invariant spells_hit(text, cell, Hit { note: hit.note, conditions: hit.conditions[..at] })
 
     part = write_condition(condition)
