@@ -13,12 +13,13 @@ svg { display: block; width: 100%; font: 13px var(--mono) }
 .strokes.usual { opacity: 0.85 }
 .strokes.occasional { stroke-width: 3.2 }
 .strokes.rare { stroke-width: 4.5; stroke-linecap: round }
-.returns { fill: none; stroke: var(--gold); stroke-width: 1.25 }
+.returns { fill: none; stroke: var(--gold); stroke-width: 2 }
 
 /* This fades a repeat a little, and cuts its edge into dashes. */
 .repeats { fill: #5c5448; fill-opacity: 0.16; stroke: var(--panel); stroke-width: 2.5; stroke-dasharray: 4 }
 
-.markers { position: absolute; inset: 0; cursor: pointer }
+.markers { position: absolute; inset: 0; cursor: pointer; outline-offset: 2px }
+.markers:not(:focus-visible) { outline: none }
 .markers rect { fill: none; stroke-width: 2.5 }
 .markers text { font-weight: 700; text-anchor: middle }
 .rare-bar rect { stroke: var(--gold) }
