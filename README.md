@@ -64,6 +64,8 @@ links can't be checked,** so they open as before, and one that's cut short may o
   changes any other song, this one forgets just its own changes to that song.
 - If one tab undoes a song's first change, another that has it open is left trying it, as after a
   deletion. If two tabs change the same song at the same moment, the later save wins.
+- The page waits a moment for the saved songs before it shows any. If the browser refuses to give them,
+  the list is empty, and the song of an earlier version opens as one to try.
 - The song that an earlier version saved is "Song 1". Its old copy is left as it was, which is all that
   a rollback would show. If a tab with the earlier page saves after Song 1 has changed, both are listed.
 
@@ -93,12 +95,21 @@ These are proved for every bar and every pass, in site/src. Each says where its 
   which lead to their own bars where they overlap other tiles.
 - Each distinct bar is listed once, at its first pass, and the counts of bars and of hits in a cycle
   are right. The flags go to the six rarest, in order, and never to the commonest. (census.stet) Ties
-  go by a score and then to the earlier bar, and a rarer hit scores more. Adding up a bar's score is
-  only tested.
+  go by a score and then to the earlier bar, and a rarer hit scores more. One that's only in the lead-in
+  scores twice as much as one that plays once a cycle. Adding up a bar's score is only tested.
 - A song that's written for saving or for a link reads back with the same hits, tempo and swing.
-  (notation.stet) Borrowing a song leaves the one that's to be saved as it was. (desk.stet) That links
-  and the menu only borrow theirs is only tested, as are refusing damaged text, the browser's storage,
-  other tabs and Undo.
+  (notation.stet)
+- **A song of yours changes only while it's open.** Trying a song, or choosing one, changes none. A change
+  takes none off the list, and puts its own song first. An open song of yours is shown as it's kept.
+  (session.stet) For Undo and Redo, that the song they change is the open one is checked on every call.
+  That they lead to the right version, and take a song off only at its first change, is only tested.
+- Once a tab has heard that a song was changed or deleted elsewhere, none of its Undos or Redos would
+  write to that song. Those for other songs stay, unless it was the open song that changed. (session.stet)
+- A deleted song is never listed, and every other song that has a record is, with its hits. (shelf.stet)
+  Nothing is deleted without a yes to a question. (app.stet) The list has each song once, with the latest
+  changed first, and a new song's name has the lowest free number. (library.stet) Writing the records,
+  hearing other tabs, renaming, reading the song of an earlier version, and that links and the menu only
+  try their songs are only tested.
 - **A newly copied link reads as exactly its song when whole, and as no song when cut short.** Any
   older link that could be read still gives the same song. (link.stet) That the page copies and opens
   links this way is only tested, as is refusing other kinds of damage, some of which goes unnoticed.
@@ -115,8 +126,11 @@ ranges of cells, notes and passes, and each `require`, are checked at run time w
   many with a lead-in, are compared with it for their passes, rarity counts, ties and MIDI files. Eight
   are opened in the page, to read back their pads, explanations and meetings.
 - **The page.** Tests use the controls and read back what's drawn, saved and sent to the speaker, in
-  the lead-in, over several cycles and after far jumps. Drawn sessions in two tabs check what's saved
-  and shown after each step. test/crash.mjs kills Chromium, and finds the latest changes afterward.
+  the lead-in, over several cycles and after far jumps.
+- **My songs.** songs_model.tests has its rules in a plain form. Drawn sessions in two tabs are compared
+  with it after each step, hundreds as plain values and ten in the page. test/storage.mjs has real tabs
+  save at the same moment, and a browser refuse its database. test/crash.mjs kills Chromium, and finds
+  the latest changes afterward.
 - **What can be seen.** Pads and flags are measured at widths from 320 to 1600 px. test/map.mjs reads
   the map's pixels in Chromium: no frame covers a flag's number, and hits in repeats, the selected
   hit's tiles and their swatch have a contrast of at least 3, in every voice.
@@ -129,10 +143,12 @@ ranges of cells, notes and passes, and each `require`, are checked at run time w
 
 ## Stet's parts
 
-The page uses Stet's look, icons, dialog, menus, toasts, tooltips, shortcuts and extra/undo. It leaves
-out a few that might seem to fit.
+The page uses Stet's look, icons, dialog, menus, toasts, tooltips and shortcuts. It leaves out a few
+that might seem to fit.
 
-- extra/data_table: the pads and the map have no records to sort or filter.
+- extra/undo: it can forget all of its steps, but not just one song's, which another tab's change calls for.
+- extra/data_table: the pads and the map have no records to sort or filter, and My songs is a list of
+  names in one fixed order.
 - extra/zoomable: a click on the map jumps, and the grid then shows that bar at full size.
 - extra/tree_view: a reason is a few lines with its own controls, and following it can change the pass.
 - extra/panes: the grid needs its width, and the page scrolls as a whole.

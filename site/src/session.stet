@@ -42,6 +42,16 @@ spec fn spares_closed_songs(before: Session, after: Session) -> Bool {
   every id, entry in before.library { before.open_id == id or after.library.get(id) == entry }
 }
 
+spec fn is_untouched(before: Library, after: Library, id: SongId) -> Bool {
+  before.get(id)?.notation == after.get(id)?.notation
+}
+
+spec fn keeps_untouched(steps: [Step], kept: [Step], before: Library, after: Library) -> Bool {
+  every step in steps {
+    if step.changed_id() is some(id) and is_untouched(before, after, id) { kept.has(step) }
+  }
+}
+
 pub fn Session.new(take library: Library, take starting_song: Song) -> Session {
   claim identical(result.library, library)
   claim if result.open_id is some(id) {
@@ -127,13 +137,15 @@ pub fn Session.follow(edit self, take saved: Library) {
 
   // No Undo or Redo is left that would erase another tab's work, or bring back a deleted song.
   claim every step in @past + @future {
-    if step.changed_id() is some(id) { not was_changed(old @library, saved, id) }
+    if step.changed_id() is some(id) { is_untouched(old @library, saved, id) }
   }
 
-  // And changes to other songs can still be undone and redone, unless the open song was rewritten.
-  claim (@open_id is some(id) and was_changed(old @library, saved, id))
-    or (@past == (old @past).filter(step => step.outlasts(old @library, saved))
-      and @future == (old @future).filter(step => step.outlasts(old @library, saved)))
+  // Every other change can still be undone or redone, unless it's the open song that was touched.
+  claim if @open_id is none
+      or (@open_id is some(open) and is_untouched(old @library, saved, open)) {
+    keeps_untouched(old @past, @past, old @library, saved)
+      and keeps_untouched(old @future, @future, old @library, saved)
+  }
 
   @past = @past.filter(step => step.outlasts(@library, saved))
   @future = @future.filter(step => step.outlasts(@library, saved))
