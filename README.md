@@ -23,6 +23,21 @@ the keys.
 | Only if… / Unless… | if another hit does / doesn't play in the same pass, even later in the bar |
 | Echo of… / After a rest of… | if another hit did / didn't play in the pass before |
 | After silence | if no hit played on the step before. For step 1, that's the previous pass's step 16 |
+| Only in… | in the sections that you tick, at first just the one on show |
+| Section start / Section end | in a section's first / last pass |
+
+**Sections** turn the groove into a track. A song has up to 16, each with a name of 1 to 20 characters
+that isn't blank, and a length of 1 to 64 passes. They play in order from pass 1, and then the first
+comes again, so the cycle is their total length.
+
+- Where a section switches a voice off, its hits don't play, and every condition hears them as resting.
+  Circles are refused whatever the sections.
+- Every nth and Except nth count from 1 again in each section, unless it's set to **Keep counting**,
+  which does nothing in the first. The tags that listen to the pass before hear across every boundary.
+- The last three tags need a section. If every section is removed, they stay and never hold.
+- A tick follows its section through moves and renames, and a section's copy gets its ticks.
+- Sections are saved and shared with the song. Each edit is one step of Undo, and keeps the pass number.
+- The length shown and the MIDI file are the sections once through, with a marker at each one's start.
 
 **Copy link** shares the song, and **Save MIDI** writes out the whole piece.
 
@@ -43,16 +58,16 @@ links can't be checked,** so they open as before, and one that's cut short may o
 - Two hits *coincide* when both play in the same pass, on any steps.
 - A circle is refused even if it goes through the pass before, so a hit can't listen to itself.
   "After silence" depends on every hit of the step before.
-- The *cycle* is the fewest passes after which all the counts line up, which is at most 840. The
-  sound may repeat sooner. Hits that listen to the pass before can add a *lead-in* ahead of it, and a
-  hit that plays only there isn't impossible.
+- With no sections, the *cycle* is the fewest passes after which all the counts line up, which is at
+  most 840. The sound may repeat sooner. Hits that listen to the pass before can add a *lead-in* ahead
+  of any cycle, and a hit that plays only there isn't impossible.
 - A bar is as rare as the number of times that exactly its hits play in a cycle. Up to six are
   flagged, but never the commonest. Ties go to the bar with the rarer hits, and then the earlier.
   For that, a bar's hits are added up, and one that plays half as often counts twice as much. One
   that plays only in the lead-in counts twice as much as one that plays once a cycle. Each hit's share
   is rounded, which can tip an exact tie between bars with different hits.
 - Removing a hit leaves the conditions that listen to it. They hear an empty pad, which never plays.
-- The MIDI file is the lead-in and one cycle, with any silence at their end.
+- With no sections, the MIDI file is the lead-in and one cycle, with any silence at their end.
 - A jump, or Play after Stop, starts at the top of the pass, and cuts off whatever was still ringing.
 - In a window under 744 px wide, steps 9 to 16 lie under steps 1 to 8, and the map has 12 passes in a
   row. Down to 320 px, nothing scrolls sideways, and a pad is at least 24 px each way.
