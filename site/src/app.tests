@@ -53,14 +53,14 @@ test "what the page says of a song's hits agrees with the model" {
   set_time_limit(120s)
   song = random_song(each(0..8))
   hits = song.bar.hits
-  (lead_in, cycle) = (model.lead_in(hits), model.cycle(hits))
+  (lead_in, cycle) = (model.lead_in(song.bar), model.cycle(song.bar))
   tab = open_tab("/#{write_song(song)}")
   for pass in [1, 300 * cycle + 1] {
     go_to(tab, "{pass}")
     ahead = model.passes(pass + 1, pass + lead_in + cycle)
     for cell, _ in hits {
-      is_firing = model.plays(hits, cell, pass)
-      played = model.passes(1, lead_in + cycle).filter(it => model.plays(hits, cell, it))
+      is_firing = model.plays(song.bar, cell, pass)
+      played = model.passes(1, lead_in + cycle).filter(it => model.plays(song.bar, cell, it))
       state = if is_firing { "fires" } else if played.is_empty() { "impossible" } else { "quiet" }
       expect pad_state(tab, name_of(cell)) == state
 
@@ -70,15 +70,16 @@ test "what the page says of a song's hits agrees with the model" {
         == ["{name_of(cell)} {verdict} in pass {pass.with_commas()}"]
       expect (tab.count(css(".inspector li:not(.holds)")) == 0) == is_firing
 
-      next = ahead.first_where(it => model.plays(hits, cell, it))
+      next = ahead.first_where(it => model.plays(song.bar, cell, it))
       expect tab.texts(css(".next")).first()
         == next.map(it => "Next plays in pass {it.with_commas()}")
 
       first = hits.keys()[0]
       if cell == first { tab.click("Use the selected hit as A") }
       tab.click("Use the selected hit as B")
-      if ahead.first_where(it => model.plays(hits, first, it) and model.plays(hits, cell, it))
-          is some(meeting) {
+      if ahead.first_where(
+        it => model.plays(song.bar, first, it) and model.plays(song.bar, cell, it)
+      ) is some(meeting) {
         expect tab.has_text(css(".forecast"), "Both play in pass {meeting.with_commas()}, ")
       } else {
         expect tab.is_disabled("Jump to their next meeting")

@@ -1,7 +1,7 @@
 // Counts how often each hit and each distinct bar comes up in one cycle of a piece.
 import ./cells { Cell, Sounding, cell_count }
 import ./conditions { Pass }
-import ./piece { Piece, longest_cycle, played_up_to }
+import ./piece { Cycle, Piece, longest_cycle_of_counts, played_up_to }
 
 pub const most_flags = 6
 
@@ -77,7 +77,7 @@ pub fn Census.of(piece: Piece) -> Census {
     if position == variations.size {
       prove every earlier in 1..pass { heard(piece, earlier) != cells }
       prove times_heard(piece, cells, pass) == 0
-      surprise = cells.sum(cell => surprise_of(times_by_cell[cell]))
+      surprise = cells.sum(cell => surprise_of(times_by_cell[cell], piece.cycle))
       variations.push(Variation { first_pass: pass, surprise })
       seen[cells] = position
     }
@@ -123,18 +123,22 @@ fn count_hits(piece: Piece) -> List<Int> {
 }
 
 // A hit that plays half as often is twice as surprising. The scale is fine enough that rounding
-// never makes two rates alike.
-fn surprise_of(times: Int) -> Int {
-  scale = longest_cycle * longest_cycle
+// never makes two rates alike. Only the longest cycles get a finer one, since rounding can tip a
+// tie, and older songs have to keep their flags.
+fn surprise_of(times: Int, cycle: Cycle) -> Int {
+  square = longest_cycle_of_counts * longest_cycle_of_counts
+  scale = if cycle <= longest_cycle_of_counts { square } else { 2 * square }
   if times == 0 { 2 * scale } else { scale / times }
 }
 
-pub proof fn rarer_hit_is_more_surprising(fewer: Int, more: Int) {
-  require 0 <= fewer < more <= longest_cycle
-  claim surprise_of(fewer) > surprise_of(more) > 0
+pub proof fn rarer_hit_is_more_surprising(fewer: Int, more: Int, cycle: Cycle) {
+  require 0 <= fewer < more <= cycle
+  claim surprise_of(fewer, cycle) > surprise_of(more, cycle) > 0
 }
 
-pub proof fn lead_in_hit_counts_double() { claim surprise_of(0) == 2 * surprise_of(1) }
+pub proof fn lead_in_hit_counts_double(cycle: Cycle) {
+  claim surprise_of(0, cycle) == 2 * surprise_of(1, cycle)
+}
 
 // A variation is only rare if some other is more common.
 pub spec fn is_rare(variation: Variation, all: [Variation]) -> Bool {

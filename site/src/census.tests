@@ -1,7 +1,7 @@
+import ./bar { Bar }
 import ./helpers { bar_of, bell, except, hat, kick, only, snare }
-import ./hits { Hits }
 import ./model
-import ./random_songs { random_song }
+import ./random_songs { random_song, random_track }
 
 fn flags(census: Census) -> List<(Int, Int)> { census.flagged.map(it => (it.first_pass, it.times)) }
 
@@ -52,9 +52,9 @@ test "a hit that plays 4 times in 6 wins a tie over one that plays 5 times" {
 // rarest on.
 data Tally { first_pass: Int, times: Int, hit_times: List<Int> }
 
-fn tallies(hits: Hits) -> List<Tally> {
-  lead_in = model.lead_in(hits)
-  bars = model.passes(1, lead_in + model.cycle(hits)).map(pass => model.playing(hits, pass))
+fn tallies(whole: Bar) -> List<Tally> {
+  lead_in = model.lead_in(whole)
+  bars = model.passes(1, lead_in + model.cycle(whole)).map(pass => model.playing(whole, pass))
   var found = List<Tally>()
   for i, bar in bars {
     if bars[..i].has(bar) { continue }
@@ -67,8 +67,8 @@ fn tallies(hits: Hits) -> List<Tally> {
 }
 
 test "any song's bars are counted as the model counts them" (seed: u32) {
-  piece = Piece.of(random_song(seed).bar)
-  (census, expected) = (Census.of(piece), tallies(piece.bar.hits))
+  piece = Piece.of(each(random_song(seed), random_track(seed)).bar)
+  (census, expected) = (Census.of(piece), tallies(piece.bar))
   expect census.variations.map(it => (Int(it.first_pass), it.times))
     == expected.map(it => (it.first_pass, it.times))
 
@@ -87,9 +87,9 @@ fn has_rarer_hits(one: Tally, other: Tally) -> Bool {
 }
 
 test "a tie never goes against plainly rarer hits, or else against the earlier bar" (seed: u32) {
-  bar = random_song(seed).bar
+  bar = each(random_song(seed), random_track(seed)).bar
   ranked = Census.of(Piece.of(bar)).flagged.map(it => Int(it.first_pass))
-  bars = tallies(bar.hits)
+  bars = tallies(bar)
   for flagged in bars {
     rank = ranked.find(flagged.first_pass) else continue
     for beaten in bars.filter(

@@ -1,5 +1,6 @@
 // The conditions that a hit can carry, and what each of them means.
 import ./cells { Cell, Sounding, Step, is_silent_at, silence, step_count, step_of }
+import ./sections { Place }
 
 pub const longest_period = 8
 
@@ -35,10 +36,10 @@ pub fn step_before(step: Step) -> Step {
 }
 
 // Whether this lets a hit at `step` play, given what sounds in this pass and the one before.
-pub fn Condition.holds(self, step: Step, pass: Pass, before: Sounding, now: Sounding) -> Bool {
+pub fn Condition.holds(self, step: Step, place: Place, before: Sounding, now: Sounding) -> Bool {
   match self {
-    :only(count) => turn_of(pass, count.period) == count.turn
-    :except(count) => turn_of(pass, count.period) != count.turn
+    :only(count) => turn_of(place.count, count.period) == count.turn
+    :except(count) => turn_of(place.count, count.period) != count.turn
     :along_with(other) => now[other]
     :unless(other) => not now[other]
     :after_hit(other) => before[other]
@@ -73,26 +74,27 @@ pub fn Condition.comes_round_in(self, passes: Int) -> Bool {
   if @count() is some(count) { passes % count.period == 0 } else { true }
 }
 
-// A condition hears nothing but its count and the cells that `listens_to` admits to. So there is
+// A condition hears nothing but its place and the cells that `listens_to` admits to. So there is
 // no hidden dependency that the search for circles could miss.
 pub proof fn hears_nothing_else(
   condition: Condition,
   step: Step,
-  pass: Pass,
+  place: Place,
   before: Sounding,
   now: Sounding,
-  later: Pass,
+  later: Place,
   later_before: Sounding,
   later_now: Sounding,
 ) {
-  require later >= pass and condition.comes_round_in(later - pass)
+  require later.section == place.section and later.nth == place.nth
+  require later.count >= place.count and condition.comes_round_in(later.count - place.count)
   require every other: Cell {
     if condition.listens_to(step, other) {
       before[other] == later_before[other] and now[other] == later_now[other]
     }
   }
 
-  claim condition.holds(step, pass, before, now)
+  claim condition.holds(step, place, before, now)
     == condition.holds(step, later, later_before, later_now)
 }
 
@@ -101,12 +103,12 @@ pub proof fn hears_nothing_else(
 pub proof fn hears_all_that_it_admits(
   condition: Condition,
   step: Step,
-  pass: Pass,
+  place: Place,
   other: Cell,
   alone: Sounding,
 ) {
   require condition.listens_to(step, other)
   require every cell: Cell { alone[cell] == (cell == other) }
 
-  claim condition.holds(step, pass, alone, alone) != condition.holds(step, pass, silence, silence)
+  claim condition.holds(step, place, alone, alone) != condition.holds(step, place, silence, silence)
 }

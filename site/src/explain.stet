@@ -24,18 +24,19 @@ pub fn reasons(piece: Piece, cell: Cell, pass: Pass) -> List<Reason> {
   claim every reason in result {
     reason.holds == reason.condition.holds(
       step_of(cell),
-      pass,
+      piece.bar.place_of(pass),
       played_up_to(piece.bar, pass - 1),
       played_up_to(piece.bar, pass),
     )
   }
 
   hit = piece.bar.hits.get(cell) else return []
+  place = piece.bar.place_of(pass)
   before = piece.at(pass - 1)
   now = piece.at(pass)
   hit.conditions.map(condition => Reason {
     condition,
-    holds: condition.holds(step_of(cell), pass, before, now),
+    holds: condition.holds(step_of(cell), place, before, now),
     evidence: evidence(piece, condition, step_of(cell), pass),
   })
 }

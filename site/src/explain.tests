@@ -60,7 +60,7 @@ test "Why? always leads to the hit and the pass that settled the matter" (seed: 
           == Cause { cell: other, pass: pass - 1 }
         :after_silence if not reason.holds => {
           noise = cause else panic("nothing broke the silence")
-          expect model.plays(hits, noise.cell, noise.pass)
+          expect model.plays(piece.bar, noise.cell, noise.pass)
           expect noise.pass * 16 + noise.cell % 16 == pass * 16 + cell % 16 - 1
         }
         else => expect cause is none

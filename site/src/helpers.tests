@@ -3,6 +3,7 @@ import ./bar { Bar }
 import ./cells { Cell, Voice, cell_at }
 import ./conditions { Condition, Count, Period }
 import ./hits { Hit, Note }
+import ./sections { Section, Sections }
 import ./speaker { Speaker }
 
 pub const kick = cell_at(:kick, 0)
@@ -17,6 +18,12 @@ pub fn except(turn: Int, period: Period) -> Condition { :except(Count { turn, pe
 pub fn bar_of(hits: [(Cell, List<Condition>)]) -> Bar {
   Bar.of(Map.of(hits, ((cell, conditions)) => (cell, Hit { conditions })))
 }
+
+// Kick and Snare are off in the intro, and Hat in the drop.
+pub const intro = Section { id: 0, name: "Intro", length: 4, voices_off: 0b1100_0000 }
+pub const verse = Section { id: 1, name: "Verse", length: 16 }
+pub const drop = Section { id: 2, name: "Drop", length: 8, voices_off: 0b0001_0000 }
+pub const three_sections: Sections = [intro, verse, drop]
 
 // A link to a piece with a lead-in of 2 passes and then a cycle of 3. A pass takes 2 seconds.
 //

@@ -1,6 +1,7 @@
 // Hits, and how they depend on each other.
-import ./cells { Cell, Sounding, cell_count, silence, step_of }
-import ./conditions { Condition, Pass, hears_all_that_it_admits }
+import ./cells { Cell, Sounding, cell_count, silence, step_of, voice_of }
+import ./conditions { Condition, hears_all_that_it_admits }
+import ./sections { Place }
 
 pub const note_count = 8
 
@@ -14,10 +15,11 @@ pub type Hits = Map<Cell, Hit>
 // Each of these hits depends on the next, and the last depends on the first.
 pub data Circle { cells: List<Cell> }
 
-// A cell sounds when it has a hit, and all of that hit's conditions hold.
-pub fn fires(hits: Hits, cell: Cell, pass: Pass, before: Sounding, now: Sounding) -> Bool {
+// A cell sounds when it has a hit, its voice is on, and all of that hit's conditions hold.
+pub fn fires(hits: Hits, cell: Cell, place: Place, before: Sounding, now: Sounding) -> Bool {
   hit = hits.get(cell) else return false
-  hit.conditions.all(condition => condition.holds(step_of(cell), pass, before, now))
+  if place.is_off(voice_of(cell)) { return false }
+  hit.conditions.all(condition => condition.holds(step_of(cell), place, before, now))
 }
 
 pub fn depends_on(hits: Hits, cell: Cell, other: Cell) -> Bool {
@@ -31,26 +33,26 @@ pub proof fn depends_on_what_sways_it(
   hits: Hits,
   cell: Cell,
   other: Cell,
-  pass: Pass,
+  place: Place,
   alone: Sounding,
 ) {
   require every it: Cell { alone[it] == (it == other) }
 
   claim depends_on(hits, cell, other)
     == (hits.get(cell) is some(hit) and any condition in hit.conditions {
-      condition.holds(step_of(cell), pass, alone, alone)
-        != condition.holds(step_of(cell), pass, silence, silence)
+      condition.holds(step_of(cell), place, alone, alone)
+        != condition.holds(step_of(cell), place, silence, silence)
     })
 
   if hits.get(cell) is some(hit) {
     step = step_of(cell)
     prove every condition in hit.conditions {
       if condition.listens_to(step, other) {
-        condition.holds(step, pass, alone, alone) != condition.holds(step, pass, silence, silence)
+        condition.holds(step, place, alone, alone) != condition.holds(step, place, silence, silence)
       }
     } by {
       if condition.listens_to(step, other) {
-        hears_all_that_it_admits(condition, step, pass, other, alone)
+        hears_all_that_it_admits(condition, step, place, other, alone)
       }
     }
   }

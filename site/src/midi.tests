@@ -80,10 +80,10 @@ fn channel_and_pitches(row: Int, note: Int) -> (Int, List<Int>) {
 test "any song's file has the notes of its lead-in and of one cycle" (seed: u32) {
   song = random_song(seed)
   hits = song.bar.hits
-  passes = model.lead_in(hits) + model.cycle(hits)
+  passes = model.lead_in(song.bar) + model.cycle(song.bar)
   var expected = List<Event>()
   for pass in 1..=passes {
-    for cell in model.playing(hits, pass) {
+    for cell in model.playing(song.bar, pass) {
       tick = 800 * (pass - 1) + 50 * (cell % 16) + if cell % 2 == 1 { song.swing - 50 } else { 0 }
       (channel, chord) = channel_and_pitches(cell / 16, hits[cell].note)
       for pitch in chord {

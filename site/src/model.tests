@@ -1,31 +1,56 @@
 // A slow, plain model of README.md's rules. It calls none of the code that it checks.
+import ./bar { Bar }
 import ./cells { Cell }
-import ./hits { Hits }
+
+// Which section a pass is in, by its position, and how many of that section's passes came before.
+pub fn locate(bar: Bar, pass: Int) -> (Int, Int)? {
+  if bar.sections.is_empty() { return none }
+  var position = 0, gone = (pass - 1) % cycle(bar)
+  while gone >= bar.sections[position].length {
+    gone -= bar.sections[position].length
+    position += 1
+  }
+
+  (position, gone)
+}
+
+// How many passes have been counted before this one.
+pub fn counted(bar: Bar, pass: Int) -> Int {
+  (position, gone) = locate(bar, pass) else return pass - 1
+  if position == 0 or not bar.sections[position].keeps_counting { return gone }
+  gone + 1 + counted(bar, pass - gone - 1)
+}
+
+pub fn is_off(bar: Bar, cell: Cell, pass: Int) -> Bool {
+  (position, _) = locate(bar, pass) else return false
+  bar.sections[position].voices_off / 2.pow(cell / 16) % 2 == 1
+}
 
 // Works backward from one hit in one pass, so it needs no order and no cycle.
-pub fn plays(hits: Hits, cell: Cell, pass: Int) -> Bool {
-  hit = hits.get(cell) else return false
-  pass >= 1 and hit.conditions.all(condition => match condition {
-    :only(count) => (pass - 1) % count.period + 1 == count.turn
-    :except(count) => (pass - 1) % count.period + 1 != count.turn
-    :along_with(other) => plays(hits, other, pass)
-    :unless(other) => not plays(hits, other, pass)
-    :after_hit(other) => plays(hits, other, pass - 1)
-    :after_rest(other) => not plays(hits, other, pass - 1)
+pub fn plays(bar: Bar, cell: Cell, pass: Int) -> Bool {
+  hit = bar.hits.get(cell) else return false
+  pass >= 1 and not is_off(bar, cell, pass) and hit.conditions.all(condition => match condition {
+    :only(count) => counted(bar, pass) % count.period + 1 == count.turn
+    :except(count) => counted(bar, pass) % count.period + 1 != count.turn
+    :along_with(other) => plays(bar, other, pass)
+    :unless(other) => not plays(bar, other, pass)
+    :after_hit(other) => plays(bar, other, pass - 1)
+    :after_rest(other) => not plays(bar, other, pass - 1)
     :after_silence => {
       moment = pass * 16 + cell % 16 - 1
-      not hits.any((other, _) => other % 16 == moment % 16 and plays(hits, other, moment / 16))
+      not bar.hits.any((other, _) => other % 16 == moment % 16 and plays(bar, other, moment / 16))
     }
   })
 }
 
-pub fn playing(hits: Hits, pass: Int) -> List<Cell> {
-  hits.keys().filter(cell => plays(hits, cell, pass)).sorted()
+pub fn playing(bar: Bar, pass: Int) -> List<Cell> {
+  bar.hits.keys().filter(cell => plays(bar, cell, pass)).sorted()
 }
 
-pub fn cycle(hits: Hits) -> Int {
+pub fn cycle(bar: Bar) -> Int {
+  if not bar.sections.is_empty() { return bar.sections.sum(it => it.length) }
   var passes = 1
-  for condition in hits.values().flat_map(hit => hit.conditions) {
+  for condition in bar.hits.values().flat_map(hit => hit.conditions) {
     if condition is :only(count) | :except(count) {
       so_far = passes
       while passes % count.period != 0 { passes += so_far }
@@ -36,8 +61,9 @@ pub fn cycle(hits: Hits) -> Int {
 }
 
 // The last pass that doesn't come again a cycle later. Each hit can delay that by one pass at most.
-pub fn lead_in(hits: Hits) -> Int {
-  passes(1, hits.size).last_where(it => playing(hits, it) != playing(hits, it + cycle(hits))) else 0
+pub fn lead_in(bar: Bar) -> Int {
+  passes(1, bar.hits.size).last_where(it => playing(bar, it) != playing(bar, it + cycle(bar)))
+    else 0
 }
 
 pub fn passes(first: Int, last: Int) -> List<Int> {

@@ -3,9 +3,11 @@
 import ./bar { Bar, fires_alike }
 import ./cells { Cell, Sounding, silence }
 import ./conditions { Pass }
+import ./sections { longest_section, most_sections, total_length }
 
 // Every period from 2 to 8 divides this.
-pub const longest_cycle = 840
+pub const longest_cycle_of_counts = 840
+pub const longest_cycle = most_sections * longest_section
 
 pub type Cycle = Int where 1 <= it <= longest_cycle
 
@@ -32,6 +34,7 @@ pub fn Piece.of(take bar: Bar) -> Piece {
   claim terminates
 
   // The cycle and the lead-in are no longer than they have to be.
+  claim if not bar.sections.is_empty() { result.cycle == total_length(bar.sections) }
   claim every fewer in 1..result.cycle { not bar.comes_round_in(fewer) }
   claim every pass in 1..result.cycle_start {
     played_up_to(bar, pass) != played_up_to(bar, pass + result.cycle)
@@ -59,16 +62,18 @@ pub fn Piece.of(take bar: Bar) -> Piece {
   }
 }
 
-// The fewest passes after which all of the bar's counts line up again.
+// The fewest passes after which the bar's sections, or else all of its counts, line up again.
 fn cycle_of(bar: Bar) -> Cycle {
   claim bar.comes_round_in(result)
+  claim if not bar.sections.is_empty() { result == total_length(bar.sections) }
   claim every fewer in 1..result { not bar.comes_round_in(fewer) }
 
-  for passes in 1..longest_cycle {
+  if not bar.sections.is_empty() { return total_length(bar.sections) }
+  for passes in 1..longest_cycle_of_counts {
     if bar.comes_round_in(passes) { return passes }
   }
 
-  longest_cycle
+  longest_cycle_of_counts
 }
 
 // The last pass of the first cycle. Nothing new happens after it.

@@ -1,7 +1,7 @@
 import ./conditions { Condition }
 import ./helpers { bar_of, bell, except, hat, kick, only, snare }
 import ./model
-import ./random_songs { random_song }
+import ./random_songs { random_song, random_track }
 
 test "an empty bar is one silent pass, over and over" {
   piece = Piece.of(Bar.empty())
@@ -76,10 +76,12 @@ test "jumping agrees with playing for three cycles" (
 }
 
 test "any piece agrees with the model, near its start and far from it" (seed: u32, far: u32) {
-  piece = Piece.of(random_song(seed).bar)
+  piece = Piece.of(each(random_song(seed), random_track(seed)).bar)
   hits = piece.bar.hits
-  expect (piece.cycle_start - 1, Int(piece.cycle)) == (model.lead_in(hits), model.cycle(hits))
+  expect (piece.cycle_start - 1, Int(piece.cycle))
+    == (model.lead_in(piece.bar), model.cycle(piece.bar))
   for pass in model.passes(1, 2 * piece.last_new_pass()) + [Int(far)] {
-    expect hits.keys().filter(cell => piece.at(pass)[cell]).sorted() == model.playing(hits, pass)
+    expect hits.keys().filter(cell => piece.at(pass)[cell]).sorted()
+      == model.playing(piece.bar, pass)
   }
 }

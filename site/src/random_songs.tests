@@ -6,6 +6,7 @@ import ./cells { Cell, Voice, cell_at, cell_count, step_count, voice_count }
 import ./conditions { Condition, Count, longest_period }
 import ./hits { Hit, note_count }
 import ./model
+import ./sections { Section, Sections, longest_section, most_sections }
 import ./song { Song, fastest, slowest }
 
 // The hits crowd onto six steps, to break each other's silences. One that closes a circle is left
@@ -33,6 +34,26 @@ pub fn random_song(seed: Int) -> Song {
   song
 }
 
+const names: List<Text> = ["Intro", "Verse", "Verse", "z", "a-b_c.d #%", "Bäß 🥁"]
+
+// The same with sections. Most are short, so that a count or an echo often meets a boundary.
+pub fn random_track(seed: Int) -> Song {
+  var rng = random.new(seed + 1), song = random_song(seed)
+  var ids = List.filled_by(most_sections, id => id)
+  rng.shuffle(edit ids)
+  (size, longest) = [(1, 3), (3, 2), (4, 9), (4, 9), (most_sections, longest_section)][rng.below(5)]
+  sections: Sections = ids[..rng.between(1, size)].map(id => Section {
+    id,
+    name: names[rng.below(names.size)],
+    length: rng.between(1, longest),
+    voices_off: u8(rng.below(256) & rng.below(256)),
+    keeps_counting: rng.chance(0.5),
+  })
+
+  song.bar = song.bar.with_sections(sections)
+  song
+}
+
 fn random_condition(edit rng: Rng, placed: [Cell], echo_chance: F64) -> Condition {
   // A long lead-in takes a chain of echoes.
   if placed.last() is some(latest) and rng.chance(echo_chance) { return :after_hit(latest) }
@@ -51,8 +72,8 @@ fn random_condition(edit rng: Rng, placed: [Cell], echo_chance: F64) -> Conditio
 }
 
 test "random songs often have a lead-in, and some have the longest cycle" {
-  bars = List.filled_by(100, seed => random_song(seed).bar.hits)
-  expect bars.count(hits => model.lead_in(hits) >= 1 and model.cycle(hits) >= 12) >= 20
-  expect bars.any(hits => model.lead_in(hits) >= 3)
-  expect bars.any(hits => model.cycle(hits) == 840) and bars.any(hits => hits.is_empty())
+  bars = List.filled_by(100, seed => random_song(seed).bar)
+  expect bars.count(bar => model.lead_in(bar) >= 1 and model.cycle(bar) >= 12) >= 20
+  expect bars.any(bar => model.lead_in(bar) >= 3)
+  expect bars.any(bar => model.cycle(bar) == 840) and bars.any(bar => bar.hits.is_empty())
 }

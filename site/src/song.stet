@@ -1,4 +1,5 @@
-// All that a beat maker writes: one bar, and how fast and how loosely it's played.
+// All that a beat maker writes: one bar with its sections, and how fast and how loosely it's
+// played.
 import ./bar { Bar }
 import ./cells { Cell, Step }
 import ./hits { Circle, Hit, Hits, is_circle }
@@ -21,7 +22,7 @@ pub fn Song.put(edit self, cell: Cell, hit: Hit?) fails Circle {
     other == cell or @bar.hits.get(other) == (old @bar.hits).get(other)
   }
 
-  claim @tempo == old @tempo and @swing == old @swing
+  claim @tempo == old @tempo and @swing == old @swing and @bar.sections == old @bar.sections
 
   // An edit is only refused for a circle that it really would make.
   claim if fails circle {
@@ -34,7 +35,7 @@ pub fn Song.put(edit self, cell: Cell, hit: Hit?) fails Circle {
 
   var hits = copy @bar.hits
   if hit is some(placed) { hits[cell] = placed } else { _ = hits.swap_remove(cell) }
-  @bar = Bar.of(hits)
+  @bar = Bar.of(hits).with_sections(@bar.sections)
 }
 
 // A beat has four steps, and swing shares out the time of each two.

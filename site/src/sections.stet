@@ -1,0 +1,71 @@
+// The sections that a bar is played through, and where each pass falls among them.
+import unicode
+import ./cells { Voice }
+import ./conditions { Pass }
+
+pub const most_sections = 16
+pub const longest_name = 20
+pub const longest_section = 64
+
+// A section keeps its id when it's moved or renamed.
+pub type SectionId = Int where 0 <= it < most_sections
+
+// Characters are counted as a reader would, so a letter with its accent is one, as is any emoji.
+pub type SectionName = Text
+  where not unicode.trim(it).is_empty() and unicode.grapheme_count(it) <= longest_name
+
+pub type Length = Int where 1 <= it <= longest_section
+
+// `voices_off` has a bit for each voice, from the top row down.
+pub data Section {
+  key id: SectionId,
+  name: SectionName,
+  length: Length = 8,
+  voices_off: u8 = 0,
+  keeps_counting: Bool = false,
+}
+
+pub type Sections = List<Section> where it.size <= most_sections and have_own_ids(it)
+
+fn have_own_ids(sections: [Section]) -> Bool {
+  for later in 0..sections.size {
+    for earlier in 0..later {
+      if sections[earlier].id == sections[later].id { return false }
+    }
+  }
+
+  true
+}
+
+pub fn Section.is_off(self, voice: Voice) -> Bool { (@voices_off >> Int(voice)) & 1 == 1 }
+
+// This is the `nth` pass of its section, and Every nth and Except nth take it for pass `count`.
+pub data Place { count: Pass, section: Section? = none, nth: Int = 0 }
+
+pub fn Place.is_off(self, voice: Voice) -> Bool {
+  @section is some(section) and section.is_off(voice)
+}
+
+pub fn total_length(sections: [Section]) -> Int { sections.sum(it => it.length) }
+
+// The pass where the section at this position first starts.
+pub fn start_of(sections: [Section], position: Size) -> Pass {
+  total_length(sections[..position]) + 1
+}
+
+pub fn place_of(sections: [Section], pass: Pass) -> Place {
+  if sections.is_empty() { return Place { count: pass } }
+  place_in_cycle(sections, (pass - 1).floor_mod(total_length(sections)) + 1)
+}
+
+fn place_in_cycle(sections: [Section], pass: Pass) -> Place {
+  var nth: Int = pass, counted = 0
+  for section in sections {
+    if not section.keeps_counting { counted = 0 }
+    if nth <= section.length { return Place { count: counted + nth, section, nth } }
+    nth -= section.length
+    counted += section.length
+  }
+
+  panic("the pass is within the cycle")
+}
