@@ -1,6 +1,6 @@
 // The conditions that a hit can carry, and what each of them means.
 import ./cells { Cell, Sounding, Step, is_silent_at, silence, step_count, step_of }
-import ./sections { Place }
+import ./sections { Place, Ticks }
 
 pub const longest_period = 8
 
@@ -22,6 +22,9 @@ pub type Condition =
   | after_hit(Cell)
   | after_rest(Cell)
   | after_silence
+  | only_in(Ticks)
+  | section_start
+  | section_end
 
 // Where a pass falls when the passes are counted off from 1 to `period`, again and again.
 pub fn turn_of(pass: Pass, period: Period) -> Int {
@@ -46,6 +49,9 @@ pub fn Condition.holds(self, step: Step, place: Place, before: Sounding, now: So
     :after_rest(other) => not before[other]
     :after_silence if step == 0 => is_silent_at(before, step_before(step))
     :after_silence => is_silent_at(now, step_before(step))
+    :only_in(ticks) => place.section is some(section) and ticks.has(section.id)
+    :section_start => place.section is not none and place.nth == 1
+    :section_end => place.section is some(section) and place.nth == section.length
   }
 }
 

@@ -3,6 +3,7 @@ import ./cells { Cell, Step, Voice, cell_at, name_of, step_of }
 import ./conditions { Condition, Count, Pass, step_before, turn_of }
 import ./hits { Circle }
 import ./piece { Piece, played_up_to }
+import ./sections { Place, Section, Ticks }
 
 // Another hit, in the pass where it had its say.
 pub data Cause { cell: Cell, pass: Pass }
@@ -41,7 +42,7 @@ pub fn reasons(piece: Piece, cell: Cell, pass: Pass) -> List<Reason> {
   })
 }
 
-pub fn describe(condition: Condition) -> Text {
+pub fn describe(condition: Condition, sections: [Section]) -> Text {
   match condition {
     :only(count) => "Only {describe_count(count)}"
     :except(count) => "Except {describe_count(count)}"
@@ -50,7 +51,21 @@ pub fn describe(condition: Condition) -> Text {
     :after_hit(other) => "The pass after {name_of(other)} plays"
     :after_rest(other) => "The pass after {name_of(other)} rests"
     :after_silence => "Only after a silence"
+    :only_in(ticks) => describe_ticks(ticks, sections)
+    :section_start => "Only at a section's start"
+    :section_end => "Only at a section's end"
   }
+}
+
+fn describe_ticks(ticks: Ticks, sections: [Section]) -> Text {
+  names = sections.filter(it => ticks.has(it.id)).map(it => Text(it.name))
+  if names.is_empty() { "Only in… (none ticked)" } else { "Only in {names.join(" or ")}" }
+}
+
+// Such as "Verse, 4 of 16". It's none in a song with no sections.
+pub fn describe_place(place: Place) -> Text? {
+  section = try place.section
+  "{section.name}, {place.nth} of {section.length}"
 }
 
 fn describe_count(count: Count) -> Text {
@@ -69,14 +84,36 @@ pub fn ordinal(turn: Int) -> Text {
 }
 
 fn evidence(piece: Piece, condition: Condition, step: Step, pass: Pass) -> Evidence {
+  place = piece.bar.place_of(pass)
   match condition {
-    :only(count) | :except(count) => Evidence {
-      text: "Pass {pass.with_commas()} is the {ordinal(turn_of(pass, count.period))} of {count.period}.",
-    }
+    :only(count) | :except(count) => about_count(count, place, pass)
     :along_with(other) | :unless(other) => about_hit(piece, other, pass)
     :after_hit(other) | :after_rest(other) => about_hit(piece, other, pass - 1)
     :after_silence => about_step(piece, step_before(step), if step == 0 { pass - 1 } else { pass })
+    :only_in(ticks) => about_ticks(ticks, place, pass)
+    :section_start | :section_end => about_place(place, pass)
   }
+}
+
+fn about_count(count: Count, place: Place, pass: Pass) -> Evidence {
+  turn = "the {ordinal(turn_of(place.count, count.period))} of {count.period}"
+  first = pass - place.count + 1
+  origin = if place.section is none { "" } else { ", counting from pass {first.with_commas()}" }
+  Evidence { text: "Pass {pass.with_commas()} is {turn}{origin}." }
+}
+
+const no_sections = Evidence { text: "The song has no sections." }
+
+// Names may repeat, so this says whether that very section is ticked.
+fn about_ticks(ticks: Ticks, place: Place, pass: Pass) -> Evidence {
+  section = place.section else return no_sections
+  verb = if ticks.has(section.id) { "is" } else { "isn't" }
+  Evidence { text: "Pass {pass.with_commas()} is in {section.name}, which {verb} ticked." }
+}
+
+fn about_place(place: Place, pass: Pass) -> Evidence {
+  words = describe_place(place) else return no_sections
+  Evidence { text: "Pass {pass.with_commas()} is {words}." }
 }
 
 const before_the_start = Evidence { text: "Nothing plays before pass 1." }

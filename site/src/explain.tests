@@ -1,9 +1,10 @@
-import ./helpers { bar_of, bell, except, hat, kick, only, snare }
+import ./helpers { bar_of, bell, clap, crash, except, fill, hat, kick, only, short_track, snare }
 import ./model
-import ./random_songs { random_song }
+import ./random_songs { random_song, random_track }
 
 fn told(piece: Piece, cell: Cell, pass: Pass) -> List<Text> {
-  reasons(piece, cell, pass).map(it => "{describe(it.condition)}? {it.holds}. {it.evidence.text}")
+  reasons(piece, cell, pass)
+    .map(it => "{describe(it.condition, piece.bar.sections)}? {it.holds}. {it.evidence.text}")
 }
 
 test "a count is explained by where the pass falls" {
@@ -47,8 +48,30 @@ test "a broken silence names what broke it" {
     == ["Only after a silence? false. Snare 5 breaks the silence on step 5 of pass 3."]
 }
 
+test "a count in a section says where it began" {
+  expect told(Piece.of(short_track()), clap, 1_000_000)
+    == ["Only every 8th pass? false. Pass 1,000,000 is the 4th of 8, counting from pass 999,997."]
+}
+
+test "each of the sections' tags is explained by the pass's place" {
+  piece = Piece.of(short_track())
+  expect told(piece, crash, 5) == [
+    "Only at a section's start? true. Pass 5 is Verse, 1 of 16.",
+    "Only in Drop? false. Pass 5 is in Verse, which isn't ticked.",
+  ]
+  expect told(piece, crash, 22) == [
+    "Only at a section's start? false. Pass 22 is Drop, 2 of 8.",
+    "Only in Drop? true. Pass 22 is in Drop, which is ticked.",
+  ]
+  expect told(piece, fill, 20) == ["Only at a section's end? true. Pass 20 is Verse, 16 of 16."]
+  expect told(Piece.of(piece.bar.with_sections([])), crash, 1) == [
+    "Only at a section's start? false. The song has no sections.",
+    "Only in… (none ticked)? false. The song has no sections.",
+  ]
+}
+
 test "Why? always leads to the hit and the pass that settled the matter" (seed: u32, later: u16) {
-  piece = Piece.of(random_song(seed).bar)
+  piece = Piece.of(each(random_song(seed), random_track(seed)).bar)
   (hits, pass) = (piece.bar.hits, Int(later) + 2)
   for cell, _ in hits {
     for reason in reasons(piece, cell, pass) {

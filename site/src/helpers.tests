@@ -3,7 +3,8 @@ import ./bar { Bar }
 import ./cells { Cell, Voice, cell_at }
 import ./conditions { Condition, Count, Period }
 import ./hits { Hit, Note }
-import ./sections { Section, Sections }
+import ./piece { Piece }
+import ./sections { Section, Sections, Ticks }
 import ./speaker { Speaker }
 
 pub const kick = cell_at(:kick, 0)
@@ -24,6 +25,30 @@ pub const intro = Section { id: 0, name: "Intro", length: 4, voices_off: 0b1100_
 pub const verse = Section { id: 1, name: "Verse", length: 16 }
 pub const drop = Section { id: 2, name: "Drop", length: 8, voices_off: 0b0001_0000 }
 pub const three_sections: Sections = [intro, verse, drop]
+
+pub const fill = cell_at(:snare, 15)
+pub const clap = cell_at(:clap, 12)
+pub const crash = cell_at(:open, 0)
+
+pub fn only_in(section: Section) -> Condition { :only_in(Ticks {}.setting(section.id, true)) }
+
+pub fn short_track() -> Bar {
+  bar = bar_of([
+    (kick, []),
+    (cell_at(:hat, 2), []),
+    (snare, []),
+    (fill, [:section_end]),
+    (clap, [only(8, 8)]),
+    (crash, [:section_start, only_in(drop)]),
+  ])
+  bar.with_sections(three_sections)
+}
+
+// The passes up to `last` in which a hit plays.
+pub fn played(bar: Bar, cell: Cell, last: Int) -> List<Int> {
+  piece = Piece.of(bar)
+  List.filled_by(last, i => i + 1).filter(pass => piece.at(pass)[cell])
+}
 
 // A link to a piece with a lead-in of 2 passes and then a cycle of 3. A pass takes 2 seconds.
 //

@@ -72,12 +72,14 @@ view NotePicker(cell: Cell) {
 }
 
 view ReasonRow(reason: Reason, position: Size) {
+  title = describe(reason.condition, studio.bar.sections)
+
   <li class.holds={reason.holds}>
     <span class="verdict" role="img" aria-label={if reason.holds { "Met" } else { "Not met" }}>
       <Icon name={if reason.holds { icons.check } else { icons.octagon_minus }}/>
     </span>
     <div>
-      <strong>{describe(reason.condition)}</strong>
+      <strong>{title}</strong>
       <p class="hint">
         <span class="evidence">{reason.evidence.text}</span>
         if reason.evidence.cause is some(cause) {
@@ -94,7 +96,7 @@ view ReasonRow(reason: Reason, position: Size) {
     </div>
     <button
       class="icon ghost small"
-      aria-label="Remove: {describe(reason.condition)}"
+      aria-label="Remove: {title}"
       on.click={editor.remove_condition(position)}
     >
       <Icon name={icons.x}/>

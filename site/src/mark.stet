@@ -12,6 +12,9 @@ pub view Mark(condition: Condition) {
       :after_hit(_) => <Icon name={icons.redo}/>
       :after_rest(_) => <Icon name={icons.sunrise}/>
       :after_silence => <Icon name={icons.moon}/>
+      :only_in(_) => <Icon name={icons.map_pin}/>
+      :section_start => <Icon name={icons.arrow_right_from_line}/>
+      :section_end => <Icon name={icons.arrow_right_to_line}/>
     }
   </span>
 }

@@ -40,6 +40,10 @@ pub fn plays(bar: Bar, cell: Cell, pass: Int) -> Bool {
       moment = pass * 16 + cell % 16 - 1
       not bar.hits.any((other, _) => other % 16 == moment % 16 and plays(bar, other, moment / 16))
     }
+    :only_in(ticks) => locate(bar, pass) is some((position, _))
+      and ticks.bits / 2.pow(bar.sections[position].id) % 2 == 1
+    :section_start => locate(bar, pass) is some((_, 0))
+    :section_end => locate(bar, pass + 1) is some((_, 0))
   })
 }
 

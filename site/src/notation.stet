@@ -2,11 +2,12 @@
 // what it has once meant mustn't change.
 //
 // "112-56-32_4_x66_u112" is a tempo, a swing and then the hits. Each hit is a cell, a note and its
-// conditions. Each condition is a letter, and then a turn and a period, or else a cell.
+// conditions. Each condition is a letter, and then any turn and period, cell or ticks.
 import ./bar { Bar, has_no_circle }
 import ./cells { Cell }
 import ./conditions { Condition, Count, Period }
 import ./hits { Hit, Hits, Note }
+import ./sections { Ticks }
 import ./song { Song, Swing, Tempo }
 import ./spelling { spelled, spells_first_hits, spells_hit, spells_song }
 
@@ -107,6 +108,9 @@ fn write_condition(condition: Condition) -> Text {
     :after_hit(cell) => "h{cell}"
     :after_rest(cell) => "r{cell}"
     :after_silence => "s"
+    :only_in(ticks) => "i{ticks.bits}"
+    :section_start => "b"
+    :section_end => "e"
   }
 }
 
@@ -141,6 +145,8 @@ fn read_condition(text: Str) -> Condition? {
   }
 
   if text == "s" { return :after_silence }
+  if text == "b" { return :section_start }
+  if text == "e" { return :section_end }
   letter = try text.bytes.first()
   number = try (try text.bytes[1..].utf8()).to_int()
   match letter {
@@ -150,6 +156,7 @@ fn read_condition(text: Str) -> Condition? {
     'u' => :unless(try Cell.of(number))
     'h' => :after_hit(try Cell.of(number))
     'r' => :after_rest(try Cell.of(number))
+    'i' => :only_in(Ticks { bits: try u16.of(number) })
     else => none
   }
 }

@@ -14,11 +14,11 @@ test "any song reads back, from text that a link needn't escape" (seed: u32) {
 }
 
 test "each letter keeps its meaning" {
-  text = "90-66-32_4_o25_x66_w1_u2_h3_r4_s"
+  text = "90-66-32_4_o25_x66_w1_u2_h3_r4_s_i5_b_e"
   song = read_song(text) else panic("unreadable")
   conditions: List<Condition> = [
     only(2, 5), except(6, 6), :along_with(1), :unless(2), :after_hit(3), :after_rest(4),
-    :after_silence,
+    :after_silence, :only_in(Ticks { bits: 5 }), :section_start, :section_end,
   ]
   expect (song.tempo, song.swing) == (90, 66)
   expect song.bar.hits.get(32) == Hit { note: 4, conditions }
@@ -38,6 +38,8 @@ test "damaged text and circles are refused" {
     "1_0_o03",
     "1_0_q2",
     "1_0_w128",
+    "1_0_i65536",
+    "1_0_b1",
     "1_0_u2-2_0_h1",
   )
   expect read_song("90-50-{hits}") is none

@@ -6,7 +6,7 @@ import ./cells { Cell, Voice, cell_at, cell_count, step_count, voice_count }
 import ./conditions { Condition, Count, longest_period }
 import ./hits { Hit, note_count }
 import ./model
-import ./sections { Section, Sections, longest_section, most_sections }
+import ./sections { Section, Sections, Ticks, longest_section, most_sections }
 import ./song { Song, fastest, slowest }
 
 // The hits crowd onto six steps, to break each other's silences. One that closes a circle is left
@@ -36,7 +36,7 @@ pub fn random_song(seed: Int) -> Song {
 
 const names: List<Text> = ["Intro", "Verse", "Verse", "z", "a-b_c.d #%", "Bäß 🥁"]
 
-// The same with sections. Most are short, so that a count or an echo often meets a boundary.
+// The same with sections and their tags. Most are short, so that a count or an echo often meets a boundary.
 pub fn random_track(seed: Int) -> Song {
   var rng = random.new(seed + 1), song = random_song(seed)
   var ids = List.filled_by(most_sections, id => id)
@@ -51,6 +51,14 @@ pub fn random_track(seed: Int) -> Song {
   })
 
   song.bar = song.bar.with_sections(sections)
+  for cell, hit in copy song.bar.hits {
+    var ticks = Ticks {}
+    for section in sections { ticks = ticks.setting(section.id, rng.chance(0.6)) }
+    tags: List<Condition> = [:only_in(ticks), :only_in(ticks), :section_start, :section_end]
+    tag = tags.get(rng.below(10)) else continue
+    song.put(cell, Hit { ..hit, conditions: hit.conditions + [tag] })
+  }
+
   song
 }
 

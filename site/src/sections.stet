@@ -39,6 +39,20 @@ fn have_own_ids(sections: [Section]) -> Bool {
 
 pub fn Section.is_off(self, voice: Voice) -> Bool { (@voices_off >> Int(voice)) & 1 == 1 }
 
+// The sections that Only in… holds in, with a bit for each id.
+pub data Ticks { bits: u16 = 0 }
+
+pub fn Ticks.has(self, id: SectionId) -> Bool { (@bits >> id) & 1 == 1 }
+
+pub fn Ticks.setting(self, id: SectionId, is_ticked: Bool) -> Ticks {
+  claim every other: SectionId {
+    result.has(other) == if other == id { is_ticked } else { @has(other) }
+  }
+
+  bit = u16(1) << id
+  Ticks { bits: if is_ticked { @bits | bit } else { @bits & ~bit } }
+}
+
 // This is the `nth` pass of its section, and Every nth and Except nth take it for pass `count`.
 pub data Place { count: Pass, section: Section? = none, nth: Int = 0 }
 

@@ -1,13 +1,11 @@
-import ./bar { Bar }
-import ./cells { Cell, cell_at }
-import ./helpers { bar_of, bell, drop, hat, intro, kick, only, snare, three_sections, verse }
+import ./cells { cell_at }
+import ./census { Census }
+import ./helpers {
+  bar_of, bell, clap, crash, drop, fill, hat, intro, kick, only, only_in, played, short_track,
+  snare, three_sections, verse,
+}
 import ./model
 import ./piece { Piece }
-
-fn played(bar: Bar, cell: Cell, last: Int) -> List<Int> {
-  piece = Piece.of(bar)
-  model.passes(1, last).filter(pass => piece.at(pass)[cell])
-}
 
 fn counting_on(section: Section) -> Section { Section { ..section, keeps_counting: true } }
 
@@ -46,4 +44,36 @@ test "an echo is heard from the last section to the first, but not in pass 1" {
 test "a name has 1 to 20 characters, as a reader counts them, and isn't blank" {
   expect SectionName.of(each("a", "e\u{301}", "🥁", "👩‍🎤").repeat(each(1, 20))) is not none
   expect SectionName.of(each("", "   ", "\u{3000}", "a".repeat(21))) is none
+}
+
+test "a short track has its fills, its crash and its rarest bars" {
+  bar = short_track()
+  expect [fill, clap, crash].map(cell => played(bar, cell, 28)) == [[20, 28], [12, 20, 28], [21]]
+  piece = Piece.of(bar)
+  census = Census.of(piece)
+  expect (piece.cycle, census.variations.size) == (28, 7)
+  expect census.flagged.map(it => it.first_pass) == [21, 20, 28, 12, 1, 22]
+  expect bar.order.filter(cell => piece.at(1_000_000)[cell]).sorted()
+    == [cell_at(:hat, 2), snare, kick]
+}
+
+test "a section of one pass both starts and ends" {
+  bar = bar_of([(bell, [:section_start, :section_end])])
+  expect played(bar.with_sections([intro, Section { ..verse, length: 1 }]), bell, 12) == [5, 10]
+}
+
+test "with no sections, or none ticked, their tags never hold" {
+  expect Piece.of(bar_of([(bell, [each(:section_start, :section_end, only_in(intro))])]))
+    .is_impossible(bell)
+  expect Piece.of(bar_of([(bell, [:only_in(Ticks {})])]).with_sections(three_sections))
+    .is_impossible(bell)
+}
+
+test "in the longest track, a 7th pass only meets a section's end if the count is kept" {
+  bar = bar_of([(fill, [:section_end]), (clap, [only(7, 7)])])
+  sections: Sections = List.filled_by(16, id => Section { id, name: "Part", length: 64 })
+  apart = Piece.of(bar.with_sections(sections))
+  expect apart.cycle == 1024 and apart.next_together(fill, clap, 0) is none
+  kept = Piece.of(bar.with_sections(sections.map(counting_on)))
+  expect [0, 448, 896].map(pass => kept.next_together(fill, clap, pass) else 0) == [448, 896, 1472]
 }

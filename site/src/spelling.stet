@@ -36,5 +36,8 @@ pub spec fn spelled(condition: Condition) -> [u8] {
     :after_hit(cell) => "h{cell}"
     :after_rest(cell) => "r{cell}"
     :after_silence => "s"
+    :only_in(ticks) => "i{ticks.bits}"
+    :section_start => "b"
+    :section_end => "e"
   }
 }
