@@ -3,15 +3,27 @@
 //
 // "112-56-32_4_x66_u112" is a tempo, a swing and then the hits. Each hit is a cell, a note and its
 // conditions. Each condition is a letter, and then any turn and period, cell or ticks.
+//
+// Each section follows after a dot. ".2_8_16_c_44726f70" is an id, a length, the voices that are
+// off, "c" to count from 1 or "k" to keep counting, and the name in hex, which no link has to
+// escape.
+import codec
 import ./bar { Bar, has_no_circle }
 import ./cells { Cell }
 import ./conditions { Condition, Count, Period }
 import ./hits { Hit, Hits, Note }
-import ./sections { Ticks }
+import ./sections { Length, Section, SectionId, SectionName, Sections, Ticks }
 import ./song { Song, Swing, Tempo }
-import ./spelling { spelled, spells_first_hits, spells_hit, spells_song }
+import ./spelling {
+  spelled, spells_first_hits, spells_groove, spells_hit, spells_section, spells_sections,
+  spells_song,
+}
 
 pub spec fn is_same_song(one: Song, other: Song) -> Bool {
+  is_same_groove(one, other) and one.bar.sections == other.bar.sections
+}
+
+spec fn is_same_groove(one: Song, other: Song) -> Bool {
   identical(one.bar.hits, other.bar.hits) and one.tempo == other.tempo and one.swing == other.swing
 }
 
@@ -19,8 +31,26 @@ pub proof fn song_reads_back(song: Song) {
   claim read_song(write_song(song)) is some(found) and is_same_song(found, song)
 }
 
+// No song from before there were sections has a dot.
+pub proof fn older_song_has_no_sections(text: Str) {
+  require not text.bytes.has('.')
+  claim if read_song(text) is some(song) { song.bar.sections.is_empty() }
+}
+
 pub fn write_song(song: Song) -> Text {
   claim spells_song(result, song) and not result.bytes.has('z')
+
+  var text = write_groove(song)
+  for section in song.bar.sections {
+    part = write_section(section)
+    text.add(".{part}")
+  }
+
+  text
+}
+
+fn write_groove(song: Song) -> Text {
+  claim spells_groove(result, song) and not result.bytes.has('.') and not result.bytes.has('z')
 
   var text = "{song.tempo}-{song.swing}"
   for cell, hit in song.bar.hits {
@@ -42,6 +72,16 @@ pub fn write_song(song: Song) -> Text {
 pub fn read_song(text: Str) -> Song? {
   claim every song: Song {
     if spells_song(text, song) { result is some(found) and is_same_song(found, song) }
+  }
+
+  parts = text.split('.').list()
+  song = try read_groove(try parts.first())
+  Song { ..song, bar: song.bar.with_sections(try read_sections(parts[1..])) }
+}
+
+fn read_groove(text: Str) -> Song? {
+  claim every song: Song {
+    if spells_groove(text, song) { result is some(found) and is_same_groove(found, song) }
   }
 
   parts = text.split('-').list()
@@ -83,7 +123,8 @@ fn read_hits(parts: [Str]) -> Hits? {
 }
 
 fn write_hit(cell: Cell, hit: Hit) -> Text {
-  claim spells_hit(result, cell, hit) and not result.bytes.has('-') and not result.bytes.has('z')
+  claim spells_hit(result, cell, hit) and not result.bytes.has('-')
+  claim not result.bytes.has('.') and not result.bytes.has('z')
 
   var text = "{cell}_{hit.note}"
   for at, condition in hit.conditions {
@@ -98,7 +139,7 @@ fn write_hit(cell: Cell, hit: Hit) -> Text {
 
 fn write_condition(condition: Condition) -> Text {
   claim result == spelled(condition) and not result.bytes.has('-') and not result.bytes.has('_')
-  claim not result.bytes.has('z')
+  claim not result.bytes.has('.') and not result.bytes.has('z')
 
   match condition {
     :only(count) => "o{count.turn}{count.period}"
@@ -164,4 +205,39 @@ fn read_condition(text: Str) -> Condition? {
 fn read_count(digits: Int) -> Count? {
   (turn, period) = (digits / 10, try Period.of(digits % 10))
   if 1 <= turn <= period { Count { turn, period } } else { none }
+}
+
+fn write_section(section: Section) -> Text {
+  claim spells_section(result, section) and not result.bytes.has('.') and not result.bytes.has('z')
+
+  counting = if section.keeps_counting { "k" } else { "c" }
+  "{section.id}_{section.length}_{section.voices_off}_{counting}_{codec.hex(section.name)}"
+}
+
+fn read_sections(parts: [Str]) -> Sections? {
+  claim every whole: Sections {
+    if spells_sections(parts, whole) { result == some(whole) }
+  }
+
+  var sections = List<Section>()
+  for part in parts { sections.push(try read_section(part)) }
+
+  Sections.of(sections)
+}
+
+fn read_section(text: Str) -> Section? {
+  claim every whole: Section {
+    if spells_section(text, whole) { result == whole }
+  }
+
+  [id, length, voices_off, counting, name] = text.split('_').list() else return none
+  if counting != "k" and counting != "c" { return none }
+  name_bytes = try codec.from_hex(name)
+  Section {
+    id: try SectionId.of(try id.to_int()),
+    name: try SectionName.of(try name_bytes.utf8()),
+    length: try Length.of(try length.to_int()),
+    voices_off: try u8.of(try voices_off.to_int()),
+    keeps_counting: counting == "k",
+  }
 }

@@ -1,16 +1,16 @@
-import ./helpers { except, only }
+import ./helpers { drop, except, only, verse }
 import ./presets { Preset }
-import ./random_songs { random_song }
+import ./random_songs { random_song, random_track }
 
 test "every preset reads back" (preset: Preset) {
   expect read_song(write_song(preset.song())) == preset.song()
 }
 
 test "any song reads back, from text that a link needn't escape" (seed: u32) {
-  song = random_song(seed)
+  song = each(random_song(seed), random_track(seed))
   text = write_song(song)
   expect read_song(text) == song
-  expect text.bytes.all(byte => byte is '0'..='9' | 'a'..='z' | '-' | '_')
+  expect text.bytes.all(byte => byte is '0'..='9' | 'a'..='z' | '-' | '_' | '.')
 }
 
 test "each letter keeps its meaning" {
@@ -43,4 +43,32 @@ test "damaged text and circles are refused" {
     "1_0_u2-2_0_h1",
   )
   expect read_song("90-50-{hits}") is none
+}
+
+test "a section's parts keep their meaning" {
+  text = "90-50.2_8_16_c_44726f70.1_16_0_k_5665727365"
+  song = read_song(text) else panic("unreadable")
+  expect song.bar.sections == [drop, Section { ..verse, keeps_counting: true }]
+  expect write_song(song) == text
+}
+
+test "damaged sections are refused" {
+  expect read_song("90-50.0_8_0_c_41") is not none
+  sections = each(
+    "",
+    "0_8_0_c",
+    "0_8_0_c_41_",
+    "16_8_0_c_41",
+    "0_0_0_c_41",
+    "0_65_0_c_41",
+    "0_8_256_c_41",
+    "0_8_0_x_41",
+    "0_8_0_c_",
+    "0_8_0_c_20",
+    "0_8_0_c_4",
+    "0_8_0_c_ff",
+    "0_8_0_c_{"41".repeat(21)}",
+    "0_8_0_c_41.0_8_0_c_42",
+  )
+  expect read_song("90-50.{sections}") is none
 }

@@ -1,11 +1,34 @@
 // The notation, as a definition. Its writer and its reader are each proved against this, so they
 // can't drift from old links even together.
+import codec
 import ./cells { Cell }
 import ./conditions { Condition }
 import ./hits { Hit, Hits }
+import ./sections { Section }
 import ./song { Song }
 
 pub spec fn spells_song(text: [u8], song: Song) -> Bool {
+  parts = text.parts('.')
+  parts.size >= 1 and spells_groove(parts[0], song) and spells_sections(parts[1..], song.bar.sections)
+}
+
+pub spec fn spells_sections(parts: [[u8]], sections: [Section]) -> Bool {
+  parts.size == sections.size
+    and every i in 0..parts.size { spells_section(parts[i], sections[i]) }
+}
+
+pub spec fn spells_section(text: [u8], section: Section) -> Bool {
+  parts = text.parts('_')
+  parts.size == 5
+    and parts[0] == signed_decimal(section.id)
+    and parts[1] == signed_decimal(section.length)
+    and parts[2] == signed_decimal(section.voices_off)
+    and parts[3] == (if section.keeps_counting { "k" } else { "c" })
+    and parts[4] == codec.hex_of(section.name)
+}
+
+// All of a song but its sections.
+pub spec fn spells_groove(text: [u8], song: Song) -> Bool {
   parts = text.parts('-')
   parts.size == 2 + song.bar.hits.size
     and parts[0] == signed_decimal(song.tempo)
