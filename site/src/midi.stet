@@ -1,10 +1,11 @@
-// Writes the lead-in and one full cycle as a standard MIDI file, to take into other music software.
+// Writes the track as a standard MIDI file, to take into other music software.
 import ./bar { Bar }
 import ./cells { Cell, Step, Voice, step_count, step_of, voice_of }
 import ./conditions { Pass }
 import ./hits { Note }
-import ./piece { Piece, played_up_to }
+import ./piece { Piece, played_up_to, track_end }
 import ./scale { pitches }
+import ./sections { Section, start_of }
 import ./song { Swing, Tempo }
 
 // Two steps make 100 ticks, so a swing's percentage is a whole number of ticks.
@@ -31,8 +32,11 @@ const instruments: List<u8> = [0, 0xC0, 11, 0, 0xC1, 4, 0, 0xC2, 38]
 // A note ends by being played again with a velocity of 0.
 data Message { tick: Int, channel: u8, pitch: u8, velocity: u8 }
 
+data Marker { tick: Int, name: Text }
+
 pub fn midi_file(piece: Piece, tempo: Tempo, swing: Swing) -> List<u8> {
-  track = write_track(messages(piece, swing), tempo, piece.last_new_pass() * ticks_per_pass)
+  end_tick = piece.track_length() * ticks_per_pass
+  track = write_track(messages(piece, swing), markers(piece.bar.sections), tempo, end_tick)
   var file = concat(["MThd"])
   file.extend([0, 0, 0, 6, 0, 0, 0, 1])  // The header has six bytes, and there's a single track.
   file.put_be16(4 * ticks_per_step)
@@ -59,10 +63,10 @@ spec fn is_due(message: Message, bar: Bar, pass: Pass, swing: Swing) -> Bool {
 }
 
 fn messages(piece: Piece, swing: Swing) -> List<Message> {
-  // Every note of the lead-in and the first cycle starts and ends, and no other does.
+  // Every note of the track starts and ends, and no other does.
   claim every message: Message {
     result.has(message)
-      == any pass in 1..piece.cycle_start + piece.cycle { is_due(message, piece.bar, pass, swing) }
+      == any pass in 1..track_end(piece) { is_due(message, piece.bar, pass, swing) }
   }
 
   claim every i in 1..result.size { result[i - 1].tick <= result[i].tick }
@@ -73,7 +77,7 @@ fn messages(piece: Piece, swing: Swing) -> List<Message> {
   }
 
   var found = List<Message>()
-  for pass in 1..piece.last_new_pass() + 1 {
+  for pass in 1..piece.track_length() + 1 {
     invariant every message: Message {
       found.has(message) == any done in 1..pass { is_due(message, piece.bar, done, swing) }
     }
@@ -116,26 +120,49 @@ fn hit_messages(cell: Cell, note: Note, pass: Pass, swing: Swing) -> List<Messag
 
 fn tick_of(step: Step, swing: Swing) -> Int { step / 2 * 2 * ticks_per_step + step % 2 * swing }
 
-fn write_track(in_order: [Message], tempo: Tempo, end_tick: Int) -> List<u8> {
+fn markers(sections: [Section]) -> List<Marker> {
+  List.filled_by(sections.size, position => Marker {
+    tick: (start_of(sections, position) - 1) * ticks_per_pass,
+    name: sections[position].name,
+  })
+}
+
+fn write_track(in_order: [Message], starts: [Marker], tempo: Tempo, end_tick: Int) -> List<u8> {
   // The tempo is a length of 3, and then a beat's microseconds in three bytes.
-  var track: List<u8> = [0, 0xFF, 0x51], last_tick = 0
-  track.put_be32((3 << 24) | u32(60_000_000 / tempo))
-  track.extend(instruments)
+  var track = Writer { bytes: [0, 0xFF, 0x51], waiting: starts }
+  track.bytes.put_be32((3 << 24) | u32(60_000_000 / tempo))
+  track.bytes.extend(instruments)
   for message in in_order {
-    track.extend(variable_length(message.tick - last_tick))
-    track.extend([note_on | message.channel, message.pitch, message.velocity])
-    last_tick = message.tick
+    track.add(message.tick, [note_on | message.channel, message.pitch, message.velocity])
   }
 
   // The track ends with the last pass, even if that's silent, so that it loops in time.
-  track.extend(variable_length(end_tick - last_tick))
-  track.extend([0xFF, 0x2F, 0])
-  track
+  track.add(end_tick, [0xFF, 0x2F, 0])
+  track.bytes
+}
+
+// A track that's written as far as `last_tick`, and the markers that are still to come.
+data Writer { bytes: List<u8>, waiting: List<Marker>, last_tick: Int = 0 }
+
+// Adds an event, after any markers that are due by then.
+fn Writer.add(edit self, tick: Int, event: [u8]) {
+  while @waiting.first() is some(next) and next.tick <= tick {
+    marker = @waiting.remove(0)
+    @put(marker.tick, concat([[0xFF, 0x06], variable_length(marker.name.size), marker.name]))
+  }
+
+  @put(tick, event)
+}
+
+fn Writer.put(edit self, tick: Int, event: [u8]) {
+  @bytes.extend(variable_length(tick - @last_tick))
+  @bytes.extend(event)
+  @last_tick = tick
 }
 
 // Seven bits go in each byte, and all but the last byte have their top bit set.
-fn variable_length(ticks: Int) -> List<u8> {
-  var bytes: List<u8> = [u8(ticks % 128)], rest = ticks / 128
+fn variable_length(number: Int) -> List<u8> {
+  var bytes: List<u8> = [u8(number % 128)], rest = number / 128
   while rest > 0 {
     bytes.insert(0, u8(128 + rest % 128))
     rest /= 128

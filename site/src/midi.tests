@@ -1,7 +1,10 @@
 import codec
-import ./helpers { bar_of, hat, kick, only }
+import ./cells { cell_at }
+import ./helpers { bar_of, fill, hat, intro, kick, only, only_in, short_track }
+import ./hits { Hit }
 import ./model
-import ./random_songs { random_song }
+import ./random_songs { random_song, random_track }
+import ./song { Song }
 
 expect variable_length(0) == [0]
 expect variable_length(128) == [0x81, 0]
@@ -24,21 +27,28 @@ test "a piece of two passes is written byte for byte" {
 // start.
 type Event = (Int, Int, Int, Int)
 
-data Track { beat_micros: Int = 0, events: List<Event> = [], ticks: Int = 0 }
+data Track {
+  beat_micros: Int = 0,
+  events: List<Event> = [],
+  markers: List<(Int, Text)> = [],
+  ticks: Int = 0,
+}
+
+fn read_number(file: [u8], edit at: Int) -> Int {
+  var number = 0
+  loop {
+    number = number * 128 + file[at] % 128
+    at += 1
+    if file[at - 1] < 128 { return number }
+  }
+}
 
 // Reads a file as other music software would.
 fn read_track(file: [u8]) -> Track {
   expect file.be32(18) == u32(file.size - 22)
   var track = Track {}, at = 22
   while at < file.size {
-    var delta = 0
-    loop {
-      delta = delta * 128 + file[at] % 128
-      at += 1
-      if file[at - 1] < 128 { break }
-    }
-
-    track.ticks += delta
+    track.ticks += read_number(file, edit at)
     at += match file[at..] {
       [0xFF, 0x51, 3, high, middle, low, ..] => {
         track.beat_micros = (Int(high) * 256 + middle) * 256 + low
@@ -48,6 +58,12 @@ fn read_track(file: [u8]) -> Track {
       [0x90..=0x9F, pitch, force, ..] => {
         track.events.push((track.ticks, Int(force), Int(file[at] % 16), Int(pitch)))
         3
+      }
+      [0xFF, 0x06, ..] => {
+        var start = at + 2
+        size = read_number(file, edit start)
+        track.markers.push((track.ticks, file[start..start + size].utf8() else panic("not text")))
+        start + size - at
       }
       [0xFF, 0x2F, 0] => 3
       else => panic("an unknown message")
@@ -77,12 +93,17 @@ fn channel_and_pitches(row: Int, note: Int) -> (Int, List<Int>) {
   }
 }
 
-test "any song's file has the notes of its lead-in and of one cycle" (seed: u32) {
-  song = random_song(seed)
+test "any song's file has the notes of its sections, or else its lead-in and cycle" (seed: u32) {
+  song = each(random_song(seed), random_track(seed))
   hits = song.bar.hits
-  passes = model.lead_in(song.bar) + model.cycle(song.bar)
-  var expected = List<Event>()
+  lead_in = if song.bar.sections.is_empty() { model.lead_in(song.bar) } else { 0 }
+  passes = lead_in + model.cycle(song.bar)
+  var expected = List<Event>(), marked = List<(Int, Text)>()
   for pass in 1..=passes {
+    if model.locate(song.bar, pass) is some((position, 0)) {
+      marked.push((800 * (pass - 1), song.bar.sections[position].name))
+    }
+
     for cell in model.playing(song.bar, pass) {
       tick = 800 * (pass - 1) + 50 * (cell % 16) + if cell % 2 == 1 { song.swing - 50 } else { 0 }
       (channel, chord) = channel_and_pitches(cell / 16, hits[cell].note)
@@ -96,5 +117,21 @@ test "any song's file has the notes of its lead-in and of one cycle" (seed: u32)
   expect track.events.sorted() == expected.sorted()
   expect track.events == track.events.sorted_by(it => (it.0, it.1))
   expect track.beat_micros == 60_000_000 / song.tempo
-  expect track.ticks == 800 * passes
+  expect track.ticks == 800 * passes and track.markers == marked
+}
+
+test "a track's file has its sections once through, each marked, and nothing for a lead-in" {
+  var song = Song { bar: short_track(), tempo: 120, swing: 50 }
+  song.put(cell_at(:bell, 8), Hit { conditions: [:after_hit(fill), only_in(intro)] })
+  track = read_track(midi_file(Piece.of(song.bar), 120, 50))
+  struck = track.events.filter(it => it.1 > 0)
+  expect (struck.count(it => it.3 == 36), struck.count(it => it.3 == 38)) == (24, 26)
+  expect struck.all(it => it.2 == 9) and track.ticks == 28 * 800
+  expect track.markers == [(0, "Intro"), (4 * 800, "Verse"), (20 * 800, "Drop")]
+}
+
+test "a silent section is marked, even with a name of over 127 bytes" {
+  name = "👩‍🎤".repeat(20)
+  bar = Bar.empty().with_sections([intro, Section { id: 1, name }])
+  expect read_track(midi_file(Piece.of(bar), 120, 50)).markers == [(0, "Intro"), (3200, name)]
 }

@@ -25,6 +25,7 @@ pub type Piece {
 }
   claim @cycle_start >= 1 and @passes.size == @cycle_start + @cycle
   claim @bar.comes_round_in(@cycle)
+  claim @bar.sections.is_empty() or @cycle == total_length(@bar.sections)
   claim every pass in 0..@passes.size { @passes[pass] == played_up_to(@bar, pass) }
   claim played_up_to(@bar, @passes.size) == played_up_to(@bar, @cycle_start)
 
@@ -34,7 +35,6 @@ pub fn Piece.of(take bar: Bar) -> Piece {
   claim terminates
 
   // The cycle and the lead-in are no longer than they have to be.
-  claim if not bar.sections.is_empty() { result.cycle == total_length(bar.sections) }
   claim every fewer in 1..result.cycle { not bar.comes_round_in(fewer) }
   claim every pass in 1..result.cycle_start {
     played_up_to(bar, pass) != played_up_to(bar, pass + result.cycle)
@@ -81,6 +81,22 @@ pub fn Piece.last_new_pass(self) -> Pass {
   claim result == @cycle_start + @cycle - 1
 
   @passes.size - 1
+}
+
+// How many passes make the track. That's the sections once through, or with none, all that's new.
+pub fn Piece.track_length(self) -> Pass {
+  claim result == track_end(self) - 1
+
+  if @bar.sections.is_empty() { @last_new_pass() } else { @cycle }
+}
+
+// The first pass that isn't in the track.
+pub spec fn track_end(piece: Piece) -> Int {
+  if piece.bar.sections.is_empty() {
+    piece.cycle_start + piece.cycle
+  } else {
+    1 + piece.bar.sections.sum(it => it.length)
+  }
 }
 
 // The pass in the lead-in or the first cycle that this one repeats.

@@ -57,7 +57,7 @@ fn summary() -> Text {
   opening = if lead_in == 0 { "" } else { ", after a lead-in of {lead_in}" }
   cycle = studio.piece.cycle.with_noun("pass", "passes")
   bars = studio.census.variations.size.with_noun("distinct bar", "distinct bars")
-  length = studio.song.running_time(studio.piece.last_new_pass())
+  length = studio.song.running_time(studio.piece.track_length())
   "A cycle of {cycle}{opening} · {bars} · {length} long"
 }
 

@@ -1,5 +1,5 @@
 import test_tabs { BrowserTab, css, open_tab }
-import ./helpers { MuteSpeaker, click_each, go_to, lead_in_link, pad_state }
+import ./helpers { MuteSpeaker, click_each, go_to, lead_in_link, pad_state, track_link }
 import ./speaker { Speaker }
 
 with test_tabs, Speaker = MuteSpeaker {}
@@ -65,6 +65,14 @@ test "the lead-in is drawn once, and counts toward the running time" {
   expect drawn(tab, ".returns") == "M38 10h36v28H38zM78 10h36v28H78z"
   tab.click("Keys 6")
   expect drawn(tab, ".lit") == "M78 10h36v28H78z"
+}
+
+test "with sections, a lead-in adds nothing to the running time" {
+  tab = open_tab(track_link)
+  expect tab.texts(css(".summary")) == ["A cycle of 28 passes · 7 distinct bars · 0:56 long"]
+  click_each(tab, ["Bell 9", "Echo of…", "Snare 16"])
+  expect tab.texts(css(".summary"))
+    == ["A cycle of 28 passes, after a lead-in of 1 · 8 distinct bars · 0:56 long"]
 }
 
 test "clicking a tile jumps to its pass" {
