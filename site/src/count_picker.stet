@@ -9,7 +9,7 @@ pub view CountPicker(count: Count, on.pick: Count) {
     for turn in 1..=count.period {
       <button
         class="plain turn"
-        class.now={turn == turn_of(player.pass, count.period)}
+        class.now={turn == turn_of(player.place.count, count.period)}
         aria-label="The {ordinal(turn)} of {count.period}"
         aria-pressed={turn == count.turn}
         on.click={on.pick(Count { ..count, turn })}

@@ -1,5 +1,5 @@
 // Puts conditions into words, and says why each one holds or fails in a given pass.
-import ./cells { Cell, Step, Voice, cell_at, name_of, step_of }
+import ./cells { Cell, Step, Voice, cell_at, name_of, step_of, voice_of }
 import ./conditions { Condition, Count, Pass, step_before, turn_of }
 import ./hits { Circle }
 import ./piece { Piece, played_up_to }
@@ -10,12 +10,24 @@ pub data Cause { cell: Cell, pass: Pass }
 pub data Evidence { text: Text, cause: Cause? = none }
 pub data Reason { condition: Condition, holds: Bool, evidence: Evidence }
 
+// Says so if the hit's voice is off in this pass.
+pub fn describe_off(piece: Piece, cell: Cell, pass: Pass) -> Text? {
+  claim (result is not none) == piece.bar.place_of(pass).is_off(voice_of(cell))
+
+  section = try piece.bar.place_of(pass).section
+  if not section.is_off(voice_of(cell)) { return none }
+  "{voice_of(cell).label} is off in {section.name}"
+}
+
 // A reason for each of the hit's conditions.
 pub fn reasons(piece: Piece, cell: Cell, pass: Pass) -> List<Reason> {
   require pass >= 1
 
   // An explanation never disagrees with what's heard.
-  claim if piece.bar.hits.has(cell) { piece.at(pass)[cell] == result.all(reason => reason.holds) }
+  claim if piece.bar.hits.has(cell) {
+    piece.at(pass)[cell]
+      == (describe_off(piece, cell, pass) is none and result.all(reason => reason.holds))
+  }
 
   // Each condition gets its own verdict, in its own place, so the wrong one is never blamed.
   claim if piece.bar.hits.get(cell) is some(explained) {

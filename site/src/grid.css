@@ -4,6 +4,8 @@
 .steps :nth-child(4n + 1) { color: var(--paper); font-weight: 700 }
 .voices { grid-area: voices; display: grid; align-items: center; font-size: 0.8rem; font-weight: 600 }
 .voices span { color: var(--voice) }
+.voices .off { color: var(--faint); line-height: 1; text-decoration: line-through }
+.voices small { display: inline-block; width: 100%; color: var(--no); font-size: 0.68rem }
 .pads { grid-area: pads; position: relative }
 .voices, .pads { grid-auto-rows: var(--row) }
 
@@ -38,6 +40,9 @@
 .pad.vacant:hover { border-color: color-mix(in srgb, var(--voice) 45%, transparent) }
 .pad.fires { background: var(--voice); color: var(--night) }
 .pad.quiet { border-color: var(--voice); background: transparent; color: var(--voice) }
+
+.pad.off.quiet { border-color: var(--faint); color: var(--faint) }
+.pad.off.vacant { border-color: var(--well); background: transparent }
 
 .pad.impossible {
   border: 1.5px dashed var(--faint);

@@ -35,23 +35,31 @@ pub view Grid() {
 }
 
 view VoiceNames() {
-  for voice in Voice.all { <span class="voice-{voice.name}">{voice.label}</span> }
+  for voice in Voice.all {
+    is_off = player.place.is_off(voice)
+    <span class="voice-{voice.name}" class.off={is_off}>
+      {voice.label}
+      if is_off { " " <small>"off"</small> }
+    </span>
+  }
 }
 
 view Pad(voice: Voice, cell: Cell) {
   live conditions = studio.bar.hits.get(cell)?.conditions else []
   live state = state_of(cell)
+  live is_off = player.place.is_off(voice)
 
   <button
     id="pad-{cell}"
     class="plain pad voice-{voice.name} {@state.name}"
     class.now={player.step == step_of(cell)}
+    class.off={@is_off}
     class.offbeat={step_of(cell) / 4 % 2 == 1}
     class.second-half={step_of(cell) >= step_count / 2}
     class.in-circle={editor.tagging is :refused(circle) and circle.cells.has(cell)}
     data-letter={meeting.letter_of(cell)}
     aria-label={name_of(cell)}
-    aria-description={@state.name}
+    aria-description={if @is_off { "{@state.name}, voice off" } else { @state.name }}
     aria-current={editor.selected == cell}
     tabindex={if @cursor == cell { 0 } else { -1 }}
     on.focus={@cursor = cell}

@@ -1,5 +1,5 @@
 import test_tabs { BoundingBox, css, open_tab }
-import ./helpers { MuteSpeaker, pad_state }
+import ./helpers { MuteSpeaker, go_to, pad_state, track_link }
 import ./speaker { Speaker }
 
 with test_tabs, Speaker = MuteSpeaker {}
@@ -50,4 +50,21 @@ test "a narrow window has the second half of the bar under the first, and the wi
   // Kick 1 is in the eighth row of 17, and Bell 13 in the tenth.
   expect tab.attribute(css(".pads > svg"), "viewBox") == "0 0 8 17"
   expect tab.attribute(css(".wire"), "d") == "M4.125 9.75Q2.125 10.25 0.125 7.75"
+}
+
+test "the grid shows which voices are off, and the pass has its place beside it" {
+  tab = open_tab(track_link)
+  for (pass, place, off, firing) in [
+    ("4", "Intro, 4 of 4", "Snare off, Kick off", 1),
+    ("21", "Drop, 1 of 8", "Hat off", 3),
+    ("1,000,000", "Verse, 4 of 16", "", 3),
+  ] {
+    go_to(tab, pass)
+    expect tab.texts(css(".place")) == [place] and tab.texts(css(".voices .off")).join(", ") == off
+    expect tab.count(css(".pad.fires")) == firing
+    expect pad_state(tab, "Kick 1") == if pass == "4" { "quiet, voice off" } else { "fires" }
+  }
+
+  tab.visit("/#90-50")
+  expect tab.count(css(".place")) == 0
 }

@@ -14,6 +14,7 @@ li {
   grid-template-columns: auto minmax(0, 1fr) auto;
   align-items: start;
   gap: 0.35rem 0.55rem;
+  overflow-wrap: anywhere;
   margin: 0;
   padding: 0.55rem 0.3rem 0.55rem 0.65rem;
   border-radius: 8px;

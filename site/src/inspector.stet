@@ -3,7 +3,7 @@ import icons { Icon }
 import ./cells { Cell, name_of, voice_of }
 import ./count_picker { CountPicker }
 import ./editor
-import ./explain { Cause, Reason, describe, describe_rate, reasons }
+import ./explain { Cause, Reason, describe, describe_off, describe_rate, reasons }
 import ./hits { note_count }
 import ./player
 import ./scale { note_name }
@@ -25,6 +25,7 @@ pub view Inspector() {
 view Explanation(cell: Cell) {
   live is_firing = studio.piece.at(player.pass)[cell]
   live found = reasons(studio.piece, cell, player.pass)
+  live off = describe_off(studio.piece, cell, player.pass)
   live next = studio.piece.next_time(cell, player.pass)
 
   <h2 class="voice-{voice_of(cell).name}">
@@ -32,10 +33,22 @@ view Explanation(cell: Cell) {
     if @is_firing { " fires" } else { " stays quiet" }
     " in pass {player.pass.with_commas()}"
   </h2>
-  if @found.is_empty() {
-    <p class="hint">"It has no conditions, so nothing stops it. Give it a tag from the box."</p>
+  if @found.is_empty() and @off is none {
+    here = if studio.bar.sections.is_empty() { "" } else { " while its voice is on" }
+    <p class="hint">
+      "It has no conditions, so nothing stops it{here}. Give it a tag from the box."
+    </p>
   } else {
     <ul>
+      if @off is some(words) {
+        <li>
+          <Verdict holds={false}/>
+          <div>
+            <strong>{words}</strong>
+            <p class="hint">"None of its hits play there, whatever their conditions."</p>
+          </div>
+        </li>
+      }
       for position, reason in @found key position {
         <ReasonRow reason={reason} position={position}/>
       }
@@ -75,9 +88,7 @@ view ReasonRow(reason: Reason, position: Size) {
   title = describe(reason.condition, studio.bar.sections)
 
   <li class.holds={reason.holds}>
-    <span class="verdict" role="img" aria-label={if reason.holds { "Met" } else { "Not met" }}>
-      <Icon name={if reason.holds { icons.check } else { icons.octagon_minus }}/>
-    </span>
+    <Verdict holds={reason.holds}/>
     <div>
       <strong>{title}</strong>
       <p class="hint">
@@ -113,6 +124,12 @@ view ReasonRow(reason: Reason, position: Size) {
       else => {}
     }
   </li>
+}
+
+view Verdict(holds: Bool) {
+  <span class="verdict" role="img" aria-label={if holds { "Met" } else { "Not met" }}>
+    <Icon name={if holds { icons.check } else { icons.octagon_minus }}/>
+  </span>
 }
 
 fn follow(cause: Cause) {

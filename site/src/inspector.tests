@@ -1,5 +1,5 @@
 import test_tabs { css, open_tab }
-import ./helpers { MuteSpeaker, go_to, lead_in_link }
+import ./helpers { MuteSpeaker, click_each, go_to, lead_in_link, track_link }
 import ./speaker { Speaker }
 
 with test_tabs, Speaker = MuteSpeaker {}
@@ -66,4 +66,25 @@ test "the notes and the chords are named up the scale, and a drum has none" {
   expect tab.texts(css(".notes button")).join(" ") == "A B C D E F G A′"
   tab.click("Keys 1")
   expect tab.texts(css(".notes button")).join(" ") == "Am B° C Dm Em F G Am′"
+}
+
+test "Why? leads to a voice that's off, and says in which section" {
+  tab = open_tab(track_link)
+  go_to(tab, "2")
+  click_each(tab, ["Bass 1", "Only if…", "Kick 1", "Why? Explain Kick 1"])
+  expect tab.texts(css(".inspector h2")) == ["Kick 1 stays quiet in pass 2"]
+  expect tab.texts(css(".inspector li:not(.holds) strong")) == ["Kick is off in Intro"]
+  expect tab.texts(css(".rate")) == ["Plays in 24 of every 28 passes."]
+  expect not tab.has_text(css(".inspector"), "nothing stops it")
+  tab.click("Next plays in pass 5")
+  expect tab.count(css(".inspector li")) == 0
+    and tab.has_text(css(".inspector"), "nothing stops it")
+}
+
+test "in a section, a count shows the turn that the hit really sees" {
+  tab = open_tab(track_link)
+  go_to(tab, "12")
+  tab.click("Clap 13")
+  expect tab.texts(css(".evidence")) == ["Pass 12 is the 8th of 8, counting from pass 5."]
+  expect tab.texts(css(".turn.now")) == ["8"]
 }

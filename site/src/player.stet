@@ -15,6 +15,8 @@ pub var is_playing = false
 pub var is_holding = false
 var jump_count = 0
 
+pub live place = studio.bar.place_of(@pass)
+
 pub fn jump_to(target: Pass) {
   @pass = target
   @jump_count += 1
@@ -38,12 +40,13 @@ pub fn toggle_playing() {
 
 pub fn toggle_holding() { @is_holding = not @is_holding }
 
-// Lets a hit be heard by itself, unless that would spoil the playback.
+// Lets a hit be heard by itself, unless that would spoil the playback or its voice is off.
 pub fn audition(cell: Cell) {
   hit = studio.bar.hits.get(cell) else return
   Speaker.open()
   Speaker.prepare(voice_of(cell), hit.note)
-  if not @is_playing { Speaker.play(voice_of(cell), hit.note, seconds_now()) }
+  if @is_playing or @place.is_off(voice_of(cell)) { return }
+  Speaker.play(voice_of(cell), hit.note, seconds_now())
 }
 
 fn fall_silent() {

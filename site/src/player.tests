@@ -1,5 +1,5 @@
 import test_tabs { BrowserTab, css, open_tab, wait }
-import ./helpers { MuteSpeaker, click_each, go_to, lead_in_link }
+import ./helpers { MuteSpeaker, click_each, go_to, lead_in_link, track_link }
 
 with test_tabs, Speaker = MuteSpeaker {}
 
@@ -169,4 +169,27 @@ test "a hit is heard as it's added, and as its note is changed" {
   click_each(tab, ["Keys 2", "Dm"])
   expect heard(0, 2).map(it => it.1) == ["keys 0", "keys 3"]
   expect tab.texts(css(".notes [aria-pressed=true]")) == ["Dm"]
+}
+
+fn voices_heard(first: Size) -> Text {
+  heard(first, Speaker.play.calls.size - first).map(it => it.1.cut(' ').0).join(" ")
+}
+
+test "a track's passes sound the same whether they're played up to or jumped to" {
+  set_time_limit(120s)
+  tab = open_tab(track_link)
+  (start, run_up) = each(("17", 3), ("20", 0), ("1,000,012", 0))
+  go_to(tab, start)
+  tab.click("Play")
+  wait(2s * run_up + 3820ms)
+  expect voices_heard(3 * run_up) == "kick hat snare clap snare kick open snare"
+}
+
+test "a voice that's off makes no sound, whether it's played or clicked" {
+  tab = open_tab(track_link)
+  click_each(tab, ["Kick 1", "Snare 2", "Play"])
+  wait(7820ms)
+  expect voices_heard(0) == "hat hat hat hat"
+  click_each(tab, ["Stop", "Next pass", "Kick 1"])
+  expect Speaker.play.calls.size == 5
 }

@@ -7,3 +7,6 @@ label { gap: 0.5rem; color: var(--faint); font-size: 0.8rem }
 input[type="range"] { width: 4.6rem }
 .sliders { flex-wrap: wrap; gap: 0.25rem 0.9rem }
 .reading { min-width: 3ch; color: var(--paper); font-family: var(--mono) }
+
+/* Its width doesn't follow its words, so nothing moves as the sections go by. */
+.place { flex: 1 1 9rem; min-width: 0; color: var(--gold); font-size: 0.9rem; font-weight: 600; line-height: 1.15; overflow-wrap: anywhere }

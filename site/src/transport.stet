@@ -1,6 +1,7 @@
 // The controls that move through the piece.
 import icons { Icon }
 import widgets/toasts
+import ./explain { describe_place }
 import ./player
 import ./song { fastest, slowest }
 import ./studio
@@ -14,6 +15,7 @@ pub view Transport() {
       if player.is_playing { "Stop" } else { "Play" }
     </button>
     <PassPicker/>
+    if describe_place(player.place) is some(place) { <p class="place">{place}</p> }
     <Sliders/>
   </div>
 }
