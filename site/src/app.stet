@@ -9,6 +9,7 @@ import ./meeting { Meeting }
 import ./my_songs { MySongs }
 import ./piece_map { PieceMap }
 import ./rarest { Rarest }
+import ./section_list { SectionList }
 import ./shelf
 import ./speaker { Speaker, WebSpeaker }
 import ./studio
@@ -46,6 +47,7 @@ view Panels() {
         <Grid/>
         <TagBox/>
       </section>
+      <SectionList/>
       <PieceMap/>
     </div>
     <div class="column">

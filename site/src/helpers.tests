@@ -77,6 +77,14 @@ pub fn click_each(tab: BrowserTab, targets: [Str]) {
   for target in targets { tab.click(target) }
 }
 
+// The list of sections, with each one's number, name and length.
+pub fn outline(tab: BrowserTab) -> Text {
+  (titles, lengths) = (tab.texts(css(".jump strong")), tab.texts(css(".jump small")))
+  List.filled_by(titles.size, i => "{titles[i]} {lengths[i].cut(' ').0}").join(", ")
+}
+
+pub fn summary(tab: BrowserTab) -> Text { tab.texts(css(".summary"))[0] }
+
 pub fn listed(tab: BrowserTab) -> List<Text> { tab.texts(css(".song")) }
 
 pub fn open_name(tab: BrowserTab) -> Text? { tab.texts(css(".song[aria-current=true]")).first() }

@@ -36,7 +36,8 @@ pub fn random_song(seed: Int) -> Song {
 
 const names: List<Text> = ["Intro", "Verse", "Verse", "z", "a-b_c.d #%", "Bäß 🥁"]
 
-// The same with sections and their tags. Most are short, so that a count or an echo often meets a boundary.
+// The same with sections and their tags. Most are short, so that a count or an echo often meets a
+// boundary.
 pub fn random_track(seed: Int) -> Song {
   var rng = random.new(seed + 1), song = random_song(seed)
   var ids = List.filled_by(most_sections, id => id)

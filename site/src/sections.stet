@@ -39,6 +39,9 @@ fn have_own_ids(sections: [Section]) -> Bool {
 
 pub fn Section.is_off(self, voice: Voice) -> Bool { (@voices_off >> Int(voice)) & 1 == 1 }
 
+// Names may repeat, so a section is shown with its number.
+pub fn Section.title(self, position: Size) -> Text { "{position + 1}. {@name}" }
+
 // The sections that Only in… holds in, with a bit for each id.
 pub data Ticks { bits: u16 = 0 }
 

@@ -9,12 +9,13 @@ import ./song { Song }
 
 pub spec fn spells_song(text: [u8], song: Song) -> Bool {
   parts = text.parts('.')
-  parts.size >= 1 and spells_groove(parts[0], song) and spells_sections(parts[1..], song.bar.sections)
+  parts.size >= 1
+    and spells_groove(parts[0], song)
+    and spells_sections(parts[1..], song.bar.sections)
 }
 
 pub spec fn spells_sections(parts: [[u8]], sections: [Section]) -> Bool {
-  parts.size == sections.size
-    and every i in 0..parts.size { spells_section(parts[i], sections[i]) }
+  parts.size == sections.size and every i in 0..parts.size { spells_section(parts[i], sections[i]) }
 }
 
 pub spec fn spells_section(text: [u8], section: Section) -> Bool {

@@ -1,5 +1,6 @@
 // The song that's being edited, and all that follows from it.
 import page
+import ./bar { Bar }
 import ./cells { Cell }
 import ./census { Census }
 import ./hits { Circle, Hit }
@@ -34,6 +35,8 @@ pub fn put(cell: Cell, hit: Hit?) fails Circle {
   changed.put(cell, hit)
   change(changed, none)
 }
+
+pub fn arrange(arranged: Bar) { change(Song { ..@song, bar: arranged }, none) }
 
 pub fn set_tempo(tempo: Tempo) { change(Song { ..@song, tempo }, :tempo) }
 

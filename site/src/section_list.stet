@@ -1,0 +1,73 @@
+// The song's sections in order, to jump to, move and add to.
+import icons { Icon }
+import extra/sortable { Sortable }
+import widgets/toasts
+import ./arranging { with_added, with_moved }
+import ./help { run_shortcut }
+import ./player
+import ./sections { Section, most_sections, start_of }
+import ./studio
+
+data Row { position: Size, section: Section }
+
+live rows: List<Row> = List.filled_by(studio.bar.sections.size, position => Row {
+  position,
+  section: studio.bar.sections[position],
+})
+
+pub view SectionList() {
+  <section class="panel sections" aria-label="Sections" tabindex="-1">
+    <header>
+      <h2>"Sections"</h2>
+      <p class="hint">
+        if @rows.is_empty() {
+          "Add some to make a track, with an intro, fills and breaks."
+        } else {
+          "Click one to jump there, or move it by its handle."
+        }
+      </p>
+      <button class="small add" on.click={add()}><Icon name={icons.plus}/>"Add section"</button>
+    </header>
+    if not @rows.is_empty() {
+      <Sortable
+        items={@rows}
+        id={row => Int(row.section.id)}
+        name={row => title_of(row)}
+        label="The sections in order"
+        flow={:across}
+        on.keydown={if event.key == " " { event.stop_propagation() }}
+        on.move={studio.arrange(with_moved(studio.bar, value.from.index, value.to.index))}
+      >
+        view row(it) { <Chip row={it}/> }
+      </Sortable>
+    }
+  </section>
+}
+
+// The list keeps the space bar for its handles. Anywhere else in a row, that still plays or stops.
+view Chip(row: Row) {
+  length = row.section.length.with_noun("pass", "passes")
+
+  <div class="chip" on.keydown={if event.key == " " { run_shortcut(event) }}>
+    <button
+      class="plain jump"
+      aria-label="{title_of(row)}, {length}"
+      aria-current={player.place.section?.id == row.section.id}
+      on.click={player.jump_to(start_of(studio.bar.sections, row.position))}
+    >
+      <strong>{title_of(row)}</strong>
+      <small>{length}</small>
+    </button>
+  </div>
+}
+
+fn title_of(row: Row) -> Text { row.section.title(row.position) }
+
+fn add() {
+  bar = with_added(studio.bar) catch _ {
+    toasts.show("A song can't have more than {most_sections} sections.", kind: :error)
+    return
+  }
+
+  studio.arrange(bar)
+}
