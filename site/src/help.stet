@@ -34,6 +34,11 @@ pub fn run_shortcut(event: KeyEvent) {
   }
 }
 
+// The space bar plays or stops, except on a control that needs it, such as a checkbox.
+pub fn keep_space_bar(event: KeyEvent) {
+  if event.key == " " { event.stop_propagation() }
+}
+
 pub view Help() {
   if @is_open {
     <dialog.Dialog aria-label="How it works" on.close={@is_open = false}>

@@ -68,9 +68,24 @@ pub fn pad_state(tab: BrowserTab, name: Str) -> Text {
   tab.attribute(name, "aria-description") else ""
 }
 
-pub fn go_to(tab: BrowserTab, pass: Str) {
-  tab.type("Pass", pass)
+pub fn enter(tab: BrowserTab, field: Str, text: Str) {
+  tab.type(field, text)
   tab.press("enter")
+}
+
+pub fn go_to(tab: BrowserTab, pass: Str) { enter(tab, "Pass", pass) }
+
+// Selects a hit, and follows its explanation to each pass up to `last` in which it fires.
+pub fn passes_of(tab: BrowserTab, name: Str, last: Int) -> List<Int> {
+  click_each(tab, ["Back to pass 1", name])
+  var found = List<Int>()
+  loop {
+    pass = tab.value("Pass").to_int() else panic("not a pass")
+    if pass > last { return found }
+    if pad_state(tab, name) == "fires" { found.push(pass) }
+    if not tab.is_visible(css(".next")) { return found }
+    tab.click(css(".next"))
+  }
 }
 
 pub fn click_each(tab: BrowserTab, targets: [Str]) {

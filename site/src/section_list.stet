@@ -1,11 +1,11 @@
 // The song's sections in order, to jump to, move and add to.
 import icons { Icon }
 import extra/sortable { Sortable }
-import widgets/toasts
-import ./arranging { with_added, with_moved }
-import ./help { run_shortcut }
+import ./arranging { with_moved }
+import ./help { keep_space_bar, run_shortcut }
 import ./player
-import ./sections { Section, most_sections, start_of }
+import ./section_editor { SectionEditor }
+import ./sections { Section, start_of }
 import ./studio
 
 data Row { position: Size, section: Section }
@@ -26,7 +26,9 @@ pub view SectionList() {
           "Click one to jump there, or move it by its handle."
         }
       </p>
-      <button class="small add" on.click={add()}><Icon name={icons.plus}/>"Add section"</button>
+      <button class="small add" on.click={section_editor.add()}>
+        <Icon name={icons.plus}/>"Add section"
+      </button>
     </header>
     if not @rows.is_empty() {
       <Sortable
@@ -35,39 +37,43 @@ pub view SectionList() {
         name={row => title_of(row)}
         label="The sections in order"
         flow={:across}
-        on.keydown={if event.key == " " { event.stop_propagation() }}
+        on.keydown={keep_space_bar(event)}
         on.move={studio.arrange(with_moved(studio.bar, value.from.index, value.to.index))}
       >
         view row(it) { <Chip row={it}/> }
       </Sortable>
     }
+    <SectionEditor/>
   </section>
 }
 
 // The list keeps the space bar for its handles. Anywhere else in a row, that still plays or stops.
 view Chip(row: Row) {
+  id = row.section.id
+  is_open = section_editor.editing == id
   length = row.section.length.with_noun("pass", "passes")
 
   <div class="chip" on.keydown={if event.key == " " { run_shortcut(event) }}>
     <button
       class="plain jump"
       aria-label="{title_of(row)}, {length}"
-      aria-current={player.place.section?.id == row.section.id}
+      aria-current={player.place.section?.id == id}
       on.click={player.jump_to(start_of(studio.bar.sections, row.position))}
     >
       <strong>{title_of(row)}</strong>
       <small>{length}</small>
     </button>
+    <button
+      id="edit-section-{id}"
+      class="icon ghost small"
+      aria-label="Edit {title_of(row)}"
+      aria-expanded={is_open}
+      data-tip="Edit"
+      on.click={if is_open { section_editor.close() } else { section_editor.open(id) }}
+    >
+      <Icon name={icons.pencil}/>
+    </button>
   </div>
 }
 
 fn title_of(row: Row) -> Text { row.section.title(row.position) }
-
-fn add() {
-  bar = with_added(studio.bar) catch _ {
-    toasts.show("A song can't have more than {most_sections} sections.", kind: :error)
-    return
-  }
-
-  studio.arrange(bar)
-}

@@ -39,6 +39,14 @@ fn have_own_ids(sections: [Section]) -> Bool {
 
 pub fn Section.is_off(self, voice: Voice) -> Bool { (@voices_off >> Int(voice)) & 1 == 1 }
 
+pub fn Section.switch(edit self, voice: Voice, is_on: Bool) {
+  claim every other: Voice { @is_off(other) == if other == voice { not is_on } else { old @is_off(other) } }
+  claim self == Section { ..old self, voices_off: @voices_off }
+
+  bit = u8(1) << Int(voice)
+  @voices_off = if is_on { @voices_off & ~bit } else { @voices_off | bit }
+}
+
 // Names may repeat, so a section is shown with its number.
 pub fn Section.title(self, position: Size) -> Text { "{position + 1}. {@name}" }
 
