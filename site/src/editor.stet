@@ -28,7 +28,7 @@ pub fn put_tag_away() { @tagging = :idle }
 // A click on a pad aims the tag that's in hand. With none, it selects the hit there, or adds one.
 pub fn press(cell: Cell) {
   if @tagging is :aiming(tag) {
-    if studio.bar.hits.has(cell) { attach(tag.condition(cell)) }
+    if studio.bar.hits.has(cell) { attach(tag.condition(cell, player.place)) }
     return
   }
 
@@ -41,7 +41,7 @@ pub fn remove(cell: Cell) { put(cell, none) }
 
 pub fn pick_up(tag: Tag) {
   cell = @selected else return
-  if not tag.is_aimed { return attach(tag.condition(cell)) }
+  if not tag.is_aimed { return attach(tag.condition(cell, player.place)) }
   @tagging = if @tagging == :aiming(tag) { :idle } else { :aiming(tag) }
 }
 

@@ -8,6 +8,7 @@ import ./hits { note_count }
 import ./player
 import ./scale { note_name }
 import ./studio
+import ./tick_picker { TickPicker }
 
 pub view Inspector() {
   <section class="panel inspector" aria-label="Explanation" tabindex="-1">
@@ -120,6 +121,10 @@ view ReasonRow(reason: Reason, position: Size) {
       :except(count) => <CountPicker
         count={count}
         on.pick={editor.replace_condition(position, :except(value))}
+      />
+      :only_in(ticks) => <TickPicker
+        ticks={ticks}
+        on.pick={editor.replace_condition(position, :only_in(value))}
       />
       else => {}
     }

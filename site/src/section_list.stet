@@ -21,7 +21,7 @@ pub view SectionList() {
       <h2>"Sections"</h2>
       <p class="hint">
         if @rows.is_empty() {
-          "Add some to make a track, with an intro, fills and breaks."
+          "Add some to make a track, and to use the last three tags."
         } else {
           "Click one to jump there, or move it by its handle."
         }

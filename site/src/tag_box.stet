@@ -3,6 +3,8 @@ import ./cells { Cell, name_of }
 import ./editor
 import ./explain { describe_circle }
 import ./mark { Mark }
+import ./sections { Place }
+import ./studio
 import ./tags { Tag }
 
 pub view TagBox() {
@@ -11,11 +13,13 @@ pub view TagBox() {
       <button
         class="plain tag"
         data-tip={tag.meaning}
-        disabled={editor.selected is none}
+        disabled={
+          editor.selected is none or (tag.needs_section() and studio.bar.sections.is_empty())
+        }
         aria-pressed={if tag.is_aimed { some(editor.tagging == :aiming(tag)) } else { none }}
         on.click={editor.pick_up(tag)}
       >
-        <Mark condition={tag.condition(0)}/>
+        <Mark condition={tag.condition(0, Place { count: 1 })}/>
         {tag.label}
       </button>
     }

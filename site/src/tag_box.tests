@@ -1,5 +1,7 @@
 import test_tabs { BrowserTab, css, open_tab }
-import ./helpers { MuteSpeaker, click_each, pad_state }
+import ./helpers {
+  MuteSpeaker, click_each, enter, go_to, pad_state, passes_of, summary, track_link,
+}
 import ./speaker { Speaker }
 
 with test_tabs, Speaker = MuteSpeaker {}
@@ -75,4 +77,47 @@ test "the same condition isn't added twice" {
   click_each(tab, ["Kick 7", "Only if…", "Kick 1"])
   expect tab.texts(css(".prompt")) == ["Kick 7 already has that condition."]
   expect conditions(tab) == ["Only if Kick 1 plays"]
+}
+
+test "the sections' tags wait for a section" {
+  tab = open_tab("/#90-50-112_0")
+  tags = ["Only in…", "Section start", "Section end"]
+  expect tags.all(tag => tab.is_disabled(tag))
+  tab.click("Add section")
+  click_each(tab, tags)
+  expect conditions(tab)
+    == ["Only in Section 1", "Only at a section's start", "Only at a section's end"]
+  expect pad_state(tab, "Kick 1") == "impossible"
+  enter(tab, "Passes", "1")
+  expect tab.texts(css(".rate")) == ["Plays in every pass."]
+}
+
+test "Only in… starts with the section on show, and its ticks can be changed" {
+  tab = open_tab(track_link)
+  go_to(tab, "50")
+  click_each(tab, ["Kick 1", "Only in…"])
+  expect conditions(tab) == ["Only in Drop"] and tab.is_checked("3. Drop")
+  tab.press_in("2. Verse", "space")
+  expect conditions(tab) == ["Only in Verse or Drop"] and tab.is_visible("Play")
+  expect tab.texts(css(".rate")) == ["Plays in 24 of every 28 passes."]
+  click_each(tab, ["2. Verse", "3. Drop"])
+  expect conditions(tab) == ["Only in… (none ticked)"] and pad_state(tab, "Kick 1") == "impossible"
+}
+
+test "a hit that waits for the first section to come again isn't impossible" {
+  tab = open_tab(track_link)
+  click_each(tab, ["Bell 9", "Echo of…", "Snare 16", "Only in…"])
+  expect pad_state(tab, "Bell 9") == "quiet" and passes_of(tab, "Bell 9", 60) == [29, 57]
+  expect summary(tab).contains("after a lead-in of 1 ·") and summary(tab).ends_with("0:56 long")
+}
+
+test "a count that's longer than its section is impossible, until the section is longer" {
+  tab = open_tab(track_link)
+  click_each(tab, ["Clap 13", "Only in…", "Edit 1. Intro"])
+  expect tab.texts(css(".rate"))
+    == ["Impossible. It never plays: the full cycle of 28 passes was checked."]
+  enter(tab, "Passes", "8")
+  expect summary(tab).starts_with("A cycle of 32") and passes_of(tab, "Clap 13", 32) == [8]
+  tab.click("Undo")
+  expect pad_state(tab, "Clap 13") == "impossible"
 }

@@ -1,6 +1,7 @@
 // The tags in the box, and the condition that each of them becomes on a hit.
 import ./cells { Cell }
 import ./conditions { Condition, Count, Period }
+import ./sections { Place, Ticks }
 
 // A tag that `is_aimed` has to be pointed at another hit.
 pub table Tag   | label: Str         | is_aimed: Bool | meaning: Str {
@@ -11,10 +12,15 @@ pub table Tag   | label: Str         | is_aimed: Bool | meaning: Str {
   after_hit     | "Echo of…"         | true           | "Plays only if another hit played in the pass before"
   after_rest    | "After a rest of…" | true           | "Plays only if another hit didn't play in the pass before"
   after_silence | "After silence"    | false          | "Plays only if no voice sounded on the step before"
+  only_in       | "Only in…"         | false          | "Plays only in the sections that you tick"
+  section_start | "Section start"    | false          | "Plays only in the first pass of a section"
+  section_end   | "Section end"      | false          | "Plays only in the last pass of a section"
 }
 
-// `target` is ignored unless the tag is aimed.
-pub fn Tag.condition(self, target: Cell) -> Condition {
+pub fn Tag.needs_section(self) -> Bool { self is :only_in | :section_start | :section_end }
+
+// `target` is ignored unless the tag is aimed. Only in… starts with the section of `place` ticked.
+pub fn Tag.condition(self, target: Cell, place: Place) -> Condition {
   match self {
     :only => :only(Count { turn: 3, period: 3 })
     :except => :except(Count { turn: 6, period: 6 })
@@ -23,6 +29,9 @@ pub fn Tag.condition(self, target: Cell) -> Condition {
     :after_hit => :after_hit(target)
     :after_rest => :after_rest(target)
     :after_silence => :after_silence
+    :only_in => :only_in(if place.section is some(it) { Ticks {}.setting(it.id, true) } else { Ticks {} })
+    :section_start => :section_start
+    :section_end => :section_end
   }
 }
 
