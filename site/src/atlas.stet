@@ -2,6 +2,7 @@
 import ./cells { Cell, step_of, voice_of }
 import ./conditions { Pass }
 import ./piece { Piece, played_up_to }
+import ./sections { Section, place_of }
 
 pub const tile_width = 40
 pub const tile_height = 32
@@ -10,10 +11,13 @@ pub const tile_height = 32
 pub const left_margin = 36
 const top_margin = 8
 
+// The room over each row for the names of its sections.
+pub const band_height = 20
+
 // A short cycle is repeated to fill at least this much of the map.
 const fewest_passes = 240
 
-pub type Atlas { pub readonly columns: Int, pub readonly rows: Int }
+pub type Atlas { pub readonly columns: Int, pub readonly rows: Int, has_bands: Bool }
   claim (@columns == 12 or @columns == 24 or @columns == 30) and @rows >= 1
 
 // All the widths are multiples of 6, so that the commonest counts line up in stripes.
@@ -22,14 +26,18 @@ pub fn Atlas.of(piece: Piece, is_narrow: Bool) -> Atlas {
 
   passes = max(piece.last_new_pass(), fewest_passes)
   columns = if is_narrow { 12 } else if passes <= 360 { 24 } else { 30 }
-  Atlas { columns, rows: passes.ceil_div(columns) }
+  Atlas { columns, rows: passes.ceil_div(columns), has_bands: not piece.bar.sections.is_empty() }
 }
 
 pub fn Atlas.last_pass(self) -> Int { @columns * @rows }
 
 pub fn Atlas.width(self) -> Int { left_margin + @columns * tile_width }
 
-pub fn Atlas.height(self) -> Int { top_margin + @rows * tile_height }
+pub fn Atlas.height(self) -> Int { top_margin + @rows * (@band() + tile_height) }
+
+fn Atlas.band(self) -> Int {
+  if @has_bands { band_height } else { 0 }
+}
 
 // A pass that's off the map is marked at the one that it repeats.
 pub fn Atlas.mark_for(self, piece: Piece, pass: Pass) -> Pass {
@@ -45,7 +53,7 @@ pub fn Atlas.mark_for(self, piece: Piece, pass: Pass) -> Pass {
 pub fn Atlas.corner(self, pass: Pass) -> (Int, Int) {
   (
     left_margin + (pass - 1) % @columns * tile_width,
-    top_margin + (pass - 1) / @columns * tile_height,
+    top_margin + @band() + (pass - 1) / @columns * (@band() + tile_height),
   )
 }
 
@@ -65,7 +73,32 @@ pub fn Atlas.pass_at(self, x: Int, y: Int) -> Pass? {
   }
 
   if not (left_margin <= x < @width() and top_margin <= y < @height()) { return none }
-  (y - top_margin) / tile_height * @columns + (x - left_margin) / tile_width + 1
+  row_height = @band() + tile_height
+  if (y - top_margin) % row_height < @band() { return none }
+  (y - top_margin) / row_height * @columns + (x - left_margin) / tile_width + 1
+}
+
+// A section's passes in one row. `is_start` is false if it goes on from the row above.
+pub data Stretch { key first_pass: Pass, passes: Int, title: Text, is_start: Bool }
+
+pub fn Atlas.stretches(self, sections: [Section]) -> List<Stretch> {
+  var found = List<Stretch>(), pass: Pass = 1
+  while pass <= @last_pass() {
+    place = place_of(sections, pass)
+    section = place.section else break
+    position = sections.find(section) else panic("a place is in one of the sections")
+    passes = min(section.length - place.nth + 1, @columns - (pass - 1) % @columns)
+    found.push(Stretch {
+      first_pass: pass,
+      passes,
+      title: section.title(position),
+      is_start: place.nth == 1,
+    })
+
+    pass += passes
+  }
+
+  found
 }
 
 // A rectangle for each pass that's wanted.

@@ -5,6 +5,12 @@ svg { display: block; width: 100%; font: 13px var(--mono) }
 .picture text { fill: var(--faint); text-anchor: end }
 .tiles { fill: #0d0c0a; stroke: var(--tile-edge) }
 
+.band rect { fill: var(--well) }
+.band.start rect { fill: #4a4237 }
+.band path { stroke: var(--paper); stroke-width: 4 }
+.picture .band text { text-anchor: start }
+.picture .band.start text { fill: var(--paper); font-weight: 700 }
+
 /* A lit tile's edge stands out, so its fill can stay dark enough to show the hits. */
 .tint { --tint: color-mix(in srgb, var(--voice) 20%, #0d0c0a); --edge: color-mix(in srgb, var(--voice) 75%, #0d0c0a) }
 .lit { fill: var(--tint); stroke: var(--edge); stroke-width: 1.5 }
@@ -45,4 +51,5 @@ svg { display: block; width: 100%; font: 13px var(--mono) }
 
 .key.repeated::before { border: 1.5px dashed var(--tile-edge) }
 .key.flagged::before { border: 1.5px solid var(--gold); background: none }
+.key.starts::before { border: 0; border-left: 3px solid var(--paper); background: #4a4237 }
 .never { display: flex; flex-wrap: wrap; gap: 0.2rem 0.7rem; color: var(--no) }

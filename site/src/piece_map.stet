@@ -1,5 +1,8 @@
 // The whole piece as a map, with a small picture of each pass.
-import ./atlas { Atlas, Weight, left_margin, tile_height, tile_width, weight_of }
+import unicode
+import ./atlas {
+  Atlas, Stretch, Weight, band_height, left_margin, tile_height, tile_width, weight_of,
+}
 import ./cells { Cell, name_of, voice_of }
 import ./conditions { Pass }
 import ./editor
@@ -11,6 +14,8 @@ import ./studio
 const badge_x = 1
 const badge_y = 2
 const badge_radius = 9.5
+
+const letter_width = 8
 
 live atlas = Atlas.of(studio.piece, layout.is_narrow)
 live marked = @atlas.mark_for(studio.piece, player.pass)
@@ -34,6 +39,7 @@ pub view PieceMap() {
       if @atlas.last_pass() > studio.piece.last_new_pass() {
         <span class="key repeated">"Repeats"</span>
       }
+      if not studio.bar.sections.is_empty() { <span class="key starts">"A section starts"</span> }
       if @marked != player.pass {
         <strong>"Pass {player.pass.with_commas()} repeats pass {@marked}."</strong>
       }
@@ -68,6 +74,7 @@ view Picture() {
       first = row * @atlas.columns + 1
       <text x={left_margin - 6} y={@atlas.corner(first).1 + 21}>{first}</text>
     }
+    for stretch in @atlas.stretches(studio.bar.sections) { <Band stretch={stretch}/> }
     <path class="tiles" d={@atlas.tiles(_ => true)}/>
     if editor.selected is some(cell) {
       <path
@@ -84,6 +91,24 @@ view Picture() {
     <path class="returns" d={@atlas.tiles(pass => is_flagged(pass))}/>
     <path class="repeats" d={@atlas.tiles(pass => pass > studio.piece.last_new_pass())}/>
   </svg>
+}
+
+// The title leaves room on each side for a flag. If it has to be cut, its number always shows.
+view Band(stretch: Stretch) {
+  (x, y) = @atlas.corner(stretch.first_pass)
+  width = stretch.passes * tile_width
+
+  <g class="band" class.start={stretch.is_start} transform="translate({x} {y - band_height})">
+    <rect x="1" y="3" width={width - 2} height={band_height - 3}/>
+    if stretch.is_start { <path d="M3 3V{band_height}"/> }
+    <text x="12" y="16">
+      if stretch.passes == 1 {
+        {stretch.title.cut('.').0}
+      } else {
+        {unicode.truncate(stretch.title, (width - 20) / letter_width)}
+      }
+    </text>
+  </g>
 }
 
 pub fn weight(cell: Cell) -> Weight {

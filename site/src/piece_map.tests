@@ -75,6 +75,23 @@ test "with sections, a lead-in adds nothing to the running time" {
     == ["A cycle of 28 passes, after a lead-in of 1 · 8 distinct bars · 0:56 long"]
 }
 
+test "the map shows where each section starts, and no hit of a voice that's off" {
+  tab = open_tab(track_link)
+  expect tab.texts(css(".band"))[..6]
+    == ["1. Intro", "2. Verse", "3. Drop", "3. Drop", "1. Intro", "2. Verse"]
+  expect tab.count(css(".band.start")) == 8 * 3 + 2
+  expect tab.texts(css(".band.start[transform='translate(836 8)']")) == ["3. Drop"]
+
+  // The kick first plays in pass 5. It's off in 4 passes of each of the map's 9 cycles.
+  expect drawn(tab, ".strokes.voice-kick").starts_with("M201 53v3")
+  expect drawn(tab, ".strokes.voice-kick").bytes.count(it => it == 'M') == 240 - 9 * 4
+}
+
+test "a title that has no room is cut, but keeps its number" {
+  tab = open_tab("/#90-50.0_1_0_c_496e74726f.1_2_0_c_507265636f727573")
+  expect tab.texts(css(".band"))[..2] == ["1", "2. Pre…"]
+}
+
 test "clicking a tile jumps to its pass" {
   tab = open_tab("/")
   tab.resize(1360, 1100)
