@@ -1,10 +1,10 @@
 import test_tabs { BrowserTab, css, open_tab }
 import ./cells { name_of }
-import ./helpers { MuteSpeaker, go_to, pad_state }
+import ./helpers { MuteSpeaker, go_to, pad_state, summary, track_link }
 import ./model
 import ./notation { write_song }
 import ./presets { Preset }
-import ./random_songs { random_song }
+import ./random_songs { random_song, random_track }
 
 with test_tabs, Speaker = MuteSpeaker {}
 
@@ -44,14 +44,29 @@ test "at any width, nothing scrolls sideways, and pads and flags are large enoug
   }
 }
 
+test "the longest track, with the widest names, fits any width" {
+  set_time_limit(120s)
+  var link = "/#120-50-112_0_i65535-111_0_e-92_0_o77"
+  for id in 0..16 { link.add(".{id}_64_0_c_{"57".repeat(20)}") }
+  tab = open_tab(link)
+  tab.click("Edit 16. {"W".repeat(20)}")
+  expect summary(tab).starts_with("A cycle of 1,024 passes")
+  for width in [320, 390, 744, 1141] {
+    tab.resize(width, 800)
+    expect not tab.overflows_horizontally(css("html, .panel, .chip, .inspector li"))
+    expect lie_within(tab, ".place, .tag, .chip, .editor, .ticks label, .markers, .flag", width)
+  }
+}
+
 test "random use doesn't break the page" {
   set_time_limit(120s)
-  open_tab("/").run_random_steps(80)
+  open_tab(each("/", track_link)).run_random_steps(80)
 }
 
 test "what the page says of a song's hits agrees with the model" {
   set_time_limit(120s)
-  song = random_song(each(0..8))
+  seed = each(0..14)
+  song = if seed < 8 { random_song(seed) } else { random_track(seed) }
   hits = song.bar.hits
   (lead_in, cycle) = (model.lead_in(song.bar), model.cycle(song.bar))
   tab = open_tab("/#{write_song(song)}")
@@ -62,7 +77,8 @@ test "what the page says of a song's hits agrees with the model" {
       is_firing = model.plays(song.bar, cell, pass)
       played = model.passes(1, lead_in + cycle).filter(it => model.plays(song.bar, cell, it))
       state = if is_firing { "fires" } else if played.is_empty() { "impossible" } else { "quiet" }
-      expect pad_state(tab, name_of(cell)) == state
+      off = if model.is_off(song.bar, cell, pass) { ", voice off" } else { "" }
+      expect pad_state(tab, name_of(cell)) == "{state}{off}"
 
       tab.click(name_of(cell))
       verdict = if is_firing { "fires" } else { "stays quiet" }

@@ -11,8 +11,8 @@ pub const tile_height = 32
 pub const left_margin = 36
 const top_margin = 8
 
-// The room over each row for the names of its sections.
-pub const band_height = 20
+// The room over each row for the names of its sections, which have to clear its flags.
+pub const band_height = 26
 
 // A short cycle is repeated to fill at least this much of the map.
 const fewest_passes = 240

@@ -20,8 +20,8 @@ expect [12, 13, 30, 31].map(times => weight_of(times, 60))
 
 test "the band over a row belongs to no pass" {
   atlas = Atlas.of(Piece.of(short_track()), false)
-  expect atlas.corner(25) == (36, 80)
-  expect [59, 60, 79, 80].map(y => atlas.pass_at(36, y) else 0) == [1, 0, 0, 25]
+  expect atlas.corner(25) == (36, 92)
+  expect [65, 66, 91, 92].map(y => atlas.pass_at(36, y) else 0) == [1, 0, 0, 25]
 }
 
 test "each pass lies under its own section's title, and each start is marked" (seed: u32) {

@@ -93,7 +93,7 @@ view Picture() {
   </svg>
 }
 
-// The title leaves room on each side for a flag. If it has to be cut, its number always shows.
+// If the title has to be cut, its number always shows.
 view Band(stretch: Stretch) {
   (x, y) = @atlas.corner(stretch.first_pass)
   width = stretch.passes * tile_width
@@ -101,11 +101,11 @@ view Band(stretch: Stretch) {
   <g class="band" class.start={stretch.is_start} transform="translate({x} {y - band_height})">
     <rect x="1" y="3" width={width - 2} height={band_height - 3}/>
     if stretch.is_start { <path d="M3 3V{band_height}"/> }
-    <text x="12" y="16">
+    <text x="9" y="16">
       if stretch.passes == 1 {
         {stretch.title.cut('.').0}
       } else {
-        {unicode.truncate(stretch.title, (width - 20) / letter_width)}
+        {unicode.truncate(stretch.title, (width - 10) / letter_width)}
       }
     </text>
   </g>

@@ -83,13 +83,13 @@ test "the map shows where each section starts, and no hit of a voice that's off"
   expect tab.texts(css(".band.start[transform='translate(836 8)']")) == ["3. Drop"]
 
   // The kick first plays in pass 5. It's off in 4 passes of each of the map's 9 cycles.
-  expect drawn(tab, ".strokes.voice-kick").starts_with("M201 53v3")
+  expect drawn(tab, ".strokes.voice-kick").starts_with("M201 59v3")
   expect drawn(tab, ".strokes.voice-kick").bytes.count(it => it == 'M') == 240 - 9 * 4
 }
 
 test "a title that has no room is cut, but keeps its number" {
   tab = open_tab("/#90-50.0_1_0_c_496e74726f.1_2_0_c_507265636f727573")
-  expect tab.texts(css(".band"))[..2] == ["1", "2. Pre…"]
+  expect tab.texts(css(".band"))[..2] == ["1", "2. Prec…"]
 }
 
 test "clicking a tile jumps to its pass" {

@@ -3,4 +3,5 @@
 .fields label { color: var(--faint); font-size: 0.8rem }
 .switches { display: flex; flex-wrap: wrap; gap: 0.4rem 1rem }
 .switches label { margin: 0; color: var(--voice); font-size: 0.85rem; font-weight: 600 }
+.hint { display: block }
 footer { display: flex; flex-wrap: wrap; gap: 0.4rem }

@@ -7,7 +7,7 @@
 .sections :global(li:has([aria-current="true"])) { border-color: var(--gold); background: var(--well) }
 
 .chip { display: flex; flex: 1; align-items: center; min-width: 0 }
-.jump { display: grid; flex: 1; gap: 0; min-width: 0; font-size: 0.85rem; line-height: 1.25; overflow-wrap: anywhere; text-align: start; cursor: pointer }
+.jump { display: grid; flex: 1; justify-content: start; gap: 0; min-width: 0; font-size: 0.85rem; line-height: 1.25; overflow-wrap: anywhere; text-align: start; cursor: pointer }
 .jump small { color: var(--faint); font-size: 0.78rem }
 .jump[aria-current="true"] strong { color: var(--gold) }
 .chip [aria-expanded="true"] { background: var(--paper); color: var(--night) }
