@@ -62,6 +62,10 @@ pub view Help() {
           "A hit can listen to others, but never in a circle. Solid wires lead to the hits that the selected one hears, and dotted wires to those that hear it."
         </li>
         <li>
+          <b>"Sections"</b>
+          " play in order, and each can switch voices off. Counts start again in each, unless it keeps counting. To move one by the keys, press Enter on its handle, then the arrows, and Enter again."
+        </li>
+        <li>
           "In the grid, the arrow keys move, Enter adds or selects a hit, and Delete or a right click removes it."
         </li>
       </ul>

@@ -3,12 +3,14 @@ import ./bar { Bar }
 import ./cells { Cell, Voice, cell_at }
 import ./conditions { Condition, Count, Period }
 import ./hits { Hit, Note }
+import ./sections { Length, Section, SectionId, SectionName, Sections, Ticks }
 import ./song { Song, Swing, Tempo }
 
 pub table Preset | title: Str              | blurb: Str {
   sixth_time     | "Except the Sixth Time" | "A groove that drops out every sixth pass"
   first_steps    | "First Steps"           | "Four conditions and twelve bars"
   clockwork      | "Clockwork Garden"      | "Bells on 3, 5, 7 and 8 that meet just once"
+  night_drive    | "Night Drive"           | "A short track in five sections"
   blank          | "Empty bar"             | "Start from nothing"
 }
 
@@ -17,6 +19,7 @@ pub fn Preset.song(self) -> Song {
     :sixth_time => song_of(sixth_time(), 112, 56)
     :first_steps => song_of(first_steps(), 96, 58)
     :clockwork => song_of(clockwork(), 124, 50)
+    :night_drive => song_of(night_drive(), 118, 54, sections: [intro, verse, pause, drop, outro])
     :blank => song_of([], 110, 50)
   }
 }
@@ -108,6 +111,58 @@ fn clockwork() -> List<Placed> {
   ]
 }
 
+const intro = section(0, "Intro", 4, off: [:kick, :snare, :clap, :bass])
+const verse = section(1, "Verse", 16, off: [:bell])
+const pause = section(2, "Break", 4, off: [:kick, :hat, :open])
+const drop = section(3, "Drop", 8)
+const outro = section(4, "Outro", 4, off: [:snare, :clap, :open, :bass])
+
+fn night_drive() -> List<Placed> {
+  [
+    hit(:kick, 1, []),
+    hit(:kick, 5, [only_in([drop])]),
+    hit(:kick, 9, [except(8, 8)]),
+    hit(:kick, 11, [only(2, 2), only_in([verse])]),
+    hit(:kick, 13, [only_in([drop])]),
+    hit(:snare, 5, [only_in([verse, drop])]),
+    hit(:snare, 13, []),
+    hit(:snare, 14, [:section_end, only_in([pause])]),
+    hit(:snare, 15, [:section_end]),
+    hit(:snare, 16, [:section_end]),
+    hit(:clap, 5, [only_in([pause, drop])]),
+    hit(:clap, 12, [only(4, 4)]),
+    hit(:hat, 3, []),
+    hit(:hat, 7, []),
+    hit(:hat, 11, []),
+    hit(:hat, 15, [:unless(at(:open, 15))]),
+    hit(:open, 1, [:section_start, only_in([verse, drop])]),
+    hit(:open, 15, [only_in([drop])]),
+    hit(:bass, 1, [only(1, 2)]),
+    hit(:bass, 3, [only(2, 2)], note: 5),
+    hit(:bass, 7, [:along_with(at(:kick, 1))], note: 4),
+    hit(:bass, 15, [only(4, 4)], note: 6),
+    hit(:keys, 1, [only(1, 2)]),
+    hit(:keys, 3, [only(2, 2)], note: 5),
+    hit(:bell, 4, [only(1, 2)], note: 4),
+    hit(:bell, 7, [:after_hit(at(:bell, 4))], note: 2),
+    hit(:bell, 13, [:after_silence], note: 7),
+  ]
+}
+
+fn section(id: SectionId, take name: SectionName, length: Length, off: [Voice] = []) -> Section {
+  var made = Section { id, name, length }
+  for voice in off { made.switch(voice, false) }
+
+  made
+}
+
+fn only_in(sections: [Section]) -> Condition {
+  var ticks = Ticks {}
+  for it in sections { ticks = ticks.setting(it.id, true) }
+
+  :only_in(ticks)
+}
+
 fn at(voice: Voice, step: Int) -> Cell { cell_at(voice, step - 1) }
 
 fn only(turn: Int, period: Period) -> Condition { :only(Count { turn, period }) }
@@ -118,7 +173,7 @@ fn hit(voice: Voice, step: Int, take conditions: List<Condition>, note: Note = 0
   Placed { cell: at(voice, step), hit: Hit { note, conditions } }
 }
 
-fn song_of(placed: [Placed], tempo: Tempo, swing: Swing) -> Song {
+fn song_of(placed: [Placed], tempo: Tempo, swing: Swing, sections: Sections = []) -> Song {
   bar = Bar.of(Map.of(placed, it => (it.cell, it.hit))) catch _ { panic("a preset has a circle") }
-  Song { bar, tempo, swing }
+  Song { bar: bar.with_sections(sections), tempo, swing }
 }

@@ -1,6 +1,7 @@
 import ./piece { Piece }
 
-expect Preset.all.map(preset => Piece.of(preset.song().bar).last_new_pass()) == [420, 12, 840, 1]
+expect Preset.all.map(preset => Piece.of(preset.song().bar).last_new_pass())
+  == [420, 12, 840, 36, 1]
 
 test "every hit in every preset gets to play" (preset: Preset) {
   piece = Piece.of(preset.song().bar)

@@ -1,6 +1,6 @@
 import random
 import test_tabs { BrowserTab, css, open_tab }
-import ./helpers { MuteSpeaker, click_each, lead_in_link, pad_state }
+import ./helpers { MuteSpeaker, click_each, lead_in_link, outline, pad_state, summary }
 import ./midi { midi_file }
 import ./notation { read_song }
 import ./piece { Piece }
@@ -98,4 +98,12 @@ test "the MIDI file has the song's own tempo and swing" {
   tab.click("Save MIDI")
   song = read_song(lead_in_link[2..]) else panic("unreadable")
   expect tab.downloads()[0].body == midi_file(Piece.of(song.bar), 75, 66)
+}
+
+test "the menu has a track with sections, whose MIDI file names them" {
+  tab = open_tab("/")
+  click_each(tab, ["Start from", "Night Drive", "Save MIDI"])
+  expect outline(tab) == "1. Intro 4, 2. Verse 16, 3. Break 4, 4. Drop 8, 5. Outro 4"
+  expect summary(tab).ends_with("1:13 long")
+  expect tab.downloads()[0].body.contains(concat([[0xFF, 0x06, 5], "Break"]))
 }
