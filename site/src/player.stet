@@ -59,7 +59,7 @@ task play {
   restart on @jump_count
 
   var next = Cue { pass: @pass, step: 0, time: seconds_now() + start_delay }
-  var handed_over = List<Cue>()
+  var handed_over = List<Cue>(), sections = copy studio.bar.sections
   loop {
     now = seconds_now()
 
@@ -71,6 +71,16 @@ task play {
       next = Cue { ..top, pass: coming }
       handed_over.retain(cue => cue.time < next.time)
     }
+
+    // A sound that's been handed over may belong to a voice that's now off there.
+    if sections != studio.bar.sections
+        and handed_over.first_where(cue => cue.time > now) is some(due) {
+      Speaker.take_back(due.time)
+      next = due
+      handed_over.retain(cue => cue.time < next.time)
+    }
+
+    sections = copy studio.bar.sections
 
     // After a stall, carry on from the same step rather than rush through those that were missed.
     next.time = max(next.time, now)

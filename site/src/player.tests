@@ -193,3 +193,18 @@ test "a voice that's off makes no sound, whether it's played or clicked" {
   click_each(tab, ["Stop", "Next pass", "Kick 1"])
   expect Speaker.play.calls.size == 5
 }
+
+test "a voice that's switched off during playback is silent at once, and the rest play on" {
+  tab = open_tab(track_link)
+  click_each(tab, ["2. Verse, 16 passes", "Edit 2. Verse", "Play"])
+
+  // The next pass starts at 2,060 ms, and its kick has been handed over by the later of these.
+  moment = Duration.from_ms(each(1700, 1900, 2020))
+  wait(moment)
+  sent_before = Speaker.play.calls.size
+  tab.click("Kick")
+  wait(3820ms - moment)
+  expect tab.value("Pass") == "6"
+  expect heard_in_the_end(sent_before)
+    == [(0, "kick 0"), (250, "hat 0"), (500, "snare 0"), (2250, "hat 0"), (2500, "snare 0")]
+}
