@@ -81,16 +81,19 @@ fn free_id(sections: [Section]) -> SectionId fails TooManySections {
 spec fn is_reticked(before: Hits, after: Hits, id: SectionId, like: SectionId?) -> Bool {
   every cell: Cell {
     if before.get(cell) is some(was) {
-      after.get(cell) is some(now)
-        and now.note == was.note
-        and now.conditions.size == was.conditions.size
-        and every i in 0..was.conditions.size {
-          has_moved_tick(was.conditions[i], now.conditions[i], id, like)
-        }
+      after.get(cell) is some(now) and is_reticked_hit(was, now, id, like)
     } else {
       not after.has(cell)
     }
   }
+}
+
+spec fn is_reticked_hit(was: Hit, now: Hit, id: SectionId, like: SectionId?) -> Bool {
+  now.note == was.note
+    and now.conditions.size == was.conditions.size
+    and every i in 0..was.conditions.size {
+      has_moved_tick(was.conditions[i], now.conditions[i], id, like)
+    }
 }
 
 spec fn has_moved_tick(was: Condition, now: Condition, id: SectionId, like: SectionId?) -> Bool {
@@ -105,6 +108,14 @@ fn reticked(bar: Bar, id: SectionId, like: SectionId?) -> Bar {
 
   var hits = copy bar.hits
   for cell, hit in bar.hits {
+    invariant every other: Cell {
+      if bar.hits.get(other) is some(was) and not _rest.has(other) {
+        hits.get(other) is some(now) and is_reticked_hit(was, now, id, like)
+      } else {
+        hits.get(other) == bar.hits.get(other)
+      }
+    }
+
     hits[cell] = Hit { ..hit, conditions: hit.conditions.map(it => retick(it, id, like)) }
   }
 

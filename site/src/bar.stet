@@ -5,7 +5,7 @@ import ./hits {
   Circle, Hit, Hits, deciding_order, depends_on, fires, is_circle, is_deciding_order,
   order_rules_out_circles,
 }
-import ./sections { Place, Sections, place_of, total_length }
+import ./sections { Place, Sections, place_of, places_repeat, total_length }
 
 pub type Bar {
   pub readonly hits: Hits,
@@ -108,6 +108,7 @@ pub proof fn fires_alike(
   claim fires(bar.hits, cell, bar.place_of(pass), before, now)
     == fires(bar.hits, cell, bar.place_of(later), later_before, later_now)
 
+  if not bar.sections.is_empty() { places_repeat(bar.sections, pass, later) }
   if bar.hits.get(cell) is some(hit) {
     (step, place, later_place) = (step_of(cell), bar.place_of(pass), bar.place_of(later))
     prove every condition in hit.conditions {

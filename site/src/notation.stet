@@ -232,6 +232,12 @@ fn read_section(text: Str) -> Section? {
 
   [id, length, voices_off, counting, name] = text.split('_').list() else return none
   if counting != "k" and counting != "c" { return none }
+  prove every whole: Section {
+    if spells_section(text, whole) { codec.hex_decoded(name) == some(whole.name.bytes) }
+  } by {
+    codec.hex_round_trip(whole.name)
+  }
+
   name_bytes = try codec.from_hex(name)
   Section {
     id: try SectionId.of(try id.to_int()),

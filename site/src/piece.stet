@@ -1,7 +1,7 @@
 // The endless piece that a bar implies. It has a short lead-in, while the hits that listen to the
 // pass before settle down, and then one cycle that repeats for ever.
 import ./bar { Bar, fires_alike }
-import ./cells { Cell, Sounding, silence }
+import ./cells { Cell, Sounding, silence, voice_of }
 import ./conditions { Pass }
 import ./sections { longest_section, most_sections, total_length }
 
@@ -167,6 +167,14 @@ pub spec fn are_together(bar: Bar, one: Cell, other: Cell, pass: Pass) -> Bool {
 pub proof fn every_pass_obeys(piece: Piece, pass: Pass) {
   require pass >= 1
   claim piece.bar.is_obeyed(pass, piece.at(pass - 1), piece.at(pass))
+}
+
+// Whatever its conditions, no hit sounds in a section that has its voice off.
+pub proof fn voice_that_is_off_is_silent(piece: Piece, cell: Cell, pass: Pass) {
+  require piece.bar.place_of(pass).section is some(section) and section.is_off(voice_of(cell))
+  claim not piece.at(pass)[cell]
+
+  if pass >= 1 { every_pass_obeys(piece, pass) }
 }
 
 // Two hits that don't meet in one whole cycle never meet after it.

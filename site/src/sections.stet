@@ -40,7 +40,10 @@ fn have_own_ids(sections: [Section]) -> Bool {
 pub fn Section.is_off(self, voice: Voice) -> Bool { (@voices_off >> Int(voice)) & 1 == 1 }
 
 pub fn Section.switch(edit self, voice: Voice, is_on: Bool) {
-  claim every other: Voice { @is_off(other) == if other == voice { not is_on } else { old @is_off(other) } }
+  claim every other: Voice {
+    @is_off(other) == if other == voice { not is_on } else { old @is_off(other) }
+  }
+
   claim self == Section { ..old self, voices_off: @voices_off }
 
   bit = u8(1) << Int(voice)
@@ -71,7 +74,11 @@ pub fn Place.is_off(self, voice: Voice) -> Bool {
   @section is some(section) and section.is_off(voice)
 }
 
-pub fn total_length(sections: [Section]) -> Int { sections.sum(it => it.length) }
+pub fn total_length(sections: [Section]) -> Int {
+  claim result == sections.sum(it => it.length) and result >= sections.size
+
+  sections.sum(it => it.length)
+}
 
 // The pass where the section at this position first starts.
 pub fn start_of(sections: [Section], position: Size) -> Pass {
@@ -79,13 +86,45 @@ pub fn start_of(sections: [Section], position: Size) -> Pass {
 }
 
 pub fn place_of(sections: [Section], pass: Pass) -> Place {
+  claim never panics
+  claim if sections.is_empty() { result == Place { count: pass } }
+
   if sections.is_empty() { return Place { count: pass } }
   place_in_cycle(sections, (pass - 1).floor_mod(total_length(sections)) + 1)
 }
 
+// How far the count has got when the section at this position starts.
+spec fn counted_before(sections: [Section], position: Size) -> Int {
+  require position < sections.size
+
+  if position == 0 or not sections[position].keeps_counting { return 0 }
+  counted_before(sections, position - 1) + sections[position - 1].length
+}
+
+// Whether `place` is the nth pass of the section at this position, with the count that's due there.
+spec fn is_place(place: Place, sections: [Section], position: Size, nth: Int) -> Bool {
+  require position < sections.size
+
+  place.section == sections[position]
+    and place.nth == nth
+    and place.count == counted_before(sections, position) + nth
+}
+
 fn place_in_cycle(sections: [Section], pass: Pass) -> Place {
+  proved require 1 <= pass <= total_length(sections)
+  claim never panics
+  claim every position in 0..sections.size {
+    nth = pass - sections[..position].sum(it => it.length)
+    if 1 <= nth <= sections[position].length { is_place(result, sections, position, nth) }
+  }
+
   var nth: Int = pass, counted = 0
-  for section in sections {
+  for at, section in sections {
+    invariant nth >= 1 and nth == pass - sections[..at].sum(it => it.length)
+    invariant 0 <= counted <= pass - nth
+    invariant counted
+      == if at == 0 { 0 } else { counted_before(sections, at - 1) + sections[at - 1].length }
+
     if not section.keeps_counting { counted = 0 }
     if nth <= section.length { return Place { count: counted + nth, section, nth } }
     nth -= section.length
@@ -93,4 +132,17 @@ fn place_in_cycle(sections: [Section], pass: Pass) -> Place {
   }
 
   panic("the pass is within the cycle")
+}
+
+// Each section has its own passes, in order from pass 1.
+pub proof fn sections_play_in_order(sections: Sections, position: Size, nth: Length, pass: Pass) {
+  require position < sections.size and nth <= sections[position].length
+  require pass == start_of(sections, position) + nth - 1
+  claim is_place(place_of(sections, pass), sections, position, nth)
+}
+
+// After the last section, they all come again.
+pub proof fn places_repeat(sections: [Section], pass: Pass, later: Pass) {
+  require not sections.is_empty() and later >= pass and (later - pass) % total_length(sections) == 0
+  claim place_of(sections, later) == place_of(sections, pass)
 }

@@ -29,7 +29,8 @@ pub fn Tag.condition(self, target: Cell, place: Place) -> Condition {
     :after_hit => :after_hit(target)
     :after_rest => :after_rest(target)
     :after_silence => :after_silence
-    :only_in => :only_in(if place.section is some(it) { Ticks {}.setting(it.id, true) } else { Ticks {} })
+    :only_in =>
+      :only_in(if place.section is some(it) { Ticks {}.setting(it.id, true) } else { Ticks {} })
     :section_start => :section_start
     :section_end => :section_end
   }
