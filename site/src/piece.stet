@@ -174,6 +174,7 @@ pub proof fn voice_that_is_off_is_silent(piece: Piece, cell: Cell, pass: Pass) {
   require piece.bar.place_of(pass).section is some(section) and section.is_off(voice_of(cell))
   claim not piece.at(pass)[cell]
 
+  // Pass 0 is silent, and in any other a hit only sounds if it fires.
   if pass >= 1 { every_pass_obeys(piece, pass) }
 }
 

@@ -121,7 +121,6 @@ fn place_in_cycle(sections: [Section], pass: Pass) -> Place {
   var nth: Int = pass, counted = 0
   for at, section in sections {
     invariant nth >= 1 and nth == pass - sections[..at].sum(it => it.length)
-    invariant 0 <= counted <= pass - nth
     invariant counted
       == if at == 0 { 0 } else { counted_before(sections, at - 1) + sections[at - 1].length }
 
