@@ -162,7 +162,10 @@ pub fn describe_rate(piece: Piece, cell: Cell, times: Int) -> Text {
   }
 
   if times == 0 { return "Plays only in the lead-in, and never again." }
-  if times < piece.cycle { return "Plays in {times} of every {piece.cycle} passes." }
+  if times < piece.cycle {
+    return "Plays in {times.with_commas()} of every {piece.cycle.with_commas()} passes."
+  }
+
   for pass in 1..piece.cycle_start {
     if not piece.at(pass)[cell] { return "Plays in every pass after the lead-in." }
   }

@@ -44,3 +44,23 @@ test "removing one of the pair asks for another" {
   tab.type("Hit B", "Hat 8")
   expect tab.texts(css(".forecast")) == ["Both play in pass 21, 20 passes from here."]
 }
+
+test "in the longest track, a 7th pass meets a section's end only if every section keeps counting" {
+  counting = each("c", "k")
+  var link = "/#120-50-111_0_e-92_0_o77"
+  for id in 0..16 { link.add(".{id}_64_0_{counting}_41") }
+  tab = open_tab(link)
+  tab.click("Snare 16")
+  tab.click("Use the selected hit as A")
+  expect tab.texts(css(".rate")) == ["Plays in 16 of every 1,024 passes."]
+  if counting == "c" {
+    expect tab.is_visible("They never play in the same pass. The full cycle was checked.")
+    return
+  }
+
+  expect tab.texts(css(".rarity small"))[0] == "2 in 1,024"
+  for pass in ["448", "896", "1,472"] {
+    tab.click("Jump to their next meeting")
+    expect tab.value("Pass") == pass
+  }
+}

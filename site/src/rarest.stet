@@ -37,9 +37,13 @@ view Card(rank: Int, variation: Variation) {
   <button class="plain rarity" data-tip={rarest_hits(pass)} on.click={player.jump_to(pass)}>
     <span class="rank">{rank}</span>
     <Thumbnail pass={pass}/>
-    <strong>"Pass {pass}"</strong>
+    <strong>"Pass {pass.with_commas()}"</strong>
     <small>
-      if variation.times == 0 { "never again" } else { "{variation.times} in {studio.piece.cycle}" }
+      if variation.times == 0 {
+        "never again"
+      } else {
+        "{variation.times} in {studio.piece.cycle.with_commas()}"
+      }
     </small>
   </button>
 }

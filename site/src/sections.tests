@@ -1,11 +1,13 @@
 import ./cells { cell_at }
 import ./census { Census }
 import ./helpers {
-  bar_of, bell, clap, crash, drop, fill, hat, intro, kick, only, only_in, played, short_track,
-  snare, three_sections, verse,
+  bar_of, bell, clap, crash, drop, fill, intro, kick, only, only_in, played, short_track, snare,
+  three_sections, verse,
 }
+import ./hits { Hit }
 import ./model
 import ./piece { Piece }
+import ./song { Song }
 
 fn counting_on(section: Section) -> Section { Section { ..section, keeps_counting: true } }
 
@@ -28,10 +30,12 @@ test "counts start again in each section, unless it keeps counting" {
 
 test "a voice that's off is heard as resting" {
   (bass, second) = (cell_at(:bass, 0), cell_at(:bell, 1))
-  bar = bar_of([(kick, []), (hat, []), (bass, [:along_with(kick)]), (second, [:after_silence])])
-    .with_sections(three_sections)
+  var song = Song { bar: short_track(), tempo: 120, swing: 50 }
+  song.put(bass, Hit { conditions: [:along_with(kick)] })
+  song.put(second, Hit { conditions: [:after_silence] })
+  bar = song.bar
   expect played(bar, each(kick, bass), 28) == model.passes(5, 28)
-  expect played(bar, hat, 28) == model.passes(1, 20)
+  expect played(bar, cell_at(:hat, 2), 28) == model.passes(1, 20)
   expect played(bar, second, 28) == [1, 2, 3, 4]
 }
 

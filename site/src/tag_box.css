@@ -25,7 +25,7 @@
 strong { color: var(--gold) }
 .refused { color: var(--no) }
 
-/* On a small laptop, the tags shrink to stay in one row. */
+/* On a small laptop, the first seven tags shrink to stay in one row. */
 @media (min-width: 800px) and (max-width: 1335px) {
   .tags { gap: 0.25rem }
   .tag { gap: 0.2rem; padding-inline: 1.1rem 0.25rem; font-size: 0.73rem }
