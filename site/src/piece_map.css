@@ -8,7 +8,7 @@ svg { display: block; width: 100%; font: 13px var(--mono) }
 .band rect { fill: var(--well) }
 .band.start rect { fill: #4a4237 }
 .band path { stroke: var(--paper); stroke-width: 4 }
-.picture .band text { text-anchor: start }
+.picture .band text { font-size: 15px; text-anchor: start }
 .picture .band.start text { fill: var(--paper); font-weight: 700 }
 
 /* A lit tile's edge stands out, so its fill can stay dark enough to show the hits. */

@@ -15,7 +15,8 @@ const badge_x = 1
 const badge_y = 2
 const badge_radius = 9.5
 
-const letter_width = 8
+// A band's font is monospaced, with letters this wide.
+const letter_width = 9
 
 live atlas = Atlas.of(studio.piece, layout.is_narrow)
 live marked = @atlas.mark_for(studio.piece, player.pass)

@@ -89,7 +89,7 @@ test "the map shows where each section starts, and no hit of a voice that's off"
 
 test "a title that has no room is cut, but keeps its number" {
   tab = open_tab("/#90-50.0_1_0_c_496e74726f.1_2_0_c_507265636f727573")
-  expect tab.texts(css(".band"))[..2] == ["1", "2. Prec…"]
+  expect tab.texts(css(".band"))[..2] == ["1", "2. Pre…"]
 }
 
 test "clicking a tile jumps to its pass" {
