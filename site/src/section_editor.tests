@@ -147,3 +147,22 @@ test "the keyboard reaches a section's settings, and comes back to its row" {
   tab.press_in("Done", "enter")
   expect tab.is_focused("Edit 1. Intro") and not tab.is_visible("Done")
 }
+
+test "two tabs edit one song's sections, and what's typed for a removed one goes nowhere" {
+  set_time_limit(120s)
+  tab = open_tab(track_link)
+  click_each(tab, ["Edit 2. Verse", "Keep counting"])
+  other = open_tab("/")
+  other.click("Edit 3. Drop")
+  other.type("Passes", "2")
+  tab.click("Remove section")
+  other.press("enter")
+  expect outline(tab) == "1. Intro 4, 2. Drop 2" and outline(other) == outline(tab)
+
+  other.type("Passes", "3")
+  click_each(tab, ["Edit 2. Drop", "Remove section"])
+  expect not other.is_visible("Done")
+  tab.click("Add section")
+  other.click("Edit 2. Section 2")
+  expect outline(tab) == "1. Intro 4, 2. Section 2 8" and other.value("Passes") == "8"
+}
