@@ -28,7 +28,8 @@ the keys.
 
 **Sections** turn the groove into a track. A song has up to 16, each with a name of 1 to 20 characters
 that isn't blank, and a length of 1 to 64 passes. They play in order from pass 1, and then the first
-comes again, so the cycle is their total length.
+comes again, so the cycle is their total length. Click one to jump to it, move it by its handle, or
+press its pencil for the rest. **Night Drive,** under Start from, is an example.
 
 - Where a section switches a voice off, its hits don't play, and every condition hears them as resting.
   Circles are refused whatever the sections.
@@ -66,6 +67,12 @@ links can't be checked,** so they open as before, and one that's cut short may o
   For that, a bar's hits are added up, and one that plays half as often counts twice as much. One
   that plays only in the lead-in counts twice as much as one that plays once a cycle. Each hit's share
   is rounded, which can tip an exact tie between bars with different hits.
+- A section's name is trimmed, and a letter with its accent, or an emoji, is one character. Names may
+  repeat, so sections are shown with their numbers. Where the map has no room, a name is cut or left out.
+- A typed name or length counts at Enter, or on leaving its field. One that's refused is put back.
+- Clicking a hit doesn't sound it if its voice is off in the pass on show. A note that's already
+  ringing rings on into a section where its voice is off.
+- The space bar plays or stops, except on a checkbox or a section's handle, which it works.
 - Removing a hit leaves the conditions that listen to it. They hear an empty pad, which never plays.
 - With no sections, the MIDI file is the lead-in and one cycle, with any silence at their end.
 - A jump, or Play after Stop, starts at the top of the pass, and cuts off whatever was still ringing.
@@ -83,15 +90,25 @@ links can't be checked,** so they open as before, and one that's cut short may o
   the list is empty, and the song of an earlier version opens as one to try.
 - The song that an earlier version saved is "Song 1". Its old copy is left as it was, which is all that
   a rollback would show. If a tab with the earlier page saves after Song 1 has changed, both are listed.
+- The page from before sections doesn't list a song that has them or their tags, and refuses its link.
 
 ## The rules, and what's proved
 
 These are proved for every bar and every pass, in site/src. Each says where its proof stops.
 
 - **Jumping to a pass gives the same hits as playing up to it** from pass 1. In each pass, the hits
-  that play are just those whose conditions all hold. Unrolling a bar always ends, with the shortest
-  lead-in and the fewest passes in which the counts line up. (piece.stet) What each condition means
-  is only tested, since the proofs take `Condition.holds` as its definition.
+  that play are just those whose voice is on and whose conditions all hold. Unrolling a bar always ends,
+  with the shortest lead-in. The cycle is the sections' total length, or with none, the fewest passes in
+  which the counts line up. (piece.stet) What each condition means is only tested, since the proofs take
+  `Condition.holds` as its definition.
+- **A voice that's off in a section plays no hit there,** in the passes that the grid, the map, playback
+  and the MIDI notes all go by. (piece.stet) Silencing a click, and taking back sounds that were waiting
+  when a voice was switched off, are only tested.
+- Sections play in order from pass 1, and then come again. Each counts from 1, or on from the one before
+  if it keeps counting. With no sections, no voice is off and the count is the pass. (sections.stet)
+- Adding, copying, removing, moving or changing a section leaves the others and their ticks as they
+  were. A new one has no ticks, and a copy has its original's. Adding or copying is refused just when
+  there are 16. (arranging.stet) The limits on names and lengths are checked whenever one is made.
 - **Circles are refused, and only circles.** No bar can hold one. A refusal names a circle that the
   edit would have made, and changes nothing. The search always ends, and follows just those hits
   that can affect a condition. (hits.stet, bar.stet, song.stet, conditions.stet)
@@ -99,21 +116,22 @@ These are proved for every bar and every pass, in site/src. Each says where its 
   found by checking the lead-in and a full cycle. (piece.stet, explain.stet)
 - The next meeting of two hits is the earliest one, and there's none only if they never meet again.
   (piece.stet)
-- An explanation gives each condition its own verdict, and they're all met exactly when the hit
-  plays. (explain.stet) Its words, and where **Why?** leads, are only tested.
+- An explanation gives each condition its own verdict, and the hit plays exactly when they're all met
+  and its voice isn't said to be off. (explain.stet) Its words, and where **Why?** leads, are only tested.
 - Each step of playback sends the speaker just the hits of that step and pass, once each and with
   their notes, and is followed by the next step. (cues.stet) The steps' times, and the loop in
   player.stet that starts, stops, jumps and takes sounds back when Loop is switched, are only tested.
 - The map has room for the lead-in and a cycle. A pass beyond it is marked at one with the same hits,
   at the same place in the cycle. Each point of a tile is matched to that tile's pass, and no other
   point to any. (atlas.stet) Finding the point that was clicked is only tested, and so are the flags,
-  which lead to their own bars where they overlap other tiles.
+  which lead to their own bars where they overlap other tiles, and the sections' names and starts.
 - Each distinct bar is listed once, at its first pass, and the counts of bars and of hits in a cycle
   are right. The flags go to the six rarest, in order, and never to the commonest. (census.stet) Ties
   go by a score and then to the earlier bar, and a rarer hit scores more. One that's only in the lead-in
   scores twice as much as one that plays once a cycle. Adding up a bar's score is only tested.
-- A song that's written for saving or for a link reads back with the same hits, tempo and swing.
-  (notation.stet)
+- A song that's written for saving or for a link reads back with the same hits, sections, tempo and
+  swing. One from before there were sections has none. (notation.stet) That it's flagged and exported
+  just as before is only tested, against digests from the page of that time.
 - **A song of yours changes only while it's open.** Trying a song, or choosing one, changes none. A change
   takes none off the list, and puts its own song first. An open song of yours is shown as it's kept.
   (session.stet) For Undo and Redo, that the song they change is the open one is checked on every call.
@@ -128,27 +146,29 @@ These are proved for every bar and every pass, in site/src. Each says where its 
 - **A newly copied link reads as exactly its song when whole, and as no song when cut short.** Any
   older link that could be read still gives the same song. (link.stet) That the page copies and opens
   links this way is only tested, as is refusing other kinds of damage, some of which goes unnoticed.
-- The MIDI notes are those of the lead-in and the first cycle and no others, in order, and each one
-  ends, ahead of any that starts on that tick. (midi.stet) Which pitch, channel and tick a hit gets, that no note is doubled, and the file's
-  bytes are only tested.
+- The MIDI notes are those of the sections once through, or with none, of the lead-in and the first
+  cycle, and no others. They're in order, and each one ends, ahead of any that starts on that tick.
+  (midi.stet) Which pitch, channel and tick a hit gets, that no note is doubled, the markers and the
+  file's bytes are only tested.
 
 No proof covers what a view draws or what a button does, or says that the page never panics. The
 ranges of cells, notes and passes, and each `require`, are checked at run time where they aren't proved.
 
 ## What's tested
 
-- **Against a model.** model.tests has the conditions in a slow, plain form. Thousands of random songs,
-  many with a lead-in, are compared with it for their passes, rarity counts, ties and MIDI files. Eight
-  are opened in the page, to read back their pads, explanations and meetings.
+- **Against a model.** model.tests has the conditions and sections in a slow, plain form. Thousands of
+  random songs, many with sections or a lead-in, are compared with it for their passes, rarity counts,
+  ties and MIDI files. Fourteen are opened in the page, to read back their pads, explanations and meetings.
 - **The page.** Tests use the controls and read back what's drawn, saved and sent to the speaker, in
   the lead-in, over several cycles and after far jumps.
 - **My songs.** songs_model.tests has its rules in a plain form. Drawn sessions in two tabs are compared
   with it after each step, hundreds as plain values and ten in the page. test/storage.mjs has real tabs
   save at the same moment, and a browser refuse its database. test/crash.mjs kills Chromium, and finds
   the latest changes afterward.
-- **What can be seen.** Pads and flags are measured at widths from 320 to 1600 px. test/map.mjs reads
-  the map's pixels in Chromium: no frame covers a flag's number, and hits in repeats, the selected
-  hit's tiles and their swatch have a contrast of at least 3, in every voice.
+- **What can be seen.** Pads and flags are measured at widths from 320 to 1600 px, and the longest track
+  from 320 to 1141. test/map.mjs reads the map's pixels in Chromium: no frame covers a flag's number,
+  and hits in repeats, the selected hit's tiles and their swatch have a contrast of at least 3, in every
+  voice.
 - **The sound.** Tests measure each sound's level, and the pitches of each note and chord.
   test/sound.mjs records what the built page sends to the audio output in Chromium, on a simulated
   clock. It checks the timing, that Stop and a jump cut the sound off, that a stall skips nothing, that
@@ -158,12 +178,13 @@ ranges of cells, notes and passes, and each `require`, are checked at run time w
 
 ## Stet's parts
 
-The page uses Stet's look, icons, dialog, menus, toasts, tooltips and shortcuts. It leaves out a few
-that might seem to fit.
+The page uses Stet's look, icons, dialog, menus, toasts, tooltips and shortcuts, and extra/sortable for
+the sections. It leaves out a few that might seem to fit.
 
 - extra/undo: it can forget all of its steps, but not just one song's, which another tab's change calls for.
 - extra/data_table: the pads and the map have no records to sort or filter, and My songs is a list of
   names in one fixed order.
+- widgets/combobox's MultiSelect: Only in… has at most 16 choices, which show at once as checkboxes.
 - extra/zoomable: a click on the map jumps, and the grid then shows that bar at full size.
 - extra/tree_view: a reason is a few lines with its own controls, and following it can change the pass.
 - extra/panes: the grid needs its width, and the page scrolls as a whole.
