@@ -26,6 +26,16 @@ the keys.
 | Only in… | in the sections that you tick, at first just the one on show |
 | Section start / Section end | in a section's first / last pass |
 
+**Slide row left** and **Slide row right,** or `[` and `]`, move every hit in the selected hit's row by
+one step, in every section. A hit that goes off one end comes in at the other, in the same bar.
+
+- Each hit keeps its note and its tags. A tag that names a pad in that row moves with the pad, even an
+  empty one. After silence hears the step before its hit, wherever that now is.
+- **A slide that would make a circle is refused,** and nothing moves. That can only happen through After
+  silence. The page names the circle, by where its hits still are.
+- The selected hit, A and B go along with a slide, but not with its Undo or Redo.
+- A slide is one step of Undo, and keeps the pass number. One that leaves the song as it was isn't a change.
+
 **Sections** turn the groove into a track. A song has up to 16, each with a name of 1 to 20 characters
 that isn't blank, and a length of 1 to 64 passes. They play in order from pass 1, and then the first
 comes again, so the cycle is their total length. Click one to jump to it, move it by its handle, or
