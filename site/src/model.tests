@@ -1,6 +1,7 @@
 // A slow, plain model of README.md's rules. It calls none of the code that it checks.
 import ./bar { Bar }
 import ./cells { Cell }
+import ./hits { Hit, Hits }
 
 // Which section a pass is in, by its position, and how many of that section's passes came before.
 pub fn locate(bar: Bar, pass: Int) -> (Int, Int)? {
@@ -72,4 +73,43 @@ pub fn lead_in(bar: Bar) -> Int {
 
 pub fn passes(first: Int, last: Int) -> List<Int> {
   List.filled_by(last - first + 1, i => first + i)
+}
+
+// The hits after a row, counted from the top, has gone so many steps to the right.
+pub fn slid(hits: Hits, row: Int, steps: Int) -> Hits {
+  var pads = List.filled_by(128, cell => cell)
+  for _ in 0..steps { pads.insert(row * 16 + 15, pads.remove(row * 16)) }
+
+  var found: Hits = Map()
+  for cell, hit in hits {
+    found[pads[cell]] = Hit {
+      note: hit.note,
+      conditions: hit.conditions.map(condition => match condition {
+        :along_with(other) => :along_with(pads[other])
+        :unless(other) => :unless(pads[other])
+        :after_hit(other) => :after_hit(pads[other])
+        :after_rest(other) => :after_rest(pads[other])
+        else => condition
+      }),
+    }
+  }
+
+  found
+}
+
+// Whether the hit at `cell` has a condition that `other` has a say in.
+pub fn hears(hits: Hits, cell: Cell, other: Cell) -> Bool {
+  hits[cell].conditions.any(condition => match condition {
+    :along_with(named) | :unless(named) | :after_hit(named) | :after_rest(named) => named == other
+    :after_silence => (other + 1) % 16 == cell % 16
+    else => false
+  })
+}
+
+// Takes away the hits that hear none of the rest, until just circles and their listeners are left.
+pub fn has_circle(hits: Hits) -> Bool {
+  var left = hits.keys()
+  for _ in 0..hits.size { left = left.filter(cell => left.any(other => hears(hits, cell, other))) }
+
+  not left.is_empty()
 }
