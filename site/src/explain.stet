@@ -1,7 +1,7 @@
 // Puts conditions into words, and says why each one holds or fails in a given pass.
 import ./cells { Cell, Step, Voice, cell_at, name_of, step_of, voice_of }
 import ./conditions { Condition, Count, Pass, step_before, turn_of }
-import ./hits { Circle }
+import ./hits { Circle, Hits, depends_on }
 import ./piece { Piece, played_up_to }
 import ./sections { Place, Section, Ticks }
 
@@ -182,10 +182,13 @@ fn describe_search(piece: Piece) -> Text {
   }
 }
 
-// Goes round a circle, from the hit whose edit would have closed it.
-pub fn describe_circle(circle: Circle, start: Cell) -> Text {
-  at = circle.cells.find(start) else panic("a new circle goes through the edited hit")
-  names = (circle.cells[at..] + circle.cells[..at + 1]).map(name_of)
-  if circle.cells.size == 1 { return "{names[0]} would depend on itself." }
+// Goes round a circle that was refused, from a hit that doesn't yet depend on the next in `hits`.
+pub fn describe_circle(circle: Circle, hits: Hits) -> Text {
+  cells = circle.cells
+  links = List.filled_by(cells.size, i => (cells[i], cells[(i + 1) % cells.size]))
+  at = links.find_where(((cell, next)) => not depends_on(hits, cell, next))
+    else panic("no bar has a circle")
+  names = (cells[at..] + cells[..at + 1]).map(name_of)
+  if cells.size == 1 { return "{names[0]} would depend on itself." }
   "{names[0]} would depend on {names[1..].join(", which depends on ")}."
 }

@@ -105,3 +105,10 @@ test "a rate tells the lead-in from the cycle" {
   expect describe_rate(piece, bell, 0)
     == "Impossible. It never plays: the lead-in and the full cycle of 1 pass were checked."
 }
+
+test "a circle is told from the hit that would close it, wherever its list starts" {
+  hits = bar_of([(kick, [:unless(snare)]), (snare, [:unless(hat)]), (hat, [])]).hits
+  cells: List<Cell> = each([kick, snare, hat], [snare, hat, kick], [hat, kick, snare])
+  expect describe_circle(Circle { cells }, hits)
+    == "Hat 6 would depend on Kick 1, which depends on Snare 5, which depends on Hat 6."
+}

@@ -40,7 +40,7 @@ view Prompt(cell: Cell) {
       "Now click the hit that {name_of(cell)} should listen to. To cancel, press Escape or the tag."
     </strong>
     :refused(circle) => <strong class="refused">
-      "Refused, because that makes a circle: {describe_circle(circle, cell)}"
+      "Refused, because that makes a circle: {describe_circle(circle, studio.bar.hits)}"
     </strong>
     :already_there => <strong>"{name_of(cell)} already has that condition."</strong>
   }
