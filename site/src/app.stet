@@ -11,6 +11,7 @@ import ./piece_map { PieceMap }
 import ./rarest { Rarest }
 import ./section_list { SectionList }
 import ./shelf
+import ./slide_buttons { SlideButtons }
 import ./speaker { Speaker, WebSpeaker }
 import ./studio
 import ./tag_box { TagBox }
@@ -45,6 +46,7 @@ view Panels() {
       <section class="panel sequencer" aria-label="Sequencer">
         <Transport/>
         <Grid/>
+        <SlideButtons/>
         <TagBox/>
       </section>
       <SectionList/>

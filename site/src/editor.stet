@@ -1,12 +1,14 @@
 // Which hit is selected, and the edits that can be made to it.
-import ./cells { Cell, cell_at }
+import ./cells { Cell, cell_at, voice_of }
 import ./conditions { Condition }
 import ./hits { Circle, Hit, Note }
+import ./meeting
 import ./player
+import ./sliding { Direction, Slide, with_slid }
 import ./studio
 import ./tags { Tag }
 
-// How far the latest attempt to tag the selected hit has got.
+// How far the latest attempt to tag the selected hit has got. A slide can be refused too.
 pub type Tagging = idle | aiming(Tag) | refused(Circle) | already_there
 
 var chosen: Cell? = cell_at(:kick, 0)
@@ -56,6 +58,20 @@ pub fn replace_condition(position: Size, condition: Condition) {
 
 pub fn remove_condition(position: Size) {
   change_selected(hit => { _ = hit.conditions.remove(position) })
+}
+
+// The chosen hits go along even if the song comes out the same, as a full row of like hits does.
+pub fn slide_row(direction: Direction) {
+  cell = @selected else return
+  slide = Slide { voice: voice_of(cell), direction }
+  slid = with_slid(studio.bar, slide) catch circle {
+    @tagging = :refused(circle)
+    return
+  }
+
+  studio.arrange(slid)
+  select(slide.moved(cell))
+  meeting.follow(slide)
 }
 
 // A count can be attached twice, since its numbers are set afterward.

@@ -1,16 +1,19 @@
 // The keyboard shortcuts, and a sheet that explains them and the page.
 import widgets/dialog
 import widgets/shortcuts { Command }
+import ./editor
 import ./player
 import ./studio
 
-type Action = play | back | forward | hold | undo | redo | help
+type Action = play | back | forward | hold | slide_left | slide_right | undo | redo | help
 
 live commands: List<Command<Action>> = [
   Command { id: :play, label: "Play or stop", keys: "space" },
   Command { id: :back, label: "Previous pass", keys: "," },
   Command { id: :forward, label: "Next pass", keys: "." },
   Command { id: :hold, label: "Loop this pass", keys: "l" },
+  Command { id: :slide_left, label: "Slide row left", keys: "[" },
+  Command { id: :slide_right, label: "Slide row right", keys: "]" },
   Command { id: :undo, label: "Undo", keys: "mod+z" },
   Command { id: :redo, label: "Redo", keys: "mod+shift+z" },
   Command { id: :help, label: "Help", keys: "?" },
@@ -28,6 +31,8 @@ pub fn run_shortcut(event: KeyEvent) {
     :back => player.move_by(-1)
     :forward => player.move_by(1)
     :hold => if not event.repeat { player.toggle_holding() }
+    :slide_left => editor.slide_row(:left)
+    :slide_right => editor.slide_row(:right)
     :undo => studio.undo()
     :redo => studio.redo()
     :help => open()
@@ -64,6 +69,10 @@ pub view Help() {
         <li>
           <b>"Sections"</b>
           " play in order, and each can switch voices off. Counts start again in each, unless it keeps counting. To move one by the keys, press Enter on its handle, then the arrows, and Enter again."
+        </li>
+        <li>
+          <b>"Sliding"</b>
+          " moves the selected hit's row by a step, with the tags that name its pads. It's refused if After silence would then close a circle."
         </li>
         <li>
           "In the grid, the arrow keys move, Enter adds or selects a hit, and Delete or a right click removes it."

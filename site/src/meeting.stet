@@ -4,6 +4,7 @@ import ./cells { Cell, cell_at, name_of }
 import ./conditions { Pass }
 import ./editor
 import ./player
+import ./sliding { Slide }
 import ./studio
 
 var chosen_a: Cell = cell_at(:bell, 11)
@@ -16,6 +17,12 @@ live next: Pass? = studio.piece.next_together(@chosen_a, @chosen_b, player.pass)
 pub fn letter_of(cell: Cell) -> Str? {
   if not studio.bar.hits.has(cell) { return none }
   if cell == @chosen_a { "A" } else if cell == @chosen_b { "B" } else { none }
+}
+
+// A choice whose pad is empty moves too, or the hit that slid onto that pad would take its letter.
+pub fn follow(slide: Slide) {
+  @chosen_a = slide.moved(@chosen_a)
+  @chosen_b = slide.moved(@chosen_b)
 }
 
 pub view Meeting() {

@@ -1,0 +1,1 @@
+.slide { display: flex; flex-wrap: wrap; justify-content: center; gap: 0.4rem }
