@@ -1,10 +1,14 @@
 import codec
+import test_tabs { open_tab }
 import ./cells { cell_at }
-import ./helpers { bar_of, fill, hat, intro, kick, only, only_in, short_track }
+import ./helpers {
+  MuteSpeaker, bar_of, click_each, fill, hat, intro, kick, only, only_in, short_track, snares_link,
+}
 import ./hits { Hit }
 import ./model
 import ./random_songs { random_song, random_track }
 import ./song { Song }
+import ./speaker { Speaker }
 
 expect variable_length(0) == [0]
 expect variable_length(128) == [0x81, 0]
@@ -134,4 +138,12 @@ test "a silent section is marked, even with a name of over 127 bytes" {
   name = "👩‍🎤".repeat(20)
   bar = Bar.empty().with_sections([intro, Section { id: 1, name }])
   expect read_track(midi_file(Piece.of(bar), 120, 50)).markers == [(0, "Intro"), (3200, name)]
+}
+
+test "the file has a slid row on its new steps" with test_tabs, Speaker = MuteSpeaker {} {
+  tab = open_tab(snares_link)
+  click_each(tab, ["Snare 5", "Slide row right", "Save MIDI"])
+  struck = read_track(tab.downloads()[0].body).events.filter(it => it.1 > 0)
+  ticks = model.passes(5, 28).map(pass => 800 * (pass - 1) + 250) + [800 * 19, 800 * 27]
+  expect struck.size == 26 and struck == ticks.sorted().map(tick => (tick, 100, 9, 38))
 }

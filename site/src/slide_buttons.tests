@@ -1,5 +1,5 @@
-import test_tabs { BrowserTab, css, open_tab, role }
-import ./helpers { MuteSpeaker, click_each, listed, on_show, pad_state, passes_of }
+import test_tabs { BrowserTab, css, open_tab, role, wait }
+import ./helpers { MuteSpeaker, click_each, listed, on_show, pad_state, passes_of, snares_link }
 import ./model
 import ./speaker { Speaker }
 
@@ -159,4 +159,50 @@ test "a slide that would close a circle moves nothing, and names the circle as t
   expect on_show(tab) == song and listed(tab).is_empty()
   tab.click(way_out)
   expect tab.count(css(".refused")) == 0 and listed(tab) == ["Song 1"]
+}
+
+test "a row slides during playback, where its voice is off, and the pass plays on" {
+  tab = open_tab(snares_link)
+  tab.click("Play")
+  wait(3120ms)
+  click_each(tab, ["Snare 5", right])
+  wait(20ms)
+  expect tab.value("Pass") == "2" and tab.texts(css(".steps .now")) == ["9"]
+  expect tab.is_visible("Stop") and pad_state(tab, "Snare 6") == "quiet, voice off"
+
+  // The snare comes in with the verse, at pass 5.
+  wait(6s)
+  expect tab.value("Pass") == "5" and Speaker.play.calls.size == 1
+  expect Speaker.take_back.calls.is_empty() and Speaker.play.calls[0].args.voice == :snare
+  tab.click("Stop")
+  expect passes_of(tab, "Snare 6", 28) == model.passes(5, 28)
+  expect passes_of(tab, "Snare 1", 28) == [20, 28]
+}
+
+test "a slide puts away the tag that's in hand" {
+  tab = open_tab("/#{first_song}")
+  click_each(tab, ["Kick 1", "Unless…", right, "Bell 2"])
+  expect selected(tab) == "Bell 2" and on_show(tab) == kicks_slid_right
+}
+
+test "on a phone, both buttons can be tapped, or reached by Tab and pressed again and again" {
+  tab = open_tab("/#{first_song}")
+  tab.resize(390, 800)
+  for box in tab.bounding_boxes(css(".slide button")) {
+    expect box.x >= 0.0 and box.x + box.width <= 390.0 and box.height >= 24.0
+  }
+
+  // Scrolling brings the buttons under the finger. Done at once, that would pass for a double tap.
+  tab.tap("Kick 9")
+  wait(1s)
+  for button in [left, left, right] { tab.tap(button) }
+
+  expect selected(tab) == "Kick 8"
+  tab.focus("Kick 8")
+  for key in ["tab", "enter", "enter"] { tab.press(key) }
+
+  expect tab.is_focused(left) and selected(tab) == "Kick 6"
+  for key in ["tab", "enter", "enter", "enter"] { tab.press(key) }
+
+  expect tab.is_focused(right) and selected(tab) == "Kick 9" and on_show(tab) == first_song
 }
