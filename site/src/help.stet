@@ -25,7 +25,7 @@ var is_open = false
 pub fn open() { @is_open = true }
 
 pub fn run_shortcut(event: KeyEvent) {
-  chosen = @listener.press(event, @commands) else return
+  chosen = @listener.press(as_typed(event), @commands) else return
   match chosen {
     :play => if not event.repeat { player.toggle_playing() }
     :back => player.move_by(-1)
@@ -37,6 +37,11 @@ pub fn run_shortcut(event: KeyEvent) {
     :redo => studio.redo()
     :help => open()
   }
+}
+
+// Many keyboards type a bracket with Option, or with AltGr, which can come as Ctrl and Alt.
+fn as_typed(event: KeyEvent) -> KeyEvent {
+  if event.alt and event.key is "[" | "]" { KeyEvent { ..event, alt: false, ctrl: false } } else { event }
 }
 
 // The space bar plays or stops, except on a control that needs it, such as a checkbox.

@@ -122,6 +122,18 @@ test "the keys slide nothing from a field" {
   expect pad_state(tab, "Bell 2") == "vacant" and pad_state(tab, "Bell 16") == "vacant"
 }
 
+test "a bracket slides when it's typed with Option or AltGr, but not as the browser's shortcut" {
+  tab = open_tab("/#{first_song}")
+  tab.click("Kick 9")
+  for (keys, then) in [("alt+]", "Kick 10"), ("ctrl+alt+[", "Kick 9"), ("ctrl+[", "Kick 9")] {
+    tab.press(keys)
+    expect selected(tab) == then
+  }
+
+  tab.press_in("Pass", "ctrl+alt+]")
+  expect selected(tab) == "Kick 9"
+}
+
 test "nothing slides with no hit selected" {
   tab = open_tab("/#{first_song}")
   click_each(tab, ["Kick 9", "Remove hit"])
