@@ -41,7 +41,11 @@ pub fn run_shortcut(event: KeyEvent) {
 
 // Many keyboards type a bracket with Option, or with AltGr, which can come as Ctrl and Alt.
 fn as_typed(event: KeyEvent) -> KeyEvent {
-  if event.alt and event.key is "[" | "]" { KeyEvent { ..event, alt: false, ctrl: false } } else { event }
+  if event.alt and event.key is "[" | "]" {
+    KeyEvent { ..event, alt: false, ctrl: false }
+  } else {
+    event
+  }
 }
 
 // The space bar plays or stops, except on a control that needs it, such as a checkbox.

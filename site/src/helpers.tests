@@ -49,8 +49,8 @@ pub const track_link = "/#120-50-112_0-66_0-100_0-111_0_e-92_0_o88-48_0_b_i4"
   + ".0_4_192_c_496e74726f.1_16_0_c_5665727365.2_8_16_c_44726f70"
 
 // The same sections with only Snare off in the intro, and just Snare 5, and Snare 16 at each end.
-pub const snares_link = "/#120-50-100_0-111_0_e"
-  + ".0_4_64_c_496e74726f.1_16_0_c_5665727365.2_8_0_c_44726f70"
+pub const snares_link =
+  "/#120-50-100_0-111_0_e" + ".0_4_64_c_496e74726f.1_16_0_c_5665727365.2_8_0_c_44726f70"
 
 // The passes up to `last` in which a hit plays.
 pub fn played(bar: Bar, cell: Cell, last: Int) -> List<Int> {

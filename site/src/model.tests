@@ -109,7 +109,9 @@ pub fn hears(hits: Hits, cell: Cell, other: Cell) -> Bool {
 // Takes away the hits that hear none of the rest, until just circles and their listeners are left.
 pub fn has_circle(hits: Hits) -> Bool {
   var left = hits.keys()
-  for _ in 0..hits.size { left = left.filter(cell => left.any(other => hears(hits, cell, other))) }
+  for _ in 0..hits.size {
+    left = left.filter(cell => left.any(other => hears(hits, cell, other)))
+  }
 
   not left.is_empty()
 }

@@ -52,6 +52,11 @@ spec fn keeps_untouched(steps: [Step], kept: [Step], before: Library, after: Lib
   }
 }
 
+// The song that the latest step would bring back, if that step was a change.
+spec fn Session.song_after_undo(self) -> Song? {
+  if @past.last() is some(:rewrite(_, song) | :take_off(_, song)) { song } else { none }
+}
+
 pub fn Session.new(take library: Library, take starting_song: Song) -> Session {
   claim identical(result.library, library)
   claim if result.open_id is some(id) {
@@ -93,6 +98,11 @@ pub fn Session.change(edit self, song: Song, slider: Slider?, new_id: SongId) ->
     @library.has(id) and entry.serial < @library[result].serial
   }
 
+  // Unless a slider made it, the change is a step of its own, which leads back to the song before.
+  claim if slider is none {
+    @song_after_undo() is some(back) and identical(back, old @song)
+  }
+
   id = @open_id else new_id
   if @open_id is none {
     @perform(:add(id, next_name(@library), song))
@@ -108,6 +118,7 @@ pub fn Session.change(edit self, song: Song, slider: Slider?, new_id: SongId) ->
 
 pub fn Session.undo(edit self) -> SongId? {
   claim differ_only_in(old @library, @library, result) and spares_closed_songs(old self, self)
+  claim if old @song_after_undo() is some(back) { identical(@song, back) }
 
   step = try @past.pop()
   opposite = @carry_out(step)
