@@ -83,6 +83,8 @@ links can't be checked,** so they open as before, and one that's cut short may o
 - Clicking a hit doesn't sound it if its voice is off in the pass on show. A note that's already
   ringing rings on into a section where its voice is off.
 - The space bar plays or stops, except on a checkbox or a section's handle, which it works.
+- A slide puts away a tag that's in hand, and leaves the keyboard's focus where it was. As with any edit
+  to the hits, playback takes it up within a fifth of a second, so that pass may skip or repeat a hit.
 - Removing a hit leaves the conditions that listen to it. They hear an empty pad, which never plays.
 - With no sections, the MIDI file is the lead-in and one cycle, with any silence at their end.
 - A jump, or Play after Stop, starts at the top of the pass, and cuts off whatever was still ringing.
@@ -122,6 +124,11 @@ These are proved for every bar and every pass, in site/src. Each says where its 
 - **Circles are refused, and only circles.** No bar can hold one. A refusal names a circle that the
   edit would have made, and changes nothing. The search always ends, and follows just those hits
   that can affect a condition. (hits.stet, bar.stet, song.stet, conditions.stet)
+- **A slide loses no hit, note or tag, and moves no hit in another row.** Each pad of the row goes one
+  step round the bar with its hit, and each tag names the same pad afterward. The sections stay as they
+  were, and so does the whole bar if its hits come out the same. A slide is refused only for a circle that
+  it would make, and never in a song with no After silence. (sliding.stet) That the buttons and keys slide
+  the selected row, as one change, and take the selected hit, A and B along, is only tested.
 - **A hit is listed as impossible, and called so, exactly when it plays in no pass at all.** That's
   found by checking the lead-in and a full cycle. (piece.stet, explain.stet)
 - The next meeting of two hits is the earliest one, and there's none only if they never meet again.
@@ -145,7 +152,9 @@ These are proved for every bar and every pass, in site/src. Each says where its 
 - **A song of yours changes only while it's open.** Trying a song, or choosing one, changes none. A change
   takes none off the list, and puts its own song first. An open song of yours is shown as it's kept.
   (session.stet) For Undo and Redo, that the song they change is the open one is checked on every call.
-  That they lead to the right version, and take a song off only at its first change, is only tested.
+  An Undo straight after a change, such as a slide, brings back exactly the song before it. A slider's
+  changes aren't covered. That other Undos and Redos lead to the right version, and take a song off only
+  at its first change, is only tested.
 - Once a tab has heard that a song was changed or deleted elsewhere, none of its Undos or Redos would
   write to that song. Those for other songs stay, unless it was the open song that changed. (session.stet)
 - A deleted song is never listed, and every other song that has a record is, with its hits. (shelf.stet)
@@ -169,6 +178,7 @@ ranges of cells, notes and passes, and each `require`, are checked at run time w
 - **Against a model.** model.tests has the conditions and sections in a slow, plain form. Thousands of
   random songs, many with sections or a lead-in, are compared with it for their passes, rarity counts,
   ties and MIDI files. Fourteen are opened in the page, to read back their pads, explanations and meetings.
+  In 600, every row is slid each way, to compare the hits and which slides are refused.
 - **The page.** Tests use the controls and read back what's drawn, saved and sent to the speaker, in
   the lead-in, over several cycles and after far jumps.
 - **My songs.** songs_model.tests has its rules in a plain form. Drawn sessions in two tabs are compared
