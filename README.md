@@ -106,72 +106,87 @@ links can't be checked,** so they open as before, and one that's cut short may o
 
 ## The rules, and what's proved
 
-These are proved for every bar and every pass, in site/src. Each says where its proof stops.
+These rules are proved for every song and every pass, by the claims in the named files of site/src.
+**No proof covers what the page draws, its wording, or what a button or key does.** Those are only tested.
+Nor is it proved that the page never panics. Limits, such as those on a section's name and length, are
+checked as it runs.
 
-- **Jumping to a pass gives the same hits as playing up to it** from pass 1. In each pass, the hits
-  that play are just those whose voice is on and whose conditions all hold. Unrolling a bar always ends,
-  with the shortest lead-in. The cycle is the sections' total length, or with none, the fewest passes in
-  which the counts line up. (piece.stet) What each condition means is only tested, since the proofs take
-  `Condition.holds` as its definition.
-- **A voice that's off in a section plays no hit there,** in the passes that the grid, the map, playback
-  and the MIDI notes all go by. (piece.stet) Silencing a click, and taking back sounds that were waiting
-  when a voice was switched off, are only tested.
-- Sections play in order from pass 1, and then come again. Each counts from 1, or on from the one before
-  if it keeps counting. With no sections, no voice is off and the count is the pass. (sections.stet)
-- Adding, copying, removing, moving or changing a section leaves the others and their ticks as they
-  were. A new one has no ticks, and a copy has its original's. Adding or copying is refused just when
-  there are 16. (arranging.stet) The limits on names and lengths are checked whenever one is made.
-- **Circles are refused, and only circles.** No bar can hold one. A refusal names a circle that the
-  edit would have made, and changes nothing. The search always ends, and follows just those hits
-  that can affect a condition. (hits.stet, bar.stet, song.stet, conditions.stet)
-- **A slide loses no hit, note or tag, and moves no hit in another row.** Each pad of the row goes one
-  step round the bar with its hit, and each tag names the same pad afterward. The sections stay as they
-  were, and so does the whole bar if its hits come out the same. A slide is refused only for a circle that
-  it would make, and never in a song with no After silence. (sliding.stet) That the buttons and keys slide
-  the selected row, as one change, and take the selected hit, A and B along, is only tested.
-- **A hit is listed as impossible, and called so, exactly when it plays in no pass at all.** That's
-  found by checking the lead-in and a full cycle. (piece.stet, explain.stet)
-- The next meeting of two hits is the earliest one, and there's none only if they never meet again.
+### What plays
+
+- **Jumping to a pass gives the same hits as playing up to it** from pass 1. A hit plays exactly when its
+  voice is on and all of its conditions hold. What each tag means is only tested. (piece.stet)
+- The cycle is the sections' total length, or with none, the fewest passes in which the counts line up.
+  Working out the piece always ends, and finds the shortest lead-in. (piece.stet)
+- **A hit is called impossible exactly when it plays in no pass at all.** The lead-in and a full cycle are
+  checked. (piece.stet, explain.stet)
+- The next meeting of two hits is the earliest one to come. There's none only if they never meet again.
   (piece.stet)
-- An explanation gives each condition its own verdict, and the hit plays exactly when they're all met
-  and its voice isn't said to be off. (explain.stet) Its words, and where **Why?** leads, are only tested.
-- Each step of playback sends the speaker just the hits of that step and pass, once each and with
-  their notes, and is followed by the next step. (cues.stet) The steps' times, and the loop in
-  player.stet that starts, stops, jumps and takes sounds back when Loop is switched, are only tested.
-- The map has room for the lead-in and a cycle. A pass beyond it is marked at one with the same hits,
-  at the same place in the cycle. Each point of a tile is matched to that tile's pass, and no other
-  point to any. (atlas.stet) Finding the point that was clicked is only tested, and so are the flags,
-  which lead to their own bars where they overlap other tiles, and the sections' names and starts.
-- Each distinct bar is listed once, at its first pass, and the counts of bars and of hits in a cycle
-  are right. The flags go to the six rarest, in order, and never to the commonest. (census.stet) Ties
-  go by a score and then to the earlier bar, and a rarer hit scores more. One that's only in the lead-in
-  scores twice as much as one that plays once a cycle. Adding up a bar's score is only tested.
-- A song that's written for saving or for a link reads back with the same hits, sections, tempo and
-  swing. One from before there were sections has none. (notation.stet) That it's flagged and exported
-  just as before is only tested, against digests from the page of that time.
-- **A song of yours changes only while it's open.** Trying a song, or choosing one, changes none. A change
-  takes none off the list, and puts its own song first. An open song of yours is shown as it's kept.
-  (session.stet) For Undo and Redo, that the song they change is the open one is checked on every call.
-  An Undo straight after a change, such as a slide, brings back exactly the song before it. A slider's
-  changes aren't covered. That other Undos and Redos lead to the right version, and take a song off only
-  at its first change, is only tested.
-- Once a tab has heard that a song was changed or deleted elsewhere, none of its Undos or Redos would
-  write to that song. Those for other songs stay, unless it was the open song that changed. (session.stet)
-- A deleted song is never listed, and every other song that has a record is, with its hits. (shelf.stet)
-  Nothing is deleted without a yes to a question. (app.stet) The list has each song once, with the latest
-  changed first, and a new song's name has the lowest free number. (library.stet) Writing the records,
-  hearing other tabs, renaming, reading the song of an earlier version, and that links and the menu only
-  try their songs are only tested.
-- **A newly copied link reads as exactly its song when whole, and as no song when cut short.** Any
-  older link that could be read still gives the same song. (link.stet) That the page copies and opens
-  links this way is only tested, as is refusing other kinds of damage, some of which goes unnoticed.
-- The MIDI notes are those of the sections once through, or with none, of the lead-in and the first
-  cycle, and no others. They're in order, and each one ends, ahead of any that starts on that tick.
-  (midi.stet) Which pitch, channel and tick a hit gets, that no note is doubled, the markers and the
-  file's bytes are only tested.
+- An explanation gives the right verdict on each condition, and on whether the voice is off. Where
+  **Why?** leads is only tested. (explain.stet)
+- Sections play in order from pass 1, and then come again. Each counts from 1, unless it keeps counting.
+  With no sections, every voice is on, and the counts go by the pass number. (sections.stet)
+- **A voice that's off in a section plays no hit there.** That it's also silent when you click a hit, or
+  switch it off during playback, is only tested. (piece.stet)
+- Each step of playback sounds just its own hits, once each and with their notes, and leads to the next
+  step. Timing, starting, stopping, and a jump or an edit during playback are only tested. So is switching
+  Loop. (cues.stet)
 
-No proof covers what a view draws or what a button does, or says that the page never panics. The
-ranges of cells, notes and passes, and each `require`, are checked at run time where they aren't proved.
+### Editing
+
+- **Circles are refused, and only circles.** No song can hold one. A refused edit changes nothing, and the
+  circle that's found is one that it would have made. The search always ends. (hits.stet, bar.stet,
+  song.stet, conditions.stet)
+- **A slide loses no hit, note or tag, and moves no hit in another row.** Every hit in the row moves one
+  step, and a tag that named a hit or an empty pad follows it. The sections don't change. That the
+  selected hit, A and B go along is only tested. (sliding.stet)
+- A slide is refused only for a circle that it would make, and never in a song with no After silence.
+  (sliding.stet)
+- Adding, copying, removing, moving or changing a section leaves the others and their ticks as they
+  were. A new one has no ticks, and a copy has its original's. Adding or copying is refused only when
+  there are 16. (arranging.stet)
+- **One Undo takes back one change, such as a slide. This is only partly proved.** A change, other than by
+  a slider, is recorded as one step, and undoing that step restores the song exactly. That Undo and Redo
+  take their steps in the right order is only tested, even for the first Undo. (session.stet)
+
+### The map
+
+- The map has room for the lead-in and a cycle. A pass beyond it is marked at one with the same hits, at
+  the same place in the cycle. (atlas.stet)
+- Every point of a tile belongs to that tile's pass. Finding the point that you clicked, and clicks on a
+  flag, are only tested. (atlas.stet)
+- The counts of distinct bars, and of how often each bar and hit plays in a cycle, are right. Up to six of
+  the rarest bars are flagged, in order, and never the commonest. (census.stet)
+- Ties go by a score, and then to the earlier bar. A rarer hit scores more, and one that's only in the
+  lead-in scores twice as much as one that plays once a cycle. Adding up a bar's score is only tested.
+  (census.stet)
+
+### My songs
+
+These proofs are about the list as one tab holds it. **Saving it in the browser, loading it, and hearing
+from other tabs are only tested.** So are renaming, and opening the song of an earlier version.
+
+- **A song of yours changes only while it's open,** and is shown as it's kept. Trying or choosing a song
+  changes none. A change puts its song first, and takes none off the list. That an Undo or Redo changes
+  only the open song is checked on every call. (session.stet)
+- Once a tab hears that a song was changed or deleted elsewhere, its Undo and Redo can't overwrite that
+  work. It keeps its steps for other songs, unless it was the open song that changed. (session.stet)
+- **Delete acts only after a yes to its question.** Undoing a song's first change also takes it off the
+  list, without asking. That no other Undo does so is only tested. (app.stet)
+- A deleted song is never listed. Every other song that was loaded is listed once, with its hits, and with
+  the latest changed first. A new song's name has the lowest free number. (shelf.stet, library.stet)
+
+### Links and MIDI
+
+- A song that's written out for saving or for a link reads back with the same hits, sections, tempo and
+  swing. One from before there were sections has none. That it has the same flags and MIDI file as it had
+  then is only tested. (notation.stet)
+- **A newly copied link reads as exactly its song when whole, and as no song when cut short.** Older links
+  still give their songs. Refusing other kinds of damage is only tested, and some of it goes unnoticed.
+  (link.stet)
+- The MIDI notes are just those of the sections once through, or with none, of the lead-in and the first
+  cycle. They're in order, each one ends, and its end never cuts off a note that starts at that moment.
+  Their pitches, channels and timing, that none is doubled, the markers and the file's bytes are only
+  tested. (midi.stet)
 
 ## What's tested
 
