@@ -59,3 +59,57 @@ Each was seen, and all but the last look deliberate.
 - **Is 1,000 steps of Undo enough?** README.md doesn't give that limit. After 1,005 slides, the first five
   couldn't be undone. Each repeat of a held `]` is a step.
 - **Is an invisible name blank?** A section can be named with just a zero-width space, and then shows no name.
+
+## 2027-01-08, a second look, at e1775aa
+
+Two more small bugs, both in what's shown. No wrong pass, lost song or panic was found. The code is the
+same as for the review above, so its bugs and questions still stand.
+
+### What was tried
+
+All of it was in the built page, in headless Chromium. Touch, high contrast and a slow device were
+emulated. Nothing was heard by ear.
+
+- 70 random songs against a model written for this review. Every tile of their maps agreed, as did 140
+  clicks on the map and 602 explanations, with their evidence, rates and next passes. 182 came by Why?
+- 3,840 random clicks, double clicks, taps and keys, in two tabs. At 96 points the page was compared with
+  a fresh tab on its link, and its list and open song with what was saved. They always agreed.
+- Touch at 390 px: dragging sections, slow taps, the map, and a double tap on a song's Delete.
+- Typing a pass during playback, a name by a Japanese input method, and Russian and French keys.
+- Site data that's blocked, or cleared while the page is open. A reload straight after a change, which
+  asks first if the change isn't saved yet. A page served by plain HTTP.
+- The rhythm on the real clock, during edits, and the peak level of 93 crowded bars.
+
+### Bugs
+
+1. **In high contrast mode, a hit with no tags looks like an empty pad.**
+   - Input: open the starting song with forced colors on, as under a Windows contrast theme. In DevTools,
+     that's Rendering, `forced-colors: active`.
+   - Right answer: every hit can be seen. The page says "Filled pads fire in this pass, and hollow ones
+     stay quiet."
+   - What it did: Snare 5, Keys 1 and Hats 3, 7 and 11 looked just like the empty pads. Only the selected
+     hit was filled, so Kick 7, which fires in pass 1, was as hollow as Snare 15, which doesn't. Playback
+     showed no playhead.
+2. **After Copy section, an explanation can seem to contradict itself.**
+   - Input: start from Night Drive, press Verse's pencil and then **Copy section**. Select Kick 11, untick
+     "3. Verse", and go to pass 22.
+   - Right answer: the explanation tells the two Verses apart. README.md says "Names may repeat, so
+     sections are shown with their numbers."
+   - What it did: it marked "Only in Verse" as not met, because "Pass 22 is in Verse, which isn't ticked."
+     The verdict is right, but only the checkboxes under it have the numbers.
+
+### For the owner to decide
+
+Each was seen, and none breaks a stated rule.
+
+- **May scrolling change a song?** At 390 px, a swipe up that began near the right end of the Tempo slider
+  scrolled the page, and also took the tempo from 112 to 172. That was saved, so after a reload there's no Undo.
+- **Should a hit's tags hold still during playback?** In Night Drive, select Kick 11 and play from pass 20.
+  As Break starts, "Kick is off in Break" pushes its tags down 84 px. At 1280 to 1920 px, a pointer that
+  was on the checkbox "1. Intro" is then on the button that changes its count to the 1st of 2.
+- **Should a second Only in… add a tick to the first?** In Night Drive, select Kick 5, jump to Verse and
+  click Only in…. It now has Only in Drop and Only in Verse, and is impossible, as the page says.
+- **May an edit hold up the beat on a slow device?** With the processor slowed four times, and 40 hits in a
+  cycle of 840, adding a hit stretched a step of 0.125 s to as much as 0.53 s. At full speed it stayed even.
+- **Must no bar ever clip?** README.md's test that a full bar doesn't clip is of one bar, at tempo 180. With
+  all 128 hits at tempo 165, and every note on B, 11 samples in 3 s were over full scale, by up to 2%.
