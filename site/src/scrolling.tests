@@ -1,6 +1,6 @@
 // What a finger does on a phone, where any touch may turn out to be a scroll.
 import test_tabs { BrowserTab, css, open_blank_tab }
-import ./helpers { MuteSpeaker, click_each, listed, pad_state }
+import ./helpers { MuteSpeaker, click_each, listed, on_show, pad_state, track_link }
 import ./speaker { Speaker }
 
 with test_tabs, Speaker = MuteSpeaker {}
@@ -13,7 +13,9 @@ fn open_phone(address: Str) -> BrowserTab {
   tab
 }
 
-fn is_scrolled(tab: BrowserTab) -> Bool { tab.bounding_box(css(".page")).y < 0.0 }
+fn page_top(tab: BrowserTab) -> F64 { tab.bounding_box(css(".page")).y }
+
+fn is_scrolled(tab: BrowserTab) -> Bool { page_top(tab) < 0.0 }
 
 // Puts a finger near a slider's right end, and moves it by so much, without lifting it.
 fn push(tab: BrowserTab, slider: Str, across: F64, down: F64) {
@@ -58,4 +60,56 @@ test "a sideways drag sets a slider as it goes, and is one step of Undo" {
   expect tab.value("Tempo") == "180" and not is_scrolled(tab)
   tab.click("Undo")
   expect tab.value("Tempo") == "112" and tab.is_disabled("Undo")
+}
+
+// All that a change to the song would show in, short of copying its link.
+fn traces(tab: BrowserTab) -> (List<Text>, Int, Bool) {
+  (
+    tab.texts(css(".reading, .jump, .song, .inspector strong")),
+    tab.count(css(".pad.vacant")),
+    tab.is_disabled("Redo"),
+  )
+}
+
+test "a touch that scrolls changes nothing, whichever control it starts on" {
+  set_time_limit(240s)
+  tab = open_phone(track_link)
+  click_each(tab, [
+    "Edit 2. Verse", "Keep counting", "Open hat 1", "Every nth", "Clap 1", "Undo", "Open hat 1",
+  ])
+  (song, before) = (on_show(tab), traces(tab))
+
+  // A section's handle is left out, since a touch there drags the section and never scrolls.
+  controls =
+    css(":is(button, input, select, [role=slider]):not(.pad.vacant, [aria-label^=Move], .toast *)")
+  top = page_top(tab)
+  for box in tab.bounding_boxes(controls) {
+    (x, y) = (box.x + box.width * 0.8, box.y - top + box.height / 2.0)
+    if not 0.0 < page_top(tab) + y < 700.0 {
+      tab.scroll_by(css("body"), 0.0, page_top(tab) + y - 400.0)
+    }
+
+    // A thumb seldom sets off straight.
+    from = page_top(tab)
+    tab.finger_down(css(".page"), x, y)
+    tab.finger_move(css(".page"), x - 6.0, y)
+    tab.finger_move(css(".page"), x - 20.0, y + if from < 0.0 { 60.0 } else { -60.0 })
+    tab.finger_up()
+    expect page_top(tab) != from and traces(tab) == before
+  }
+
+  expect on_show(tab) == song
+}
+
+test "a finger that rests on a hit removes it, unless it goes on to scroll" {
+  set_time_limit(120s)
+  tab = open_phone("/")
+  scrolls = each(false, true)
+  tab.finger_down("Snare 5", 10.0, 10.0)
+
+  // A phone sends this while the finger is still down.
+  tab.fire_event("Snare 5", "contextmenu")
+  if scrolls { tab.finger_move("Snare 5", 10.0, -140.0) }
+  tab.finger_up()
+  expect is_scrolled(tab) == scrolls and listed(tab).is_empty() == scrolls
 }
