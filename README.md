@@ -90,6 +90,8 @@ links can't be checked,** so they open as before, and one that's cut short may o
 - A jump, or Play after Stop, starts at the top of the pass, and cuts off whatever was still ringing.
 - In a window under 744 px wide, steps 9 to 16 lie under steps 1 to 8, and the map has 12 passes in a
   row. Down to 320 px, nothing scrolls sideways, and a pad is at least 24 px each way.
+- **Scrolling never changes a song.** A finger sets a slider once it has gone sideways, or when it's
+  lifted, unless it scrolled the page or stopped it gliding. A long press removes a hit as it's lifted.
 - **Loop this pass** loops the pass on show, however late in it that's pressed. A hidden tab plays on.
 - A run of changes on one slider, with no other edit between them, is undone as one.
 - Opening another song is a step that Undo takes back. An Undo or a Redo that changes a song moves it

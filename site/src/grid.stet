@@ -6,6 +6,7 @@ import ./mark { Mark }
 import ./meeting
 import ./player
 import ./studio
+import ./touch { touch_guard }
 import ./wires { Wires }
 
 // A pad has room for this many marks.
@@ -16,6 +17,9 @@ type PadState = vacant | fires | quiet | impossible
 // The one pad that the Tab key stops at. The arrow keys move it.
 var cursor = cell_at(:kick, 0)
 
+// A long press stands for a right click, but comes while the finger is still down.
+live removal = touch_guard<Cell>(on.change: editor.remove(value))
+
 pub view Grid() {
   <div class="grid" class.folded={layout.is_narrow} role="group" aria-label="The bar">
     <div class="steps" aria-hidden="true">
@@ -25,7 +29,13 @@ pub view Grid() {
       <VoiceNames/>
       if layout.is_narrow { <span></span><VoiceNames/> }
     </div>
-    <div class="pads" class.aiming={editor.tagging is :aiming(_)}>
+    <div
+      class="pads"
+      class.aiming={editor.tagging is :aiming(_)}
+      on.pointerdown={if event.touch or event.pen { @removal.begin() }}
+      on.pointerup={@removal.rule_out_scroll()}
+      on.pointercancel={@removal.end()}
+    >
       for voice in Voice.all {
         for step in 0..step_count { <Pad voice={voice} cell={cell_at(voice, step)}/> }
       }
@@ -64,7 +74,7 @@ view Pad(voice: Voice, cell: Cell) {
     tabindex={if @cursor == cell { 0 } else { -1 }}
     on.focus={@cursor = cell}
     on.click={editor.press(cell)}
-    on.contextmenu.prevent={editor.remove(cell)}
+    on.contextmenu.prevent={@removal.ask_for(cell)}
     on.keydown={press_key(cell, event)}
   >
     shown = if @conditions.size > most_marks { most_marks - 1 } else { @conditions.size }

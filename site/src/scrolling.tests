@@ -62,6 +62,22 @@ test "a sideways drag sets a slider as it goes, and is one step of Undo" {
   expect tab.value("Tempo") == "112" and tab.is_disabled("Undo")
 }
 
+test "a tap sets a slider, and so do the mouse and the keys, even straight after a scroll" {
+  set_time_limit(120s)
+  tab = open_phone("/")
+  swipe(tab, "Tempo", 0.0, -50.0)
+  tab.press_in("Tempo", "right")
+  expect readings(tab) == ["113", "56%"]
+  tab.tap("Tempo")
+  expect readings(tab) == ["120", "56%"]
+  swipe(tab, "Tempo", 0.0, -50.0)
+  tab.point_at("Tempo", 1.0, tab.bounding_box("Tempo").height / 2.0)
+  tab.pointer_down()
+  expect readings(tab) == ["60", "56%"]
+  tab.point_at("Tempo", 200.0, 0.0)
+  expect readings(tab) == ["180", "56%"]
+}
+
 // All that a change to the song would show in, short of copying its link.
 fn traces(tab: BrowserTab) -> (List<Text>, Int, Bool) {
   (
@@ -79,9 +95,9 @@ test "a touch that scrolls changes nothing, whichever control it starts on" {
   ])
   (song, before) = (on_show(tab), traces(tab))
 
-  // A section's handle is left out, since a touch there drags the section and never scrolls.
-  controls =
-    css(":is(button, input, select, [role=slider]):not(.pad.vacant, [aria-label^=Move], .toast *)")
+  // One control stands for a row of like ones. A touch on a section's handle never scrolls.
+  alike = ".pad.vacant, .tag + *, .turn + .turn, label + label > [type=checkbox], li + li .rarity"
+  controls = css(":is(button, input, select, .markers):not({alike}, [aria-label^=Move], .toast *)")
   top = page_top(tab)
   for box in tab.bounding_boxes(controls) {
     (x, y) = (box.x + box.width * 0.8, box.y - top + box.height / 2.0)
