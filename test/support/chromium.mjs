@@ -59,6 +59,11 @@ async function openTab(send, url, { prelude = "", isPrivate = false } = {}) {
       const metrics = { width, height, deviceScaleFactor: 1, mobile: false };
       return send("Emulation.setDeviceMetricsOverride", metrics, sessionId);
     },
+    // As under a contrast theme, which is "light" or "dark".
+    forceColors(scheme) {
+      const features = [{ name: "forced-colors", value: "active" }, { name: "prefers-color-scheme", value: scheme }];
+      return send("Emulation.setEmulatedMedia", { features }, sessionId);
+    },
     // The pointer stays where it clicked.
     async click({ x, y }) {
       for (const type of ["mouseMoved", "mousePressed", "mouseReleased"]) {

@@ -1,0 +1,111 @@
+#!/usr/bin/env node
+// Looks at the built page's grid, pixel by pixel, under a light and a dark contrast theme.
+import assert from "node:assert/strict";
+import { readFile } from "node:fs/promises";
+import { test } from "node:test";
+import { withChromium } from "./support/chromium.mjs";
+import { contrast, plain } from "./support/colors.mjs";
+
+const prelude = await readFile(new URL("support/controls.js", import.meta.url), "utf8");
+
+async function press(tab, ...labels) {
+  for (const label of labels) await tab.run(async (it) => (await controls.find(it)).click(), label);
+  await tab.run(() => controls.wait(0.4)); // The pads fade.
+}
+
+const boxesOf = (tab, selector) =>
+  tab.run((selector) => [...document.querySelectorAll(selector)].map((it) => ({
+    ...it.getBoundingClientRect().toJSON(),
+    name: it.ariaLabel ?? it.textContent,
+  })), selector);
+
+// For each group of points, the share of them that stand out from the page's background.
+async function inkIn(tab, groups) {
+  const [background, ...colors] = await tab.colorsAt([{ x: 2, y: 2 }, ...groups.flat()]);
+  const isInk = (it) => contrast(it, background) >= plain;
+  return groups.map((it) => colors.splice(0, it.length).filter(isInk).length / it.length);
+}
+
+// A line across most of a box, this far below its top.
+const across = (box, down) =>
+  Array.from({ length: 40 }, (_, i) => ({ x: box.x + box.width * (0.2 + 0.015 * i), y: box.y + down }));
+
+const showWires = (tab, isShown) =>
+  tab.run((it) => (document.querySelector(".pads > svg").style.opacity = Number(it)), isShown);
+
+// What each pad looks like: filled, striped, hollow in a heavy frame, or bare. And which have a ring.
+async function readPads(tab) {
+  const pads = await boxesOf(tab, ".pad");
+  await showWires(tab, false);
+  const around = (box) => [...across(box, -2.75), ...across(box, box.height + 2.75)];
+  const ink = await inkIn(tab, pads.flatMap((it) => [across(it, 5), across(it, 2.25), around(it)]));
+  await showWires(tab, true);
+  return Object.fromEntries(pads.map(({ name }) => {
+    const [inside, frame, ring] = ink.splice(0, 3);
+    const state = inside > 0.7 ? "fires" : inside > 0.15 ? "impossible" : frame > 0.7 ? "quiet" : "vacant";
+    return [name, ring > 0.7 ? `${state}, selected` : state];
+  }));
+}
+
+async function expectLooks(tab, expected) {
+  const seen = await readPads(tab);
+  assert.deepEqual(Object.fromEntries(Object.keys(expected).map((it) => [it, seen[it]])), expected);
+}
+
+// Each wire has to change a good part of what lies under it.
+async function expectPlainWires(tab, count) {
+  const wires = await tab.run(() => [...document.querySelectorAll(".wire")].map((wire) =>
+    Array.from({ length: 200 }, (_, i) => {
+      const { x, y } = wire.getPointAtLength((wire.getTotalLength() * i) / 200).matrixTransform(wire.getScreenCTM());
+      return { x, y };
+    })));
+  assert.equal(wires.length, count);
+  const over = await tab.colorsAt(wires.flat());
+  await showWires(tab, false);
+  const under = await tab.colorsAt(wires.flat());
+  await showWires(tab, true);
+  const shows = over.map((it, i) => contrast(it, under[i]) >= plain);
+  wires.forEach((it, i) => assert(shows.splice(0, it.length).filter(Boolean).length > 40, `wire ${i} is faint`));
+}
+
+// Playback is looked at until the playhead has been seen on three steps.
+async function expectPlayhead(tab) {
+  const steps = await boxesOf(tab, ".steps span");
+  const seen = new Set();
+  await press(tab, "Play");
+  for (let look = 0; look < 30 && seen.size < 3; look++) {
+    const ink = await inkIn(tab, steps.map((it) => across(it, 1.5)));
+    const lit = steps.filter((_, i) => ink[i] > 0.7);
+    assert(lit.length <= 1, "several steps are lit");
+    if (lit.length === 1) seen.add(lit[0].name);
+  }
+
+  assert.equal(seen.size, 3, "the playhead doesn't show");
+}
+
+await withChromium(process.env.SITE, async (browser) => {
+  for (const scheme of ["light", "dark"]) {
+    const inTab = (title, width, work) =>
+      test(`${scheme}, at ${width} px: ${title}`, async () => {
+        const tab = await browser.open("/", { prelude, isPrivate: true });
+        await tab.resize(width, 1600);
+        await tab.forceColors(scheme);
+        await press(tab, "Back to pass 1");
+        await work(tab).finally(tab.close);
+      });
+
+    await inTab("the starting song's hits can be told apart", 1360, async (tab) => {
+      await expectLooks(tab, {
+        "Snare 5": "fires", "Keys 1": "fires", "Hat 3": "fires", "Kick 7": "fires",
+        "Snare 15": "quiet", "Snare 6": "vacant", "Kick 1": "fires, selected",
+      });
+      await press(tab, ...Array(5).fill("Next pass"));
+      await expectLooks(tab, { "Kick 7": "quiet", "Snare 15": "fires", "Kick 1": "quiet, selected" });
+      await press(tab, "Remove hit");
+      await expectLooks(tab, { "Kick 7": "impossible" });
+    });
+
+    await inTab("Kick 1's wires show", 1360, (tab) => expectPlainWires(tab, 7));
+    await inTab("the playhead moves along the steps", 1360, expectPlayhead);
+  }
+});
