@@ -52,6 +52,15 @@ async function expectLooks(tab, expected) {
   assert.deepEqual(Object.fromEntries(Object.keys(expected).map((it) => [it, seen[it]])), expected);
 }
 
+// Every pad looks as it's described to a screen reader, which other tests compare with the model.
+async function expectLooksAsDescribed(tab) {
+  const described = await tab.run(() => [...document.querySelectorAll(".pad")].map((it) => [
+    it.ariaLabel,
+    it.ariaDescription.replace(", voice off", "") + (it.ariaCurrent === "true" ? ", selected" : ""),
+  ]));
+  await expectLooks(tab, Object.fromEntries(described));
+}
+
 // Each wire has to change a good part of what lies under it.
 async function expectPlainWires(tab, count) {
   const wires = await tab.run(() => [...document.querySelectorAll(".wire")].map((wire) =>
@@ -107,5 +116,27 @@ await withChromium(process.env.SITE, async (browser) => {
 
     await inTab("Kick 1's wires show", 1360, (tab) => expectPlainWires(tab, 7));
     await inTab("the playhead moves along the steps", 1360, expectPlayhead);
+
+    for (const width of [1360, 320]) {
+      await inTab("every pad looks as it is, whichever is selected", width, async (tab) => {
+        await expectLooksAsDescribed(tab);
+        await press(tab, "Remove hit", "Kick 7");
+        await expectLooksAsDescribed(tab);
+        await press(tab, "Start from", "Night Drive");
+        for (const steps of [["Snare 13"], ["Next pass", "Bell 7"], ["2. Verse, 16 passes", "Kick 1"]]) {
+          await press(tab, ...steps);
+          await expectLooksAsDescribed(tab);
+        }
+      });
+    }
+
+    await inTab("the pass on show is marked on the map and in a count", 1360, async (tab) => {
+      const [tile] = await boxesOf(tab, ".here rect");
+      const turns = await boxesOf(tab, ".turn");
+      const marks = [tile.y + 0.25, tile.y - 3].map((y) => ({ x: tile.x + tile.width / 2, y }));
+      assert(contrast(...(await tab.colorsAt(marks))) >= plain, "the map's frame is faint");
+      const ink = await inkIn(tab, turns.flatMap((it) => [[{ x: it.x + 4, y: it.y + 11 }], [{ x: it.x - 1, y: it.y + 11 }]]));
+      assert.deepEqual(ink.join(""), "01" + "00".repeat(4) + "10", "turn 1 is ringed, and turn 6 filled");
+    });
   }
 });
