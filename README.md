@@ -92,6 +92,8 @@ links can't be checked,** so they open as before, and one that's cut short may o
   row. Down to 320 px, nothing scrolls sideways, and a pad is at least 24 px each way.
 - **Scrolling never changes a song.** A finger sets a slider once it has gone sideways, or when it's
   lifted, unless it scrolled the page or stopped it gliding. A long press removes a hit as it's lifted.
+- Under a contrast theme, the grid takes the theme's colors. A firing pad is filled, a quiet one has a heavy
+  frame, an impossible one is striped, and the selected hit is ringed. The map keeps its own colors.
 - **Loop this pass** loops the pass on show, however late in it that's pressed. A hidden tab plays on.
 - A run of changes on one slider, with no other edit between them, is undone as one.
 - Opening another song is a step that Undo takes back. An Undo or a Redo that changes a song moves it

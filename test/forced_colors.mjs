@@ -30,16 +30,19 @@ async function inkIn(tab, groups) {
 const across = (box, down) =>
   Array.from({ length: 40 }, (_, i) => ({ x: box.x + box.width * (0.2 + 0.015 * i), y: box.y + down }));
 
-const showWires = (tab, isShown) =>
-  tab.run((it) => (document.querySelector(".pads > svg").style.opacity = Number(it)), isShown);
+// Looks with these elements out of the way.
+async function without(tab, selector, look) {
+  const fade = (selector, opacity) => document.querySelectorAll(selector).forEach((it) => (it.style.opacity = opacity));
+  await tab.run(fade, selector, "0");
+  return look().finally(() => tab.run(fade, selector, ""));
+}
 
 // What each pad looks like: filled, striped, hollow in a heavy frame, or bare. And which have a ring.
 async function readPads(tab) {
   const pads = await boxesOf(tab, ".pad");
-  await showWires(tab, false);
   const around = (box) => [...across(box, -2.75), ...across(box, box.height + 2.75)];
-  const ink = await inkIn(tab, pads.flatMap((it) => [across(it, 5), across(it, 2.25), around(it)]));
-  await showWires(tab, true);
+  const probes = (box) => [across(box, box.height - 5), across(box, box.height - 2.25), around(box)];
+  const ink = await without(tab, ".wire, .pad > *", () => inkIn(tab, pads.flatMap(probes)));
   return Object.fromEntries(pads.map(({ name }) => {
     const [inside, frame, ring] = ink.splice(0, 3);
     const state = inside > 0.7 ? "fires" : inside > 0.15 ? "impossible" : frame > 0.7 ? "quiet" : "vacant";
@@ -70,9 +73,7 @@ async function expectPlainWires(tab, count) {
     })));
   assert.equal(wires.length, count);
   const over = await tab.colorsAt(wires.flat());
-  await showWires(tab, false);
-  const under = await tab.colorsAt(wires.flat());
-  await showWires(tab, true);
+  const under = await without(tab, ".wire", () => tab.colorsAt(wires.flat()));
   const shows = over.map((it, i) => contrast(it, under[i]) >= plain);
   wires.forEach((it, i) => assert(shows.splice(0, it.length).filter(Boolean).length > 40, `wire ${i} is faint`));
 }

@@ -14,3 +14,8 @@
 .turn[aria-pressed="true"] { background: var(--paper); color: var(--night) }
 .turn.now { box-shadow: 0 0 0 2px var(--gold) }
 select { width: auto; height: 26px; min-height: 0; margin-inline-start: 2px; padding-block: 0; font-size: 0.8rem }
+
+@media (forced-colors: active) {
+  .turn[aria-pressed="true"] { background: CanvasText; color: Canvas }
+  .turn.now:not(:focus-visible) { outline: 2px solid Highlight }
+}

@@ -73,3 +73,34 @@
 .steps .now { border-radius: 4px; background: var(--gold); color: var(--night) }
 .pad.vacant.now { background: var(--line); transition: none }
 .pad.fires.now { box-shadow: 0 0 16px var(--voice); filter: brightness(1.35); transition: none }
+
+/* A contrast theme would drop the fills and shadows. So the grid keeps them, in that theme's colors,
+   and tells its pads apart by shape. */
+@media (forced-colors: active) {
+  .pads, .steps .now {
+    --night: Canvas;
+    --well: Canvas;
+    --paper: CanvasText;
+    --faint: CanvasText;
+    --line: CanvasText;
+    --no: CanvasText;
+    --gold: Highlight;
+    forced-color-adjust: none;
+  }
+
+  .pad { --voice: CanvasText; color: CanvasText; transition: none }
+  .pads .pad.vacant { border: 1px solid GrayText; background: Canvas }
+  .pad.quiet { border-width: 3px }
+  .pad.impossible { background: repeating-linear-gradient(135deg, Canvas 0 4px, CanvasText 4px 6px) }
+  .pad.impossible > :global(*) { background: Canvas }
+  .pad[data-letter]::after { outline: 1.5px solid Canvas }
+
+  .pad:focus-visible { z-index: 1; outline: 3px dotted CanvasText }
+  .pad[aria-current="true"] { z-index: 1; outline: 3px solid Highlight; outline-offset: 2px }
+  .pad[aria-current="true"]:focus-visible { outline-width: 5px }
+  .pad.in-circle { z-index: 1; outline: 3px dashed CanvasText }
+
+  .steps .now { color: HighlightText }
+  .pads .pad.vacant.now { background: linear-gradient(Highlight 0 0) center / 4px 100% no-repeat }
+  .pad.fires.now { background: Highlight; box-shadow: none; color: HighlightText; filter: none }
+}

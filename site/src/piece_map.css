@@ -53,3 +53,8 @@ svg { display: block; width: 100%; font: 13px var(--mono) }
 .key.flagged::before { border: 1.5px solid var(--gold); background: none }
 .key.starts::before { border: 0; border-left: 3px solid var(--paper); background: #4a4237 }
 .never { display: flex; flex-wrap: wrap; gap: 0.2rem 0.7rem; color: var(--no) }
+
+/* A contrast theme leaves the map's colors alone, so they need their own background. */
+@media (forced-colors: active) {
+  .layers { background: var(--panel); forced-color-adjust: none }
+}

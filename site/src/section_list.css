@@ -11,3 +11,7 @@
 .jump small { color: var(--faint); font-size: 0.78rem }
 .jump[aria-current="true"] strong { color: var(--gold) }
 .chip [aria-expanded="true"] { background: var(--paper); color: var(--night) }
+
+@media (forced-colors: active) {
+  .jump[aria-current="true"] :is(strong, small) { color: inherit }
+}
