@@ -59,3 +59,87 @@ test "a click on another song keeps a typed length in the song that it leaves" {
   tab.click("Song 2")
   expect outline(tab) == "1. Intro 4, 2. Verse 12, 3. Break 4, 4. Drop 8, 5. Outro 4"
 }
+
+// Taken in turn, each pair of texts moves things about the page, and the last is refused.
+const entries = [
+  (name, ["A very long name, it", "V", "A very long name, it", " "]),
+  ("Passes", ["64", "1", "64", "0"]),
+  ("Pass", ["22", "6", "22", "x"]),
+]
+
+fn all_shown(tab: BrowserTab) -> (List<Text>, Text) { (tab.texts(css("main")), tab.value("Pass")) }
+
+test "whatever was typed, a click or a tap does what it would have done after Enter" {
+  set_time_limit(300s)
+  (field, texts) = entries[each(0..entries.size)]
+  is_phone = each(false, true)
+  (hasty, careful) = (open_tab("/", browser: "hasty"), open_tab("/", browser: "careful"))
+  for tab in [hasty, careful] {
+    tab.resize(if is_phone { 390 } else { 1400 }, 3000)
+    tab.click("Clap 1")
+    edit_verse(tab)
+    tab.click("Kick 11")
+  }
+
+  for turn, control in [
+    "The 1st of 2", "5. Outro", "Slide row right", "Keep counting", "Use the selected hit as A",
+    css("li:nth-child(4) .jump"), "Undo", "Tempo", css(".next"), "Add section", "Clap 2",
+    "Remove hit", "Song 1",
+  ] {
+    for tab in [hasty, careful] {
+      if not tab.is_visible(name) { tab.click(css("li:nth-child(2) .chip .icon")) }
+      tab.type(field, texts[turn % texts.size])
+      if tab == careful { tab.press("enter") }
+      if is_phone { tab.tap(control) } else { click_slowly(tab, control) }
+    }
+
+    expect all_shown(hasty) == all_shown(careful)
+  }
+
+  // The same changes were made, and in the same order.
+  for _ in 0..8 {
+    for tab in [hasty, careful] { tab.click("Undo") }
+    expect all_shown(hasty) == all_shown(careful)
+  }
+}
+
+test "a click goes to the pass that was pressed, though a typed length then takes it away" {
+  set_time_limit(120s)
+  target = each(css(".flag text", text: "1"), css(".rarity", showing: "Pass 24"))
+  tab = open_tab("/")
+  tab.resize(1920, 1400)
+  edit_verse(tab)
+  tab.type("Passes", "61")
+  click_slowly(tab, target)
+  expect tab.value("Pass") == "24" and outline(tab).contains("2. Verse 61")
+}
+
+test "what's typed is kept, as the earlier change, when a press turns out not to be a click" {
+  set_time_limit(120s)
+  tab = open_tab("/")
+  tab.resize(1920, 1400)
+  edit_verse(tab)
+  tab.type("Passes", "12")
+  match each(0..3) {
+    0 => tab.drag("Move 1. Intro", "3. Break, 4 passes")
+    1 => tab.right_click("Kick 1")
+    else => tab.type("Swing", "70")
+  }
+
+  tab.click("Undo")
+  expect outline(tab) == "1. Intro 4, 2. Verse 12, 3. Break 4, 4. Drop 8, 5. Outro 4"
+  tab.click("Undo")
+  expect listed(tab) == []
+}
+
+test "a press that slides off its control works nothing, and keeps what was typed" {
+  set_time_limit(120s)
+  tab = open_tab("/")
+  edit_verse(tab)
+  tab.type("Passes", "12")
+  tab.hover("Remove section")
+  tab.pointer_down()
+  tab.point_at("Done", 5.0, 5.0)
+  tab.pointer_up()
+  expect outline(tab).contains("2. Verse 12") and tab.is_visible("Done")
+}
