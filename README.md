@@ -79,7 +79,9 @@ links can't be checked,** so they open as before, and one that's cut short may o
   is rounded, which can tip an exact tie between bars with different hits.
 - A section's name is trimmed, and a letter with its accent, or an emoji, is one character. Names may
   repeat, so sections are shown with their numbers. Where the map has no room, a name is cut or left out.
-- A typed name or length counts at Enter, or on leaving its field. One that's refused is put back.
+- A typed name, length or pass counts at Enter, or on leaving its field. One that's refused is put back.
+  If a click leaves the field, it counts as the button comes up, and **the click then works the control
+  that was pressed.** They're two steps of Undo.
 - Clicking a hit doesn't sound it if its voice is off in the pass on show. A note that's already
   ringing rings on into a section where its voice is off.
 - The space bar plays or stops, except on a checkbox or a section's handle, which it works.

@@ -17,6 +17,7 @@ import ./studio
 import ./tag_box { TagBox }
 import ./toolbar { Toolbar }
 import ./transport { Transport }
+import ./typing
 
 with Speaker = WebSpeaker {}
 
@@ -24,7 +25,12 @@ with Speaker = WebSpeaker {}
 claim before shelf.delete(_) { dialog.confirm returned true }
 
 view Page() {
-  <div class="page dark" on.keydown={run_shortcut(event)} on.keydown.escape={editor.put_tag_away()}>
+  <div
+    class="page dark"
+    on.keydown={run_shortcut(event)}
+    on.keydown.escape={editor.put_tag_away()}
+    on.mousedown={typing.notice_press(event)}
+  >
     <header class="masthead">
       <h1>"Except the " <em>"Sixth"</em> " Time"</h1>
       <p class="hint">

@@ -125,6 +125,9 @@ fn is_flagged(pass: Pass) -> Bool {
 view Markers() {
   var hovered: Pass? = none
 
+  // A length that was being typed can rearrange the map between the mouseup and the click.
+  var clicked: Pass? = none
+
   <svg
     class="markers"
     viewBox="0 0 {@atlas.width()} {@atlas.height()}"
@@ -137,7 +140,8 @@ view Markers() {
     on.keydown={press_key(event)}
     on.pointermove={@hovered = pass_under(event)}
     on.pointerleave={@hovered = none}
-    on.click={if pass_under(event) is some(pass) { player.jump_to(pass) }}
+    on.mouseup={@clicked = pass_under(event)}
+    on.click={if @clicked is some(pass) { player.jump_to(pass) }}
   >
     for variation in studio.census.flagged { <Frame pass={variation.first_pass} class="rare-bar"/> }
     <Frame pass={@marked} id="here" class="here"/>

@@ -9,6 +9,7 @@ import ./sections {
   Length, Section, SectionId, SectionName, longest_name, longest_section, most_sections,
 }
 import ./studio
+import ./typing { typed_text }
 
 pub var editing: SectionId? = none
 
@@ -81,21 +82,18 @@ pub view SectionEditor() {
   </div>
 }
 
-// What's typed counts at Enter or on leaving the field, so that it's a single change.
 view Field(label: Str, text: Str, on.commit: Text, ...input) {
-  var draft: Text? = none
-
-  fn commit() { on.commit(@draft.take() else return) }
+  live typed = typed_text(on.commit: on.commit(value))
 
   <label>
     {label}
     <input
       autocomplete="off"
-      value={@draft else text}
-      on.input={@draft = value}
-      on.keydown.enter={commit()}
-      on.keydown.escape={@draft = none}
-      on.blur={commit()}
+      value={@typed.draft else text}
+      on.input={@typed.set(value)}
+      on.keydown.enter={@typed.commit()}
+      on.keydown.escape={@typed.set(none)}
+      on.blur={@typed.leave()}
       ...
     />
   </label>

@@ -7,6 +7,7 @@ import ./player
 import ./song { fastest, slowest }
 import ./studio
 import ./touch { touch_guard }
+import ./typing { typed_text }
 
 const furthest_typed = 999_999_999
 
@@ -83,18 +84,16 @@ fn is_gliding(touch_start: EventHandle) -> Bool {
   browser.event_of(touch_start)?.cancelable == false
 }
 
-view PassPicker() {
-  // What's being typed. It's kept apart from the pass, which may move on in the meantime.
-  var draft: Text? = none
-
-  fn commit() {
-    typed = @draft.take() else return
-    if typed.trim().replace(",", "").to_int() is some(pass) and 1 <= pass <= furthest_typed {
-      player.jump_to(pass)
-    } else {
-      toasts.show("A pass is a whole number from 1 to {furthest_typed.with_commas()}.")
-    }
+fn jump_to_typed(typed: Str) {
+  if typed.trim().replace(",", "").to_int() is some(pass) and 1 <= pass <= furthest_typed {
+    player.jump_to(pass)
+  } else {
+    toasts.show("A pass is a whole number from 1 to {furthest_typed.with_commas()}.")
   }
+}
+
+view PassPicker() {
+  live typed = typed_text(on.commit: jump_to_typed(value))
 
   <div class="pass">
     <button class="icon ghost" aria-label="Back to pass 1" on.click={player.jump_to(1)}>
@@ -113,11 +112,11 @@ view PassPicker() {
       <input
         inputmode="numeric"
         autocomplete="off"
-        value={@draft else player.pass.with_commas()}
-        on.input={@draft = value}
-        on.keydown.enter={commit()}
-        on.keydown.escape={@draft = none}
-        on.blur={commit()}
+        value={@typed.draft else player.pass.with_commas()}
+        on.input={@typed.set(value)}
+        on.keydown.enter={@typed.commit()}
+        on.keydown.escape={@typed.set(none)}
+        on.blur={@typed.leave()}
       />
     </label>
     <button class="icon ghost" aria-label="Next pass" on.click={player.move_by(1)}>

@@ -86,6 +86,8 @@ test "whatever was typed, a click or a tap does what it would have done after En
     css("li:nth-child(4) .jump"), "Undo", "Tempo", css(".next"), "Add section", "Clap 2",
     "Remove hit", "Song 1",
   ] {
+    // A finger on a slider doesn't leave the field.
+    if is_phone and control == "Tempo" { continue }
     for tab in [hasty, careful] {
       if not tab.is_visible(name) { tab.click(css("li:nth-child(2) .chip .icon")) }
       tab.type(field, texts[turn % texts.size])
