@@ -1,6 +1,6 @@
 // The page's keys, while a drop-down list has the focus.
-import test_tabs { BrowserTab, css, open_tab }
-import ./helpers { MuteSpeaker, pad_state }
+import test_tabs { BrowserTab, css, open_tab, role }
+import ./helpers { MuteSpeaker, click_each, pad_state, track_link }
 import ./speaker { Speaker }
 
 with test_tabs, Speaker = MuteSpeaker {}
@@ -31,4 +31,77 @@ test "the full stop and the space bar work after a choice, and the list stays as
   tab.press("space")
   expect tab.is_visible("Stop") and tab.value(list) == chosen
   expect tab.count(css("select:open")) == 0
+}
+
+fn state(tab: BrowserTab) -> Text {
+  looping = if tab.attribute("Loop this pass", "aria-pressed") == "true" { ", looping" } else { "" }
+  selected = tab.texts(css(".inspector b")).first() else "No hit"
+  "{tab.texts(css(".play"))[0]}, {selected} in {tab.value("Pass")}{looping}"
+}
+
+test "every key works from every kind of control that isn't typed in" {
+  set_time_limit(240s)
+  tab = open_tab(track_link)
+  click_each(tab, ["Clap 13", "Edit 2. Verse"])
+  for control in [
+    periods,
+    "Hit A",
+    "Hit B",
+    "Tempo",
+    "Snare",
+    "Move 1. Intro",
+    "Start from",
+    "Kick 1",
+    css(".markers"),
+  ] {
+    tab.focus(control)
+    for (key, then) in [
+      (".", "Play, Clap 13 in 2"), ("l", "Play, Clap 13 in 2, looping"),
+      (",", "Play, Clap 13 in 1, looping"), ("l", "Play, Clap 13 in 1"),
+      ("]", "Play, Clap 14 in 1"), ("[", "Play, Clap 13 in 1"),
+    ] {
+      tab.press(key)
+      expect state(tab) == then
+    }
+
+    // A checkbox and a section's handle need the space bar.
+    if control is not "Snare" | "Move 1. Intro" {
+      for then in ["Stop", "Play"] {
+        tab.press("space")
+        expect tab.is_visible(then)
+      }
+    }
+
+    tab.press("ctrl+z")
+    expect pad_state(tab, "Clap 14") == "quiet"
+    tab.press("ctrl+shift+z")
+    expect pad_state(tab, "Clap 14") == "vacant"
+    tab.press_in(control, "?")
+    expect tab.is_visible(role(:dialog))
+    tab.press("escape")
+  }
+}
+
+test "a list is opened and changed by the keys, and keeps the page's keys while it's open" {
+  set_time_limit(120s)
+  (list, before, after) = each((periods, "6", "7"), ("Hit A", "11", "13"), ("Hit B", "92", "100"))
+  tab = open_tab("/")
+  tab.press_in(list, each("enter", "alt+down"))
+  expect tab.count(css("select:open")) == 1 and tab.value(list) == before
+  for key in ["]", ".", "down", "enter"] { tab.press(key) }
+  expect tab.count(css("select:open")) == 0 and tab.value(list) == after
+  expect state(tab) == "Play, Kick 1 in 1"
+}
+
+test "a list that has the focus shows what a key has changed" {
+  tab = choose("Hit A", "Kick 7")
+  tab.press("]")
+  expect tab.texts(css("[aria-label='Hit A'] :checked")) == ["Kick 8"]
+}
+
+test "a field keeps the keys that are typed in it" {
+  tab = open_tab(track_link)
+  tab.click("Edit 2. Verse")
+  tab.type(each("Name of section 2", "Passes"), "] l.,[? ")
+  expect state(tab) == "Play, Kick 1 in 1" and not tab.is_visible(role(:dialog))
 }
