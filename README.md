@@ -85,6 +85,8 @@ links can't be checked,** so they open as before, and one that's cut short may o
 - Clicking a hit doesn't sound it if its voice is off in the pass on show. A note that's already
   ringing rings on into a section where its voice is off.
 - The space bar plays or stops, except on a checkbox or a section's handle, which it works.
+- The page's keys work on a drop-down list while it's closed. So the space bar doesn't open one, but
+  Enter, or Alt and Down, does. An open list keeps its keys, and so does a field that's being typed in.
 - A slide puts away a tag that's in hand, and leaves the keyboard's focus where it was. As with any edit
   to the hits, playback takes it up within a fifth of a second, so that pass may skip or repeat a hit.
 - Removing a hit leaves the conditions that listen to it. They hear an empty pad, which never plays.

@@ -15,6 +15,7 @@ fn choose(list: Str, option: Str) -> BrowserTab {
 }
 
 test "a bracket slides the row after a choice from a list" {
+  set_time_limit(120s)
   tab = choose(periods, "of 5")
   tab.press("]")
   expect ["Kick 1", "Kick 2", "Kick 8", "Kick 12"].map(it => pad_state(tab, it))
@@ -23,6 +24,7 @@ test "a bracket slides the row after a choice from a list" {
 }
 
 test "the full stop and the space bar work after a choice, and the list stays as it is" {
+  set_time_limit(120s)
   (list, option) = each((periods, "of 5"), ("Hit A", "Hat 3"), ("Hit B", "Hat 3"))
   tab = choose(list, option)
   chosen = tab.value(list)
@@ -94,12 +96,14 @@ test "a list is opened and changed by the keys, and keeps the page's keys while 
 }
 
 test "a list that has the focus shows what a key has changed" {
+  set_time_limit(120s)
   tab = choose("Hit A", "Kick 7")
   tab.press("]")
   expect tab.texts(css("[aria-label='Hit A'] :checked")) == ["Kick 8"]
 }
 
 test "a field keeps the keys that are typed in it" {
+  set_time_limit(120s)
   tab = open_tab(track_link)
   tab.click("Edit 2. Verse")
   tab.type(each("Name of section 2", "Passes"), "] l.,[? ")

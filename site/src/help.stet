@@ -1,4 +1,5 @@
 // The keyboard shortcuts, and a sheet that explains them and the page.
+import browser
 import widgets/dialog
 import widgets/shortcuts { Command }
 import ./editor
@@ -25,7 +26,8 @@ var is_open = false
 pub fn open() { @is_open = true }
 
 pub fn run_shortcut(event: KeyEvent) {
-  chosen = @listener.press(as_typed(event), @commands) else return
+  in_text_field = event.in_text_field and not is_on_closed_list(event)
+  chosen = @listener.press(as_typed(KeyEvent { ..event, in_text_field }), @commands) else return
   match chosen {
     :play => if not event.repeat { player.toggle_playing() }
     :back => player.move_by(-1)
@@ -37,6 +39,13 @@ pub fn run_shortcut(event: KeyEvent) {
     :redo => studio.redo()
     :help => open()
   }
+}
+
+// A drop-down list counts as a text field, but only needs its keys while it's open. The `:is` lets
+// a browser that doesn't know `:open` pass over it.
+fn is_on_closed_list(event: KeyEvent) -> Bool {
+  browser.event_of(event.handle)?.target?.as<HTMLSelectElement>() is some(list)
+    and not list.matches(":is(:open)")
 }
 
 // Many keyboards type a bracket with Option, or with AltGr, which can come as Ctrl and Alt.

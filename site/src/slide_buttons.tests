@@ -117,7 +117,7 @@ test "After silence, slid to step 1, hears the pass before" {
 test "the keys slide nothing from a field" {
   tab = open_tab("/#{first_song}")
   click_each(tab, ["Bell 2", left, "Add section"])
-  tab.press_in(each("Pass", "Name of section 1", "Hit A"), each("[", "]"))
+  tab.press_in(each("Pass", "Name of section 1"), each("[", "]"))
   expect selected(tab) == "Bell 1"
   expect pad_state(tab, "Bell 2") == "vacant" and pad_state(tab, "Bell 16") == "vacant"
 }
