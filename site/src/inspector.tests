@@ -1,5 +1,5 @@
 import test_tabs { css, open_tab }
-import ./helpers { MuteSpeaker, click_each, go_to, lead_in_link, track_link }
+import ./helpers { MuteSpeaker, click_each, enter, go_to, lead_in_link, track_link }
 import ./speaker { Speaker }
 
 with test_tabs, Speaker = MuteSpeaker {}
@@ -87,4 +87,30 @@ test "in a section, a count shows the turn that the hit really sees" {
   tab.click("Clap 13")
   expect tab.texts(css(".evidence")) == ["Pass 12 is the 8th of 8, counting from pass 5."]
   expect tab.texts(css(".turn.now")) == ["8"]
+}
+
+test "sections that share a name are told apart by their numbers, until one is renamed" {
+  set_time_limit(120s)
+  tab = open_tab("/")
+  click_each(tab, ["Start from", "Night Drive", "Edit 2. Verse", "Copy section", "Kick 11"])
+  expect tab.texts(css(".inspector strong")).last() == "Only in 2. Verse or 3. Verse"
+  tab.click(css(".ticks label", text: "3. Verse"))
+  go_to(tab, "22")
+  expect tab.texts(css(".place")) == ["3. Verse, 2 of 16"]
+  unmet = css(".inspector li:not(.holds) :is(strong, .evidence)")
+  expect tab.texts(unmet) == ["Only in 2. Verse", "Pass 22 is in 3. Verse, which isn't ticked."]
+  tab.click("Bell 4")
+  expect tab.texts(unmet)[0] == "Bell is off in 3. Verse"
+  tab.click("Snare 15")
+  expect tab.texts(css(".evidence")) == ["Pass 22 is 3. Verse, 2 of 16."]
+
+  // Each marker is 0xFF, 6, its length and its text.
+  tab.click("Save MIDI")
+  midi = tab.downloads()[0].text()
+  expect midi.split_text("\u{6}\u{5}Verse").list().size == 3 and not midi.contains(". Verse")
+
+  enter(tab, "Name of section 3", "Chorus")
+  tab.click("Kick 11")
+  expect tab.texts(unmet) == ["Only in Verse", "Pass 22 is in Chorus, which isn't ticked."]
+  expect tab.texts(css(".place")) == ["Chorus, 2 of 16"]
 }
