@@ -1,3 +1,4 @@
+import ./bar { Bar }
 import ./helpers { bar_of, bell, clap, crash, except, fill, hat, kick, only, short_track, snare }
 import ./model
 import ./random_songs { random_song, random_track }
@@ -111,4 +112,28 @@ test "a circle is told from the hit that would close it, wherever its list start
   cells: List<Cell> = each([kick, snare, hat], [snare, hat, kick], [hat, kick, snare])
   expect describe_circle(Circle { cells }, hits)
     == "Hat 6 would depend on Kick 1, which depends on Snare 5, which depends on Hat 6."
+}
+
+fn all_told(bar: Bar, pass: Pass) -> Text {
+  piece = Piece.of(bar)
+  bar.hits.keys()
+    .flat_map(cell => told(piece, cell, pass) + [describe_off(piece, cell, pass) else ""])
+    .join("\n")
+}
+
+// Marks in place of the names show every spot where a section is named, whatever the wording.
+test "wherever a section is named, it has its number just if its name is shared" (
+  seed: u32,
+  later: u16,
+) {
+  (bar, pass) = (random_track(seed).bar, Int(later) + 1)
+  marked = bar.with_sections(bar.sections.map(it => Section { ..it, name: "<{it.id}>" }))
+  var expected = all_told(marked, pass)
+  for position, section in bar.sections {
+    is_shared = bar.sections.any(it => it.id != section.id and it.name == section.name)
+    number = if is_shared { "{position + 1}. " } else { "" }
+    expected = expected.replace("<{section.id}>", "{number}{section.name}")
+  }
+
+  expect all_told(bar, pass) == expected
 }
