@@ -78,7 +78,9 @@ links can't be checked,** so they open as before, and one that's cut short may o
   that plays only in the lead-in counts twice as much as one that plays once a cycle. Each hit's share
   is rounded, which can tip an exact tie between bars with different hits.
 - A section's name is trimmed, and a letter with its accent, or an emoji, is one character. Names may
-  repeat, so sections are shown with their numbers. Where the map has no room, a name is cut or left out.
+  repeat, so sections are listed with their numbers. An explanation, and the place beside the pass, give
+  the number only if another section has exactly the same name, and a MIDI marker never does. Where the
+  map has no room, a name is cut or left out.
 - A typed name, length or pass counts at Enter, or on leaving its field. One that's refused is put back.
   If a click leaves the field, it counts as the button comes up, and **the click then works the control
   that was pressed.** They're two steps of Undo.

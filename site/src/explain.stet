@@ -16,7 +16,7 @@ pub fn describe_off(piece: Piece, cell: Cell, pass: Pass) -> Text? {
 
   section = try piece.bar.place_of(pass).section
   if not section.is_off(voice_of(cell)) { return none }
-  "{voice_of(cell).label} is off in {section.name}"
+  "{voice_of(cell).label} is off in {name_among(section, piece.bar.sections)}"
 }
 
 // A reason for each of the hit's conditions.
@@ -70,14 +70,20 @@ pub fn describe(condition: Condition, sections: [Section]) -> Text {
 }
 
 fn describe_ticks(ticks: Ticks, sections: [Section]) -> Text {
-  names = sections.filter(it => ticks.has(it.id)).map(it => Text(it.name))
+  names = sections.filter(it => ticks.has(it.id)).map(it => name_among(it, sections))
   if names.is_empty() { "Only in… (none ticked)" } else { "Only in {names.join(" or ")}" }
 }
 
+// A section is given its number only if another has the same name.
+fn name_among(section: Section, sections: [Section]) -> Text {
+  if sections.count(it => it.name == section.name) == 1 { return Text(section.name) }
+  section.title(sections.find(section) else panic("it's one of the song's sections"))
+}
+
 // Such as "Verse, 4 of 16". It's none in a song with no sections.
-pub fn describe_place(place: Place) -> Text? {
+pub fn describe_place(place: Place, sections: [Section]) -> Text? {
   section = try place.section
-  "{section.name}, {place.nth} of {section.length}"
+  "{name_among(section, sections)}, {place.nth} of {section.length}"
 }
 
 fn describe_count(count: Count) -> Text {
@@ -102,8 +108,8 @@ fn evidence(piece: Piece, condition: Condition, step: Step, pass: Pass) -> Evide
     :along_with(other) | :unless(other) => about_hit(piece, other, pass)
     :after_hit(other) | :after_rest(other) => about_hit(piece, other, pass - 1)
     :after_silence => about_step(piece, step_before(step), if step == 0 { pass - 1 } else { pass })
-    :only_in(ticks) => about_ticks(ticks, place, pass)
-    :section_start | :section_end => about_place(place, pass)
+    :only_in(ticks) => about_ticks(ticks, place, pass, piece.bar.sections)
+    :section_start | :section_end => about_place(place, pass, piece.bar.sections)
   }
 }
 
@@ -116,15 +122,15 @@ fn about_count(count: Count, place: Place, pass: Pass) -> Evidence {
 
 const no_sections = Evidence { text: "The song has no sections." }
 
-// Names may repeat, so this says whether that very section is ticked.
-fn about_ticks(ticks: Ticks, place: Place, pass: Pass) -> Evidence {
+fn about_ticks(ticks: Ticks, place: Place, pass: Pass, sections: [Section]) -> Evidence {
   section = place.section else return no_sections
   verb = if ticks.has(section.id) { "is" } else { "isn't" }
-  Evidence { text: "Pass {pass.with_commas()} is in {section.name}, which {verb} ticked." }
+  name = name_among(section, sections)
+  Evidence { text: "Pass {pass.with_commas()} is in {name}, which {verb} ticked." }
 }
 
-fn about_place(place: Place, pass: Pass) -> Evidence {
-  words = describe_place(place) else return no_sections
+fn about_place(place: Place, pass: Pass, sections: [Section]) -> Evidence {
+  words = describe_place(place, sections) else return no_sections
   Evidence { text: "Pass {pass.with_commas()} is {words}." }
 }
 

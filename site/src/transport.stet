@@ -21,7 +21,9 @@ pub view Transport() {
       if player.is_playing { "Stop" } else { "Play" }
     </button>
     <PassPicker/>
-    if describe_place(player.place) is some(place) { <p class="place">{place}</p> }
+    if describe_place(player.place, studio.bar.sections) is some(place) {
+      <p class="place">{place}</p>
+    }
     <Sliders/>
   </div>
 }
