@@ -93,7 +93,7 @@ pub view Help() {
           " moves the selected hit's row by a step, with the tags that name its pads. It's refused if After silence would then close a circle."
         </li>
         <li>
-          "In the grid, the arrow keys move, Enter adds or selects a hit, and Delete or a right click removes it."
+          "In the grid, the arrow keys move, Enter adds or selects a hit, and Delete or a right click removes it. Enter also opens a drop-down list."
         </li>
       </ul>
       <shortcuts.Sheet commands={@commands}/>
