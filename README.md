@@ -50,7 +50,7 @@ press its pencil for the rest. **Night Drive,** under Start from, is an example.
 - Sections are saved and shared with the song. Each edit is one step of Undo, and keeps the pass number.
 - The length shown and the MIDI file are the sections once through, with a marker at each one's start.
 
-**Copy link** shares the song, and **Save MIDI** writes out the whole piece.
+**Copy link** shares the song, and **Save MIDI** writes out the piece, once through.
 
 The browser keeps your songs in **My songs**, with the latest changed first, and the page opens on that
 one. A song from a link or from **Start from** is only being tried, and so is the starting song. Its
@@ -61,6 +61,14 @@ it's open, it stays on show as a song being tried. If the browser won't save, th
 
 A copied link that's cut short is refused as damaged. Such links have a `v` after the `#`. **Older
 links can't be checked,** so they open as before, and one that's cut short may open as another song.
+
+## Limits
+
+- Undo goes back 1,000 steps.
+- The Delete key removes the hit on the focused pad, which after a slide may not be the selected one.
+- With sections, a hit that first plays in their second time round isn't in the MIDI file.
+- A link that's damaged in the middle may open as another song.
+- An extremely crowded bar may clip slightly.
 
 ## What the brief left open
 
@@ -213,11 +221,14 @@ from other tabs are only tested.** So are renaming, and opening the song of an e
 - **What can be seen.** Pads and flags are measured at widths from 320 to 1600 px, and the longest track
   from 320 to 1141. test/map.mjs reads the map's pixels in Chromium: no frame covers a flag's number,
   and hits in repeats, the selected hit's tiles and their swatch have a contrast of at least 3, in every
-  voice.
+  voice. test/forced_colors.mjs reads the pads, wires and playhead under a light and a dark contrast theme.
+- **Scrolls, clicks and keys.** A finger scrolls from each kind of control, and has to change nothing. A
+  click or a tap after typing is compared with the same one after Enter. Each shortcut is pressed from
+  each kind of control. Touch and contrast themes are only emulated, and no test stops a gliding page.
 - **The sound.** Tests measure each sound's level, and the pitches of each note and chord.
   test/sound.mjs records what the built page sends to the audio output in Chromium, on a simulated
   clock. It checks the timing, that Stop and a jump cut the sound off, that a stall skips nothing, that
-  the first sound is as loud as later ones, and that a full bar doesn't clip. test/hidden.mjs checks,
+  the first sound is as loud as later ones, and that one full bar doesn't clip. test/hidden.mjs checks,
   on the real clock, that a hidden tab keeps time. Nobody has checked the sound by ear, or opened the
   MIDI file in music software.
 

@@ -1,5 +1,8 @@
 # Reviews
 
+The four bugs below are fixed, and so is the scroll that changed a song. The owner has settled the other
+questions: the page stays as it is, and README.md gives its limits.
+
 ## 2027-01-08, at 3c84ea8
 
 Two small bugs, both in the controls. No wrong pass, explanation or MIDI note was found, and no panic.
