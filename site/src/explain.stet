@@ -76,6 +76,9 @@ fn describe_ticks(ticks: Ticks, sections: [Section]) -> Text {
 
 // A section is given its number only if another has the same name.
 fn name_among(section: Section, sections: [Section]) -> Text {
+  require sections.has(section)
+  claim never panics
+
   if sections.count(it => it.name == section.name) == 1 { return Text(section.name) }
   section.title(sections.find(section) else panic("it's one of the song's sections"))
 }

@@ -88,6 +88,7 @@ pub fn start_of(sections: [Section], position: Size) -> Pass {
 pub fn place_of(sections: [Section], pass: Pass) -> Place {
   claim never panics
   claim if sections.is_empty() { result == Place { count: pass } }
+  claim if result.section is some(section) { sections.has(section) }
 
   if sections.is_empty() { return Place { count: pass } }
   place_in_cycle(sections, (pass - 1).floor_mod(total_length(sections)) + 1)
@@ -113,6 +114,7 @@ spec fn is_place(place: Place, sections: [Section], position: Size, nth: Int) ->
 fn place_in_cycle(sections: [Section], pass: Pass) -> Place {
   proved require 1 <= pass <= total_length(sections)
   claim never panics
+  claim if result.section is some(section) { sections.has(section) }
   claim every position in 0..sections.size {
     nth = pass - sections[..position].sum(it => it.length)
     if 1 <= nth <= sections[position].length { is_place(result, sections, position, nth) }
