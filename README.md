@@ -106,6 +106,8 @@ links can't be checked,** so they open as before, and one that's cut short may o
   row. Down to 320 px, nothing scrolls sideways, and a pad is at least 24 px each way.
 - **Scrolling never changes a song.** A finger sets a slider once it has gone sideways, or when it's
   lifted, unless it scrolled the page or stopped it gliding. A long press removes a hit as it's lifted.
+- A swipe that starts on a section's handle drags the section, and doesn't scroll.
+- A finger on a slider doesn't leave a field, so what's typed there waits for Enter or the next tap.
 - Under a contrast theme, the grid takes the theme's colors. A firing pad is filled, a quiet one has a heavy
   frame, an impossible one is striped, and the selected hit is ringed. The map keeps its own colors.
 - **Loop this pass** loops the pass on show, however late in it that's pressed. A hidden tab plays on.
