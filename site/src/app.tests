@@ -1,10 +1,11 @@
 import test_tabs { BrowserTab, css, open_tab }
 import ./cells { name_of }
-import ./helpers { MuteSpeaker, go_to, pad_state, summary, track_link }
 import ./model
 import ./notation { write_song }
 import ./presets { Preset }
 import ./random_songs { random_song, random_track }
+import ./sample_links { track_link }
+import ./tab_helpers { MuteSpeaker, go_to, pad_state, summary }
 
 with test_tabs, Speaker = MuteSpeaker {}
 

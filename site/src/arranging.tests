@@ -1,5 +1,5 @@
 import random
-import ./helpers { bar_of, crash, drop, intro, only_in, played, short_track }
+import ./sample_bars { bar_of, crash, drop, intro, only_in, played, short_track }
 
 test "a tick follows its section through a move and a rename, and goes to its copy" {
   moved = with_changed(with_moved(short_track(), 2, 1), Section { ..drop, name: "Lift" })

@@ -1,7 +1,7 @@
-import ./helpers { short_track }
 import ./model
 import ./presets { Preset }
 import ./random_songs { random_track }
+import ./sample_bars { short_track }
 
 test "every point of a tile leads to its pass, and the margins to none" (preset: Preset) {
   atlas = Atlas.of(Piece.of(preset.song().bar), each(false, true))

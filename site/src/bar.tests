@@ -1,4 +1,4 @@
-import ./helpers { bar_of, bell, except, hat, kick, only, snare }
+import ./sample_bars { bar_of, bell, except, hat, kick, only, snare }
 
 test "a hit can listen to one that comes later in the bar" {
   bar = bar_of([(kick, [:unless(bell)]), (bell, [only(2, 2)])])

@@ -1,7 +1,7 @@
 import ./bar { Bar }
-import ./helpers { bar_of, bell, except, hat, kick, only, snare }
 import ./model
 import ./random_songs { random_song, random_track }
+import ./sample_bars { bar_of, bell, except, hat, kick, only, snare }
 
 fn flags(census: Census) -> List<(Int, Int)> { census.flagged.map(it => (it.first_pass, it.times)) }
 

@@ -1,7 +1,8 @@
 // The page's keys, while a drop-down list has the focus.
 import test_tabs { BrowserTab, css, open_tab, role }
-import ./helpers { MuteSpeaker, click_each, pad_state, track_link }
+import ./sample_links { track_link }
 import ./speaker { Speaker }
+import ./tab_helpers { MuteSpeaker, click_each, pad_state }
 
 with test_tabs, Speaker = MuteSpeaker {}
 

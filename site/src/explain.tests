@@ -1,7 +1,9 @@
 import ./bar { Bar }
-import ./helpers { bar_of, bell, clap, crash, except, fill, hat, kick, only, short_track, snare }
 import ./model
 import ./random_songs { random_song, random_track }
+import ./sample_bars {
+  bar_of, bell, clap, crash, except, fill, hat, kick, only, short_track, snare,
+}
 
 fn told(piece: Piece, cell: Cell, pass: Pass) -> List<Text> {
   reasons(piece, cell, pass)

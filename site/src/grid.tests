@@ -1,6 +1,7 @@
 import test_tabs { BoundingBox, css, open_tab }
-import ./helpers { MuteSpeaker, go_to, pad_state, track_link }
+import ./sample_links { track_link }
 import ./speaker { Speaker }
+import ./tab_helpers { MuteSpeaker, go_to, pad_state }
 
 with test_tabs, Speaker = MuteSpeaker {}
 

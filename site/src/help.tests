@@ -1,6 +1,6 @@
 import test_tabs { BoundingBox, BrowserTab, css, open_tab, role }
-import ./helpers { MuteSpeaker, pad_state }
 import ./speaker { Speaker }
+import ./tab_helpers { MuteSpeaker, pad_state }
 
 with test_tabs, Speaker = MuteSpeaker {}
 

@@ -1,6 +1,7 @@
 import test_tabs { css, open_tab }
-import ./helpers { MuteSpeaker, click_each, enter, go_to, lead_in_link, track_link }
+import ./sample_links { lead_in_link, track_link }
 import ./speaker { Speaker }
+import ./tab_helpers { MuteSpeaker, click_each, enter, go_to }
 
 with test_tabs, Speaker = MuteSpeaker {}
 

@@ -1,6 +1,6 @@
 import test_tabs { css, open_tab }
-import ./helpers { MuteSpeaker, click_each, go_to, pad_state }
 import ./speaker { Speaker }
+import ./tab_helpers { MuteSpeaker, click_each, go_to, pad_state }
 
 with test_tabs, Speaker = MuteSpeaker {}
 

@@ -1,14 +1,14 @@
 import codec
 import test_tabs { open_tab }
 import ./cells { cell_at }
-import ./helpers {
-  MuteSpeaker, bar_of, click_each, fill, hat, intro, kick, only, only_in, short_track, snares_link,
-}
 import ./hits { Hit }
 import ./model
 import ./random_songs { random_song, random_track }
+import ./sample_bars { bar_of, fill, hat, intro, kick, only, only_in, short_track }
+import ./sample_links { snares_link }
 import ./song { Song }
 import ./speaker { Speaker }
+import ./tab_helpers { MuteSpeaker, click_each }
 
 expect variable_length(0) == [0]
 expect variable_length(128) == [0x81, 0]

@@ -1,6 +1,6 @@
-import ./helpers { drop, except, only, verse }
 import ./presets { Preset }
 import ./random_songs { random_song, random_track }
+import ./sample_bars { drop, except, only, verse }
 
 test "every preset reads back" (preset: Preset) {
   expect read_song(write_song(preset.song())) == preset.song()

@@ -1,7 +1,7 @@
 import ./conditions { Condition }
-import ./helpers { bar_of, bell, except, hat, kick, only, snare }
 import ./model
 import ./random_songs { random_song, random_track }
+import ./sample_bars { bar_of, bell, except, hat, kick, only, snare }
 
 test "an empty bar is one silent pass, over and over" {
   piece = Piece.of(Bar.empty())

@@ -1,5 +1,6 @@
 import test_tabs { BrowserTab, css, open_tab, wait }
-import ./helpers { MuteSpeaker, click_each, go_to, lead_in_link, track_link }
+import ./sample_links { lead_in_link, track_link }
+import ./tab_helpers { MuteSpeaker, click_each, go_to }
 
 with test_tabs, Speaker = MuteSpeaker {}
 

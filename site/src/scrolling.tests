@@ -1,7 +1,8 @@
 // What a finger does on a phone, where any touch may turn out to be a scroll.
 import test_tabs { BrowserTab, css, open_blank_tab }
-import ./helpers { MuteSpeaker, click_each, listed, on_show, pad_state, track_link }
+import ./sample_links { track_link }
 import ./speaker { Speaker }
+import ./tab_helpers { MuteSpeaker, click_each, listed, on_show, pad_state }
 
 with test_tabs, Speaker = MuteSpeaker {}
 

@@ -1,10 +1,10 @@
 import test_tabs { BrowserTab, css, open_tab, wait }
-import ./helpers {
-  MuteSpeaker, click_each, enter, go_to, listed, on_show, outline, pad_state, passes_of, summary,
-  track_link,
-}
 import ./link { read_link }
+import ./sample_links { track_link }
 import ./speaker { Speaker }
+import ./tab_helpers {
+  MuteSpeaker, click_each, enter, go_to, listed, on_show, outline, pad_state, passes_of, summary,
+}
 
 with test_tabs, Speaker = MuteSpeaker {}
 

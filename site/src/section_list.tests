@@ -1,6 +1,7 @@
 import test_tabs { css, open_tab }
-import ./helpers { MuteSpeaker, go_to, outline, pad_state, summary, track_link }
+import ./sample_links { track_link }
 import ./speaker { Speaker }
+import ./tab_helpers { MuteSpeaker, go_to, outline, pad_state, summary }
 
 with test_tabs, Speaker = MuteSpeaker {}
 

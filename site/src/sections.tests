@@ -1,12 +1,12 @@
 import ./cells { cell_at }
 import ./census { Census }
-import ./helpers {
-  bar_of, bell, clap, crash, drop, fill, intro, kick, only, only_in, played, short_track, snare,
-  three_sections, verse,
-}
 import ./hits { Hit }
 import ./model
 import ./piece { Piece }
+import ./sample_bars {
+  bar_of, bell, clap, crash, drop, fill, intro, kick, only, only_in, played, short_track, snare,
+  three_sections, verse,
+}
 import ./song { Song }
 
 fn counting_on(section: Section) -> Section { Section { ..section, keeps_counting: true } }

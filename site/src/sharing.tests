@@ -1,6 +1,6 @@
 import test_tabs { css, open_tab, wait }
-import ./helpers { MuteSpeaker, click_each, listed, on_show, open_name, pad_state, saved_as }
 import ./speaker { Speaker }
+import ./tab_helpers { MuteSpeaker, click_each, listed, on_show, open_name, pad_state, saved_as }
 
 with test_tabs, Speaker = MuteSpeaker {}
 

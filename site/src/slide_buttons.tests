@@ -1,7 +1,8 @@
 import test_tabs { BrowserTab, css, open_tab, role, wait }
-import ./helpers { MuteSpeaker, click_each, listed, on_show, pad_state, passes_of, snares_link }
 import ./model
+import ./sample_links { snares_link }
 import ./speaker { Speaker }
+import ./tab_helpers { MuteSpeaker, click_each, listed, on_show, pad_state, passes_of }
 
 with test_tabs, Speaker = MuteSpeaker {}
 

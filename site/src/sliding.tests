@@ -1,7 +1,7 @@
-import ./helpers { bar_of, drop, except, kick, only_in, three_sections }
 import ./model
 import ./presets { Preset }
 import ./random_songs { random_song, random_track }
+import ./sample_bars { bar_of, drop, except, kick, only_in, three_sections }
 
 const kicks_right = Slide { voice: :kick, direction: :right }
 const kicks_left = Slide { voice: :kick, direction: :left }

@@ -1,4 +1,4 @@
-import ./helpers { bar_of, kick, snare }
+import ./sample_bars { bar_of, kick, snare }
 
 test "removing a hit opens the way for a condition that it blocked" {
   var song = Song { bar: bar_of([(kick, [:unless(snare)]), (snare, [])]), tempo: 100, swing: 50 }

@@ -1,9 +1,9 @@
 import random
 import test_tabs { BrowserTab, css, open_tab }
-import ./helpers { MuteSpeaker, click_each, listed, on_show, open_name }
 import ./link { write_link }
 import ./songs_model { Model }
 import ./speaker { Speaker }
+import ./tab_helpers { MuteSpeaker, click_each, listed, on_show, open_name }
 
 with test_tabs, Speaker = MuteSpeaker {}
 

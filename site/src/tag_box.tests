@@ -1,8 +1,7 @@
 import test_tabs { BrowserTab, css, open_tab }
-import ./helpers {
-  MuteSpeaker, click_each, enter, go_to, pad_state, passes_of, summary, track_link,
-}
+import ./sample_links { track_link }
 import ./speaker { Speaker }
+import ./tab_helpers { MuteSpeaker, click_each, enter, go_to, pad_state, passes_of, summary }
 
 with test_tabs, Speaker = MuteSpeaker {}
 

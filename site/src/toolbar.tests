@@ -1,10 +1,11 @@
 import random
 import test_tabs { BrowserTab, css, open_tab }
-import ./helpers { MuteSpeaker, click_each, lead_in_link, outline, pad_state, summary }
 import ./midi { midi_file }
 import ./notation { read_song }
 import ./piece { Piece }
+import ./sample_links { lead_in_link }
 import ./speaker { Speaker }
+import ./tab_helpers { MuteSpeaker, click_each, outline, pad_state, summary }
 
 with test_tabs, Speaker = MuteSpeaker {}
 

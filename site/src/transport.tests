@@ -1,6 +1,6 @@
 import test_tabs { open_tab }
-import ./helpers { MuteSpeaker, go_to, pad_state }
 import ./speaker { Speaker }
+import ./tab_helpers { MuteSpeaker, go_to, pad_state }
 
 with test_tabs, Speaker = MuteSpeaker {}
 

@@ -1,6 +1,6 @@
 import test_tabs { BrowserTab, css, open_tab, wait }
-import ./helpers { MuteSpeaker, click_each, listed, open_name, outline, summary }
 import ./speaker { Speaker }
+import ./tab_helpers { MuteSpeaker, click_each, listed, open_name, outline, summary }
 
 with test_tabs, Speaker = MuteSpeaker {}
 
