@@ -1,4 +1,4 @@
-import test_tabs { BrowserTab, css, open_tab }
+import test_tabs { BoundingBox, BrowserTab, css, open_tab }
 import ./cells { name_of }
 import ./model
 import ./notation { write_song }
@@ -56,6 +56,35 @@ test "the longest track, with the widest names, fits any width" {
     tab.resize(width, 800)
     expect not tab.overflows_horizontally(css("html, .panel, .chip, .inspector li"))
     expect lie_within(tab, ".place, .tag, .chip, .editor, .ticks label, .markers, .flag", width)
+  }
+}
+
+// Whether the middle of the target is in the window, and not behind the voices' names.
+fn is_in_sight(tab: BrowserTab, target: Str) -> Bool {
+  box = tab.bounding_box(target)
+  middle = BoundingBox {
+    x: box.x + box.width / 2.0,
+    y: box.y + box.height / 2.0,
+    width: 1.0,
+    height: 1.0,
+  }
+
+  middle.overlaps(BoundingBox { x: 0.0, y: 0.0, width: 400.0, height: 200.0 })
+    and not middle.overlaps(tab.bounding_box(css(".voices")))
+}
+
+test "in a small window, whatever the arrow keys move stays in sight" {
+  set_time_limit(120s)
+  (start, moved, across, down) =
+    each((css(".markers"), css(".here"), 29, 13), ("Bell 1", css(".pad:focus"), 15, 7))
+  tab = open_tab("/")
+  tab.resize(400, 200)
+  tab.focus(start)
+  for (key, times) in [("right", across), ("down", down), ("left", across), ("up", down)] {
+    for _ in 0..times {
+      tab.press(key)
+      expect is_in_sight(tab, moved)
+    }
   }
 }
 

@@ -128,6 +128,20 @@ test "all of a flag leads to its own bar, and the tiles around it to theirs" {
   }
 }
 
+test "the arrow keys move about the map" {
+  tab = open_tab("/")
+  for key in ["up", "down", "down", "right"] { tab.press_in(css(".markers"), key) }
+  expect tab.value("Pass") == "62"
+}
+
+test "the keyboard can reach the right of the map in a narrow window" {
+  tab = open_tab("/")
+  tab.resize(500, 800)
+  tab.focus(css(".markers"))
+  for _ in 0..28 { tab.press("right") }
+  expect tab.bounding_box(css(".here")).x < 500.0
+}
+
 test "the running time follows the tempo" {
   tab = open_tab("/")
   expect tab.has_text(css(".summary"), "· 15:00 long")

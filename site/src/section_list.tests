@@ -46,10 +46,3 @@ test "a section is moved by dragging" {
   tab.drag("Move 1. Intro", "3. Drop, 8 passes")
   expect outline(tab) == "1. Verse 16, 2. Drop 8, 3. Intro 4"
 }
-
-test "after a click on a section, the space bar plays from there" {
-  tab = open_tab(track_link)
-  tab.click("2. Verse, 16 passes")
-  tab.press("space")
-  expect tab.is_visible("Stop") and tab.value("Pass") == "5"
-}

@@ -1,4 +1,4 @@
-import test_tabs { BrowserTab, css, open_tab, role, wait }
+import test_tabs { BrowserTab, css, open_tab, wait }
 import ./model
 import ./sample_links { snares_link }
 import ./speaker { Speaker }
@@ -149,12 +149,6 @@ test "a slide that leaves the song as it was moves the choices, and isn't a chan
   click_each(tab, ["Kick 1", "Undo", "Hat 16", "Use the selected hit as A", right])
   expect selected(tab) == "Hat 1" and pair(tab)[0] == "Hat 1"
   expect listed(tab).is_empty() and on_show(tab) == hats and not tab.is_disabled("Redo")
-}
-
-test "the help lists both keys" {
-  tab = open_tab("/")
-  tab.click("Help")
-  for text in [left, right, "[", "]"] { expect tab.has_text(role(:dialog), text) }
 }
 
 test "a slide that would close a circle moves nothing, and names the circle as the grid has it" {

@@ -1,10 +1,38 @@
-// The page's keys, while a drop-down list has the focus.
+// The page's keys, wherever the focus is.
 import test_tabs { BrowserTab, css, open_tab, role }
 import ./sample_links { track_link }
 import ./speaker { Speaker }
 import ./tab_helpers { MuteSpeaker, click_each, pad_state }
 
 with test_tabs, Speaker = MuteSpeaker {}
+
+test "the shortcuts do what the help says" {
+  tab = open_tab("/")
+  tab.click("Clap 2")
+  for key in ["ctrl+z", ",", ".", ".", ",", "l", "space"] { tab.press(key) }
+  expect pad_state(tab, "Clap 2") == "vacant" and tab.value("Pass") == "2"
+  expect tab.is_visible("Stop") and tab.attribute("Loop this pass", "aria-pressed") == "true"
+  tab.press("ctrl+shift+z")
+  expect pad_state(tab, "Clap 2") == "fires"
+  tab.press("?")
+  expect tab.is_visible(role(:dialog))
+  tab.click("Close")
+  expect not tab.is_visible(role(:dialog))
+}
+
+test "the space bar acts once when the Play button has the focus" {
+  tab = open_tab("/")
+  tab.click("Play")
+  tab.press("space")
+  expect tab.is_visible("Play")
+}
+
+test "after a click on a section, the space bar plays from there" {
+  tab = open_tab(track_link)
+  tab.click("2. Verse, 16 passes")
+  tab.press("space")
+  expect tab.is_visible("Stop") and tab.value("Pass") == "5"
+}
 
 const periods = "Out of how many passes"
 
