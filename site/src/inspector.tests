@@ -1,7 +1,7 @@
 import test_tabs { css, open_tab }
 import ./sample_links { lead_in_link, track_link }
 import ./speaker { Speaker }
-import ./tab_helpers { MuteSpeaker, click_each, enter, go_to }
+import ./tab_helpers { MuteSpeaker, click_each, enter, go_to, selected_tags }
 
 with test_tabs, Speaker = MuteSpeaker {}
 
@@ -94,7 +94,7 @@ test "sections that share a name are told apart by their numbers, until one is r
   set_time_limit(120s)
   tab = open_tab("/")
   click_each(tab, ["Start from", "Night Drive", "Edit 2. Verse", "Copy section", "Kick 11"])
-  expect tab.texts(css(".inspector strong")).last() == "Only in 2. Verse or 3. Verse"
+  expect selected_tags(tab).last() == "Only in 2. Verse or 3. Verse"
   tab.click(css(".ticks label", text: "3. Verse"))
   go_to(tab, "22")
   expect tab.texts(css(".place")) == ["3. Verse, 2 of 16"]

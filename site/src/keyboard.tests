@@ -2,7 +2,7 @@
 import test_tabs { BrowserTab, css, open_tab, role }
 import ./sample_links { track_link }
 import ./speaker { Speaker }
-import ./tab_helpers { MuteSpeaker, click_each, pad_state }
+import ./tab_helpers { MuteSpeaker, click_each, is_looping, pad_state, selected_hit, selected_tags }
 
 with test_tabs, Speaker = MuteSpeaker {}
 
@@ -11,7 +11,7 @@ test "the shortcuts do what the help says" {
   tab.click("Clap 2")
   for key in ["ctrl+z", ",", ".", ".", ",", "l", "space"] { tab.press(key) }
   expect pad_state(tab, "Clap 2") == "vacant" and tab.value("Pass") == "2"
-  expect tab.is_visible("Stop") and tab.attribute("Loop this pass", "aria-pressed") == "true"
+  expect tab.is_visible("Stop") and is_looping(tab)
   tab.press("ctrl+shift+z")
   expect pad_state(tab, "Clap 2") == "fires"
   tab.press("?")
@@ -49,7 +49,7 @@ test "a bracket slides the row after a choice from a list" {
   tab.press("]")
   expect ["Kick 1", "Kick 2", "Kick 8", "Kick 12"].map(it => pad_state(tab, it))
     == ["vacant", "fires", "fires", "fires"]
-  expect tab.texts(css(".inspector :is(b, strong)")) == ["Kick 2", "Except every 5th pass"]
+  expect selected_hit(tab) == "Kick 2" and selected_tags(tab) == ["Except every 5th pass"]
 }
 
 test "the full stop and the space bar work after a choice, and the list stays as it is" {
@@ -64,9 +64,10 @@ test "the full stop and the space bar work after a choice, and the list stays as
   expect tab.count(css("select:open")) == 0
 }
 
-fn state(tab: BrowserTab) -> Text {
-  looping = if tab.attribute("Loop this pass", "aria-pressed") == "true" { ", looping" } else { "" }
-  selected = tab.texts(css(".inspector b")).first() else "No hit"
+// What the Play button says, the selected hit, the pass, and whether that's looped.
+fn transport_and_hit(tab: BrowserTab) -> Text {
+  looping = if is_looping(tab) { ", looping" } else { "" }
+  selected = selected_hit(tab) else "No hit"
   "{tab.texts(css(".play"))[0]}, {selected} in {tab.value("Pass")}{looping}"
 }
 
@@ -92,7 +93,7 @@ test "every key works from every kind of control that isn't typed in" {
       ("]", "Play, Clap 14 in 1"), ("[", "Play, Clap 13 in 1"),
     ] {
       tab.press(key)
-      expect state(tab) == then
+      expect transport_and_hit(tab) == then
     }
 
     // A checkbox and a section's handle need the space bar.
@@ -121,7 +122,7 @@ test "a list is opened and changed by the keys, and keeps the page's keys while 
   expect tab.count(css("select:open")) == 1 and tab.value(list) == before
   for key in ["]", ".", "down", "enter"] { tab.press(key) }
   expect tab.count(css("select:open")) == 0 and tab.value(list) == after
-  expect state(tab) == "Play, Kick 1 in 1"
+  expect transport_and_hit(tab) == "Play, Kick 1 in 1"
 }
 
 test "a list that has the focus shows what a key has changed" {
@@ -136,5 +137,5 @@ test "a field keeps the keys that are typed in it" {
   tab = open_tab(track_link)
   tab.click("Edit 2. Verse")
   tab.type(each("Name of section 2", "Passes"), "] l.,[? ")
-  expect state(tab) == "Play, Kick 1 in 1" and not tab.is_visible(role(:dialog))
+  expect transport_and_hit(tab) == "Play, Kick 1 in 1" and not tab.is_visible(role(:dialog))
 }

@@ -1,6 +1,6 @@
 import test_tabs { BrowserTab, css, open_tab, wait }
 import ./sample_links { lead_in_link, track_link }
-import ./tab_helpers { MuteSpeaker, click_each, go_to }
+import ./tab_helpers { MuteSpeaker, click_each, go_to, selected_notes }
 
 with test_tabs, Speaker = MuteSpeaker {}
 
@@ -169,7 +169,7 @@ test "a hit is heard as it's added, and as its note is changed" {
   tab = open_tab("/")
   click_each(tab, ["Keys 2", "Dm"])
   expect heard(0, 2).map(it => it.1) == ["keys 0", "keys 3"]
-  expect tab.texts(css(".notes [aria-pressed=true]")) == ["Dm"]
+  expect selected_notes(tab) == ["Dm"]
 }
 
 fn voices_heard(first: Size) -> Text {

@@ -2,7 +2,10 @@ import test_tabs { BrowserTab, css, open_tab, wait }
 import ./model
 import ./sample_links { snares_link }
 import ./speaker { Speaker }
-import ./tab_helpers { MuteSpeaker, click_each, listed, on_show, pad_state, passes_of }
+import ./tab_helpers {
+  MuteSpeaker, click_each, listed, on_show, pad_state, passes_of, selected_hit, selected_notes,
+  selected_tags,
+}
 
 with test_tabs, Speaker = MuteSpeaker {}
 
@@ -14,12 +17,10 @@ const right = "Slide row right"
 const first_song = "v120-50-112_0_x66-120_0_h112-127_0_o44-32_2_w112-1_4_sz"
 const kicks_slid_right = "v120-50-113_0_x66-121_0_h113-112_0_o44-32_2_w113-1_4_sz"
 
-fn selected(tab: BrowserTab) -> Text? { tab.texts(css(".inspector h2 b")).first() }
-
-// Selects a hit, and reads its note, if it has one, and its tags.
-fn read_hit(tab: BrowserTab, name: Str) -> Text {
+// Selects a hit, and reads what the explanation gives of it.
+fn note_and_tags(tab: BrowserTab, name: Str) -> Text {
   tab.click(name)
-  (tab.texts(css(".notes [aria-pressed=true]")) + tab.texts(css(".inspector li strong"))).join(", ")
+  (selected_notes(tab) + selected_tags(tab)).join(", ")
 }
 
 fn rests_of(tab: BrowserTab, name: Str, last: Int) -> List<Int> {
@@ -28,7 +29,7 @@ fn rests_of(tab: BrowserTab, name: Str, last: Int) -> List<Int> {
 }
 
 // The hits that are A and B, as both the pickers and the pads have them.
-fn pair(tab: BrowserTab) -> List<Text> {
+fn hits_a_and_b(tab: BrowserTab) -> List<Text> {
   names = tab.texts(css(".pair option:checked"))
   for i, letter in ["A", "B"] {
     pad = css(".pad[data-letter={letter}]")
@@ -43,8 +44,8 @@ test "a row slides right with its tags, and After silence hears the step before 
   tab = open_tab("/#{first_song}")
   expect passes_of(tab, "Bell 2", 24) == [6, 12, 18, 24]
   click_each(tab, ["Kick 1", right])
-  expect selected(tab) == "Kick 2" and tab.count(css(".pad.vacant")) == 123
-  expect ["Kick 2", "Kick 10", "Kick 1", "Bass 1"].map(name => read_hit(tab, name)) == [
+  expect selected_hit(tab) == "Kick 2" and tab.count(css(".pad.vacant")) == 123
+  expect ["Kick 2", "Kick 10", "Kick 1", "Bass 1"].map(name => note_and_tags(tab, name)) == [
     "Except every 6th pass",
     "The pass after Kick 2 plays",
     "Only every 4th pass",
@@ -64,7 +65,7 @@ test "a slide is one change, which is undone, redone, saved and shared" {
   expect on_show(tab) == kicks_slid_right
   tab.reload()
   expect on_show(tab) == kicks_slid_right and listed(tab) == ["Song 1"]
-  expect read_hit(open_tab("/#{on_show(tab)}", browser: "friend"), "Kick 10")
+  expect note_and_tags(open_tab("/#{on_show(tab)}", browser: "friend"), "Kick 10")
     == "The pass after Kick 2 plays"
 }
 
@@ -72,11 +73,11 @@ test "the keys slide each way, and Undo takes back one slide at a time" {
   tab = open_tab("/#{first_song}")
   tab.click("Kick 1")
   tab.press("[")
-  expect ["Kick 16", "Kick 8", "Kick 15"].map(name => read_hit(tab, name))
+  expect ["Kick 16", "Kick 8", "Kick 15"].map(name => note_and_tags(tab, name))
     == ["Except every 6th pass", "The pass after Kick 16 plays", "Only every 4th pass"]
   tab.click("Bass 1")
   tab.press("]")
-  expect read_hit(tab, "Bass 2") == "C, Only if Kick 16 plays"
+  expect note_and_tags(tab, "Bass 2") == "C, Only if Kick 16 plays"
   expect pad_state(tab, "Bass 1") == "vacant" and rests_of(tab, "Bell 2", 24).is_empty()
   tab.click("Undo")
   expect on_show(tab) == "v120-50-127_0_x66-119_0_h127-126_0_o44-32_2_w127-1_4_sz"
@@ -87,13 +88,13 @@ test "A and B go along with their row, all the way round" {
   tab.type("Hit A", "Kick 16")
   tab.type("Hit B", "Bass 1")
   click_each(tab, ["Kick 9", right])
-  expect pair(tab) == ["Kick 1", "Bass 1"]
+  expect hits_a_and_b(tab) == ["Kick 1", "Bass 1"]
   expect tab.texts(css(".forecast")) == ["Both play in pass 4, 3 passes from here."]
   for _ in 0..15 { tab.click(right) }
 
-  expect on_show(tab) == first_song and pair(tab) == ["Kick 16", "Bass 1"]
+  expect on_show(tab) == first_song and hits_a_and_b(tab) == ["Kick 16", "Bass 1"]
   click_each(tab, ["Bass 1", left])
-  expect pair(tab) == ["Kick 16", "Bass 16"]
+  expect hits_a_and_b(tab) == ["Kick 16", "Bass 16"]
 }
 
 test "a tag that names an empty pad moves with it, and no other hit becomes A" {
@@ -101,17 +102,17 @@ test "a tag that names an empty pad moves with it, and no other hit becomes A" {
   tab.type("Hit A", "Kick 1")
   tab.right_click("Kick 1")
   click_each(tab, ["Kick 9", right])
-  expect ["Kick 1", "Bass 1", "Kick 10"].map(name => read_hit(tab, name))
+  expect ["Kick 1", "Bass 1", "Kick 10"].map(name => note_and_tags(tab, name))
     == ["Only every 4th pass", "C, Only if Kick 2 plays", "The pass after Kick 2 plays"]
   expect ["Kick 2", "Bass 1", "Kick 10"].map(name => pad_state(tab, name))
     == ["vacant", "impossible", "impossible"]
-  expect pair(tab) == ["Choose…", "Choose…"]
+  expect hits_a_and_b(tab) == ["Choose…", "Choose…"]
 }
 
 test "After silence, slid to step 1, hears the pass before" {
   tab = open_tab("/#{first_song}")
   click_each(tab, ["Bell 2", left])
-  expect read_hit(tab, "Bell 1") == "E, Only after a silence"
+  expect note_and_tags(tab, "Bell 1") == "E, Only after a silence"
   expect rests_of(tab, "Bell 1", 14) == [5, 9, 13]
 }
 
@@ -119,7 +120,7 @@ test "the keys slide nothing from a field" {
   tab = open_tab("/#{first_song}")
   click_each(tab, ["Bell 2", left, "Add section"])
   tab.press_in(each("Pass", "Name of section 1"), each("[", "]"))
-  expect selected(tab) == "Bell 1"
+  expect selected_hit(tab) == "Bell 1"
   expect pad_state(tab, "Bell 2") == "vacant" and pad_state(tab, "Bell 16") == "vacant"
 }
 
@@ -128,11 +129,11 @@ test "a bracket slides when it's typed with Option or AltGr, but not as the brow
   tab.click("Kick 9")
   for (keys, then) in [("alt+]", "Kick 10"), ("ctrl+alt+[", "Kick 9"), ("ctrl+[", "Kick 9")] {
     tab.press(keys)
-    expect selected(tab) == then
+    expect selected_hit(tab) == then
   }
 
   tab.press_in("Pass", "ctrl+alt+]")
-  expect selected(tab) == "Kick 9"
+  expect selected_hit(tab) == "Kick 9"
 }
 
 test "nothing slides with no hit selected" {
@@ -147,7 +148,7 @@ test "a slide that leaves the song as it was moves the choices, and isn't a chan
   hats = "v120-50{List.filled_by(16, step => "-{64 + step}_0").join("")}z"
   tab = open_tab("/#{hats}")
   click_each(tab, ["Kick 1", "Undo", "Hat 16", "Use the selected hit as A", right])
-  expect selected(tab) == "Hat 1" and pair(tab)[0] == "Hat 1"
+  expect selected_hit(tab) == "Hat 1" and hits_a_and_b(tab)[0] == "Hat 1"
   expect listed(tab).is_empty() and on_show(tab) == hats and not tab.is_disabled("Redo")
 }
 
@@ -162,7 +163,7 @@ test "a slide that would close a circle moves nothing, and names the circle as t
     "Refused, because that makes a circle: Bell 2 would depend on Kick 16, which depends on Bell 2.",
   ]
   expect tab.count(css(".in-circle")) == 2 and tab.count(css(".in-circle.vacant")) == 0
-  expect selected(tab) == hit and pair(tab)[0] == hit
+  expect selected_hit(tab) == hit and hits_a_and_b(tab)[0] == hit
   expect on_show(tab) == song and listed(tab).is_empty()
   tab.click(way_out)
   expect tab.count(css(".refused")) == 0 and listed(tab) == ["Song 1"]
@@ -189,7 +190,7 @@ test "a row slides during playback, where its voice is off, and the pass plays o
 test "a slide puts away the tag that's in hand" {
   tab = open_tab("/#{first_song}")
   click_each(tab, ["Kick 1", "Unless…", right, "Bell 2"])
-  expect selected(tab) == "Bell 2" and on_show(tab) == kicks_slid_right
+  expect selected_hit(tab) == "Bell 2" and on_show(tab) == kicks_slid_right
 }
 
 test "on a phone, both buttons can be tapped, or reached by Tab and pressed again and again" {
@@ -204,12 +205,12 @@ test "on a phone, both buttons can be tapped, or reached by Tab and pressed agai
   wait(1s)
   for button in [left, left, right] { tab.tap(button) }
 
-  expect selected(tab) == "Kick 8"
+  expect selected_hit(tab) == "Kick 8"
   tab.focus("Kick 8")
   for key in ["tab", "enter", "enter"] { tab.press(key) }
 
-  expect tab.is_focused(left) and selected(tab) == "Kick 6"
+  expect tab.is_focused(left) and selected_hit(tab) == "Kick 6"
   for key in ["tab", "enter", "enter", "enter"] { tab.press(key) }
 
-  expect tab.is_focused(right) and selected(tab) == "Kick 9" and on_show(tab) == first_song
+  expect tab.is_focused(right) and selected_hit(tab) == "Kick 9" and on_show(tab) == first_song
 }

@@ -8,6 +8,20 @@ pub fn pad_state(tab: BrowserTab, name: Str) -> Text {
   tab.attribute(name, "aria-description") else ""
 }
 
+pub fn selected_hit(tab: BrowserTab) -> Text? { tab.texts(css(".inspector h2 b")).first() }
+
+// A drum has no note, and any other hit has one.
+pub fn selected_notes(tab: BrowserTab) -> List<Text> {
+  tab.texts(css(".notes [aria-pressed=true]"))
+}
+
+// As the explanation words them. If the hit's voice is off, a line that says so comes first.
+pub fn selected_tags(tab: BrowserTab) -> List<Text> { tab.texts(css(".inspector li strong")) }
+
+pub fn is_looping(tab: BrowserTab) -> Bool {
+  tab.attribute("Loop this pass", "aria-pressed") == "true"
+}
+
 pub fn enter(tab: BrowserTab, field: Str, text: Str) {
   tab.type(field, text)
   tab.press("enter")

@@ -1,11 +1,11 @@
-import test_tabs { BrowserTab, css, open_tab }
+import test_tabs { css, open_tab }
 import ./sample_links { track_link }
 import ./speaker { Speaker }
-import ./tab_helpers { MuteSpeaker, click_each, enter, go_to, pad_state, passes_of, summary }
+import ./tab_helpers {
+  MuteSpeaker, click_each, enter, go_to, pad_state, passes_of, selected_tags, summary,
+}
 
 with test_tabs, Speaker = MuteSpeaker {}
-
-fn conditions(tab: BrowserTab) -> List<Text> { tab.texts(css(".inspector li strong")) }
 
 test "each tag becomes its condition" {
   tab = open_tab("/")
@@ -13,7 +13,7 @@ test "each tag becomes its condition" {
   click_each(tab, [
     "Only if…", "Hat 3", "Unless…", "Bell 12", "Echo of…", "Bell 3", "After a rest of…", "Hat 8",
   ])
-  expect conditions(tab) == [
+  expect selected_tags(tab) == [
     "Only every 3rd pass", "Except every 6th pass", "Only after a silence", "Only if Hat 3 plays",
     "Unless Bell 12 plays", "The pass after Bell 3 plays", "The pass after Hat 8 rests",
   ]
@@ -25,12 +25,12 @@ test "each tag becomes its condition" {
 test "a count's numbers can be changed, and a condition removed" {
   tab = open_tab("/")
   tab.type("Out of how many passes", "of 8")
-  expect conditions(tab) == ["Except every 8th pass"]
+  expect selected_tags(tab) == ["Except every 8th pass"]
   tab.click("The 1st of 8")
   expect pad_state(tab, "Kick 1") == "quiet"
   expect tab.texts(css(".rate")) == ["Plays in 735 of every 840 passes."]
   click_each(tab, ["Every nth", "The 2nd of 3", "Remove: Except the 1st of every 8 passes"])
-  expect conditions(tab) == ["Only the 2nd of every 3 passes"]
+  expect selected_tags(tab) == ["Only the 2nd of every 3 passes"]
 }
 
 test "a circle is refused and named, and the hit stays as it was" {
@@ -41,7 +41,7 @@ test "a circle is refused and named, and the hit stays as it was" {
       + "Hat 8, which depends on Kick 7, which depends on Kick 1.",
   ]
   expect tab.count(css(".pad.in-circle")) == 4
-  expect conditions(tab) == ["Except every 6th pass"]
+  expect selected_tags(tab) == ["Except every 6th pass"]
   click_each(tab, ["Unless…", "Kick 1"])
   expect tab.has_text(css(".prompt"), "Kick 1 would depend on itself.")
 }
@@ -75,7 +75,7 @@ test "the same condition isn't added twice" {
   tab = open_tab("/")
   click_each(tab, ["Kick 7", "Only if…", "Kick 1"])
   expect tab.texts(css(".prompt")) == ["Kick 7 already has that condition."]
-  expect conditions(tab) == ["Only if Kick 1 plays"]
+  expect selected_tags(tab) == ["Only if Kick 1 plays"]
 }
 
 test "the sections' tags wait for a section" {
@@ -84,7 +84,7 @@ test "the sections' tags wait for a section" {
   expect tags.all(tag => tab.is_disabled(tag))
   tab.click("Add section")
   click_each(tab, tags)
-  expect conditions(tab)
+  expect selected_tags(tab)
     == ["Only in Section 1", "Only at a section's start", "Only at a section's end"]
   expect pad_state(tab, "Kick 1") == "impossible"
   enter(tab, "Passes", "1")
@@ -95,12 +95,13 @@ test "Only in… starts with the section on show, and its ticks can be changed" 
   tab = open_tab(track_link)
   go_to(tab, "50")
   click_each(tab, ["Kick 1", "Only in…"])
-  expect conditions(tab) == ["Only in Drop"] and tab.is_checked("3. Drop")
+  expect selected_tags(tab) == ["Only in Drop"] and tab.is_checked("3. Drop")
   tab.press_in("2. Verse", "space")
-  expect conditions(tab) == ["Only in Verse or Drop"] and tab.is_visible("Play")
+  expect selected_tags(tab) == ["Only in Verse or Drop"] and tab.is_visible("Play")
   expect tab.texts(css(".rate")) == ["Plays in 24 of every 28 passes."]
   click_each(tab, ["2. Verse", "3. Drop"])
-  expect conditions(tab) == ["Only in… (none ticked)"] and pad_state(tab, "Kick 1") == "impossible"
+  expect selected_tags(tab) == ["Only in… (none ticked)"]
+    and pad_state(tab, "Kick 1") == "impossible"
 }
 
 test "a hit that waits for the first section to come again isn't impossible" {

@@ -31,13 +31,14 @@ fn swipe(tab: BrowserTab, slider: Str, across: F64, down: F64) {
   tab.finger_up()
 }
 
-fn readings(tab: BrowserTab) -> List<Text> { tab.texts(css(".reading")) }
+// The song's own, as printed beside the sliders, which a finger may have moved meanwhile.
+fn tempo_and_swing(tab: BrowserTab) -> List<Text> { tab.texts(css(".reading")) }
 
 test "a swipe up from a slider scrolls the page, and leaves the song alone" {
   set_time_limit(120s)
   tab = open_phone("/")
   swipe(tab, each("Tempo", "Swing"), 0.0, -150.0)
-  expect is_scrolled(tab) and readings(tab) == ["112", "56%"]
+  expect is_scrolled(tab) and tempo_and_swing(tab) == ["112", "56%"]
   expect (tab.value("Tempo"), tab.value("Swing")) == ("112", "56")
   expect listed(tab) == [] and tab.is_disabled("Undo")
 }
@@ -49,14 +50,14 @@ test "a swipe up from a slider leaves Redo as it was" {
   swipe(tab, "Tempo", 0.0, -150.0)
   expect is_scrolled(tab)
   tab.click("Redo")
-  expect pad_state(tab, "Clap 1") == "fires" and readings(tab) == ["112", "56%"]
+  expect pad_state(tab, "Clap 1") == "fires" and tempo_and_swing(tab) == ["112", "56%"]
 }
 
 test "a sideways drag sets a slider as it goes, and is one step of Undo" {
   set_time_limit(120s)
   tab = open_phone("/")
   push(tab, "Tempo", 60.0, 0.0)
-  expect readings(tab) == ["180", "56%"] and listed(tab) == ["Song 1"]
+  expect tempo_and_swing(tab) == ["180", "56%"] and listed(tab) == ["Song 1"]
   tab.finger_up()
   expect tab.value("Tempo") == "180" and not is_scrolled(tab)
   tab.click("Undo")
@@ -68,19 +69,19 @@ test "a tap sets a slider, and so do the mouse and the keys, even straight after
   tab = open_phone("/")
   swipe(tab, "Tempo", 0.0, -50.0)
   tab.press_in("Tempo", "right")
-  expect readings(tab) == ["113", "56%"]
+  expect tempo_and_swing(tab) == ["113", "56%"]
   tab.tap("Tempo")
-  expect readings(tab) == ["120", "56%"]
+  expect tempo_and_swing(tab) == ["120", "56%"]
   swipe(tab, "Tempo", 0.0, -50.0)
   tab.point_at("Tempo", 1.0, tab.bounding_box("Tempo").height / 2.0)
   tab.pointer_down()
-  expect readings(tab) == ["60", "56%"]
+  expect tempo_and_swing(tab) == ["60", "56%"]
   tab.point_at("Tempo", 200.0, 0.0)
-  expect readings(tab) == ["180", "56%"]
+  expect tempo_and_swing(tab) == ["180", "56%"]
 }
 
 // All that a change to the song would show in, short of copying its link.
-fn traces(tab: BrowserTab) -> (List<Text>, Int, Bool) {
+fn signs_of_change(tab: BrowserTab) -> (List<Text>, Int, Bool) {
   (
     tab.texts(css(".reading, .jump, .song, .inspector strong")),
     tab.count(css(".pad.vacant")),
@@ -94,7 +95,7 @@ test "a touch that scrolls changes nothing, whichever control it starts on" {
   click_each(tab, [
     "Edit 2. Verse", "Keep counting", "Open hat 1", "Every nth", "Clap 1", "Undo", "Open hat 1",
   ])
-  (song, before) = (on_show(tab), traces(tab))
+  (song, before) = (on_show(tab), signs_of_change(tab))
 
   // One control stands for a row of like ones. A touch on a section's handle never scrolls.
   alike = ".pad.vacant, .tag + *, .turn + .turn, label + label > [type=checkbox], li + li .rarity"
@@ -112,7 +113,7 @@ test "a touch that scrolls changes nothing, whichever control it starts on" {
     tab.finger_move(css(".page"), x - 6.0, y)
     tab.finger_move(css(".page"), x - 20.0, y + if from < 0.0 { 60.0 } else { -60.0 })
     tab.finger_up()
-    expect page_top(tab) != from and traces(tab) == before
+    expect page_top(tab) != from and signs_of_change(tab) == before
   }
 
   expect on_show(tab) == song

@@ -30,7 +30,7 @@ test "the swing is undone apart from the tempo before it" {
 
 type Control = tempo | swing | pad
 
-fn reading(tab: BrowserTab) -> (Text, Text, Int) {
+fn sliders_and_hit_count(tab: BrowserTab) -> (Text, Text, Int) {
   (tab.value("Tempo"), tab.value("Swing"), tab.count(css(".pad.fires")))
 }
 
@@ -41,7 +41,7 @@ test "in any order of changes, each Undo takes back one click or one run on one 
   var stops = List<(Text, Text, Int)>(), latest = Control.pad
   for serial in 1..=10 {
     control = Control.all[rng.below(Control.all.size)]
-    if control == :pad or control != latest { stops.push(reading(tab)) }
+    if control == :pad or control != latest { stops.push(sliders_and_hit_count(tab)) }
     latest = control
     match control {
       :tempo => tab.type("Tempo", "{90 + serial}")
@@ -52,7 +52,7 @@ test "in any order of changes, each Undo takes back one click or one run on one 
 
   for stop in reverse stops {
     tab.click("Undo")
-    expect reading(tab) == stop
+    expect sliders_and_hit_count(tab) == stop
   }
 }
 
