@@ -115,3 +115,13 @@ test "sections that share a name are told apart by their numbers, until one is r
   expect tab.texts(unmet) == ["Only in Verse", "Pass 22 is in Chorus, which isn't ticked."]
   expect tab.texts(css(".place")) == ["Chorus, 2 of 16"]
 }
+
+test "names that differ only by a capital don't get their numbers" {
+  tab = open_tab("/")
+  click_each(tab, ["Start from", "Night Drive", "Edit 3. Break"])
+  enter(tab, "Name of section 3", "verse")
+  for (pass, place) in [("5", "Verse, 1 of 16"), ("21", "verse, 1 of 4")] {
+    go_to(tab, pass)
+    expect tab.texts(css(".place")) == [place]
+  }
+}

@@ -2,7 +2,9 @@
 import test_tabs { BrowserTab, css, open_tab, role }
 import ./sample_links { track_link }
 import ./speaker { Speaker }
-import ./tab_helpers { MuteSpeaker, click_each, is_looping, pad_state, selected_hit, selected_tags }
+import ./tab_helpers {
+  MuteSpeaker, click_each, hits_of, is_looping, pad_state, selected_hit, selected_tags,
+}
 
 with test_tabs, Speaker = MuteSpeaker {}
 
@@ -32,6 +34,33 @@ test "after a click on a section, the space bar plays from there" {
   tab.click("2. Verse, 16 passes")
   tab.press("space")
   expect tab.is_visible("Stop") and tab.value("Pass") == "5"
+}
+
+test "the space bar plays from a section's buttons, but works a checkbox" {
+  tab = open_tab("/")
+  click_each(tab, ["Start from", "Night Drive"])
+  tab.press_in("Edit 2. Verse", "space")
+  expect tab.is_visible("Stop") and not tab.is_visible("Done")
+  tab.press_in("Add section", "space")
+  expect tab.is_visible("Play") and tab.count(css(".jump")) == 5
+  tab.click("Edit 2. Verse")
+  tab.press_in("Keep counting", "space")
+  expect tab.is_checked("Keep counting") and tab.is_visible("Play") and tab.is_visible("Done")
+}
+
+test "a key that's held switches Loop or Play once, but slides a row at each repeat" {
+  tab = open_tab("/")
+  tab.click("Kick 1")
+  for key in ["l", "space", "]"] {
+    tab.key_down(key)
+    for _ in 0..3 { tab.key_repeat(key) }
+    tab.key_up(key)
+  }
+
+  expect is_looping(tab) and tab.is_visible("Stop")
+  expect hits_of(tab, :kick) == ["Kick 5", "Kick 11", "Kick 15"]
+  tab.click("Undo")
+  expect hits_of(tab, :kick) == ["Kick 4", "Kick 10", "Kick 14"]
 }
 
 const periods = "Out of how many passes"

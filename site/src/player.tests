@@ -209,3 +209,19 @@ test "a voice that's switched off during playback is silent at once, and the res
   expect heard_in_the_end(sent_before)
     == [(0, "kick 0"), (250, "hat 0"), (500, "snare 0"), (2250, "hat 0"), (2500, "snare 0")]
 }
+
+test "Loop and a voice's switch both count, in either order, just before a pass ends" {
+  // It has Kick 1, Snare 5, and sections A and B of one pass each.
+  tab = open_tab("/#120-50-112_0-100_0.0_1_0_c_41.1_1_0_c_42")
+  (first, second) = each(("Loop this pass", "Kick"), ("Kick", "Loop this pass"))
+  between = each(0ms, 40ms)
+  click_each(tab, ["Edit 1. A", "Play"])
+  wait(1960ms)
+  tab.click(first)
+  wait(between)
+  sent_before = Speaker.play.calls.size
+  tab.click(second)
+  wait(2s)
+  expect tab.value("Pass") == "1"
+  expect heard_in_the_end(sent_before) == [(0, "kick 0"), (500, "snare 0"), (2500, "snare 0")]
+}

@@ -43,3 +43,9 @@ test "a rare bar is outlined each time that it comes in the cycle" {
   clap = css("li:nth-child(3) .rarity .voice-clap")
   expect tab.attribute(clap, "x") == "15" and tab.attribute(clap, "y") == "5"
 }
+
+test "a bar with no hits can be the rarest" {
+  tab = open_tab("/#120-50-112_0_x44")
+  expect tab.texts(css(".rarity strong")) == ["Pass 4"]
+  expect tab.attribute(css(".rarity"), "data-tip") == "Rare for what it leaves out"
+}

@@ -3,8 +3,8 @@ import ./model
 import ./sample_links { snares_link }
 import ./speaker { Speaker }
 import ./tab_helpers {
-  MuteSpeaker, click_each, listed, on_show, pad_state, passes_of, selected_hit, selected_notes,
-  selected_tags,
+  MuteSpeaker, click_each, hits_of, listed, on_show, pad_state, passes_of, selected_hit,
+  selected_notes, selected_tags,
 }
 
 with test_tabs, Speaker = MuteSpeaker {}
@@ -167,6 +167,18 @@ test "a slide that would close a circle moves nothing, and names the circle as t
   expect on_show(tab) == song and listed(tab).is_empty()
   tab.click(way_out)
   expect tab.count(css(".refused")) == 0 and listed(tab) == ["Song 1"]
+}
+
+test "Escape clears a refused slide, and leaves its hit selected" {
+  tab = open_tab("/#120-50-1_0_s-113_0_w1")
+  tab.click("Kick 2")
+  tab.press("[")
+  expect tab.has_text(css(".prompt"), "Refused") and tab.count(css(".pad.in-circle")) == 2
+  tab.press("escape")
+  expect not tab.has_text(css(".prompt"), "Refused") and tab.count(css(".pad.in-circle")) == 0
+  expect selected_hit(tab) == "Kick 2" and listed(tab) == []
+  tab.press("backspace")
+  expect hits_of(tab, :kick) == [] and hits_of(tab, :bell) == ["Bell 2"]
 }
 
 test "a row slides during playback, where its voice is off, and the pass plays on" {

@@ -1,6 +1,6 @@
 // Ways to work a tab and to read it, for the page's tests, and a speaker that makes no sound.
 import test_tabs { BrowserTab, css, open_tab }
-import ./cells { Voice }
+import ./cells { Voice, cell_at, name_of, step_count }
 import ./hits { Note }
 import ./speaker { Speaker }
 
@@ -17,6 +17,16 @@ pub fn selected_notes(tab: BrowserTab) -> List<Text> {
 
 // As the explanation words them. If the hit's voice is off, a line that says so comes first.
 pub fn selected_tags(tab: BrowserTab) -> List<Text> { tab.texts(css(".inspector li strong")) }
+
+// The names of a voice's hits, from left to right.
+pub fn hits_of(tab: BrowserTab, voice: Voice) -> List<Text> {
+  List
+    .filled_by(step_count, step => name_of(cell_at(voice, step)))
+    .filter(name => not pad_state(tab, name).starts_with("vacant"))
+}
+
+// The song's own, as printed beside the sliders, which a finger may have moved meanwhile.
+pub fn tempo_and_swing(tab: BrowserTab) -> List<Text> { tab.texts(css(".reading")) }
 
 pub fn is_looping(tab: BrowserTab) -> Bool {
   tab.attribute("Loop this pass", "aria-pressed") == "true"
@@ -44,6 +54,10 @@ pub fn passes_of(tab: BrowserTab, name: Str, last: Int) -> List<Int> {
 
 pub fn click_each(tab: BrowserTab, targets: [Str]) {
   for target in targets { tab.click(target) }
+}
+
+pub fn edit_verse(tab: BrowserTab) {
+  click_each(tab, ["Start from", "Night Drive", "Edit 2. Verse"])
 }
 
 // The list of sections, with each one's number, name and length.

@@ -2,7 +2,7 @@
 import test_tabs { BrowserTab, css, open_blank_tab }
 import ./sample_links { track_link }
 import ./speaker { Speaker }
-import ./tab_helpers { MuteSpeaker, click_each, listed, on_show, pad_state }
+import ./tab_helpers { MuteSpeaker, click_each, listed, on_show, pad_state, tempo_and_swing }
 
 with test_tabs, Speaker = MuteSpeaker {}
 
@@ -30,9 +30,6 @@ fn swipe(tab: BrowserTab, slider: Str, across: F64, down: F64) {
   push(tab, slider, across, down)
   tab.finger_up()
 }
-
-// The song's own, as printed beside the sliders, which a finger may have moved meanwhile.
-fn tempo_and_swing(tab: BrowserTab) -> List<Text> { tab.texts(css(".reading")) }
 
 test "a swipe up from a slider scrolls the page, and leaves the song alone" {
   set_time_limit(120s)

@@ -1,13 +1,43 @@
 import test_tabs { BrowserTab, css, open_tab, wait }
 import ./speaker { Speaker }
-import ./tab_helpers { MuteSpeaker, click_each, listed, open_name, outline, summary }
+import ./tab_helpers { MuteSpeaker, edit_verse, listed, open_name, outline, summary }
 
 with test_tabs, Speaker = MuteSpeaker {}
 
 const name = "Name of section 2"
 
-fn edit_verse(tab: BrowserTab) {
-  click_each(tab, ["Start from", "Night Drive", "Edit 2. Verse"])
+test "Escape puts a field back, and leaving it then changes nothing" {
+  tab = open_tab("/")
+  edit_verse(tab)
+  for (field, typed, was) in [
+    ("Pass", "40", "1"),
+    (name, "Chorus", "Verse"),
+    ("Passes", "12", "16"),
+  ] {
+    tab.type(field, typed)
+    tab.press("escape")
+    expect tab.value(field) == was
+    tab.press("tab")
+    expect tab.value(field) == was and tab.is_visible("Done") and listed(tab) == []
+  }
+}
+
+test "Tab keeps what was typed, and each field is a change of its own" {
+  tab = open_tab("/")
+  edit_verse(tab)
+  tab.type(name, "Chorus")
+  tab.press("tab")
+  expect tab.is_focused("Passes")
+  tab.type("Passes", "12")
+  for key in ["tab", "space"] { tab.press(key) }
+  expect outline(tab).contains("2. Chorus 12,") and tab.is_checked("Bell")
+  expect summary(tab).starts_with("A cycle of 32 passes") and tab.is_visible("Play")
+
+  for (section, songs) in [("2. Chorus 12,", 1), ("2. Chorus 16,", 1), ("2. Verse 16,", 0)] {
+    tab.click("Undo")
+    expect outline(tab).contains(section) and listed(tab).size == songs
+    expect not tab.is_checked("Bell")
+  }
 }
 
 // Presses the middle of a control, and lets go in the same spot, wherever the control is by then.

@@ -2,7 +2,7 @@
 import random
 import test_tabs { BrowserTab, css, open_tab }
 import ./speaker { Speaker }
-import ./tab_helpers { MuteSpeaker, click_each, pad_state }
+import ./tab_helpers { MuteSpeaker, click_each, hits_of, pad_state }
 
 with test_tabs, Speaker = MuteSpeaker {}
 
@@ -26,6 +26,18 @@ test "the swing is undone apart from the tempo before it" {
   tab.click("Undo")
   expect (tab.value("Tempo"), tab.value("Swing")) == ("90", "50")
   expect pad_state(tab, "Clap 2") == "fires"
+}
+
+test "sliding a row ends a run of changes to the tempo" {
+  set_time_limit(120s)
+  tab = open_tab("/")
+  tab.focus("Tempo")
+  for key in ["right", "right", "]", "right", "right"] { tab.press(key) }
+  expect tab.value("Tempo") == "116" and hits_of(tab, :kick)[0] == "Kick 2"
+  for (tempo, kick) in [("114", "Kick 2"), ("114", "Kick 1"), ("112", "Kick 1")] {
+    tab.click("Undo")
+    expect tab.value("Tempo") == tempo and hits_of(tab, :kick)[0] == kick
+  }
 }
 
 type Control = tempo | swing | pad
