@@ -1,10 +1,7 @@
 #!/usr/bin/env node
 // Kills Chromium soon after a change, and sees that the built page still has it.
 import assert from "node:assert/strict";
-import { readFile } from "node:fs/promises";
 import { withChromium } from "./support/chromium.mjs";
-
-const prelude = await readFile(new URL("support/controls.js", import.meta.url), "utf8");
 
 // Waits for the saved song to come back, and for changes to reach the disk, and then describes it.
 async function settledSong() {
@@ -15,16 +12,16 @@ async function settledSong() {
 }
 
 await withChromium(process.env.SITE, async (browser) => {
-  const tab = await browser.open("/#90-50", { prelude });
+  const tab = await browser.open("/#90-50");
   await tab.run(async () => {
     for (const pad of ["Clap 1", "Clap 2", "Clap 3"]) {
-      (await controls.find(pad)).click();
+      await controls.press(pad);
       await controls.wait(3); // Chromium writes out the first change within 5 s, and later ones seldom.
     }
   });
   assert.equal(await tab.run(settledSong), "90: Clap 1,Clap 2,Clap 3");
 
   await browser.crash();
-  const reopened = await browser.open("/", { prelude });
+  const reopened = await browser.open("/");
   assert.equal(await reopened.run(settledSong), "90: Clap 1,Clap 2,Clap 3");
 });

@@ -1,15 +1,12 @@
 #!/usr/bin/env node
 // Looks at the built page's grid, pixel by pixel, under a light and a dark contrast theme.
 import assert from "node:assert/strict";
-import { readFile } from "node:fs/promises";
 import { test } from "node:test";
 import { withChromium } from "./support/chromium.mjs";
 import { contrast, plain } from "./support/colors.mjs";
 
-const prelude = await readFile(new URL("support/controls.js", import.meta.url), "utf8");
-
-async function press(tab, ...labels) {
-  for (const label of labels) await tab.run(async (it) => (await controls.find(it)).click(), label);
+async function pressAndSettle(tab, ...labels) {
+  await tab.press(...labels);
   await tab.run(() => controls.wait(0.4)); // The pads fade.
 }
 
@@ -82,7 +79,7 @@ async function expectPlainWires(tab, count) {
 async function expectPlayhead(tab) {
   const steps = await boxesOf(tab, ".steps span");
   const seen = new Set();
-  await press(tab, "Play");
+  await pressAndSettle(tab, "Play");
   for (let look = 0; look < 30 && seen.size < 3; look++) {
     const ink = await inkIn(tab, steps.map((it) => across(it, 1.5)));
     const lit = steps.filter((_, i) => ink[i] > 0.7);
@@ -95,43 +92,42 @@ async function expectPlayhead(tab) {
 
 await withChromium(process.env.SITE, async (browser) => {
   for (const scheme of ["light", "dark"]) {
-    const inTab = (title, width, work) =>
-      test(`${scheme}, at ${width} px: ${title}`, async () => {
-        const tab = await browser.open("/", { prelude, isPrivate: true });
-        await tab.resize(width, 1600);
-        await tab.forceColors(scheme);
-        await press(tab, "Back to pass 1");
-        await work(tab).finally(tab.close);
-      });
+    const testInTheme = (title, width, work) =>
+      test(`${scheme}, at ${width} px: ${title}`, () =>
+        browser.inTab("/", { size: [width, 1600] }, async (tab) => {
+          await tab.forceColors(scheme);
+          await pressAndSettle(tab, "Back to pass 1");
+          await work(tab);
+        }));
 
-    await inTab("the starting song's hits can be told apart", 1360, async (tab) => {
+    await testInTheme("the starting song's hits can be told apart", 1360, async (tab) => {
       await expectLooks(tab, {
         "Snare 5": "fires", "Keys 1": "fires", "Hat 3": "fires", "Kick 7": "fires",
         "Snare 15": "quiet", "Snare 6": "vacant", "Kick 1": "fires, selected",
       });
-      await press(tab, ...Array(5).fill("Next pass"));
+      await pressAndSettle(tab, ...Array(5).fill("Next pass"));
       await expectLooks(tab, { "Kick 7": "quiet", "Snare 15": "fires", "Kick 1": "quiet, selected" });
-      await press(tab, "Remove hit");
+      await pressAndSettle(tab, "Remove hit");
       await expectLooks(tab, { "Kick 7": "impossible" });
     });
 
-    await inTab("Kick 1's wires show", 1360, (tab) => expectPlainWires(tab, 7));
-    await inTab("the playhead moves along the steps", 1360, expectPlayhead);
+    await testInTheme("Kick 1's wires show", 1360, (tab) => expectPlainWires(tab, 7));
+    await testInTheme("the playhead moves along the steps", 1360, expectPlayhead);
 
     for (const width of [1360, 320]) {
-      await inTab("every pad looks as it is, whichever is selected", width, async (tab) => {
+      await testInTheme("every pad looks as it is, whichever is selected", width, async (tab) => {
         await expectLooksAsDescribed(tab);
-        await press(tab, "Remove hit", "Kick 7");
+        await pressAndSettle(tab, "Remove hit", "Kick 7");
         await expectLooksAsDescribed(tab);
-        await press(tab, "Start from", "Night Drive");
+        await pressAndSettle(tab, "Start from", "Night Drive");
         for (const steps of [["Snare 13"], ["Next pass", "Bell 7"], ["2. Verse, 16 passes", "Kick 1"]]) {
-          await press(tab, ...steps);
+          await pressAndSettle(tab, ...steps);
           await expectLooksAsDescribed(tab);
         }
       });
     }
 
-    await inTab("the pass on show is marked on the map and in a count", 1360, async (tab) => {
+    await testInTheme("the pass on show is marked on the map and in a count", 1360, async (tab) => {
       const [tile] = await boxesOf(tab, ".here rect");
       const turns = await boxesOf(tab, ".turn");
       const marks = [tile.y + 0.25, tile.y - 3].map((y) => ({ x: tile.x + tile.width / 2, y }));

@@ -1,12 +1,11 @@
 #!/usr/bin/env node
 // Looks at the built page's map, pixel by pixel, to see that it can be read.
 import assert from "node:assert/strict";
-import { readFile } from "node:fs/promises";
 import { test } from "node:test";
 import { withChromium } from "./support/chromium.mjs";
 import { contrast, plain } from "./support/colors.mjs";
 
-const prelude = await readFile(new URL("support/controls.js", import.meta.url), "utf8");
+const [wide, narrow] = [{ size: [1360, 3000] }, { size: [390, 3000] }];
 
 function expectPlain(what, colors, background) {
   const best = Math.max(...colors.map((it) => contrast(it, background)));
@@ -28,7 +27,6 @@ function inTile(tab, pass, offsets) {
 
 const tileColors = async (tab, pass, offsets) => tab.colorsAt(await inTile(tab, pass, offsets));
 const clickTile = async (tab, pass) => tab.click((await inTile(tab, pass, [[24, 18]]))[0]);
-const readPass = (tab) => tab.run(async () => Number((await controls.find("Pass")).value));
 
 // A flag's number, the tile's left edge, and a spot that these songs have no hit on.
 const number = Array.from({ length: 100 }, (_, i) => [(i % 10) - 3.5, Math.floor(i / 10) - 2.5]);
@@ -48,34 +46,25 @@ async function expectPlainSwatch(tab, what) {
 }
 
 await withChromium(process.env.SITE, async (browser) => {
-  async function inTab(address, width, work) {
-    const tab = await browser.open(address, { prelude, isPrivate: true });
-    await tab.resize(width, 3000);
-    await readPass(tab);
-    await tab.run(() => new Promise((it) => requestAnimationFrame(() => requestAnimationFrame(it))));
-    await work(tab);
-    await tab.close();
-  }
-
   await test("flag 3 keeps its number when it's clicked", async () => {
-    for (const width of [1360, 390]) {
-      await inTab("/", width, async (tab) => {
+    for (const options of [wide, narrow]) {
+      await browser.inTab("/", options, async (tab) => {
         const before = await tileColors(tab, 140, number);
         await tab.click((await inTile(tab, 140, [[1, 2]]))[0]);
-        assert.equal(await readPass(tab), 140);
+        assert.equal(await tab.readPass(), 140);
         assert.deepEqual(await tileColors(tab, 140, number), before, "the number was covered");
       });
     }
   });
 
   await test("the kick shows in a repeat of an 8-pass cycle", () =>
-    inTab("/#90-50-120_0-3_0_o88", 1360, async (tab) => {
+    browser.inTab("/#90-50-120_0-3_0_o88", wide, async (tab) => {
       const [tile, kick] = await tileColors(tab, 9, [bare, [21, 26.5]]);
       expectPlain("Kick 9 in pass 9", [kick], tile);
     }));
 
   await test("a repeat has a dashed edge, and a new pass a solid one", () =>
-    inTab("/#90-50-120_0-3_0_o88", 1360, async (tab) => {
+    browser.inTab("/#90-50-120_0-3_0_o88", wide, async (tab) => {
       for (const [pass, isDashed] of [[4, false], [12, true]]) {
         const colors = await tileColors(tab, pass, edge);
         assert.equal(colors.some((it) => contrast(it, colors[0]) > 1.5), isDashed, `pass ${pass}`);
@@ -83,10 +72,10 @@ await withChromium(process.env.SITE, async (browser) => {
     }));
 
   await test("the starting song's tint shows", () =>
-    inTab("/", 1360, (tab) => expectPlainTint(tab, "Kick 1", 5, 6)));
+    browser.inTab("/", wide, (tab) => expectPlainTint(tab, "Kick 1", 5, 6)));
 
   await test("the starting song's swatch shows", () =>
-    inTab("/", 1360, (tab) => expectPlainSwatch(tab, "Kick 1")));
+    browser.inTab("/", wide, (tab) => expectPlainSwatch(tab, "Kick 1")));
 
   await test("no frame covers any flag's number, whichever tile beside it is clicked", async () => {
     const showFrames = (shown) =>
@@ -97,14 +86,14 @@ await withChromium(process.env.SITE, async (browser) => {
       ["/", 30, [420, 210, 140, 280, 175, 315]],
       ["/#90-50-0_0_o67_o34-20_0_o77_o44", 24, [27, 28]],
     ]) {
-      await inTab(address, 1360, async (tab) => {
+      await browser.inTab(address, wide, async (tab) => {
         for (const flag of flags) {
           await tab.run(showFrames, 0);
           const uncovered = await tileColors(tab, flag, number);
           await tab.run(showFrames, 1);
           for (const pass of [flag, flag - 1, flag - columns, flag - columns - 1]) {
             await clickTile(tab, pass);
-            assert.equal(await readPass(tab), pass);
+            assert.equal(await tab.readPass(), pass);
             const found = await tileColors(tab, flag, number);
             assert.deepEqual(found, uncovered, `the number at ${flag} was covered in pass ${pass}`);
           }
@@ -119,7 +108,7 @@ await withChromium(process.env.SITE, async (browser) => {
     const hits = ["x88", "o12", "o18"].map((count, i) => `${16 * row + steps[i]}_0_${count}`);
 
     await test(`each ${voice} hit shows in a repeat, and so does its tint`, () =>
-      inTab(`/#90-50-${hits.join("-")}`, 1360, async (tab) => {
+      browser.inTab(`/#90-50-${hits.join("-")}`, wide, async (tab) => {
         async function expectPlainHits() {
           const marks = steps.map((step) => [5 + 2 * step, 5.5 + 3 * row]);
           const [tile, ...colors] = await tileColors(tab, 17, [bare, ...marks]);
@@ -128,7 +117,7 @@ await withChromium(process.env.SITE, async (browser) => {
 
         await expectPlainHits();
         for (const name of steps.map((step) => `${voice} ${step + 1}`)) {
-          await tab.run(async (label) => (await controls.find(label)).click(), name);
+          await tab.press(name);
           await expectPlainTint(tab, name, 17, 16);
           await expectPlainSwatch(tab, name);
         }

@@ -1,8 +1,7 @@
 #!/usr/bin/env node
 // Listens to the built page. Stet's tests stop at the Speaker port, and this covers what's behind it.
 import assert from "node:assert/strict";
-import { readFile } from "node:fs/promises";
-import { withChromium } from "./support/chromium.mjs";
+import { pageScript, withChromium } from "./support/chromium.mjs";
 
 function expectNear(what, found, expected, margin) {
   const isNear = found.length === expected.length
@@ -11,21 +10,18 @@ function expectNear(what, found, expected, margin) {
 }
 
 const starts = (sounds) => sounds.map((it) => it.start - sounds[0].start);
-const prelude = await readFile(new URL("support/recorder.js", import.meta.url), "utf8");
+const prelude = await pageScript("recorder.js");
 
 // A pass takes 4 seconds. A bell's A opens each one, and its E comes halfway through every second.
 const bells = "/#60-50-0_0-8_4_o22";
 
 await withChromium(process.env.SITE, async (browser) => {
-  async function inTab(address, work, ...args) {
-    const tab = await browser.open(address, { prelude, isPrivate: true });
-    const result = await tab.run(work, ...args);
-    await tab.close();
-    return result;
-  }
+  // `work` runs in the page, where it has the recorder.
+  const record = (address, work, ...args) =>
+    browser.inTab(address, { prelude }, (tab) => tab.run(work, ...args));
 
-  const played = await inTab(bells, async () => {
-    await recorder.click("Play");
+  const played = await record(bells, async () => {
+    await recorder.press("Play");
     await recorder.wait(11);
     return recorder.sounds();
   });
@@ -36,32 +32,32 @@ await withChromium(process.env.SITE, async (browser) => {
   assert(played.every((it) => it.peak > 0.05), "the bells are loud enough to hear");
   expectNear("how loud the first is", [played[0].peak / played[1].peak], [1], 0.02);
 
-  const cut = await inTab(bells, async () => {
-    await recorder.click("Play");
+  const cut = await record(bells, async () => {
+    await recorder.press("Play");
     await recorder.wait(0.4);
-    await recorder.click("Stop");
+    await recorder.press("Stop");
     await recorder.wait(1.6);
-    await recorder.click("Play");
+    await recorder.press("Play");
     await recorder.wait(3.96); // The next bell has been handed over, but hasn't begun.
-    await recorder.click("Stop");
+    await recorder.press("Stop");
     return recorder.sounds();
   });
   expectNear("what's heard around Stop", starts(cut), [0, 2], 0.02);
   expectNear("how long that rings", cut.map((it) => it.seconds), [0.38, 1.1], 0.03);
 
-  const isLeftHumming = await inTab(bells, async () => {
-    await recorder.click("Play");
+  const isLeftHumming = await record(bells, async () => {
+    await recorder.press("Play");
     await recorder.wait(2);
-    await recorder.click("Stop");
+    await recorder.press("Stop");
     return (await recorder.finish()).at(-1) !== 0;
   });
   assert(!isLeftHumming, "nothing at all reaches the output after Stop");
 
   // The A is now on step 3, so that there's a gap in which to hear the first one stop.
-  const jumped = await inTab("/#60-50-2_0-8_4_o22", async () => {
-    await recorder.click("Play");
+  const jumped = await record("/#60-50-2_0-8_4_o22", async () => {
+    await recorder.press("Play");
     await recorder.wait(1);
-    await recorder.click("Next pass");
+    await recorder.press("Next pass");
     await recorder.wait(3.5);
     return recorder.sounds();
   });
@@ -69,8 +65,8 @@ await withChromium(process.env.SITE, async (browser) => {
   expectNear("how long that rings", jumped.map((it) => it.seconds), [0.48, 1.1, 1.1], 0.03);
 
   // The step that was due 1.25 seconds after the first bell comes when the stall ends, at 5.94.
-  const stalled = await inTab(bells, async () => {
-    await recorder.click("Play");
+  const stalled = await record(bells, async () => {
+    await recorder.press("Play");
     await recorder.wait(1);
     await recorder.wait(5, { isStalled: true });
     await recorder.wait(6);
@@ -79,10 +75,10 @@ await withChromium(process.env.SITE, async (browser) => {
   expectNear("what's heard around a stall", starts(stalled), [0, 8.69, 10.69], 0.02);
 
   // Odd passes open with a bell's A, and even ones with a chord. A bass rings across the bar line.
-  const looped = await inTab("/#60-50-0_0_o12-16_4_o22-47_0", async () => {
-    await recorder.click("Play");
+  const looped = await record("/#60-50-0_0_o12-16_4_o22-47_0", async () => {
+    await recorder.press("Play");
     await recorder.wait(3.96);
-    await recorder.click("Loop this pass");
+    await recorder.press("Loop this pass");
     await recorder.wait(3);
     return recorder.sounds();
   });
@@ -90,9 +86,9 @@ await withChromium(process.env.SITE, async (browser) => {
   expectNear("how long that rings", looped.map((it) => it.seconds), [1.1, 1.35], 0.02);
   expectNear("its pitches", looped.map((it) => it.hertz), [440, 440], 1);
 
-  const pads = await inTab(bells, async () => {
+  const pads = await record(bells, async () => {
     for (const pad of ["Bell 9", "Bell 1", "Bass 1"]) {
-      await recorder.click(pad);
+      await recorder.press(pad);
       await recorder.wait(2);
     }
 
@@ -102,12 +98,12 @@ await withChromium(process.env.SITE, async (browser) => {
 
   // However the hits come into a bar that's already playing, they're heard.
   for (const way of ["Undo", "pad", "menu", "link"]) {
-    const filledLater = await inTab("/#60-50", async (way) => {
-      await recorder.click("Play");
+    const filledLater = await record("/#60-50", async (way) => {
+      await recorder.press("Play");
       await recorder.wait(1);
-      if (way === "Undo") await recorder.click("Undo");
-      if (way === "pad") await recorder.click("Bell 9");
-      if (way === "menu") for (const it of ["Start from", "First Steps"]) await recorder.click(it);
+      if (way === "Undo") await recorder.press("Undo");
+      if (way === "pad") await recorder.press("Bell 9");
+      if (way === "menu") for (const it of ["Start from", "First Steps"]) await recorder.press(it);
       if (way === "link") location.hash = "60-50-0_0";
       await recorder.wait(3);
       return recorder.sounds();
@@ -120,10 +116,10 @@ await withChromium(process.env.SITE, async (browser) => {
   for (const [button, hits] of [
     ["Play", "64_0"], ["Play", "112_0"], ["Play", column], ["Hat 1", "64_0"], ["Kick 1", "112_0"],
   ]) {
-    const [first, later] = await inTab(`/#120-50-${hits}`, async (button) => {
-      await recorder.click(button);
+    const [first, later] = await record(`/#120-50-${hits}`, async (button) => {
+      await recorder.press(button);
       await recorder.wait(2);
-      if (button !== "Play") await recorder.click(button);
+      if (button !== "Play") await recorder.press(button);
       await recorder.wait(1.5);
       return recorder.sounds();
     }, button);
@@ -132,8 +128,8 @@ await withChromium(process.env.SITE, async (browser) => {
   }
 
   const everyPad = Array.from({ length: 128 }, (_, cell) => `${cell}_0`).join("-");
-  const crowded = await inTab(`/#180-50-${everyPad}`, async () => {
-    await recorder.click("Play");
+  const crowded = await record(`/#180-50-${everyPad}`, async () => {
+    await recorder.press("Play");
     await recorder.wait(3);
     return recorder.sounds();
   });

@@ -10,15 +10,27 @@ const types = { ".html": "text/html", ".js": "text/javascript", ".css": "text/cs
 const names = ["chromium", "chromium-browser", "google-chrome", "chrome-headless-shell"];
 const mostMilliseconds = 300_000;
 
+// The text of one of this folder's scripts for the page.
+export const pageScript = (name) => readFile(new URL(name, import.meta.url), "utf8");
+
 // Gives `use` a browser whose profile starts out empty.
 export async function withChromium(site, use) {
   const server = await serve(site);
   const profile = await mkdtemp(join(tmpdir(), "sixth-time-"));
   let browser = launch(profile);
+  const open = (address, options) =>
+    openTab(browser.send, `http://127.0.0.1:${server.address().port}${address}`, options);
   try {
     await use({
-      open: (address, options) =>
-        openTab(browser.send, `http://127.0.0.1:${server.address().port}${address}`, options),
+      open,
+
+      // Gives `work` a private tab, and closes it afterward. With a `size`, which is a width and a
+      // height, the page has first been drawn at that.
+      async inTab(address, { prelude, size }, work) {
+        const tab = await open(address, { prelude, isPrivate: true });
+        if (size) await tab.resize(...size);
+        return work(tab).finally(tab.close);
+      },
 
       // Kills all of its processes, as a crash would, and starts it again with the same profile.
       async crash() {
@@ -35,13 +47,15 @@ export async function withChromium(site, use) {
   }
 }
 
-// `prelude` runs ahead of the page's own scripts. A private tab has storage of its own.
+// `prelude` runs after controls.js, and ahead of the page's own scripts. A private tab has
+// storage of its own.
 async function openTab(send, url, { prelude = "", isPrivate = false } = {}) {
   const context = isPrivate ? await send("Target.createBrowserContext") : {};
   const { targetId } = await send("Target.createTarget", { url: "about:blank", ...context });
   const { sessionId } = await send("Target.attachToTarget", { targetId, flatten: true });
   await send("Page.enable", {}, sessionId);
-  await send("Page.addScriptToEvaluateOnNewDocument", { source: prelude }, sessionId);
+  const source = (await pageScript("controls.js")) + prelude;
+  await send("Page.addScriptToEvaluateOnNewDocument", { source }, sessionId);
   await send("Page.navigate", { url }, sessionId);
 
   // Calls a function in the page, and returns what it gives.
@@ -55,9 +69,17 @@ async function openTab(send, url, { prelude = "", isPrivate = false } = {}) {
 
   return {
     run,
-    resize(width, height) {
+    async press(...labels) {
+      for (const label of labels) await run((it) => controls.press(it), label);
+    },
+    // For a control that may have yet to arrive from another tab.
+    pressOnceShown: (label) => run((it) => controls.pressOnceShown(it), label),
+    readPass: () => run(async () => Number((await controls.find("Pass")).value)),
+    async resize(width, height) {
       const metrics = { width, height, deviceScaleFactor: 1, mobile: false };
-      return send("Emulation.setDeviceMetricsOverride", metrics, sessionId);
+      await send("Emulation.setDeviceMetricsOverride", metrics, sessionId);
+      await run(() => controls.opened());
+      await run(() => new Promise((it) => requestAnimationFrame(() => requestAnimationFrame(it))));
     },
     // As under a contrast theme, which is "light" or "dark".
     forceColors(scheme) {

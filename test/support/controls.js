@@ -1,13 +1,25 @@
-// Runs in the page, and uses its controls on the real clock.
+// Runs in every tab, ahead of the page, and works its controls by their labels.
 (() => {
-  const wait = (seconds) => new Promise((resolve) => setTimeout(resolve, 1000 * seconds));
+  const realSetTimeout = setTimeout; // recorder.js replaces it.
+  const wait = (seconds) => new Promise((resolve) => realSetTimeout(resolve, 1000 * seconds));
 
   // The page takes a link's song out of the address once it has opened it.
+  async function opened(meanwhile = () => {}) {
+    while (location.hash || !document.querySelector("button")) await wait(0.01).then(meanwhile);
+  }
+
   async function find(label) {
-    while (location.hash || !document.querySelector("button")) await wait(0.01);
+    await opened();
     const all = [...document.querySelectorAll("button, input")];
     return all.find((it) => (it.ariaLabel ?? (it.labels[0] ?? it).textContent.trim()) === label);
   }
 
-  window.controls = { find, wait };
+  const press = async (label) => (await find(label)).click();
+
+  async function pressOnceShown(label) {
+    for (let tries = 0; tries < 200 && !(await find(label)); tries++) await wait(0.1);
+    await press(label);
+  }
+
+  window.controls = { wait, opened, find, press, pressOnceShown };
 })();

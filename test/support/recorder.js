@@ -7,7 +7,6 @@
   const mostSeconds = 20;
   const faintest = 0.001;
 
-  const realSetTimeout = setTimeout;
   const letPageRun = () => scheduler.postTask(() => {});
   const timers = new Map();
   let now = 5000, lastId = 0, context;
@@ -61,18 +60,10 @@
     }
   }
 
-  // The page takes a link's song out of the address once it has opened it.
-  async function opened() {
-    while (location.hash || !document.querySelector("button")) {
-      await new Promise((resolve) => realSetTimeout(resolve, 10));
-      await wait(0.01);
-    }
-  }
-
-  async function click(label) {
-    await opened();
-    const buttons = [...document.querySelectorAll("button")];
-    buttons.find((it) => (it.ariaLabel ?? it.textContent.trim()) === label).click();
+  // The page's timers have to run for it to open.
+  async function press(label) {
+    await controls.opened(() => wait(0.01));
+    await controls.press(label);
     await letPageRun();
   }
 
@@ -109,5 +100,5 @@
     });
   }
 
-  window.recorder = { click, wait, finish, sounds };
+  window.recorder = { press, wait, finish, sounds };
 })();
