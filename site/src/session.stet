@@ -3,13 +3,13 @@ import ./library { Entry, Library, Name, Notation, SongId, latest_first, next_na
 import ./notation { write_song }
 import ./song { Song }
 
-const most_steps = 1000
+const undo_depth = 1000
 
 pub type Slider = tempo | swing
 
 // All that's done here is one of these, and is undone by another. They're kept in place of whole
-// copies, so that one song's steps can be forgotten when another tab changes it.
-type Step =
+// copies, so that one song's operations can be forgotten when another tab changes it.
+type Operation =
   | try_out(Song)
   | open(SongId)
   | add(SongId, Name, Song)
@@ -21,10 +21,10 @@ pub type Session {
   pub readonly song: Song,
   // This is none while the song is only being tried.
   pub readonly open_id: SongId? = none,
-  past: List<Step> = [],
-  future: List<Step> = [],
+  past: List<Operation> = [],
+  future: List<Operation> = [],
   // The slider that made the latest change, if one did. A run of its changes is undone as one.
-  sliding: Slider? = none,
+  last_slider: Slider? = none,
 }
   // When a song of mine is open, what's on show was read from its entry, or has been written there.
   claim if @open_id is some(id) {
@@ -46,13 +46,20 @@ spec fn is_untouched(before: Library, after: Library, id: SongId) -> Bool {
   before.get(id)?.notation == after.get(id)?.notation
 }
 
-spec fn keeps_untouched(steps: [Step], kept: [Step], before: Library, after: Library) -> Bool {
-  every step in steps {
-    if step.changed_id() is some(id) and is_untouched(before, after, id) { kept.has(step) }
+spec fn keeps_untouched(
+  operations: [Operation],
+  kept: [Operation],
+  before: Library,
+  after: Library,
+) -> Bool {
+  every operation in operations {
+    if operation.changed_id() is some(id) and is_untouched(before, after, id) {
+      kept.has(operation)
+    }
   }
 }
 
-// The song that the latest step would bring back, if that step was a change.
+// The song that the latest operation would bring back, if that operation was a change.
 spec fn Session.song_after_undo(self) -> Song? {
   if @past.last() is some(:rewrite(_, song) | :take_off(_, song)) { song } else { none }
 }
@@ -77,7 +84,7 @@ pub fn Session.try_out(edit self, song: Song) {
   claim identical(@library, old @library) and @open_id is none and @song == song
 
   if @open_id is not none or song != @song { @perform(:try_out(song)) }
-  @sliding = none
+  @last_slider = none
 }
 
 pub fn Session.choose(edit self, id: SongId) {
@@ -85,7 +92,7 @@ pub fn Session.choose(edit self, id: SongId) {
   claim identical(@library, old @library) and @open_id == id
 
   if @open_id != id { @perform(:open(id)) }
-  @sliding = none
+  @last_slider = none
 }
 
 // A song that was being tried joins the list, under `new_id`. Like `undo` and `redo`, this returns
@@ -98,7 +105,8 @@ pub fn Session.change(edit self, song: Song, slider: Slider?, new_id: SongId) ->
     @library.has(id) and entry.serial < @library[result].serial
   }
 
-  // Unless a slider made it, the change is a step of its own, which leads back to the song before.
+  // Unless a slider made it, the change is an operation of its own, which leads back to the song
+  // before.
   claim if slider is none {
     @song_after_undo() is some(back) and identical(back, old @song)
   }
@@ -106,13 +114,13 @@ pub fn Session.change(edit self, song: Song, slider: Slider?, new_id: SongId) ->
   id = @open_id else new_id
   if @open_id is none {
     @perform(:add(id, next_name(@library), song))
-  } else if slider is not none and slider == @sliding {
+  } else if slider is not none and slider == @last_slider {
     _ = @carry_out(:rewrite(id, song))
   } else {
     @perform(:rewrite(id, song))
   }
 
-  @sliding = slider
+  @last_slider = slider
   id
 }
 
@@ -120,19 +128,19 @@ pub fn Session.undo(edit self) -> SongId? {
   claim differ_only_in(old @library, @library, result) and spares_closed_songs(old self, self)
   claim if old @song_after_undo() is some(back) { identical(@song, back) }
 
-  step = try @past.pop()
-  opposite = @carry_out(step)
+  operation = try @past.pop()
+  opposite = @carry_out(operation)
   @future.push(opposite)
-  step.changed_id()
+  operation.changed_id()
 }
 
 pub fn Session.redo(edit self) -> SongId? {
   claim differ_only_in(old @library, @library, result) and spares_closed_songs(old self, self)
 
-  step = try @future.pop()
-  opposite = @carry_out(step)
+  operation = try @future.pop()
+  opposite = @carry_out(operation)
   @past.push(opposite)
-  step.changed_id()
+  operation.changed_id()
 }
 
 // Takes in the list as it's now saved, after another tab's work, a new name or a deletion.
@@ -147,8 +155,8 @@ pub fn Session.follow(edit self, take saved: Library) {
   }
 
   // No Undo or Redo is left that would erase another tab's work, or bring back a deleted song.
-  claim every step in @past + @future {
-    if step.changed_id() is some(id) { is_untouched(old @library, saved, id) }
+  claim every operation in @past + @future {
+    if operation.changed_id() is some(id) { is_untouched(old @library, saved, id) }
   }
 
   // Every other change can still be undone or redone, unless it's the open song that was touched.
@@ -158,10 +166,10 @@ pub fn Session.follow(edit self, take saved: Library) {
       and keeps_untouched(old @future, @future, old @library, saved)
   }
 
-  @past = @past.filter(step => step.outlasts(@library, saved))
-  @future = @future.filter(step => step.outlasts(@library, saved))
+  @past = @past.filter(operation => operation.outlasts(@library, saved))
+  @future = @future.filter(operation => operation.outlasts(@library, saved))
   if @open_id is some(id) and was_changed(@library, saved, id) {
-    @sliding = none
+    @last_slider = none
     if saved.get(id) is some(entry) {
       @song = entry.song()
       @past.clear()
@@ -178,7 +186,7 @@ fn was_changed(before: Library, after: Library, id: SongId) -> Bool {
   before.get(id)?.notation != after.get(id)?.notation
 }
 
-fn Step.outlasts(self, before: Library, after: Library) -> Bool {
+fn Operation.outlasts(self, before: Library, after: Library) -> Bool {
   match self {
     :try_out(_) => true
     :open(id) => after.has(id) or not before.has(id)
@@ -186,37 +194,37 @@ fn Step.outlasts(self, before: Library, after: Library) -> Bool {
   }
 }
 
-fn Step.changed_id(self) -> SongId? {
+fn Operation.changed_id(self) -> SongId? {
   match self {
     :try_out(_) | :open(_) => none
     :add(id, _, _) | :rewrite(id, _) | :take_off(id, _) => id
   }
 }
 
-fn Session.perform(edit self, step: Step) {
-  opposite = @carry_out(step)
+fn Session.perform(edit self, operation: Operation) {
+  opposite = @carry_out(operation)
   @past.push(opposite)
-  if @past.size > most_steps { _ = @past.remove(0) }
+  if @past.size > undo_depth { _ = @past.remove(0) }
   @future.clear()
 }
 
-// Returns the step that undoes it.
-fn Session.carry_out(edit self, step: Step) -> Step {
-  require match step {
+// Returns the operation that undoes it.
+fn Session.carry_out(edit self, operation: Operation) -> Operation {
+  require match operation {
     :try_out(_) => true
     :open(id) => @library.has(id)
     :add(id, _, _) => not @library.has(id)
     :rewrite(id, _) | :take_off(id, _) => @open_id == id
   }
 
-  opposite: Step = match step {
+  opposite: Operation = match operation {
     :try_out(_) | :open(_) => if @open_id is some(id) { :open(id) } else { :try_out(@song) }
     :add(id, _, _) => :take_off(id, @song)
     :rewrite(id, _) => :rewrite(id, @song)
     :take_off(id, _) => :add(id, @library[id].name, @song)
   }
 
-  match step {
+  match operation {
     :try_out(song) => {
       @song = song
       @open_id = none
@@ -234,7 +242,7 @@ fn Session.carry_out(edit self, step: Step) -> Step {
     }
   }
 
-  @sliding = none
+  @last_slider = none
   opposite
 }
 

@@ -74,7 +74,7 @@ test "two sessions that share a list agree with the model" (seed: u32) {
   }
 }
 
-test "Undo goes back a thousand steps" {
+test "Undo goes back a thousand changes" {
   var session = Session(Map(), song_at(0))
   for serial in 1..=1005 { _ = session.change(song_at(serial % 100), none, "{serial}") }
   while session.can_undo() { _ = session.undo() }

@@ -7,7 +7,7 @@ import ./tab_helpers { MuteSpeaker, click_each, listed, on_show, open_name }
 
 with test_tabs, Speaker = MuteSpeaker {}
 
-type Deed = add_hit | slide | open_link | start_from | choose | delete | undo | redo | reload
+type Deed = add_hit | set_tempo | open_link | start_from | choose | delete | undo | redo | reload
 
 fn row(position: Int, control: Str) -> Text { css(".songs li:nth-child({position + 1}) {control}") }
 
@@ -18,7 +18,7 @@ fn carry_out(tab: BrowserTab, edit model: Model, side: Int, deed: Deed, serial: 
       tab.click("Clap {serial + 1}")
       if on_show(tab) != model.tabs[side].song { model.change(side, on_show(tab), "") }
     }
-    :slide => {
+    :set_tempo => {
       tab.type("Tempo", "{150 + serial}")
       model.change(side, on_show(tab), "tempo")
     }

@@ -50,7 +50,7 @@ test "a swipe up from a slider leaves Redo as it was" {
   expect pad_state(tab, "Clap 1") == "fires" and tempo_and_swing(tab) == ["112", "56%"]
 }
 
-test "a sideways drag sets a slider as it goes, and is one step of Undo" {
+test "a sideways drag sets a slider as it goes, and one Undo takes it back" {
   set_time_limit(120s)
   tab = open_phone("/")
   push(tab, "Tempo", 60.0, 0.0)

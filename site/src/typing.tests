@@ -164,7 +164,7 @@ test "what's typed is kept, as the earlier change, when a press turns out not to
   expect listed(tab) == []
 }
 
-test "a press that slides off its control works nothing, and keeps what was typed" {
+test "a press that strays off its control works nothing, and keeps what was typed" {
   set_time_limit(120s)
   tab = open_tab("/")
   edit_verse(tab)

@@ -6,7 +6,7 @@ import ./tab_helpers { MuteSpeaker, click_each, hits_of, pad_state }
 
 with test_tabs, Speaker = MuteSpeaker {}
 
-test "a slide is undone as one step, apart from the edit before it" {
+test "a run of changes to the tempo is undone as one, apart from the edit before it" {
   tab = open_tab("/")
   tab.click("Clap 2")
   for tempo in ["113", "120", "140"] { tab.type("Tempo", tempo) }
