@@ -28,7 +28,7 @@ view Page() {
   <div
     class="page dark"
     on.keydown={run_shortcut(event)}
-    on.keydown.escape={editor.put_tag_away()}
+    on.keydown.escape={editor.end_attempt()}
     on.mousedown={typing.notice_press(event)}
   >
     <header class="masthead">

@@ -23,9 +23,9 @@ pub fn sound(piece: Piece, cue: Cue) {
   }
 }
 
-pub fn cue_after(cue: Cue, song: Song, is_holding: Bool) -> Cue {
-  // No step is skipped or played twice, except that a held pass goes back to its top.
-  claim if is_holding {
+pub fn cue_after(cue: Cue, song: Song, is_looping: Bool) -> Cue {
+  // No step is skipped or played twice, except that a looped pass goes back to its top.
+  claim if is_looping {
     result.pass == cue.pass and result.step == (cue.step + 1) % step_count
   } else {
     result.pass * step_count + result.step == cue.pass * step_count + cue.step + 1
@@ -33,9 +33,9 @@ pub fn cue_after(cue: Cue, song: Song, is_holding: Bool) -> Cue {
 
   time = cue.time + song.seconds_in(cue.step)
   if cue.step + 1 < step_count { return Cue { ..cue, step: cue.step + 1, time } }
-  Cue { pass: pass_after(cue.pass, is_holding), step: 0, time }
+  Cue { pass: pass_after(cue.pass, is_looping), step: 0, time }
 }
 
-pub fn pass_after(pass: Pass, is_holding: Bool) -> Pass {
-  if is_holding { pass } else { pass + 1 }
+pub fn pass_after(pass: Pass, is_looping: Bool) -> Pass {
+  if is_looping { pass } else { pass + 1 }
 }

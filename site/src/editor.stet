@@ -8,11 +8,12 @@ import ./sliding { Direction, Slide, with_slid }
 import ./studio
 import ./tags { Tag }
 
-// How far the latest attempt to tag the selected hit has got. A slide can be refused too.
-pub type Tagging = idle | aiming(Tag) | refused(Circle) | already_there
+// How far the latest attempt at an edit has got. A tag may be waiting to be aimed, a tag or a slide
+// may have been refused, or the hit may have had that tag already.
+pub type Attempt = idle | aiming(Tag) | refused(Circle) | already_there
 
 var chosen: Cell? = cell_at(:kick, 0)
-pub var tagging = Tagging.idle
+pub var attempt = Attempt.idle
 
 pub live selected: Cell? = if @chosen is some(cell) and studio.bar.hits.has(cell) {
   cell
@@ -22,14 +23,15 @@ pub live selected: Cell? = if @chosen is some(cell) and studio.bar.hits.has(cell
 
 pub fn select(cell: Cell) {
   @chosen = cell
-  put_tag_away()
+  end_attempt()
 }
 
-pub fn put_tag_away() { @tagging = :idle }
+// Puts away any tag that's in hand, and clears any refusal.
+pub fn end_attempt() { @attempt = :idle }
 
 // A click on a pad aims the tag that's in hand. With none, it selects the hit there, or adds one.
 pub fn press(cell: Cell) {
-  if @tagging is :aiming(tag) {
+  if @attempt is :aiming(tag) {
     if studio.bar.hits.has(cell) { attach(tag.condition(cell, player.place)) }
     return
   }
@@ -44,7 +46,7 @@ pub fn remove(cell: Cell) { put(cell, none) }
 pub fn pick_up(tag: Tag) {
   cell = @selected else return
   if not tag.is_aimed { return attach(tag.condition(cell, player.place)) }
-  @tagging = if @tagging == :aiming(tag) { :idle } else { :aiming(tag) }
+  @attempt = if @attempt == :aiming(tag) { :idle } else { :aiming(tag) }
 }
 
 pub fn set_note(note: Note) {
@@ -65,11 +67,11 @@ pub fn slide_row(direction: Direction) {
   cell = @selected else return
   slide = Slide { voice: voice_of(cell), direction }
   slid = with_slid(studio.bar, slide) catch circle {
-    @tagging = :refused(circle)
+    @attempt = :refused(circle)
     return
   }
 
-  studio.arrange(slid)
+  studio.set_bar(slid)
   select(slide.moved(cell))
   meeting.follow(slide)
 }
@@ -78,7 +80,7 @@ pub fn slide_row(direction: Direction) {
 fn attach(condition: Condition) {
   (_, hit) = selected_hit() else return
   if condition.count() is none and hit.conditions.has(condition) {
-    @tagging = :already_there
+    @attempt = :already_there
   } else {
     change_selected(it => it.conditions.push(condition))
   }
@@ -97,13 +99,13 @@ fn change_selected(change: fn(edit Hit)) {
 }
 
 fn put(cell: Cell, hit: Hit?) {
-  put_tag_away()
-  studio.put(cell, hit) catch circle { @tagging = :refused(circle) }
+  end_attempt()
+  studio.put(cell, hit) catch circle { @attempt = :refused(circle) }
 }
 
 // Undo, or another song, may take away the hits that a tag in hand or a refusal was about.
-task forget_stale_tagging {
+task forget_stale_attempt {
   restart on studio.bar
 
-  put_tag_away()
+  end_attempt()
 }

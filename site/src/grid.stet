@@ -31,7 +31,7 @@ pub view Grid() {
     </div>
     <div
       class="pads"
-      class.aiming={editor.tagging is :aiming(_)}
+      class.aiming={editor.attempt is :aiming(_)}
       on.pointerdown={if event.touch or event.pen { @removal.begin() }}
       on.pointerup={@removal.rule_out_scroll()}
       on.pointercancel={@removal.end()}
@@ -66,7 +66,7 @@ view Pad(voice: Voice, cell: Cell) {
     class.off={@is_off}
     class.offbeat={step_of(cell) / 4 % 2 == 1}
     class.second-half={step_of(cell) >= step_count / 2}
-    class.in-circle={editor.tagging is :refused(circle) and circle.cells.has(cell)}
+    class.in-circle={editor.attempt is :refused(circle) and circle.cells.has(cell)}
     data-letter={meeting.letter_of(cell)}
     aria-label={name_of(cell)}
     aria-description={if @is_off { "{@state.name}, voice off" } else { @state.name }}

@@ -6,13 +6,13 @@ import ./editor
 import ./player
 import ./studio
 
-type Action = play | back | forward | hold | slide_left | slide_right | undo | redo | help
+type Action = play | back | forward | toggle_loop | slide_left | slide_right | undo | redo | help
 
 live commands: List<Command<Action>> = [
   Command { id: :play, label: "Play or stop", keys: "space" },
   Command { id: :back, label: "Previous pass", keys: "," },
   Command { id: :forward, label: "Next pass", keys: "." },
-  Command { id: :hold, label: "Loop this pass", keys: "l" },
+  Command { id: :toggle_loop, label: "Loop this pass", keys: "l" },
   Command { id: :slide_left, label: "Slide row left", keys: "[" },
   Command { id: :slide_right, label: "Slide row right", keys: "]" },
   Command { id: :undo, label: "Undo", keys: "mod+z" },
@@ -32,7 +32,7 @@ pub fn run_shortcut(event: KeyEvent) {
     :play => if not event.repeat { player.toggle_playing() }
     :back => player.move_by(-1)
     :forward => player.move_by(1)
-    :hold => if not event.repeat { player.toggle_holding() }
+    :toggle_loop => if not event.repeat { player.toggle_looping() }
     :slide_left => editor.slide_row(:left)
     :slide_right => editor.slide_row(:right)
     :undo => studio.undo()

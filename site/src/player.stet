@@ -12,7 +12,7 @@ const start_delay = 0.06
 pub var pass: Pass = 1
 pub var step: Step? = none
 pub var is_playing = false
-pub var is_holding = false
+pub var is_looping = false
 var jump_count = 0
 
 pub live place = studio.bar.place_of(@pass)
@@ -38,7 +38,7 @@ pub fn toggle_playing() {
   Speaker.keep_awake(@is_playing)
 }
 
-pub fn toggle_holding() { @is_holding = not @is_holding }
+pub fn toggle_looping() { @is_looping = not @is_looping }
 
 // Lets a hit be heard by itself, unless that would spoil the playback or its voice is off.
 pub fn audition(cell: Cell) {
@@ -64,7 +64,7 @@ task play {
     now = seconds_now()
 
     // The coming pass is chosen ahead of time, and Loop may have been switched since.
-    coming = pass_after(@pass, @is_holding)
+    coming = pass_after(@pass, @is_looping)
     top = handed_over.first_where(cue => cue.step == 0) else next
     if @step is not none and top.step == 0 and top.pass != coming {
       Speaker.take_back(top.time)
@@ -87,7 +87,7 @@ task play {
     while next.time < now + lookahead {
       sound(studio.piece, next)
       handed_over.push(next)
-      next = cue_after(next, studio.song, @is_holding)
+      next = cue_after(next, studio.song, @is_looping)
     }
 
     if handed_over.last_where(cue => cue.time <= now) is some(heard) {

@@ -30,7 +30,7 @@ pub fn open(id: SectionId) {
 pub fn close() { Window.focus("edit-section-{@editing.take() else return}") }
 
 pub fn add() {
-  studio.arrange(with_added(studio.bar) catch _ { return refuse_another() })
+  studio.set_bar(with_added(studio.bar) catch _ { return refuse_another() })
   open(studio.bar.sections[studio.bar.sections.size - 1].id)
 }
 
@@ -132,17 +132,17 @@ fn resize(typed: Str) {
 fn change(make_change: fn(edit Section)) {
   var section = copy studio.bar.sections[@position else return]
   make_change(edit section)
-  studio.arrange(with_changed(studio.bar, section))
+  studio.set_bar(with_changed(studio.bar, section))
 }
 
 fn duplicate() {
   at = @position else return
-  studio.arrange(with_copied(studio.bar, at) catch _ { return refuse_another() })
+  studio.set_bar(with_copied(studio.bar, at) catch _ { return refuse_another() })
   open(studio.bar.sections[at + 1].id)
 }
 
 fn remove() {
-  studio.arrange(with_removed(studio.bar, @position else return))
+  studio.set_bar(with_removed(studio.bar, @position else return))
 }
 
 fn refuse_another() {

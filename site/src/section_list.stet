@@ -38,7 +38,7 @@ pub view SectionList() {
         label="The sections in order"
         flow={:across}
         on.keydown={keep_space_bar(event)}
-        on.move={studio.arrange(with_moved(studio.bar, value.from.index, value.to.index))}
+        on.move={studio.set_bar(with_moved(studio.bar, value.from.index, value.to.index))}
       >
         view row(it) { <Chip row={it}/> }
       </Sortable>

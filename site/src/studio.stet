@@ -36,7 +36,7 @@ pub fn put(cell: Cell, hit: Hit?) fails Circle {
   change(changed, none)
 }
 
-pub fn arrange(arranged: Bar) { change(Song { ..@song, bar: arranged }, none) }
+pub fn set_bar(bar: Bar) { change(Song { ..@song, bar }, none) }
 
 pub fn set_tempo(tempo: Tempo) { change(Song { ..@song, tempo }, :tempo) }
 

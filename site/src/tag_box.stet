@@ -16,7 +16,7 @@ pub view TagBox() {
         disabled={
           editor.selected is none or (tag.needs_section() and studio.bar.sections.is_empty())
         }
-        aria-pressed={if tag.is_aimed { some(editor.tagging == :aiming(tag)) } else { none }}
+        aria-pressed={if tag.is_aimed { some(editor.attempt == :aiming(tag)) } else { none }}
         on.click={editor.pick_up(tag)}
       >
         <Mark condition={tag.condition(0, Place { count: 1 })}/>
@@ -34,7 +34,7 @@ pub view TagBox() {
 }
 
 view Prompt(cell: Cell) {
-  match editor.tagging {
+  match editor.attempt {
     :idle => "Click a tag to put it on {name_of(cell)}. Filled pads fire in this pass, and hollow ones stay quiet."
     :aiming(_) => <strong>
       "Now click the hit that {name_of(cell)} should listen to. To cancel, press Escape or the tag."

@@ -1,16 +1,16 @@
-// A finger that lands on a control may only be starting to scroll. So a change that it asks for is
-// held until that's ruled out, and otherwise never reaches the song, My songs or Undo.
+// A finger that lands on a control may only be starting to scroll. So a change that it asks for
+// waits until that's ruled out, and otherwise never reaches the song, My songs or Undo.
 
 type Touch = not_scrolling | unsure | scrolling
 
 pub helper touch_guard<T: Copy + Owned>(on.change: T) {
   var touch = Touch.not_scrolling
-  pub var held: T? = none
+  pub var pending: T? = none
 
   pub fn ask_for(change: T) {
     match @touch {
       :not_scrolling => on.change(change)
-      :unsure => @held = change
+      :unsure => @pending = change
       :scrolling => {}
     }
   }
@@ -19,16 +19,16 @@ pub helper touch_guard<T: Copy + Owned>(on.change: T) {
 
   pub fn rule_out_scroll() {
     @touch = :not_scrolling
-    on.change(@held.take() else return)
+    on.change(@pending.take() else return)
   }
 
   pub fn take_for_scroll() {
     @touch = :scrolling
-    @held = none
+    @pending = none
   }
 
   pub fn end() {
     @touch = :not_scrolling
-    @held = none
+    @pending = none
   }
 }

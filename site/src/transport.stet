@@ -51,7 +51,7 @@ view Sliders() {
 // The browser moves a slider as soon as it's touched, and may go on doing so during a scroll.
 view Slider(label: Str, setting: Int, unit: Str = "", on.set: Int, ...input) {
   live finger = touch_guard<Int>(on.change: on.set(value))
-  live shown: Int = @finger.held else setting
+  live shown: Int = @finger.pending else setting
   var start = (0.0, 0.0)
 
   fn follow(event: PointerEvent) {
@@ -128,8 +128,8 @@ view PassPicker() {
       class="icon ghost"
       aria-label="Loop this pass"
       data-tip="Loop this pass"
-      aria-pressed={player.is_holding}
-      on.click={player.toggle_holding()}
+      aria-pressed={player.is_looping}
+      on.click={player.toggle_looping()}
     >
       <Icon name={icons.repeat_1}/>
     </button>

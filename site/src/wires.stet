@@ -11,7 +11,7 @@ live rows = if layout.is_narrow { 2 * voice_count + 1 } else { voice_count }
 
 pub view Wires() {
   <svg viewBox="0 0 {@columns} {@rows}" preserveAspectRatio="none" aria-hidden="true">
-    if editor.tagging is :refused(circle) {
+    if editor.attempt is :refused(circle) {
       for i, cell in circle.cells key i {
         <path class="wire circle" d={curve(cell, circle.cells[(i + 1) % circle.cells.size])}/>
       }
