@@ -3,8 +3,9 @@ import widgets/toasts
 import widgets/tooltips
 import ./editor
 import ./grid { Grid }
-import ./help { Help, run_shortcut }
+import ./help { Help }
 import ./inspector { Inspector }
+import ./keyboard { ShortcutList, run_shortcut }
 import ./meeting { Meeting }
 import ./my_songs { MySongs }
 import ./piece_map { PieceMap }
@@ -39,7 +40,7 @@ view Page() {
       if studio.is_ready { <Toolbar/> }
     </header>
     if studio.is_ready { <Panels/> }
-    <Help/>
+    <Help><ShortcutList/></Help>
     <dialog.ConfirmDialog/>
     <tooltips.Tooltips/>
     <toasts.ToastList/>

@@ -1,68 +1,12 @@
-// The keyboard shortcuts, and a sheet that explains them and the page.
-import browser
+// A sheet that explains the page.
 import widgets/dialog
-import widgets/shortcuts { Command }
-import ./editor
-import ./player
-import ./studio
 
-type Action = play | back | forward | toggle_loop | slide_left | slide_right | undo | redo | help
-
-live commands: List<Command<Action>> = [
-  Command { id: :play, label: "Play or stop", keys: "space" },
-  Command { id: :back, label: "Previous pass", keys: "," },
-  Command { id: :forward, label: "Next pass", keys: "." },
-  Command { id: :toggle_loop, label: "Loop this pass", keys: "l" },
-  Command { id: :slide_left, label: "Slide row left", keys: "[" },
-  Command { id: :slide_right, label: "Slide row right", keys: "]" },
-  Command { id: :undo, label: "Undo", keys: "mod+z" },
-  Command { id: :redo, label: "Redo", keys: "mod+shift+z" },
-  Command { id: :help, label: "Help", keys: "?" },
-]
-
-var listener = shortcuts.Listener()
 var is_open = false
 
 pub fn open() { @is_open = true }
 
-pub fn run_shortcut(event: KeyEvent) {
-  in_text_field = event.in_text_field and not is_on_closed_list(event)
-  chosen = @listener.press(as_typed(KeyEvent { ..event, in_text_field }), @commands) else return
-  match chosen {
-    :play => if not event.repeat { player.toggle_playing() }
-    :back => player.move_by(-1)
-    :forward => player.move_by(1)
-    :toggle_loop => if not event.repeat { player.toggle_looping() }
-    :slide_left => editor.slide_row(:left)
-    :slide_right => editor.slide_row(:right)
-    :undo => studio.undo()
-    :redo => studio.redo()
-    :help => open()
-  }
-}
-
-// A drop-down list counts as a text field, but only needs its keys while it's open. The `:is` lets
-// a browser that doesn't know `:open` pass over it.
-fn is_on_closed_list(event: KeyEvent) -> Bool {
-  browser.event_of(event.handle)?.target?.as<HTMLSelectElement>() is some(list)
-    and not list.matches(":is(:open)")
-}
-
-// Many keyboards type a bracket with Option, or with AltGr, which can come as Ctrl and Alt.
-fn as_typed(event: KeyEvent) -> KeyEvent {
-  if event.alt and event.key is "[" | "]" {
-    KeyEvent { ..event, alt: false, ctrl: false }
-  } else {
-    event
-  }
-}
-
-// The space bar plays or stops, except on a control that needs it, such as a checkbox.
-pub fn keep_space_bar(event: KeyEvent) {
-  if event.key == " " { event.stop_propagation() }
-}
-
-pub view Help() {
+// `children` go below the explanation.
+pub view Help(children: view()) {
   if @is_open {
     <dialog.Dialog aria-label="How it works" on.close={@is_open = false}>
       <header>
@@ -96,7 +40,7 @@ pub view Help() {
           "In the grid, the arrow keys move, Enter adds or selects a hit, and Delete or a right click removes it. Enter also opens a drop-down list."
         </li>
       </ul>
-      <shortcuts.Sheet commands={@commands}/>
+      children()
     </dialog.Dialog>
   }
 }

@@ -48,6 +48,14 @@ test "the space bar plays from a section's buttons, but works a checkbox" {
   expect tab.is_checked("Keep counting") and tab.is_visible("Play") and tab.is_visible("Done")
 }
 
+test "the space bar still plays once Undo has taken away the section that had the focus" {
+  tab = open_tab(track_link)
+  tab.click("Add section")
+  tab.press_in(each("Edit 4. Section 4", "Move 4. Section 4"), "ctrl+z")
+  tab.press("space")
+  expect tab.count(css(".jump")) == 3 and tab.is_visible("Stop")
+}
+
 test "a key that's held switches Loop or Play once, but slides a row at each repeat" {
   tab = open_tab("/")
   tab.click("Kick 1")

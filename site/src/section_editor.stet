@@ -4,7 +4,6 @@ import unicode
 import widgets/toasts
 import ./arranging { with_added, with_changed, with_copied, with_removed }
 import ./cells { Voice }
-import ./help { keep_space_bar }
 import ./sections {
   Length, Section, SectionId, SectionName, longest_name, longest_section, most_sections,
 }
@@ -57,7 +56,6 @@ pub view SectionEditor() {
         aria-label="Keep counting"
         checked={section.keeps_counting}
         on.change={change(it => it.keeps_counting = checked)}
-        on.keydown={keep_space_bar(event)}
       />
       <span>
         "Keep counting "
@@ -107,7 +105,6 @@ view VoiceSwitches(section: Section) {
           type="checkbox"
           checked={not section.is_off(voice)}
           on.change={change(it => it.switch(voice, checked))}
-          on.keydown={keep_space_bar(event)}
         />
         {voice.label}
       </label>

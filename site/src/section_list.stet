@@ -2,7 +2,6 @@
 import icons { Icon }
 import extra/sortable { Sortable }
 import ./arranging { with_moved }
-import ./help { keep_space_bar, run_shortcut }
 import ./player
 import ./section_editor { SectionEditor }
 import ./sections { Section, start_of }
@@ -37,7 +36,6 @@ pub view SectionList() {
         name={row => title_of(row)}
         label="The sections in order"
         flow={:across}
-        on.keydown={keep_space_bar(event)}
         on.move={studio.set_bar(with_moved(studio.bar, value.from.index, value.to.index))}
       >
         view row(it) { <Chip row={it}/> }
@@ -47,13 +45,12 @@ pub view SectionList() {
   </section>
 }
 
-// The list keeps the space bar for its handles. Anywhere else in a row, that still plays or stops.
 view Chip(row: Row) {
   id = row.section.id
   is_open = section_editor.editing == id
   length = row.section.length.with_noun("pass", "passes")
 
-  <div class="chip" on.keydown={if event.key == " " { run_shortcut(event) }}>
+  <div class="chip">
     <button
       class="plain jump"
       aria-label="{title_of(row)}, {length}"

@@ -1,5 +1,4 @@
 // Ticks the sections in which a hit may play.
-import ./help { keep_space_bar }
 import ./sections { Ticks }
 import ./studio
 
@@ -11,7 +10,6 @@ pub view TickPicker(ticks: Ticks, on.pick: Ticks) {
           type="checkbox"
           checked={ticks.has(section.id)}
           on.change={on.pick(ticks.setting(section.id, checked))}
-          on.keydown={keep_space_bar(event)}
         />
         {section.title(position)}
       </label>
