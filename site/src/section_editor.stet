@@ -8,7 +8,7 @@ import ./sections {
   Length, Section, SectionId, SectionName, longest_name, longest_section, most_sections,
 }
 import ./studio
-import ./typing { typed_text }
+import ./typing { TypedInput }
 
 pub var editing: SectionId? = none
 
@@ -46,8 +46,14 @@ pub view SectionEditor() {
     tabindex="-1"
   >
     <div class="fields">
-      <Field label="Name of section {at + 1}" text={section.name} on.commit={rename(value)}/>
-      <Field label="Passes" text="{section.length}" inputmode="numeric" on.commit={resize(value)}/>
+      <label>
+        "Name of section {at + 1}"
+        <TypedInput text={section.name} on.commit={rename(value)}/>
+      </label>
+      <label>
+        "Passes"
+        <TypedInput text="{section.length}" inputmode="numeric" on.commit={resize(value)}/>
+      </label>
     </div>
     <VoiceSwitches section={section}/>
     <label>
@@ -78,23 +84,6 @@ pub view SectionEditor() {
       <button class="small ghost end" on.click={close()}>"Done"</button>
     </footer>
   </div>
-}
-
-view Field(label: Str, text: Str, on.commit: Text, ...input) {
-  live typed = typed_text(on.commit: on.commit(value))
-
-  <label>
-    {label}
-    <input
-      autocomplete="off"
-      value={@typed.draft else text}
-      on.input={@typed.set(value)}
-      on.keydown.enter={@typed.commit()}
-      on.keydown.escape={@typed.set(none)}
-      on.blur={@typed.leave()}
-      ...
-    />
-  </label>
 }
 
 view VoiceSwitches(section: Section) {

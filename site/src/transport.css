@@ -1,7 +1,7 @@
 .transport, .pass, .sliders, label { display: flex; align-items: center }
 .transport { flex-wrap: wrap; gap: 0.5rem }
 label { gap: 0.5rem; color: var(--faint); font-size: 0.8rem }
-.pass input { width: 7.2rem; padding-inline: 0.2rem; color: var(--gold); font: 700 1rem var(--mono); text-align: center }
+.pass :global(input) { width: 7.2rem; padding-inline: 0.2rem; color: var(--gold); font: 700 1rem var(--mono); text-align: center }
 .play { width: 6rem }
 .pass { margin-inline-end: auto }
 input[type="range"] { width: 4.6rem }

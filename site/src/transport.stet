@@ -7,7 +7,7 @@ import ./player
 import ./song { fastest, slowest }
 import ./studio
 import ./touch { touch_guard }
-import ./typing { typed_text }
+import ./typing { TypedInput }
 
 const furthest_typed = 999_999_999
 
@@ -95,8 +95,6 @@ fn jump_to_typed(typed: Str) {
 }
 
 view PassPicker() {
-  live typed = typed_text(on.commit: jump_to_typed(value))
-
   <div class="pass">
     <button class="icon ghost" aria-label="Back to pass 1" on.click={player.jump_to(1)}>
       <Icon name={icons.skip_back}/>
@@ -111,14 +109,10 @@ view PassPicker() {
     </button>
     <label>
       "Pass"
-      <input
+      <TypedInput
+        text={player.pass.with_commas()}
         inputmode="numeric"
-        autocomplete="off"
-        value={@typed.draft else player.pass.with_commas()}
-        on.input={@typed.set(value)}
-        on.keydown.enter={@typed.commit()}
-        on.keydown.escape={@typed.set(none)}
-        on.blur={@typed.leave()}
+        on.commit={jump_to_typed(value)}
       />
     </label>
     <button class="icon ghost" aria-label="Next pass" on.click={player.move_by(1)}>

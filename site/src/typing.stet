@@ -31,18 +31,13 @@ task await_click {
   @is_clicking = false
 }
 
-pub helper typed_text(on.commit: Text) {
-  // It's kept apart from what the field stands for, which may change in the meantime.
-  pub var draft: Text? = none
+// Shows `text` until something is typed, and again after Escape.
+pub view TypedInput(text: Str, on.commit: Text, ...input) {
+  // It's kept apart from `text`, which may change in the meantime.
+  var draft: Text? = none
   var is_waiting = false
 
-  pub fn set(text: Text?) { @draft = text }
-
-  pub fn commit() { on.commit(@draft.take() else return) }
-
-  pub fn leave() {
-    if @is_clicking { @is_waiting = true } else { commit() }
-  }
+  fn commit() { on.commit(@draft.take() else return) }
 
   task commit_after_press {
     run while @is_waiting and not @is_clicking
@@ -50,4 +45,14 @@ pub helper typed_text(on.commit: Text) {
     @is_waiting = false
     commit()
   }
+
+  <input
+    autocomplete="off"
+    value={@draft else text}
+    on.input={@draft = value}
+    on.keydown.enter={commit()}
+    on.keydown.escape={@draft = none}
+    on.blur={if @is_clicking { @is_waiting = true } else { commit() }}
+    ...
+  />
 }
