@@ -17,7 +17,9 @@ type PadState = vacant | fires | quiet | impossible
 // The one pad that the Tab key stops at. The arrow keys move it.
 var cursor = cell_at(:kick, 0)
 
-// A long press stands for a right click, but comes while the finger is still down.
+// A long press stands for a right click, but comes while the finger is still down. A pen can make
+// one too, and may send no touch events, so the guard follows the pointer's. Nothing comes after
+// a pointer is cancelled, so that has to end the guard, or it would swallow the next right click.
 live removal = touch_guard<Cell>(on.change: editor.remove(value))
 
 pub view Grid() {

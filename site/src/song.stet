@@ -6,12 +6,14 @@ import ./hits { Circle, Hit, Hits, is_circle }
 
 pub const slowest = 60
 pub const fastest = 180
+pub const straightest = 50
+pub const loosest = 75
 
 // Beats a minute.
 pub type Tempo = Int where slowest <= it <= fastest
 
 // The percentage of each pair of steps that goes to the first, so 50 is straight.
-pub type Swing = Int where 50 <= it <= 75
+pub type Swing = Int where straightest <= it <= loosest
 
 pub data Song { bar: Bar, tempo: Tempo, swing: Swing }
 

@@ -128,3 +128,14 @@ test "a finger that rests on a hit removes it, unless it goes on to scroll" {
   tab.finger_up()
   expect is_scrolled(tab) == scrolls and listed(tab).is_empty() == scrolls
 }
+
+test "a right click removes a hit straight after a scroll from the grid" {
+  set_time_limit(120s)
+  tab = open_phone("/")
+  tab.finger_down("Snare 5", 10.0, 10.0)
+  tab.finger_move("Snare 5", 10.0, -140.0)
+  tab.finger_up()
+  expect is_scrolled(tab)
+  tab.right_click("Snare 5")
+  expect pad_state(tab, "Snare 5") == "vacant"
+}

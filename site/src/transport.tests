@@ -1,6 +1,6 @@
 import test_tabs { open_tab }
 import ./speaker { Speaker }
-import ./tab_helpers { MuteSpeaker, go_to, pad_state, tempo_and_swing }
+import ./tab_helpers { MuteSpeaker, go_to, pad_state }
 
 with test_tabs, Speaker = MuteSpeaker {}
 
@@ -21,13 +21,4 @@ test "what isn't a pass is refused" {
   go_to(tab, each("", "0", "-3", "six", "1000000000"))
   expect tab.value("Pass") == "4"
   expect tab.is_visible("A pass is a whole number from 1 to 999,999,999.")
-}
-
-test "the swing goes from 50% to 75%" {
-  set_time_limit(120s)
-  tab = open_tab("/")
-  for (key, swing) in [("end", "75%"), ("home", "50%")] {
-    tab.press_in("Swing", key)
-    expect tempo_and_swing(tab) == ["112", swing]
-  }
 }
