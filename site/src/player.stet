@@ -1,12 +1,12 @@
 // Which pass is on show, and the playback that moves it on.
 import ./cells { Cell, Step, voice_of }
 import ./conditions { Pass }
-import ./cues { Cue, cue_after, pass_after, sound }
+import ./cues { Cue, pass_after }
+import ./schedule { Schedule }
 import ./speaker { Speaker, seconds_now }
 import ./studio
 
-// Sounds are handed over this many seconds early, so that a busy page doesn't make them late.
-const lookahead = 0.2
+// The first step is heard this many seconds after Play or a jump.
 const start_delay = 0.06
 
 pub var pass: Pass = 1
@@ -54,48 +54,31 @@ fn fall_silent() {
   Speaker.hush()
 }
 
+fn move_playhead(cue: Cue) {
+  @pass = cue.pass
+  @step = cue.step
+}
+
 task play {
   run while @is_playing
   restart on @jump_count
 
-  var next = Cue { pass: @pass, step: 0, time: seconds_now() + start_delay }
-  var handed_over = List<Cue>(), sections = copy studio.bar.sections
+  var schedule = Schedule(Cue { pass: @pass, step: 0, time: seconds_now() + start_delay })
+  var sections = copy studio.bar.sections
   loop {
     now = seconds_now()
 
     // The coming pass is chosen ahead of time, and Loop may have been switched since.
-    coming = pass_after(@pass, @is_looping)
-    top = handed_over.first_where(cue => cue.step == 0) else next
-    if @step is not none and top.step == 0 and top.pass != coming {
-      Speaker.take_back(top.time)
-      next = Cue { ..top, pass: coming }
-      handed_over.retain(cue => cue.time < next.time)
+    if @step is not none { schedule.lead_to(pass_after(@pass, @is_looping)) }
+
+    // A sound that's been sent may belong to a voice that's now off there.
+    if sections != studio.bar.sections {
+      sections = copy studio.bar.sections
+      schedule.take_back_unheard(now)
     }
 
-    // A sound that's been handed over may belong to a voice that's now off there.
-    if sections != studio.bar.sections
-        and handed_over.first_where(cue => cue.time > now) is some(due) {
-      Speaker.take_back(due.time)
-      next = due
-      handed_over.retain(cue => cue.time < next.time)
-    }
-
-    sections = copy studio.bar.sections
-
-    // After a stall, carry on from the same step rather than rush through those that were missed.
-    next.time = max(next.time, now)
-    while next.time < now + lookahead {
-      sound(studio.piece, next)
-      handed_over.push(next)
-      next = cue_after(next, studio.song, @is_looping)
-    }
-
-    if handed_over.last_where(cue => cue.time <= now) is some(heard) {
-      @pass = heard.pass
-      @step = heard.step
-    }
-
-    handed_over.retain(cue => cue.time > now)
+    schedule.send_ahead(now, studio.piece, studio.song, @is_looping)
+    if schedule.drop_heard(now) is some(heard) { move_playhead(heard) }
     await sleep(20ms)
   }
 }
