@@ -2,7 +2,9 @@
 import test_tabs { BrowserTab, css, open_blank_tab }
 import ./sample_links { track_link }
 import ./speaker { Speaker }
-import ./tab_helpers { MuteSpeaker, click_each, listed, on_show, pad_state, tempo_and_swing }
+import ./tab_helpers {
+  MuteSpeaker, click_each, listed, on_show, outline, pad_state, tempo_and_swing,
+}
 
 with test_tabs, Speaker = MuteSpeaker {}
 
@@ -138,4 +140,26 @@ test "a right click removes a hit straight after a scroll from the grid" {
   expect is_scrolled(tab)
   tab.right_click("Snare 5")
   expect pad_state(tab, "Snare 5") == "vacant"
+}
+
+test "a swipe from a section's handle drags the section, and doesn't scroll" {
+  set_time_limit(120s)
+  tab = open_phone(track_link)
+  tab.scroll_by(css("body"), 0.0, tab.bounding_box("Move 1. Intro").y - 400.0)
+  (top, handle) = (page_top(tab), tab.bounding_box("Move 3. Drop"))
+  tab.finger_down("Move 3. Drop", 5.0, 5.0)
+  tab.finger_move(css(".page"), handle.x, tab.bounding_box("Move 1. Intro").y - top + 5.0)
+  tab.finger_up()
+  expect outline(tab) == "1. Drop 8, 2. Intro 4, 3. Verse 16" and page_top(tab) == top
+}
+
+test "a finger on a slider doesn't leave a field" {
+  set_time_limit(120s)
+  tab = open_phone("/")
+  tab.type("Pass", "6")
+  tab.tap("Tempo")
+  expect tempo_and_swing(tab) == ["120", "56%"] and tab.is_focused("Pass")
+  expect pad_state(tab, "Kick 1") == "fires"
+  tab.press("enter")
+  expect pad_state(tab, "Kick 1") == "quiet"
 }
