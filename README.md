@@ -1,20 +1,45 @@
 # Except the Sixth Time
 
-A one-bar sequencer whose hits carry conditions, and a map of the long piece that they imply. It
-synthesizes its own sound. It's written in Stet, whose pages are experimental, and it has only been
-tried in Chromium.
+This web page turns one bar of music into a long piece. You write a short beat, and give some of its
+sounds conditions, such as "play except the sixth time" or "play only if the kick drum doesn't". The
+page plays the result with sounds that it synthesizes itself. It also draws a map of all the bars that
+follow, flags the rarest ones, and tells you why any sound did or didn't play.
 
-    stet run --watch    # serves it, and prints its address
-    stet prove          # proves the claims
-    stet test           # runs the tests, some of which need Chromium
-    stet test --scripts # also looks at the built page, listens to it, hides it and crashes its browser
+It's written in Stet, whose pages are experimental, and it has only been tried in Chromium.
 
-## Using it
+## Try it
 
-Press **Play**. Click an empty pad to add a hit, and then a tag to give it a condition. Click any hit
-to see why it fires or stays quiet, and **Why?** to follow the cause further back. Click the map or
-one of the rarest bars to jump there, or choose two hits and jump to their next meeting. `?` lists
-the keys.
+Run this in the project's folder, and open the address that it prints.
+
+    stet run --watch
+
+The grid is the bar. Each of its eight rows is a **voice**, such as the kick drum, and each of its 16
+columns is a **step**. Click an empty square, or **pad**, to put a **hit** there. A hit is named by its
+voice and step, as in Kick 1. The bar plays over and over, and each time through is a **pass**. A box
+under the grid holds the **tags**, and each of those gives the selected hit a condition.
+
+1. Press **Start from**, and choose **Empty bar**.
+2. Click Kick 1, which is the first pad in the bottom row.
+3. Click the tag **Except nth**. The hit now has the condition "Except every 6th pass".
+4. Under **Rarest bars**, click **Pass 6**, which is marked "1 in 6". The page jumps there.
+5. Read the explanation. It says "Kick 1 stays quiet in pass 6", because "Pass 6 is the 6th of 6."
+6. Press **Play**. You'll hear that silent bar, then five with a kick, and then silence again.
+
+Those six passes repeat for ever, and are the song's **cycle**. Some songs have a few passes ahead of the
+cycle that never come back, and those are the **lead-in**. Press `?` for a list of the keys.
+
+## What's proved, and what's only tested
+
+The rest of this file gives the page's rules by subject. Those under the word **Proved** hold for every
+song and every pass, by the claims in the named files of site/src. They cover which hits play, circles
+of conditions, slides, edits to sections, the counts of rare bars, and parts of Undo, My songs, links and
+the MIDI file.
+
+**Every other rule is at most tested,** as [The tests](#the-tests) describes. No proof covers what the
+page draws, its wording, how it sounds, or what a button or key does. Nor is it proved that the page
+never panics. Limits, such as those on a section's name and length, are checked as it runs.
+
+## Hits and tags
 
 | Tag | The hit plays only |
 |-|-|
@@ -23,226 +48,250 @@ the keys.
 | Only if… / Unless… | if another hit does / doesn't play in the same pass, even later in the bar |
 | Echo of… / After a rest of… | if another hit did / didn't play in the pass before |
 | After silence | if no hit played on the step before. For step 1, that's the previous pass's step 16 |
-| Only in… | in the sections that you tick, at first just the one on show |
+| Only in… | in the [sections](#sections) that you tick, at first just the one on show |
 | Section start / Section end | in a section's first / last pass |
 
-**Slide row left** and **Slide row right,** or `[` and `]`, move every hit in the selected hit's row by
-one step, in every section. A hit that goes off one end comes in at the other, in the same bar.
+- A hit can have any number of conditions. Passes count from 1, and nothing plays before pass 1.
+- Hits that depend on each other make a **circle**, even if it goes through the pass before, so a hit
+  can't listen to itself. After silence depends on every hit of the step before.
+- Removing a hit leaves the conditions that listen to it. They hear an empty pad, which never plays.
+- Click any hit to see why it fires or stays quiet, and **Why?** to follow the cause further back.
 
-- Each hit keeps its note and its tags. A tag that names a pad in that row moves with the pad, even an
-  empty one. After silence hears the step before its hit, wherever that now is.
-- **A slide that would make a circle is refused,** and nothing moves. That can only happen through After
-  silence. The page names the circle, by where its hits still are.
-- The selected hit, A and B go along with a slide, but not with its Undo or Redo.
-- A slide is one step of Undo, and keeps the pass number. One that leaves the song as it was isn't a change.
+**Proved** in piece.stet, explain.stet, hits.stet, bar.stet, song.stet and conditions.stet:
 
-**Sections** turn the groove into a track. A song has up to 16, each with a name of 1 to 20 characters
-that isn't blank, and a length of 1 to 64 passes. They play in order from pass 1, and then the first
-comes again, so the cycle is their total length. Click one to jump to it, move it by its handle, or
-press its pencil for the rest. **Night Drive,** under Start from, is an example.
+- A hit plays exactly when its voice is on and all of its conditions hold. What each tag means is only
+  tested.
+- **Circles are refused, and only circles.** No song can hold one. A refused edit changes nothing, and the
+  circle that's found is one that it would have made. The search always ends.
+- **A hit is called impossible exactly when it plays in no pass at all.** The lead-in and a full cycle are
+  checked, so a hit that plays only in the lead-in isn't impossible.
+- An explanation gives the right verdict on each condition, and on whether the voice is off. Where
+  **Why?** leads is only tested.
 
-- Where a section switches a voice off, its hits don't play, and every condition hears them as resting.
-  Circles are refused whatever the sections.
-- Every nth and Except nth count from 1 again in each section, unless it's set to **Keep counting**,
-  which does nothing in the first. The tags that listen to the pass before hear across every boundary.
-- The last three tags need a section. If every section is removed, they stay and never hold.
-- A tick follows its section through moves and renames, and a section's copy gets its ticks.
-- Sections are saved and shared with the song. Each edit is one step of Undo, and keeps the pass number.
-- The length shown and the MIDI file are the sections once through, with a marker at each one's start.
+## Playing and jumping
 
-**Copy link** shares the song, and **Save MIDI** writes out the piece, once through.
-
-The browser keeps your songs in **My songs**, with the latest changed first, and the page opens on that
-one. A song from a link or from **Start from** is only being tried, and so is the starting song. Its
-first change adds it to the list, as "Song N" with the lowest number that no name uses. Undoing that
-change takes it off again. A song can be renamed to anything that isn't blank, which doesn't count as a
-change. Names may repeat, and stay out of links. Deleting a song asks first, and is for good. Wherever
-it's open, it stays on show as a song being tried. If the browser won't save, the page says so.
-
-A copied link that's cut short is refused as damaged. Such links have a `v` after the `#`. **Older
-links can't be checked,** so they open as before, and one that's cut short may open as another song.
-
-## Limits
-
-- Undo goes back 1,000 steps.
-- The Delete key removes the hit on the focused pad, which after a slide may not be the selected one.
-- With sections, a hit that first plays in their second time round isn't in the MIDI file.
-- A link that's damaged in the middle may open as another song.
+- To jump to a pass, type its number, or click the map or one of the rarest bars. You can also choose two
+  hits as A and B, and jump to their next **meeting**, where they coincide. That's a pass in which both
+  play, on any steps.
+- A jump, or Play after Stop, starts at the top of the pass, and cuts off whatever was still ringing.
+- **Loop this pass** loops the pass on show, however late in it that's pressed. A hidden tab plays on.
+- Playback takes up an edit to the hits within a fifth of a second, so that pass may skip or repeat a hit.
 - An extremely crowded bar may clip slightly.
 
-## What the brief left open
+**Proved** in piece.stet and cues.stet:
 
-- A hit needs all of its conditions, and can have any number of them. Passes count from 1, and nothing
-  plays before pass 1.
-- Two hits *coincide* when both play in the same pass, on any steps.
-- A circle is refused even if it goes through the pass before, so a hit can't listen to itself.
-  "After silence" depends on every hit of the step before.
-- With no sections, the *cycle* is the fewest passes after which all the counts line up, which is at
-  most 840. The sound may repeat sooner. Hits that listen to the pass before can add a *lead-in* ahead
-  of any cycle, and a hit that plays only there isn't impossible.
-- A bar is as rare as the number of times that exactly its hits play in a cycle. Up to six are
-  flagged, but never the commonest. Ties go to the bar with the rarer hits, and then the earlier.
-  For that, a bar's hits are added up, and one that plays half as often counts twice as much. One
-  that plays only in the lead-in counts twice as much as one that plays once a cycle. Each hit's share
-  is rounded, which can tip an exact tie between bars with different hits.
-- A section's name is trimmed, and a letter with its accent, or an emoji, is one character. Names may
-  repeat, so sections are listed with their numbers. An explanation, and the place beside the pass, give
-  the number only if another section has exactly the same name, and a MIDI marker never does. Where the
-  map has no room, a name is cut or left out.
-- A typed name, length or pass counts at Enter, or on leaving its field. One that's refused is put back.
-  If a click leaves the field, it counts as the button comes up, and **the click then works the control
-  that was pressed.** They're two steps of Undo.
-- Clicking a hit doesn't sound it if its voice is off in the pass on show. A note that's already
-  ringing rings on into a section where its voice is off.
-- The space bar plays or stops, except on a checkbox or a section's handle, which it works.
-- The page's keys work on a drop-down list while it's closed. So the space bar doesn't open one, but
-  Enter, or Alt and Down, does. An open list keeps its keys, and so does a field that's being typed in.
-- A slide puts away a tag that's in hand, and leaves the keyboard's focus where it was. As with any edit
-  to the hits, playback takes it up within a fifth of a second, so that pass may skip or repeat a hit.
-- Removing a hit leaves the conditions that listen to it. They hear an empty pad, which never plays.
-- With no sections, the MIDI file is the lead-in and one cycle, with any silence at their end.
-- A jump, or Play after Stop, starts at the top of the pass, and cuts off whatever was still ringing.
-- In a window under 744 px wide, steps 9 to 16 lie under steps 1 to 8, and the map has 12 passes in a
-  row. Down to 320 px, nothing scrolls sideways, and a pad is at least 24 px each way.
-- **Scrolling never changes a song.** A finger sets a slider once it has gone sideways, or when it's
-  lifted, unless it scrolled the page or stopped it gliding. A long press removes a hit as it's lifted.
-- A swipe that starts on a section's handle drags the section, and doesn't scroll.
-- A finger on a slider doesn't leave a field, so what's typed there waits for Enter or the next tap.
-- Under a contrast theme, the grid takes the theme's colors. A firing pad is filled, a quiet one has a heavy
-  frame, an impossible one is striped, and the selected hit is ringed. The map keeps its own colors.
-- **Loop this pass** loops the pass on show, however late in it that's pressed. A hidden tab plays on.
-- A run of changes on one slider, with no other edit between them, is undone as one.
-- Opening another song is a step that Undo takes back. An Undo or a Redo that changes a song moves it
-  to the top of the list. A link's song is only tried even if it's the same as one of yours.
-- When another tab changes the open song, this one follows, and its Undo is cleared. When another tab
-  changes any other song, this one forgets just its own changes to that song.
-- If one tab undoes a song's first change, another that has it open is left trying it, as after a
-  deletion. If two tabs change the same song at the same moment, the later save wins.
-- The page waits a moment for the saved songs before it shows any. If the browser refuses to give them,
-  the list is empty, and the song of an earlier version opens as one to try.
-- The song that an earlier version saved is "Song 1". Its old copy is left as it was, which is all that
-  a rollback would show. If a tab with the earlier page saves after Song 1 has changed, both are listed.
-- The page from before sections doesn't list a song that has them or their tags, and refuses its link.
-
-## The rules, and what's proved
-
-These rules are proved for every song and every pass, by the claims in the named files of site/src.
-**No proof covers what the page draws, its wording, or what a button or key does.** Those are only tested.
-Nor is it proved that the page never panics. Limits, such as those on a section's name and length, are
-checked as it runs.
-
-### What plays
-
-- **Jumping to a pass gives the same hits as playing up to it** from pass 1. A hit plays exactly when its
-  voice is on and all of its conditions hold. What each tag means is only tested. (piece.stet)
-- The cycle is the sections' total length, or with none, the fewest passes in which the counts line up.
-  Working out the piece always ends, and finds the shortest lead-in. (piece.stet)
-- **A hit is called impossible exactly when it plays in no pass at all.** The lead-in and a full cycle are
-  checked. (piece.stet, explain.stet)
+- **Jumping to a pass gives the same hits as playing up to it** from pass 1.
 - The next meeting of two hits is the earliest one to come. There's none only if they never meet again.
-  (piece.stet)
-- An explanation gives the right verdict on each condition, and on whether the voice is off. Where
-  **Why?** leads is only tested. (explain.stet)
-- Sections play in order from pass 1, and then come again. Each counts from 1, unless it keeps counting.
-  With no sections, every voice is on, and the counts go by the pass number. (sections.stet)
-- **A voice that's off in a section plays no hit there.** That it's also silent when you click a hit, or
-  switch it off during playback, is only tested. (piece.stet)
 - Each step of playback sounds just its own hits, once each and with their notes, and leads to the next
-  step. Timing, starting, stopping, and a jump or an edit during playback are only tested. So is switching
-  Loop. (cues.stet)
+  step. Timing, starting, stopping, switching Loop, and a jump or an edit during playback are only tested.
 
-### Editing
+## The map and the rarest bars
 
-- **Circles are refused, and only circles.** No song can hold one. A refused edit changes nothing, and the
-  circle that's found is one that it would have made. The search always ends. (hits.stet, bar.stet,
-  song.stet, conditions.stet)
-- **A slide loses no hit, note or tag, and moves no hit in another row.** Every hit in the row moves one
-  step, and a tag that named a hit or an empty pad follows it. The sections don't change. That the
-  selected hit, A and B go along is only tested. (sliding.stet)
-- A slide is refused only for a circle that it would make, and never in a song with no After silence.
-  (sliding.stet)
-- Adding, copying, removing, moving or changing a section leaves the others and their ticks as they
-  were. A new one has no ticks, and a copy has its original's. Adding or copying is refused only when
-  there are 16. (arranging.stet)
-- **One Undo takes back one change, such as a slide. This is only partly proved.** A change, other than by
-  a slider, is recorded as one step, and undoing that step restores the song exactly. That Undo and Redo
-  take their steps in the right order is only tested, even for the first Undo. (session.stet)
+- The map has a tile for each pass. Hits that listen to the pass before can add a lead-in ahead of any
+  cycle. With no sections, a cycle has at most 840 passes, and its sound may repeat sooner.
+- A bar is as rare as the number of times that exactly its hits play in a cycle.
+- A bar also has a score, to which each of its hits adds a share. A hit that plays half as often adds twice
+  as much. Each share is rounded, which can tip an exact tie between bars with different hits.
 
-### The map
+**Proved** in piece.stet, atlas.stet and census.stet:
 
+- The cycle is the sections' total length, or with none, the fewest passes in which the counts of Every nth
+  and Except nth line up. Working out the piece always ends, and finds the shortest lead-in.
 - The map has room for the lead-in and a cycle. A pass beyond it is marked at one with the same hits, at
-  the same place in the cycle. (atlas.stet)
+  the same place in the cycle.
 - Every point of a tile belongs to that tile's pass. Finding the point that you clicked, and clicks on a
-  flag, are only tested. (atlas.stet)
+  flag, are only tested.
 - The counts of distinct bars, and of how often each bar and hit plays in a cycle, are right. Up to six of
-  the rarest bars are flagged, in order, and never the commonest. (census.stet)
-- Ties go by a score, and then to the earlier bar. A rarer hit scores more, and one that's only in the
-  lead-in scores twice as much as one that plays once a cycle. Adding up a bar's score is only tested.
-  (census.stet)
+  the rarest bars are flagged, in order, and never the commonest.
+- Ties go to the bar with the higher score, and then to the earlier. A rarer hit scores more, and one
+  that's only in the lead-in scores twice as much as one that plays once a cycle. Adding up a bar's score
+  is only tested.
 
-### My songs
+## Sections
 
-These proofs are about the list as one tab holds it. **Saving it in the browser, loading it, and hearing
-from other tabs are only tested.** So are renaming, and opening the song of an earlier version.
+Sections turn the beat into a track, with parts such as a verse and a break. Click one to jump to it, move
+it by its handle, or press its pencil for the rest. **Night Drive,** under Start from, is an example.
+
+- A song has up to 16 sections, each with a length of 1 to 64 passes. The running time that's shown is
+  that of the sections once through.
+- A name has 1 to 20 characters, is trimmed, and can't be blank. A letter with its accent, or an emoji, is
+  one character. Where the map has no room, a name is cut or left out.
+- Names may repeat, so sections are listed with their numbers. An explanation, and the place beside the
+  pass, give the number only if another section has exactly the same name.
+- A section can switch voices off, and every condition then hears their hits as resting. Clicking such a
+  hit doesn't sound it, but a note that's already ringing rings on. Circles are refused whatever the sections.
+- Every nth and Except nth go by the section's own count of passes, but the tags that listen to the pass
+  before hear across every boundary.
+- Only in…, Section start and Section end need a section. If every section is removed, they stay and never
+  hold.
+- An edit to the sections keeps the pass number.
+- A swipe that starts on a section's handle drags the section, and doesn't scroll the page.
+
+**Proved** in sections.stet, piece.stet and arranging.stet:
+
+- Sections play in order from pass 1, and then come again. Each counts its passes from 1, unless it's set
+  to **Keep counting**, which does nothing in the first. With no sections, every voice is on, and the count
+  is the pass number.
+- **A voice that's off in a section plays no hit there.** That it's also silent when you click a hit, or
+  switch it off during playback, is only tested.
+- Adding, copying, removing, moving or changing a section leaves the others as they were, and a tick of
+  Only in… stays with its section. A new one has no ticks, and a copy has its original's. Adding or copying
+  is refused only when there are 16.
+
+## Sliding a row
+
+**Slide row left** and **Slide row right,** or `[` and `]`, move the selected hit's row by one step, in every
+section. A hit that goes off one end comes in at the other, in the same bar.
+
+- After silence hears the step before its hit, wherever that now is, so a slide can close a circle. Then
+  nothing moves, and the page names the circle by where its hits still are.
+- The selected hit, A and B go along with a slide, but not with its Undo or Redo.
+- A slide keeps the pass number, and puts away a tag that's waiting to be aimed at another hit. One that
+  leaves the song as it was isn't a change.
+- The keyboard's focus stays where it was. The Delete key removes the hit on the focused pad, so after a
+  slide that may not be the selected one.
+
+**Proved** in sliding.stet:
+
+- **A slide loses no hit, note or tag, and moves no hit in another row.** Every hit in the row moves one
+  step, and a tag that named a hit or an empty pad follows it. The sections don't change.
+- A slide is refused only for a circle that it would make, and never in a song with no After silence.
+
+## Undo
+
+- One Undo takes back one change, such as a slide or an edit to a section, or the opening of another song.
+  You can undo 1,000 times in a row.
+- A run of changes on the Tempo slider, or on Swing, is undone as one if no other edit came between them.
+
+**Proved** in session.stet:
+
+- A change, other than by a slider, is recorded by itself, and undoing that record restores the song
+  exactly. That Undo and Redo take the records in the right order is only tested, even for the first Undo.
+
+## My songs
+
+The browser keeps your songs, with their sections, in **My songs**. The page waits a moment for them, and
+opens on the one that was changed last. If the browser won't save, the page says so.
+
+- The starting song, and a song from a link or from **Start from**, is only being tried, even if it's the
+  same as one of yours. Its first change adds it to the list, as "Song N". Undoing that change takes it off
+  again, without asking.
+- An Undo or a Redo that changes a song moves it to the top of the list.
+- A song can be renamed to anything that isn't blank, which doesn't count as a change. Names may repeat.
+- Deleting a song is for good. Wherever a song is open when it leaves the list, by Delete or by Undo in
+  another tab, it stays on show as a song being tried.
+- When another tab changes the open song, this one follows, and its Undo is cleared. If two tabs change
+  the same song at the same moment, the later save wins.
+- The one song that an earlier version of the page saved is listed as "Song 1", and its old copy is never
+  written to. If a tab with that version saves after Song 1 has changed, both are listed. If the browser
+  refuses to give the saved songs, the list is empty, and the earlier song opens as one to try.
+- The version from before sections doesn't list a song that has them or their tags, and refuses its link.
+
+**Proved** in session.stet, shelf.stet, library.stet and app.stet, for the list as one tab holds it. Saving
+it in the browser, loading it, hearing from other tabs, renaming, and opening the song of an earlier
+version are only tested.
 
 - **A song of yours changes only while it's open,** and is shown as it's kept. Trying or choosing a song
   changes none. A change puts its song first, and takes none off the list. That an Undo or Redo changes
-  only the open song is checked on every call. (session.stet)
+  only the open song is checked on every call.
 - Once a tab hears that a song was changed or deleted elsewhere, its Undo and Redo can't overwrite that
-  work. It keeps its steps for other songs, unless it was the open song that changed. (session.stet)
-- **Delete acts only after a yes to its question.** Undoing a song's first change also takes it off the
-  list, without asking. That no other Undo does so is only tested. (app.stet)
+  work. They still have the tab's changes to other songs, unless it was the open song that changed.
+- **Delete acts only after a yes to its question.** That no Undo takes a song off the list, other than that
+  of its first change, is only tested.
 - A deleted song is never listed. Every other song that was loaded is listed once, with its hits, and with
-  the latest changed first. A new song's name has the lowest free number. (shelf.stet, library.stet)
+  the latest changed first. A new song's name has the lowest number that no name uses.
 
-### Links and MIDI
+## Links
+
+**Copy link** gives a link that holds the whole song, but not its name.
+
+- A copied link has a `v` after the `#`, and is refused as damaged if it's cut short.
+- **Some damage goes unnoticed.** A link that's damaged in the middle may open as another song. So may an
+  older link, with no `v`, that's cut short.
+
+**Proved** in notation.stet and link.stet:
 
 - A song that's written out for saving or for a link reads back with the same hits, sections, tempo and
-  swing. One from before there were sections has none. That it has the same flags and MIDI file as it had
-  then is only tested. (notation.stet)
-- **A newly copied link reads as exactly its song when whole, and as no song when cut short.** Older links
-  still give their songs. Refusing other kinds of damage is only tested, and some of it goes unnoticed.
-  (link.stet)
-- The MIDI notes are just those of the sections once through, or with none, of the lead-in and the first
-  cycle. They're in order, each one ends, and its end never cuts off a note that starts at that moment.
-  Their pitches, channels and timing, that none is doubled, the markers and the file's bytes are only
-  tested. (midi.stet)
+  swing. One from before there were sections has none.
+- **A newly copied link reads as exactly its song when whole, and as no song when cut short.** A whole
+  older link gives its song too. Refusing other kinds of damage is only tested.
 
-## What's tested
+## The MIDI file
 
-- **Against a model.** model.tests has the conditions and sections in a slow, plain form. Thousands of
-  random songs, many with sections or a lead-in, are compared with it for their passes, rarity counts,
-  ties and MIDI files. Fourteen are opened in the page, to read back their pads, explanations and meetings.
-  In 600, every row is slid each way, to compare the hits and which slides are refused.
-- **The page.** Tests use the controls and read back what's drawn, saved and sent to the speaker, in
-  the lead-in, over several cycles and after far jumps.
-- **My songs.** songs_model.tests has its rules in a plain form. Drawn sessions in two tabs are compared
-  with it after each step, hundreds as plain values and ten in the page. test/storage.mjs has real tabs
-  save at the same moment, and a browser refuse its database. test/crash.mjs kills Chromium, and finds
-  the latest changes afterward.
-- **What can be seen.** Pads and flags are measured at widths from 320 to 1600 px, and the longest track
-  from 320 to 1141. test/map.mjs reads the map's pixels in Chromium: no frame covers a flag's number,
-  and hits in repeats, the selected hit's tiles and their swatch have a contrast of at least 3, in every
-  voice. test/forced_colors.mjs reads the pads, wires and playhead under a light and a dark contrast theme.
-- **Scrolls, clicks and keys.** A finger scrolls from each kind of control, and has to change nothing. A
-  click or a tap after typing is compared with the same one after Enter. Each shortcut is pressed from
-  each kind of control. Touch and contrast themes are only emulated, and no test stops a gliding page.
-- **The sound.** Tests measure each sound's level, and the pitches of each note and chord.
-  test/sound.mjs records what the built page sends to the audio output in Chromium, on a simulated
-  clock. It checks the timing, that Stop and a jump cut the sound off, that a stall skips nothing, that
-  the first sound is as loud as later ones, and that one full bar doesn't clip. test/hidden.mjs checks,
-  on the real clock, that a hidden tab keeps time. Nobody has checked the sound by ear, or opened the
-  MIDI file in music software.
+**Save MIDI** writes out the piece, with any silence at its end.
+
+- Each section's start has a marker, which gives its name and never its number.
+- With sections, a hit that first plays in their second time round isn't in the file.
+
+**Proved** in midi.stet:
+
+- The notes are just those of the sections once through, or with none, of the lead-in and the first cycle.
+  They're in order, each one ends, and its end never cuts off a note that starts at that moment. Their
+  pitches, channels and timing, that none is doubled, the markers and the file's bytes are only tested.
+
+## Keys, typing and touch
+
+- The space bar plays or stops, except on a checkbox or a section's handle, which it works.
+- The page's keys work on a drop-down list while it's closed. So the space bar doesn't open one, but
+  Enter, or Alt and Down, does. An open list keeps its keys, and so does a field that's being typed in.
+- A typed pass, or a section's name or length, counts at Enter, or on leaving its field. Escape puts the
+  field back, and so does a refusal.
+- If a click leaves the field, what's typed counts as the button comes up, and **the click then works the
+  control that was pressed.** Each has an Undo of its own.
+- A finger on a slider doesn't leave a field, so what's typed there waits for Enter or the next tap.
+- **Scrolling never changes a song.** A finger sets a slider once it has gone sideways, or when it's
+  lifted, unless it scrolled the page or stopped it gliding. A long press removes a hit as it's lifted.
+
+## Small windows and contrast themes
+
+- In a window under 744 px wide, steps 9 to 16 lie under steps 1 to 8, and the map has 12 passes in a
+  row. Down to 320 px, nothing scrolls sideways, and a pad is at least 24 px each way.
+- Under a contrast theme, the grid takes the theme's colors. A firing pad is filled, a quiet one has a heavy
+  frame, an impossible one is striped, and the selected hit is ringed. The map keeps its own colors.
+
+## The tests
+
+    stet prove          # proves the claims
+    stet test           # runs the tests, some of which need Chromium
+    stet test --scripts # also looks at the built page, listens to it, hides it and crashes its browser
+
+The code is in site/src, where x.tests has the tests of x.stet, and undo.tests has the page's tests of Undo.
+They share sample_bars.tests, sample_links.tests and tab_helpers.tests. The scripts are in test/, and share
+test/support.
+
+- **The rules are compared with a model.** model.tests has the conditions and sections in a slow, plain
+  form. Thousands of random songs, many with sections or a lead-in, are compared with it for their passes,
+  rarity counts, ties and MIDI files. Fourteen are opened in the page, to read back their pads, explanations
+  and meetings. In 600, every row is slid each way, to compare the hits and which slides are refused.
+- **The page is used by its controls.** Tests read back what's drawn, saved and sent to the speaker, in
+  the lead-in, over several cycles and after far jumps. One follows the example at the top of this file.
+- **My songs has a model too,** in songs_model.tests. Random sessions in two tabs are compared with it after
+  each action, hundreds as plain values and ten in the page. test/storage.mjs has real tabs save at the
+  same moment, and a browser refuse its database. test/crash.mjs kills Chromium, and finds the latest
+  changes afterward.
+- **What can be seen is measured.** Pads and flags are measured at widths from 320 to 1600 px, and the
+  longest track from 320 to 1141. test/map.mjs reads the map's pixels in Chromium: no frame covers a flag's
+  number, and hits in repeats, the selected hit's tiles and their swatch have a contrast of at least 3, in
+  every voice. test/forced_colors.mjs reads the pads, wires and playhead under a light and a dark contrast
+  theme.
+- **Scrolls, clicks and keys are tried on each kind of control.** A scroll has to change nothing, and a
+  click or a tap after typing is compared with the same one after Enter. Touch and contrast themes are only
+  emulated, and no test stops a gliding page.
+- **The sound is measured,** for each sound's level, and the pitches of each note and chord. test/sound.mjs
+  records what the built page sends to the audio output in Chromium, on a simulated clock. It checks the
+  timing, that Stop and a jump cut the sound off, that a stall skips nothing, that the first sound is as
+  loud as later ones, and that one full bar doesn't clip. test/hidden.mjs checks, on the real clock, that a
+  hidden tab keeps time. Nobody has checked the sound by ear, or opened the MIDI file in music software.
 
 ## Stet's parts
 
 The page uses Stet's look, icons, dialog, menus, toasts, tooltips and shortcuts, and extra/sortable for
 the sections. It leaves out a few that might seem to fit.
 
-- extra/undo: it can forget all of its steps, but not just one song's, which another tab's change calls for.
-- extra/data_table: the pads and the map have no records to sort or filter, and My songs is a list of
-  names in one fixed order.
-- widgets/combobox's MultiSelect: Only in… has at most 16 choices, which show at once as checkboxes.
-- extra/zoomable: a click on the map jumps, and the grid then shows that bar at full size.
-- extra/tree_view: a reason is a few lines with its own controls, and following it can change the pass.
-- extra/panes: the grid needs its width, and the page scrolls as a whole.
+- extra/undo can forget all of its changes, but not just one song's, which another tab's change calls for.
+- extra/data_table isn't needed, since the pads and the map have no records to sort or filter, and My
+  songs is a list of names in one fixed order.
+- widgets/combobox's MultiSelect would hide the choices of Only in…, which are at most 16 checkboxes.
+- extra/zoomable isn't needed, since a click on the map jumps, and the grid then shows that bar at full size.
+- extra/tree_view doesn't suit a reason, which has its own controls, and can lead to another pass.
+- extra/panes doesn't suit the page, since the grid needs its width, and the page scrolls as a whole.

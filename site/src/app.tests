@@ -1,13 +1,32 @@
-import test_tabs { BoundingBox, BrowserTab, css, open_tab }
+import test_tabs { BoundingBox, BrowserTab, css, open_tab, wait }
 import ./cells { name_of }
 import ./model
 import ./notation { write_song }
 import ./presets { Preset }
 import ./random_songs { random_song, random_track }
 import ./sample_links { track_link }
-import ./tab_helpers { MuteSpeaker, go_to, pad_state, summary }
+import ./tab_helpers { MuteSpeaker, click_each, go_to, pad_state, selected_tags, summary }
 
 with test_tabs, Speaker = MuteSpeaker {}
+
+test "the README's example runs as it's shown" {
+  set_time_limit(120s)
+  tab = open_tab("/")
+  click_each(tab, ["Start from", "Empty bar", "Kick 1", "Except nth"])
+  expect selected_tags(tab) == ["Except every 6th pass"]
+  expect tab.texts(css(".rarity :is(strong, small)")) == ["Pass 6", "1 in 6"]
+  tab.click(css(".rarity"))
+  expect tab.texts(css(".inspector h2")) == ["Kick 1 stays quiet in pass 6"]
+  expect tab.texts(css(".evidence")) == ["Pass 6 is the 6th of 6."]
+
+  // A pass takes about 2.2 seconds, so these are the middles of passes 6, 11 and 12.
+  auditioned = Speaker.play.calls.size
+  tab.click("Play")
+  for (time, pass, kicks) in [(1s, "6", 0), (11s, "11", 5), (2s, "12", 5)] {
+    wait(time)
+    expect tab.value("Pass") == pass and Speaker.play.calls.size == auditioned + kicks
+  }
+}
 
 test "the page fits a phone, with the explanation ahead of the map" {
   tab = open_tab("/")
